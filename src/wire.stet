@@ -1,0 +1,115 @@
+// The bytes that go over the radio. None of them names its sensor, since the link has addresses.
+//
+// From the receiver to a sensor:
+//
+//   notice    1 byte    how many layers to send unasked from now on, from 1 to 16
+//   request   1 byte    the round's number, modulo 256
+//             1 byte    the first layer that's wanted in the high half, and the last in the low half
+//
+// From a sensor to the receiver:
+//
+//   frame     2 bytes   a request for the layers that follow
+//             4 bytes   the block's checksum, only if the first layer is 0
+//             the rest  the layers, lowest first, each padded with zeros to a whole byte
+//
+// The checksum is the CRC-32C of the sensor's number (4 bytes), the round's (4 bytes) and the
+// readings (2 bytes each), so another sensor's block doesn't pass, and nor does another round's.
+// Every number is little-endian.
+
+import crc
+import ./layers { Layer, LayerCount, all_layers, layer_size }
+
+const request_size = 2
+const checksum_size = 4
+
+// Sensors are numbered from 0.
+pub type SensorId = u32
+
+// A round's number goes back to 0 after the largest.
+pub type Round = u32
+
+// Why a message wasn't used.
+pub type Refusal = malformed | wrong_round | unknown_sensor | skips_layers
+
+Refusal is Shown {
+  fn text(self) -> Text {
+    match self {
+      :malformed => "the message has an impossible size or header"
+      :wrong_round => "the message belongs to another round"
+      :unknown_sensor => "there's no sensor with that number"
+      :skips_layers => "the frame builds on layers that the receiver doesn't have"
+    }
+  }
+}
+
+// The layers from start up to end, which isn't included.
+pub data Span { start: Layer, end: LayerCount } where start < end
+
+pub fn Span.is_whole(self) -> Bool { @start == 0 and @end == all_layers }
+
+pub data Frame { span: Span, checksum: u32?, packed: [u8] }
+
+pub fn checksum(sensor: SensorId, round: Round, readings: [i16]) -> u32 {
+  var bytes = List.filled(8 + 2 * readings.size, u8(0))
+  bytes.store_le32(0, sensor)
+  bytes.store_le32(4, round)
+  for i, reading in readings { bytes.store_le16(8 + 2 * i, u16.wrap(reading)) }
+  crc.crc32c(0, bytes)
+}
+
+pub fn write_notice(layer_count: LayerCount) -> List<u8> { [u8(layer_count)] }
+
+// Returns none if the message isn't a notice.
+pub fn read_notice(message: [u8]) -> LayerCount? {
+  [layer_count] = message else return none
+  LayerCount.of(layer_count)
+}
+
+pub fn write_request(round: Round, span: Span) -> List<u8> {
+  [u8.wrap(round), u8(span.start * 16 + span.end - 1)]
+}
+
+pub fn read_request(message: [u8], round: Round) -> Span fails Refusal {
+  [tag, halves] = message else fail :malformed
+  (first, last) = (Int(halves) / 16, Int(halves) % 16)
+  if first > last { fail :malformed }
+  if tag != u8.wrap(round) { fail :wrong_round }
+  Span { start: first, end: last + 1 }
+}
+
+pub fn write_frame(sensor: SensorId, round: Round, readings: [i16], span: Span) -> List<u8> {
+  size = layer_size(readings.size)
+  var frame = write_request(round, span)
+  frame.reserve(checksum_size + (span.end - span.start) * size)
+  if span.start == 0 { frame.put_le32(checksum(sensor, round, readings)) }
+  for layer in span.start..span.end {
+    at = frame.size
+    frame.grow_by(size, 0)
+    layers.pack(readings, layer, edit frame[at..])
+  }
+
+  frame
+}
+
+pub fn read_frame(message: [u8], round: Round, block_size: Size) -> Frame fails Refusal {
+  span = read_request(message.first_items(request_size), round)
+  header_size = if span.start == 0 { request_size + checksum_size } else { request_size }
+  packed_size = (span.end - span.start) * layer_size(block_size)
+  if message.size != header_size + packed_size { fail :malformed }
+  Frame {
+    span,
+    checksum: if span.start == 0 { message.load_le32(request_size) } else { none },
+    packed: message[header_size..],
+  }
+}
+
+// Writes the frame's layers into a block's remainders.
+pub fn Frame.unpack(self, edit remainders: [u16]) {
+  require @packed.size == (@span.end - @span.start) * layer_size(remainders.size)
+
+  size = layer_size(remainders.size)
+  for layer in @span.start..@span.end {
+    at = (layer - @span.start) * size
+    layers.unpack(@packed[at..at + size], layer, edit remainders)
+  }
+}
