@@ -1,0 +1,74 @@
+// Collects one sensor's layers for one round. Readings leave the receiver only by way of an inbox,
+// and its fields are private to this small module, so nothing can get around the checksum.
+
+import ./layers { LayerCount, all_layers }
+import ./wire { Frame, Refusal, Round, SensorId, Span }
+
+pub type HeldLayers = Int where 0 <= it <= all_layers
+
+pub type Inbox {
+  pub readonly sensor: SensorId,
+  pub readonly round: Round,
+
+  // Only the lowest `held` bits of each remainder mean anything.
+  pub readonly remainders: List<u16>,
+  pub readonly held: HeldLayers = 0,
+
+  // The checksum that the sensor sent.
+  pub readonly checksum: u32? = none,
+  pub readonly released: List<i16>? = none,
+
+  // Whether the checksum has failed with every layer in hand, which no bad prediction can cause.
+  pub readonly was_damaged: Bool = false,
+}
+  claim if @released is some(readings) { @checksum == wire.checksum(@sensor, @round, readings) }
+
+pub fn Inbox.new(sensor: SensorId, round: Round, block_size: Size) -> Inbox {
+  Inbox { sensor, round, remainders: List.filled(block_size, u16(0)) }
+}
+
+// Stores a frame's layers, in place of any earlier copies. Once it has them all, it needs no guess.
+pub fn Inbox.store(edit self, frame: Frame) fails Refusal {
+  claim fails == (frame.span.start > old @held)
+  claim if fails { identical(self, old self) }
+  claim @checksum == old @checksum or @checksum == frame.checksum
+  claim if old @released is not none { @released is not none }
+
+  if frame.span.start > @held { fail :skips_layers }
+  frame.unpack(edit @remainders)
+  @held = max(@held, frame.span.end)
+  sent = frame.checksum else @checksum
+  if @released is none { @checksum = sent }
+  if @held < all_layers { return }
+
+  // The whole readings replace even a guess that passed, since that may have been luck.
+  whole = @remainders.map(remainder => i16.wrap(remainder))
+  if sent == wire.checksum(@sensor, @round, whole) {
+    @checksum = sent
+    @released = whole
+  } else {
+    // There's no telling which layer is wrong, so none is kept.
+    @held = 0
+    @was_damaged = true
+  }
+}
+
+// Releases a guess at the readings, if it has the sensor's checksum.
+pub fn Inbox.offer(edit self, take guess: List<i16>) {
+  claim if @checksum == wire.checksum(@sensor, @round, old guess) {
+    @released == old guess
+  } else {
+    @released == old @released
+  }
+
+  claim @checksum == old @checksum
+
+  if @checksum == wire.checksum(@sensor, @round, guess) { @released = guess }
+}
+
+// Returns the layers to ask for next: the rest of the sensor's assignment, or else one more.
+pub fn Inbox.wanted(self, assigned: LayerCount) -> Span {
+  require @held < all_layers
+
+  Span { start: @held, end: if @was_damaged { all_layers } else { max(assigned, @held + 1) } }
+}
