@@ -38,9 +38,22 @@ pub fn History.record(edit self, block: [i16]) {
 // well as equal ones do.
 pub inline fn History.likeness(self, other: History) -> Int { Int(dot(@shape, other.shape)).abs() }
 
-// Returns the sum of the products of two sensors' latest swings.
-pub simd fn History.product(self, other: History, count: Size) -> F64 {
-  F64(dot(@shape.last_items(count), other.shape.last_items(count))) * @scale * other.scale
+// Returns the sum of the products of two sensors' swings, over their latest `count` readings.
+pub fn History.product(self, other: History, count: Size) -> F64 {
+  if @readings.size == count and other.readings.size == count { return @whole_product(other) }
+
+  // Swings only compare if their running averages started at the same time.
+  @latest(count).whole_product(other.latest(count))
+}
+
+simd fn History.whole_product(self, other: History) -> F64 {
+  F64(dot(@shape, other.shape)) * @scale * other.scale
+}
+
+fn History.latest(self, count: Size) -> History {
+  var shorter = History.new()
+  shorter.record(@readings.last_items(count))
+  shorter
 }
 
 fn swings_of(readings: [i16]) -> [F32; memory] {
