@@ -1,0 +1,32 @@
+import ./samples { history_of, wander, with_noise }
+
+test "sensors find the others in their own house" {
+  airs = [wander(1), wander(2), wander(3)]
+  turns = choose(List.filled_by(18, i => history_of(with_noise(airs[i % 3], i, 3))))
+
+  // Only the first sensor of each house has to look elsewhere.
+  expect turns.count(turn => turn.neighbors.first() is some(best) and best % 3 == turn.sensor % 3)
+    == 15
+}
+
+test "each turn has the likest of the sensors before it" (blocks: List<List<i16>>) {
+  histories = blocks.map(block => history_of(block))
+  var earlier = List<SensorId>()
+  for turn in choose(histories) {
+    own = histories[turn.sensor]
+    usable = earlier.filter(other => not own.is_empty() and not histories[other].is_empty())
+    ranked = usable.map(other => own.likeness(histories[other])).sorted().reversed()
+    expect turn.neighbors.map(other => own.likeness(histories[other]))
+      == ranked.first_items(max_neighbors)
+    expect turn.neighbors.all(other => usable.has(other))
+    expect Set.of(turn.neighbors).size == turn.neighbors.size
+    earlier.push(turn.sensor)
+  }
+
+  expect earlier.sorted() == List.filled_by(blocks.size, i => u32(i))
+}
+
+test "identical sensors don't choose each other" {
+  expect choose(List.filled(2, history_of(wander(1))))
+    == [Turn { sensor: 0, neighbors: [] }, Turn { sensor: 1, neighbors: [0] }]
+}
