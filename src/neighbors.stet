@@ -4,32 +4,32 @@
 // has already had its turn. A sensor's neighbors are the likest of those that came before it. Each
 // pair is compared once, and no table of pairs is kept.
 
+import ./assignment { Assignment, is_in_dependency_order }
 import ./history { History }
 import ./predictor { max_neighbors }
 import ./wire { SensorId }
-
-pub data Turn { sensor: SensorId, neighbors: List<SensorId> }
 
 data Candidate { sensor: SensorId, likeness: Int }
 
 // A sensor that hasn't had its turn, and its best neighbors so far, with the best first.
 data Waiting { sensor: SensorId, shortlist: List<Candidate> = [] }
 
-// Returns a turn for each sensor. One with no history has no neighbors, and is nobody's neighbor.
-pub fn choose(histories: [History]) -> List<Turn> {
+// Returns an assignment for each sensor, with its layers still to be chosen. A sensor with no
+// history has no neighbors, and is nobody's neighbor.
+pub fn choose(histories: [History]) -> List<Assignment> {
   tested claim result.size == histories.size
   tested claim is_in_dependency_order(result)
 
-  var turns = List<Turn>()
+  var order = List<Assignment>()
   var waiting = List.filled_by(histories.size, i => Waiting { sensor: u32(i) })
   var next = 0
   while not waiting.is_empty() {
     Waiting { sensor, shortlist } = waiting.swap_remove(next)
-    turns.push(Turn { sensor, neighbors: shortlist.map(candidate => candidate.sensor) })
+    order.push(Assignment { sensor, neighbors: shortlist.map(candidate => candidate.sensor) })
     next = if histories[sensor].is_empty() { 0 } else { offer(sensor, edit waiting, histories) }
   }
 
-  turns
+  order
 }
 
 // Offers a sensor as a neighbor to all that are waiting, and returns the position of the one that
@@ -58,13 +58,4 @@ inline fn consider(candidate: Candidate, edit shortlist: List<Candidate>) {
 
   place = shortlist.find_where(listed => listed.likeness < candidate.likeness) else shortlist.size
   shortlist.insert(place, candidate)
-}
-
-// No sensor has two turns, and each one's neighbors have had theirs before it.
-pub spec fn is_in_dependency_order(turns: [Turn]) -> Bool {
-  every i, turn in turns {
-    (every j in 0..i { turns[j].sensor != turn.sensor }) and every neighbor in turn.neighbors {
-      any j in 0..i { turns[j].sensor == neighbor }
-    }
-  }
 }

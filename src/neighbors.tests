@@ -28,5 +28,5 @@ test "each turn has the likest of the sensors before it" (blocks: List<List<i16>
 
 test "identical sensors don't choose each other" {
   expect choose(List.filled(2, history_of(wander(1))))
-    == [Turn { sensor: 0, neighbors: [] }, Turn { sensor: 1, neighbors: [0] }]
+    == [Assignment { sensor: 0, neighbors: [] }, Assignment { sensor: 1, neighbors: [0] }]
 }

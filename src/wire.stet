@@ -19,7 +19,8 @@
 import crc
 import ./layers { Layer, LayerCount, all_layers, layer_size }
 
-const request_size = 2
+pub const notice_size = 1
+pub const request_size = 2
 const checksum_size = 4
 
 // Sensors are numbered from 0.

@@ -1,0 +1,81 @@
+// Plans a round: who sends whole readings, and how many layers the others send.
+
+import ./assignment { Assignment }
+import ./history { History }
+import ./layers { LayerCount, all_layers }
+import ./neighbors
+import ./predictor { Predictor }
+import ./wire
+
+pub type BlockSize = Size where it >= 1
+
+// What a plan has to weigh. The receiver's Options describes the last two.
+pub data Terms { block_size: BlockSize, whole_senders: Size, packet_overhead: u16 }
+
+pub type Plan {
+  // These are in the order of decoding, and each has its predictor at the same position.
+  pub readonly assignments: List<Assignment>,
+  pub readonly predictors: List<Predictor>,
+}
+
+// `sending` has the number of layers that each sensor sends now.
+pub fn Plan.new(histories: [History], sending: [LayerCount], terms: Terms) -> Plan {
+  var assignments = neighbors.choose(histories), predictors = List<Predictor>()
+  for edit planned in assignments {
+    fit = predictor.fit(planned.sensor, planned.neighbors, histories)
+    if not planned.neighbors.is_empty() {
+      planned.layers = cheapest_layers(fit.misses, sending[planned.sensor], terms)
+    }
+
+    predictors.push(fit.predictor)
+  }
+
+  for at in hardest_to_predict(assignments, histories, sending).first_items(terms.whole_senders) {
+    assignments[at].layers = all_layers
+  }
+
+  for edit planned in assignments {
+    if planned.layers == all_layers { planned.neighbors.clear() }
+  }
+
+  Plan { assignments, predictors }
+}
+
+// Returns the number of layers that would have cost the fewest bytes over the latest blocks. Each
+// layer that's too few costs a request and a frame, and a change of assignment costs a notice.
+fn cheapest_layers(misses: [i16], sending: LayerCount, terms: Terms) -> LayerCount {
+  layer_cost = layers.layer_size(terms.block_size)
+  request_cost = 2 * (wire.request_size + Int(terms.packet_overhead))
+  notice_cost = wire.notice_size + Int(terms.packet_overhead)
+  needs = misses.chunks(terms.block_size).map(block => layers.layers_needed(block))
+
+  var best = sending, lowest_cost = Int.max_value()
+  for count in 1..=all_layers {
+    var cost = if count == sending { 0 } else { notice_cost }
+    for needed in needs {
+      cost += count * layer_cost + max(needed - count, 0) * (request_cost + layer_cost)
+    }
+
+    if cost < lowest_cost { (best, lowest_cost) = (count, cost) }
+  }
+
+  best
+}
+
+// Returns the positions of the sensors that are working, starting with those that lose least by
+// sending whole readings. One that does so already has a head start, so that the job doesn't change
+// hands over a single layer.
+fn hardest_to_predict(
+  assignments: [Assignment],
+  histories: [History],
+  sending: [LayerCount],
+) -> List<Int> {
+  var positions = List.filled_by(assignments.size, at => at)
+  positions.retain(at => not histories[assignments[at].sensor].is_empty())
+  positions.sort_by_int(at => {
+    saved = all_layers - assignments[at].layers
+    if sending[assignments[at].sensor] == all_layers or saved == 0 { saved } else { saved + 2 }
+  })
+
+  positions
+}

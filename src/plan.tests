@@ -1,0 +1,53 @@
+import random
+import ./samples { history_of, wander, with_noise }
+
+const usual = Terms { block_size: 64, whole_senders: 1, packet_overhead: 16 }
+
+// Returns the assignments by sensor, for sensors that have been sending whole readings.
+fn planned_for(blocks: [List<i16>], terms: Terms = usual) -> List<Assignment> {
+  histories = blocks.map(block => history_of(block))
+  plan = Plan.new(histories, List.filled(blocks.size, LayerCount(16)), terms)
+  plan.assignments.sorted_by(planned => planned.sensor)
+}
+
+fn whole_senders_in(assignments: [Assignment]) -> List<u32> {
+  assignments.filter(planned => planned.layers == 16).map(planned => planned.sensor)
+}
+
+test "with nothing to go on, everyone sends whole readings" {
+  expect whole_senders_in(planned_for([[], [], []])) == [0, 1, 2]
+}
+
+test "a sensor's layers follow its noise" {
+  air = wander(1)
+  assignments = planned_for([air, air, with_noise(air, 2, 10), with_noise(air, 3, 80)])
+  expect assignments.map(planned => planned.layers) == [16, 1, 5, 8]
+}
+
+test "the few that send whole readings are the hardest to predict, and a dead one doesn't count" {
+  air = wander(1)
+  blocks = [air, air, with_noise(air, 2, 80), air, []]
+  assignments = planned_for(blocks, Terms { ..usual, whole_senders: 2 })
+  expect whole_senders_in(assignments) == [0, 2, 4]
+  expect assignments.all(planned => planned.neighbors.is_empty() == (planned.layers == 16))
+  expect whole_senders_in(planned_for(blocks, Terms { ..usual, whole_senders: 9 })).size == 5
+}
+
+test "a sensor that can't be predicted sends whole readings" {
+  var rng = random.new(1)
+  noise = List.filled_by(256, _ => i16.wrap(rng.next()))
+  expect whole_senders_in(planned_for([wander(1), wander(1), noise])) == [0, 2]
+}
+
+test "a rare miss gets a layer of its own only if asking is dear" {
+  var misses = List.filled(256, i16(3))
+  misses[100] = 4
+  expect cheapest_layers(misses, 16, Terms { ..usual, packet_overhead: 0 }) == 3
+  expect cheapest_layers(misses, 16, Terms { ..usual, packet_overhead: 30 }) == 4
+}
+
+test "an assignment isn't changed to save less than its notice costs" {
+  misses = List.filled(256, i16(3))
+  expect cheapest_layers(misses, 4, Terms { ..usual, packet_overhead: 40 }) == 4
+  expect cheapest_layers(misses, 5, Terms { ..usual, packet_overhead: 40 }) == 3
+}
