@@ -1,0 +1,130 @@
+import ./samples { wander }
+import ./sender { Sender }
+
+// A receiver and its sensors, which all read the same air with different calibrations.
+type Rig { receiver: Receiver, senders: List<Sender> }
+
+// Runs the first round, in which the receiver learns. Sensor 0 then sends whole readings, and the
+// others send one layer.
+fn Rig.new(sensors: u32, options: Options = Options {}) -> Rig {
+  var rig = Rig {
+    receiver: Receiver.new(sensors, 32, Options { ..options, whole_senders: 1 }),
+    senders: List.filled_by(sensors, i => Sender.new(u32(i))),
+  }
+
+  rig.send_all(rig.blocks())
+  for notice in rig.receiver.finish_round().notices { rig.deliver(notice) }
+  rig
+}
+
+fn Rig.blocks(self) -> List<List<i16>> {
+  air = wander(@receiver.round, 32)
+  List.filled_by(@senders.size, i => air.map(reading => reading + i16(100 * i)))
+}
+
+fn Rig.send(edit self, sensor: SensorId, block: [i16]) {
+  @receiver.receive(sensor, @senders[sensor].send(@receiver.round, block))
+}
+
+// The last is sent first, since the order of arrival shouldn't matter.
+fn Rig.send_all(edit self, blocks: [List<i16>]) {
+  for sensor, block in reverse blocks { @send(u32(sensor), block) }
+}
+
+fn Rig.deliver(edit self, message: Message) {
+  if @senders[message.sensor].receive(message.bytes) is some(frame) {
+    @receiver.receive(message.sensor, frame)
+  }
+}
+
+// Decodes once and answers the requests. It returns each one's sensor, start and end.
+fn Rig.exchange(edit self) -> List<(Int, Int, Int)> {
+  var asked = List<(Int, Int, Int)>()
+  for request in @receiver.decode() {
+    span = wire.read_request(request.bytes, @receiver.round)
+    asked.push((request.sensor, span.start, span.end))
+    @deliver(request)
+  }
+
+  asked
+}
+
+fn all_of(blocks: [List<i16>]) -> List<List<i16>?> { blocks.map(block => some(block)) }
+
+test "after one round of whole readings, one bit of each is enough" {
+  var rig = Rig.new(3)
+  expect rig.senders.map(each_one => Int(each_one.layers)) == [16, 1, 1]
+  blocks = rig.blocks()
+  rig.send_all(blocks)
+  expect rig.exchange().is_empty()
+  outcome = rig.receiver.finish_round()
+  expect outcome.readings == all_of(blocks) and outcome.notices.is_empty()
+}
+
+test "a failed check asks for one more layer, while the sensors that depend on it wait" {
+  var rig = Rig.new(3)
+  expect rig.receiver.plan.assignments.map(planned => planned.sensor) == [0, 2, 1]
+  var blocks = rig.blocks()
+  blocks[2][9] += 2
+  blocks[1][9] += 1
+  rig.send_all(blocks)
+  expect rig.exchange() == [(2, 1, 2)]
+  expect rig.exchange() == [(2, 2, 3)]
+  expect rig.exchange().is_empty()
+  expect rig.receiver.finish_round().readings == all_of(blocks)
+}
+
+test "a block whose check never passed is withheld, and its sensor starts over" {
+  var rig = Rig.new(2), blocks = rig.blocks()
+  blocks[1][9] += 2
+  rig.send_all(blocks)
+  outcome = rig.receiver.finish_round()
+  expect outcome.readings == [some(blocks[0]), none]
+  expect outcome.notices == [Message { sensor: 1, bytes: [16] }]
+}
+
+test "requesting every layer needs no neighbors" (block: [i16; 32]) {
+  var rig = Rig.new(2)
+  rig.send(1, block)
+  rig.deliver(rig.receiver.request_whole(1))
+  expect rig.receiver.finish_round().readings[1] is some(readings) and readings == block
+}
+
+test "a sensor that restarts is told its assignment again" {
+  var rig = Rig.new(3)
+  rig.senders[1] = Sender.new(1)
+  rig.send_all(rig.blocks())
+  expect rig.receiver.finish_round().notices == [Message { sensor: 1, bytes: [1] }]
+}
+
+test "a receiver that restarts asks for the rest of each block at once" {
+  var rig = Rig.new(2)
+  rig.receiver = Receiver.new(2, 32, Options { first_round: 1 })
+  blocks = rig.blocks()
+  rig.send_all(blocks)
+  expect rig.exchange() == [(1, 1, 16)]
+  expect rig.receiver.finish_round().readings == all_of(blocks)
+}
+
+test "the round after the last is 0" {
+  var rig = Rig.new(2, Options { first_round: 0xffff_ffff })
+  expect rig.receiver.round == 0
+  blocks = rig.blocks()
+  rig.send_all(blocks)
+  expect rig.receiver.finish_round().readings == all_of(blocks)
+}
+
+test "stray frames are refused" {
+  var rig = Rig.new(2)
+  late = rig.senders[1].send(0, rig.blocks()[1])
+  expect rig.receiver.receive(1, late) fails :wrong_round
+  expect rig.receiver.receive(2, late) fails :unknown_sensor
+  expect rig.send(1, [1, 2, 3]) fails :malformed
+}
+
+test "there may be one sensor, or none" {
+  var rig = Rig.new(each(u32(0), u32(1)))
+  blocks = rig.blocks()
+  rig.send_all(blocks)
+  expect rig.receiver.finish_round().readings == all_of(blocks)
+}
