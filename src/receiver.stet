@@ -6,6 +6,7 @@ import ./history { History }
 import ./inbox { Inbox }
 import ./layers { LayerCount, all_layers }
 import ./plan { BlockSize, Plan, Terms }
+import ./predictor { Predictor }
 import ./wire { Refusal, Round, SensorId, Span }
 
 pub data Options {
@@ -16,6 +17,14 @@ pub data Options {
   // The bytes that the radio adds to each message. The more there are, the more layers it's worth
   // sending unasked to save a request.
   packet_overhead: u16 = 16,
+
+  // How many requests in a row a sensor may leave without a useful answer. After that, it isn't
+  // asked again in this round.
+  tries: Size = 5,
+
+  // For how many calls of `decode` in a round a sensor waits for its neighbors to be decoded.
+  // Waiting saves bytes, and takes time.
+  patience: Size = 32,
   first_round: Round = 0,
 }
 
@@ -37,11 +46,17 @@ pub type Receiver {
   // The round that's being received, which each sender has to be given too.
   pub readonly round: Round,
   terms: Terms,
+  tries: Size,
+  patience: Size,
   plan: Plan,
+
+  // The calls of `decode` in this round.
+  passes: Size,
 
   // These have an item for each sensor.
   inboxes: List<Inbox>,
   histories: List<History>,
+  unanswered: List<Size>,
 
   // The layers that each sensor last opened a round with. A sensor that has missed its notice, or
   // has restarted, shows up here.
@@ -54,16 +69,20 @@ pub fn Receiver.new(
   block_size: BlockSize,
   options: Options = Options {},
 ) -> Receiver {
-  Options { whole_senders, packet_overhead, first_round } = options
+  Options { whole_senders, packet_overhead, tries, patience, first_round } = options
   terms = Terms { block_size, whole_senders, packet_overhead }
   histories = List.filled(sensors, History.new())
   sending = List.filled(sensors, LayerCount(all_layers))
   Receiver {
     round: first_round,
     terms,
+    tries,
+    patience,
     plan: Plan.new(histories, sending, terms),
+    passes: 0,
     inboxes: empty_inboxes(sensors, first_round, block_size),
     histories,
+    unanswered: List.filled(sensors, Size(0)),
     sending,
   }
 }
@@ -78,29 +97,70 @@ pub fn Receiver.receive(edit self, sensor: SensorId, message: [u8]) fails Refusa
   if sensor >= @inboxes.size { fail :unknown_sensor }
   frame = wire.read_frame(message, @round, @terms.block_size)
   is_first = @inboxes[sensor].checksum is none
+
+  // Once a block has been damaged, only its release counts, or a broken sensor could keep a round
+  // going forever.
+  is_useful = frame.span.end > @inboxes[sensor].held and not @inboxes[sensor].was_damaged
   @inboxes[sensor].store(frame)
   if is_first { @sending[sensor] = frame.span.end }
+  if is_useful { @unanswered[sensor] = 0 }
 }
 
-// Decodes what it can, and returns requests for more layers. Transmit them, pass the answers to
-// `receive`, and call this again, until it returns none.
+// Decodes what it can, and returns requests for more layers. Call it when the frames that you
+// expect have arrived or timed out, since it takes any others as lost. Transmit its requests, pass
+// the answers to `receive`, and call it again, until it has no more.
 pub fn Receiver.decode(edit self) -> List<Message> {
+  may_wait = @passes < @patience
+  @passes += 1
+  @decode_in_order(may_wait)
+}
+
+fn Receiver.decode_in_order(edit self, may_wait: Bool) -> List<Message> {
   var requests = List<Message>()
+
+  // The sensors that aren't decoded, but are worth waiting for.
+  var is_expected = List.filled(@inboxes.size, false)
   for at, planned in @plan.assignments {
     sensor = planned.sensor
     if is_decoded(@inboxes, sensor) { continue }
     if LayerCount.of(@inboxes[sensor].held) is some(held) {
-      chosen = @plan.predictors[at]
-      if not chosen.neighbors.all(neighbor => is_decoded(@inboxes, neighbor)) { continue }
-      guess = chosen.rebuild(@inboxes[sensor].remainders, held, @inboxes)
-      @inboxes[sensor].offer(guess)
+      waits = may_wait and planned.neighbors.any(neighbor => is_expected[neighbor])
+      if not waits {
+        attempt(sensor, held, @plan.predictors[at], @histories, edit @inboxes)
+      }
+
       if is_decoded(@inboxes, sensor) { continue }
+      is_expected[sensor] = @tries > 0 and @unanswered[sensor] == 0
+      if waits { continue }
     }
 
-    requests.push(@request(sensor, @inboxes[sensor].wanted(planned.layers)))
+    if @unanswered[sensor] < @tries {
+      @unanswered[sensor] += 1
+      requests.push(@request(sensor, @inboxes[sensor].wanted(planned.layers)))
+    }
   }
 
   requests
+}
+
+// Guesses a sensor's block from those of its neighbors that are decoded, and releases it if it's
+// right.
+fn attempt(
+  sensor: SensorId,
+  held: LayerCount,
+  planned: Predictor,
+  histories: [History],
+  edit inboxes: [Inbox],
+) {
+  decoded = planned.neighbors.filter(neighbor => is_decoded(inboxes, neighbor))
+  guess = if decoded == planned.neighbors {
+    planned.rebuild(inboxes[sensor].remainders, held, inboxes)
+  } else {
+    fit = predictor.fit(sensor, decoded, histories)
+    fit.predictor.rebuild(inboxes[sensor].remainders, held, inboxes)
+  }
+
+  inboxes[sensor].offer(guess)
 }
 
 fn is_decoded(inboxes: [Inbox], sensor: SensorId) -> Bool { inboxes[sensor].released is not none }
@@ -117,7 +177,8 @@ fn Receiver.request(self, sensor: SensorId, span: Span) -> Message {
 
 // Ends the round, learns from its readings, and starts the next.
 pub fn Receiver.finish_round(edit self) -> Outcome {
-  _ = @decode()
+  // Nothing more will arrive, so nobody waits.
+  _ = @decode_in_order(may_wait: false)
   readings = @inboxes.map(finished => finished.released)
   for sensor, block in readings {
     // A history with a gap wouldn't line up with its neighbors'.
@@ -132,6 +193,8 @@ pub fn Receiver.finish_round(edit self) -> Outcome {
   outcome = Outcome { readings, assignments: @plan.assignments, notices: @notices() }
   @round = @round +% 1
   @inboxes = empty_inboxes(@inboxes.size, @round, @terms.block_size)
+  @unanswered.fill(0)
+  @passes = 0
   outcome
 }
 

@@ -1,3 +1,4 @@
+import random
 import ./samples { wander }
 import ./sender { Sender }
 
@@ -127,4 +128,100 @@ test "there may be one sensor, or none" {
   blocks = rig.blocks()
   rig.send_all(blocks)
   expect rig.receiver.finish_round().readings == all_of(blocks)
+}
+
+// Exchanges until the receiver has no more requests, and returns how many it made of one sensor.
+fn Rig.settle(edit self, counted: Int) -> Int {
+  var count = 0
+  loop {
+    asked = @exchange()
+    if asked.is_empty() { return count }
+    count += asked.count(request => request.0 == counted)
+  }
+}
+
+test "a dead sensor is asked five times, and costs nobody else's readings" {
+  dead = each(0..4)
+  var rig = Rig.new(4)
+  blocks = rig.blocks()
+  for sensor, block in blocks {
+    if sensor != dead { rig.send(u32(sensor), block) }
+  }
+
+  var asked = 0
+  loop {
+    requests = rig.receiver.decode()
+    if requests.is_empty() { break }
+    for request in requests {
+      if request.sensor == dead { asked += 1 } else { rig.deliver(request) }
+    }
+  }
+
+  var expected = all_of(blocks)
+  expected[dead] = none
+  outcome = rig.receiver.finish_round()
+  expect asked == 5 and outcome.readings == expected
+  expect outcome.assignments.all(planned => not planned.neighbors.has(u32(dead)))
+  expect outcome.notices.all(notice => notice.sensor != dead)
+}
+
+test "a lost frame is asked for again, while its other neighbors stand in for it" {
+  var rig = Rig.new(3)
+  blocks = rig.blocks()
+  rig.send(0, blocks[0])
+  rig.send(1, blocks[1])
+  _ = rig.senders[2].send(1, blocks[2])
+  expect rig.exchange() == [(2, 0, 1)]
+  expect is_decoded(rig.receiver.inboxes, 1)
+  expect rig.receiver.finish_round().readings == all_of(blocks)
+}
+
+test "nobody waits for a neighbor that has stopped answering" {
+  var rig = Rig.new(3), blocks = rig.blocks()
+  blocks[2][9] += 2
+  rig.send_all(blocks)
+  _ = rig.receiver.decode()
+  expect not is_decoded(rig.receiver.inboxes, 1)
+
+  // A second copy of its first frame isn't an answer.
+  rig.send(2, blocks[2])
+  _ = rig.receiver.decode()
+  expect is_decoded(rig.receiver.inboxes, 1)
+}
+
+test "a round that's cut short still decodes the sensors that were waiting" {
+  var rig = Rig.new(3), blocks = rig.blocks()
+  blocks[2][9] += 2
+  rig.send_all(blocks)
+  expect rig.receiver.finish_round().readings == [some(blocks[0]), some(blocks[1]), none]
+}
+
+test "a sensor whose checksum is always wrong can't keep a round going" {
+  var rig = Rig.new(3)
+  rig.senders[2] = Sender.new(99)
+  _ = rig.senders[2].receive([1])
+  blocks = rig.blocks()
+  rig.send_all(blocks)
+  expect rig.settle(counted: 2) == 15 + 5
+  expect rig.receiver.finish_round().readings == [some(blocks[0]), some(blocks[1]), none]
+}
+
+test "patience limits how long a round takes when every prediction fails" {
+  patience = each(0, 5)
+  var rig = Rig.new(6, Options { patience }), rng = random.new(1)
+  blocks = List.filled_by(6, _ => List.filled_by(32, _ => i16.wrap(rng.next())))
+  rig.send_all(blocks)
+  var exchanges = 0
+  while not rig.exchange().is_empty() { exchanges += 1 }
+  expect exchanges == patience + 15
+  expect rig.receiver.finish_round().readings == all_of(blocks)
+}
+
+test "each round starts with its tries and its patience" {
+  var rig = Rig.new(3, Options { tries: 1, patience: 1 })
+  expect rig.receiver.decode().size == 3
+  expect rig.receiver.decode().is_empty()
+  _ = rig.receiver.finish_round()
+  expect rig.receiver.passes == 0
+  expect rig.receiver.decode().size == 3
 }
