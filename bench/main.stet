@@ -1,0 +1,51 @@
+// Times both ends of the codec on the demo's greenhouse, and counts its radio bytes.
+
+import remainders { BlockSize, Options }
+import ../demo/greenhouse { Greenhouse }
+import ../demo/network { Network }
+
+// What a sensor could do alone: its first reading, a width, and each change in that many bits.
+fn delta_coded_size(block: [i16]) -> Int {
+  var width = 0
+  for i in 1..block.size {
+    change = Int(block[i]) - block[i - 1]
+    width = max(width, u64(if change < 0 { -2 * change - 1 } else { 2 * change }).bit_width())
+  }
+
+  3 + ((block.size - 1) * width).ceil_div(8)
+}
+
+fn measure(sensors: u32, block_size: BlockSize, rounds: Int) {
+  var house = Greenhouse.new(sensors, seed: 1), radio = Network.new(sensors, block_size, loss: 0.0)
+  var elapsed = 0s, bytes = 0, delta_bytes = 0, exchanges = 0
+  for _ in 0..rounds {
+    blocks = house.next_blocks(block_size)
+    start = Clock.monotonic()
+    outcome = radio.run_round(blocks)
+    elapsed += Clock.monotonic() - start
+
+    if outcome.readings != blocks.map(block => some(block)) { panic("a block came out wrong") }
+    bytes += radio.traffic.bytes_up + radio.traffic.bytes_down
+    delta_bytes += blocks.sum(block => delta_coded_size(block))
+    exchanges += radio.traffic.exchanges
+  }
+
+  block_count = F64(rounds * sensors)
+  overhead = Int(Options {}.packet_overhead)
+  Console.print("a round takes {elapsed / rounds}, and {exchanges / rounds} exchanges")
+  Console.print("radio bytes for a block, with {overhead} added to each message:")
+  Console.print("  raw          {2 * block_size + overhead}")
+  Console.print("  delta-coded  {(F64(delta_bytes) / block_count + F64(overhead)).to_fixed(1)}")
+  Console.print("  remainders   {(F64(bytes) / block_count).to_fixed(1)}")
+}
+
+fn main() -> u8 {
+  numbers = Env.args().map(arg => u32.of(try arg.to_int()))
+  if numbers is [some(sensors), some(block_size), some(rounds)] and not numbers.has(some(0)) {
+    measure(sensors, block_size, rounds)
+    return 0
+  }
+
+  Log.line("usage: bench SENSORS BLOCK_SIZE ROUNDS, each at least 1")
+  2
+}
