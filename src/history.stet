@@ -6,7 +6,7 @@
 import math
 
 // How many of a sensor's latest readings are remembered.
-pub const memory = 256
+pub const memory = 512
 
 // At each reading, a running average moves 1 / 2^tracking_shift of the way toward it.
 pub const tracking_shift = 2

@@ -31,9 +31,9 @@ test "likeness falls with noise, and is lowest for a stranger or a stuck sensor"
 test "only the latest readings are kept, however they arrive" {
   air = wander(1, 700)
   var history = History.new()
-  for block in air.chunks(each(1, 64, 300)) { history.record(block) }
-  expect history == history_of(air[700 - 256..])
-  expect history.readings == air[700 - 256..]
+  for block in air.chunks(each(1, 64, 600)) { history.record(block) }
+  expect history == history_of(air[700 - memory..])
+  expect history.readings == air[700 - memory..]
 }
 
 test "a product is within 0.1% of the plain one, for any readings" (pairs: List<(i16, i16)>) {
@@ -45,6 +45,6 @@ test "a product is within 0.1% of the plain one, for any readings" (pairs: List<
 }
 
 test "the wildest swings don't overflow" {
-  wild = List.filled_by(256, i => if i % 2 == 0 { i16(32_767) } else { i16(-32_768) })
+  wild = List.filled_by(memory, i => if i % 2 == 0 { i16(32_767) } else { i16(-32_768) })
   expect 0.99 < correlation(wild, wild) <= 1.0
 }

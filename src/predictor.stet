@@ -10,7 +10,7 @@ import ./inbox { Inbox }
 import ./layers { LayerCount }
 import ./wire { SensorId }
 
-pub const max_neighbors = 4
+pub const max_neighbors = 8
 
 const fraction_bits = 16
 
