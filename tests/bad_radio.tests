@@ -1,0 +1,163 @@
+// The package as a user sees it, on a radio that does its worst.
+import random
+import remainders { Message, Options, Receiver, Sender }
+
+const sensors = 5
+
+type SmallBlock = Int where 1 <= it <= 40
+
+// What happens to one message.
+type Fate = arrives | lost | doubled | delayed | flipped(u16) | misdirected | replaced(List<u8>)
+
+// What one round's readings are like.
+type Weather = calm | spiky | extreme | chaotic
+
+data Packet { is_frame: Bool, sensor: u32, bytes: List<u8> }
+
+type World {
+  receiver: Receiver,
+  senders: List<Sender>,
+  rng: random.Rng,
+
+  // Half of all messages meet one of these.
+  fates: List<Fate>,
+  in_flight: List<Packet> = [],
+  delayed: List<Packet> = [],
+}
+
+fn World.new(seed: Int, block_size: SmallBlock, fates: [Fate]) -> World {
+  World {
+    receiver: Receiver.new(sensors, block_size, Options { whole_senders: 1 }),
+    senders: List.filled_by(sensors, sensor => Sender.new(u32(sensor))),
+    rng: random.new(seed),
+    fates,
+  }
+}
+
+fn blocks_in(weather: Weather, size: SmallBlock, edit rng: random.Rng) -> List<List<i16>> {
+  air = List.filled_by(size, _ => rng.between(-100, 100))
+  List.filled_by(sensors, sensor => air.map(level => {
+    noise = rng.between(-2, 2)
+    match weather {
+      :calm => i16(level + 10 * sensor + noise)
+      :spiky => i16(level + 10 * sensor + if rng.chance(0.1) { 100 * noise } else { noise })
+      :extreme => if level + noise < 0 { i16(-32_768) } else { i16(32_767) }
+      :chaotic => i16.wrap(rng.next())
+    }
+  }))
+}
+
+fn World.transmit(edit self, take packet: Packet) {
+  fate = if @rng.chance(0.5) { @rng.choice(@fates) else Fate.arrives } else { Fate.arrives }
+  match fate {
+    :arrives => {}
+    :lost => return
+    :doubled => @in_flight.push(packet)
+    :delayed => {
+      @delayed.push(packet)
+      return
+    }
+    :flipped(bit) => packet.bytes[Int(bit) / 8 % packet.bytes.size] ^= u8(1) << (Int(bit) % 8)
+    :misdirected => packet.sensor = (packet.sensor + 1) % sensors
+    :replaced(bytes) => packet.bytes = bytes
+  }
+
+  @in_flight.push(packet)
+}
+
+fn World.transmit_down(edit self, messages: [Message]) {
+  for message in messages {
+    @transmit(Packet { is_frame: false, sensor: message.sensor, bytes: message.bytes })
+  }
+}
+
+// Delivers what's in flight, and the answers to it, in a random order.
+fn World.deliver(edit self) {
+  if @rng.chance(0.3) { @in_flight.append(replace(edit @delayed, [])) }
+  while not @in_flight.is_empty() {
+    packet = @in_flight.swap_remove(@rng.below(@in_flight.size))
+    @hand_over(packet) catch _ { expect not @fates.is_empty() }
+  }
+}
+
+fn World.hand_over(edit self, packet: Packet) {
+  if packet.is_frame {
+    @receiver.receive(packet.sensor, packet.bytes)
+  } else if @senders[packet.sensor].receive(packet.bytes) is some(bytes) {
+    @transmit(Packet { is_frame: true, sensor: packet.sensor, bytes })
+  }
+}
+
+// Sends a round's blocks, and exchanges messages until the receiver has no more requests.
+fn World.exchange(edit self, blocks: [List<i16>]) {
+  for sensor, block in blocks {
+    bytes = @senders[sensor].send(@receiver.round, block)
+    @transmit(Packet { is_frame: true, sensor: u32(sensor), bytes })
+  }
+
+  loop {
+    @deliver()
+    requests = @receiver.decode()
+    if requests.is_empty() { return }
+    @transmit_down(requests)
+  }
+}
+
+// Ends a round, checks the next one's assignments, and returns the readings.
+fn World.finish(edit self) -> List<List<i16>?> {
+  outcome = @receiver.finish_round()
+  var earlier = List<u32>()
+  for planned in outcome.assignments {
+    expect planned.neighbors.all(neighbor => earlier.has(neighbor))
+    expect planned.neighbors.is_empty() == (planned.layers == 16)
+    earlier.push(planned.sensor)
+  }
+
+  expect earlier.sorted() == [0, 1, 2, 3, 4]
+  @transmit_down(outcome.notices)
+  @deliver()
+  outcome.readings
+}
+
+test "a sound radio delivers every block" (seed: Int, size: SmallBlock, rounds: [Weather; 4]) {
+  var world = World.new(seed, size, [])
+  for weather in rounds {
+    blocks = blocks_in(weather, size, edit world.rng)
+    world.exchange(blocks)
+    expect world.finish() == blocks.map(block => some(block))
+  }
+}
+
+test "a bad radio never gives a wrong block" (
+  seed: Int,
+  size: SmallBlock,
+  rounds: [Weather; 4],
+  fates: [Fate; 3],
+) {
+  var world = World.new(seed, size, fates)
+  for weather in rounds {
+    blocks = blocks_in(weather, size, edit world.rng)
+    world.exchange(blocks)
+    for sensor, block in world.finish() { expect block is none or block == blocks[sensor] }
+  }
+}
+
+test "whatever came before, requesting every layer gives the exact readings" (
+  seed: Int,
+  size: SmallBlock,
+  rounds: [Weather; 4],
+  fates: [Fate; 3],
+) {
+  var world = World.new(seed, size, fates)
+  for weather in rounds {
+    blocks = blocks_in(weather, size, edit world.rng)
+    world.exchange(blocks)
+    for sensor in 0..sensors {
+      request = world.receiver.request_whole(u32(sensor))
+      frame = world.senders[sensor].receive(request.bytes) else panic("a request has an answer")
+      world.receiver.receive(u32(sensor), frame)
+    }
+
+    expect world.finish() == blocks.map(block => some(block))
+  }
+}
