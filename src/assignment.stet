@@ -22,3 +22,18 @@ pub spec fn is_in_dependency_order(assignments: [Assignment]) -> Bool {
       }
   }
 }
+
+// Going from a sensor to one of its neighbors, and on from there, never leads back to it. The path
+// is a list of positions.
+pub proof fn there_is_no_loop(assignments: [Assignment], path: [Size]) {
+  require is_in_dependency_order(assignments)
+  require path.size >= 2, every at in path { at < assignments.size }
+  require every step in 1..path.size {
+    assignments[path[step - 1]].neighbors.has(assignments[path[step]].sensor)
+  }
+
+  claim path[path.size - 1] < path[0]
+  claim assignments[path[path.size - 1]].sensor != assignments[path[0]].sensor
+
+  if path.size > 2 { there_is_no_loop(assignments, path[..path.size - 1]) }
+}

@@ -17,13 +17,27 @@ data Waiting { sensor: SensorId, shortlist: List<Candidate> = [] }
 // Returns an assignment for each sensor, with its layers still to be chosen. A sensor with no
 // history has no neighbors, and is nobody's neighbor.
 pub fn choose(histories: [History]) -> List<Assignment> {
-  tested claim result.size == histories.size
-  tested claim is_in_dependency_order(result)
+  claim result.size == histories.size
+  claim every planned in result { planned.sensor < histories.size }
+  claim is_in_dependency_order(result)
 
   var order = List<Assignment>()
   var waiting = List.filled_by(histories.size, i => Waiting { sensor: u32(i) })
   var next = 0
   while not waiting.is_empty() {
+    invariant order.size + waiting.size == histories.size
+    invariant every planned in order { planned.sensor < histories.size }
+    invariant is_in_dependency_order(order)
+    invariant every i, later in waiting {
+      later.sensor < histories.size
+        and not has_sensor(order, later.sensor)
+        and every j in 0..i { waiting[j].sensor != later.sensor }
+    }
+
+    invariant every later in waiting {
+      every listed in later.shortlist { has_sensor(order, listed.sensor) }
+    }
+
     Waiting { sensor, shortlist } = waiting.swap_remove(next)
     order.push(Assignment { sensor, neighbors: shortlist.map(candidate => candidate.sensor) })
     next = if histories[sensor].is_empty() { 0 } else { offer(sensor, edit waiting, histories) }
@@ -35,8 +49,12 @@ pub fn choose(histories: [History]) -> List<Assignment> {
 // Offers a sensor as a neighbor to all that are waiting, and returns the position of the one that
 // now has the best neighbor.
 simd fn offer(sensor: SensorId, edit waiting: [Waiting], histories: [History]) -> Int {
+  claim every i, after in waiting { gained_only(sensor, (old waiting)[i], after) }
+
   var next = 0, best = -1
   for at in 0..waiting.size {
+    invariant every i, after in waiting { gained_only(sensor, (old waiting)[i], after) }
+
     other = histories[waiting[at].sensor]
     if other.is_empty() { continue }
     consider(
@@ -51,6 +69,8 @@ simd fn offer(sensor: SensorId, edit waiting: [Waiting], histories: [History]) -
 }
 
 inline fn consider(candidate: Candidate, edit shortlist: List<Candidate>) {
+  claim every listed in shortlist { listed == candidate or (old shortlist).has(listed) }
+
   if shortlist.size == max_neighbors {
     if candidate.likeness <= shortlist[max_neighbors - 1].likeness { return }
     _ = shortlist.pop()
@@ -58,4 +78,13 @@ inline fn consider(candidate: Candidate, edit shortlist: List<Candidate>) {
 
   place = shortlist.find_where(listed => listed.likeness < candidate.likeness) else shortlist.size
   shortlist.insert(place, candidate)
+}
+
+spec fn has_sensor(order: [Assignment], sensor: SensorId) -> Bool {
+  any planned in order { planned.sensor == sensor }
+}
+
+spec fn gained_only(sensor: SensorId, before: Waiting, after: Waiting) -> Bool {
+  after.sensor == before.sensor
+    and every listed in after.shortlist { listed.sensor == sensor or before.shortlist.has(listed) }
 }

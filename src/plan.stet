@@ -1,6 +1,6 @@
 // Plans a round: who sends whole readings, and how many layers the others send.
 
-import ./assignment { Assignment }
+import ./assignment { Assignment, is_in_dependency_order }
 import ./history { History }
 import ./layers { LayerCount, all_layers }
 import ./neighbors
@@ -17,6 +17,7 @@ pub type Plan {
   pub readonly assignments: List<Assignment>,
   pub readonly predictors: List<Predictor>,
 }
+  claim is_in_dependency_order(@assignments)
 
 // `sending` has the number of layers that each sensor sends now.
 pub fn Plan.new(histories: [History], sending: [LayerCount], terms: Terms) -> Plan {

@@ -1,7 +1,7 @@
 // The receiver's side. A round has three parts: `receive` each frame, `decode` and transmit its
 // requests until it has none, and then `finish_round`.
 
-import ./assignment { Assignment }
+import ./assignment { Assignment, is_in_dependency_order }
 import ./history { History }
 import ./inbox { Inbox }
 import ./layers { LayerCount, all_layers }
@@ -177,6 +177,8 @@ fn Receiver.request(self, sensor: SensorId, span: Span) -> Message {
 
 // Ends the round, learns from its readings, and starts the next.
 pub fn Receiver.finish_round(edit self) -> Outcome {
+  claim is_in_dependency_order(result.assignments)
+
   // Nothing more will arrive, so nobody waits.
   _ = @decode_in_order(may_wait: false)
   readings = @inboxes.map(finished => finished.released)
