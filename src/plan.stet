@@ -21,6 +21,9 @@ pub type Plan {
 
 // `sending` has the number of layers that each sensor sends now.
 pub fn Plan.new(histories: [History], sending: [LayerCount], terms: Terms) -> Plan {
+  claim result.assignments.size == histories.size
+  claim every planned in result.assignments { planned.sensor < histories.size }
+
   var assignments = neighbors.choose(histories), predictors = List<Predictor>()
   for edit planned in assignments {
     fit = predictor.fit(planned.sensor, planned.neighbors, histories)

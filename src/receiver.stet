@@ -62,6 +62,11 @@ pub type Receiver {
   // has restarted, shows up here.
   sending: List<LayerCount>,
 }
+  claim @histories.size == @inboxes.size
+  claim @unanswered.size == @inboxes.size and @sending.size == @inboxes.size
+  claim every sensor, own in @inboxes {
+    own.sensor == sensor and own.round == @round and own.remainders.size == @terms.block_size
+  }
 
 // Makes a receiver for sensors that each send `block_size` readings in a round.
 pub fn Receiver.new(
@@ -94,6 +99,9 @@ fn empty_inboxes(sensors: Size, round: Round, block_size: Size) -> List<Inbox> {
 // Stores a frame from a sensor. Frames may come in any order, and more than once. One that's
 // refused changes nothing, so it's safe to carry on.
 pub fn Receiver.receive(edit self, sensor: SensorId, message: [u8]) fails Refusal {
+  claim never panics
+  claim if fails { identical(self, old self) }
+
   if sensor >= @inboxes.size { fail :unknown_sensor }
   frame = wire.read_frame(message, @round, @terms.block_size)
   is_first = @inboxes[sensor].checksum is none
@@ -177,7 +185,18 @@ fn Receiver.request(self, sensor: SensorId, span: Span) -> Message {
 
 // Ends the round, learns from its readings, and starts the next.
 pub fn Receiver.finish_round(edit self) -> Outcome {
+  // A block is released only if it has the checksum that came from its sensor in this round.
+  claim result.readings.size == @inboxes.size
+  claim every sensor, block in result.readings {
+    if block is some(released) {
+      (old @inboxes)[sensor].checksum == wire.checksum(u32(sensor), old @round, released)
+    }
+  }
+
+  // Each sensor gets one assignment, after those of its neighbors.
   claim is_in_dependency_order(result.assignments)
+  claim result.assignments.size == @inboxes.size
+  claim every planned in result.assignments { planned.sensor < @inboxes.size }
 
   // Nothing more will arrive, so nobody waits.
   _ = @decode_in_order(may_wait: false)
