@@ -17,21 +17,32 @@ pub fn layer_size(block_size: Size) -> Size { (block_size + 7) / 8 }
 // Writes one layer of the readings. The last byte is padded with zeros.
 pub simd fn pack(readings: [i16], layer: Layer, edit packed: [u8]) {
   require packed.size == layer_size(readings.size)
+  claim is_layer_of(packed, readings, layer)
 
   bit = u16(1) << layer
   groups = readings.size / lanes
   for group in 0..groups {
+    invariant every i in 0..group * lanes {
+      packed_bit(packed, i) == bit_of(u16.wrap(readings[i]), layer)
+    }
+
     row = readings[group * lanes..(group + 1) * lanes]
     var word = u16(0)
     for k in 0..lanes {
       word |= if u16.wrap(row[k]) & bit != 0 { u16(1) << k } else { 0 }
     }
 
+    prove every k in 0..lanes { bit_of(word, k) == bit_of(u16.wrap(row[k]), layer) }
     packed.store_le16(group * 2, word)
+    prove every k in 0..lanes { packed_bit(packed, group * lanes + k) == bit_of(word, k) }
   }
 
   packed[groups * 2..].fill(0)
   for i in groups * lanes..readings.size {
+    invariant every j in 0..readings.size {
+      packed_bit(packed, j) == (j < i and bit_of(u16.wrap(readings[j]), layer))
+    }
+
     if u16.wrap(readings[i]) & bit != 0 { packed[i / 8] |= u8(1) << (i % 8) }
   }
 }
@@ -39,16 +50,37 @@ pub simd fn pack(readings: [i16], layer: Layer, edit packed: [u8]) {
 // Replaces one bit of each remainder with what a layer says.
 pub simd fn unpack(packed: [u8], layer: Layer, edit remainders: [u16]) {
   require packed.size == layer_size(remainders.size)
+  claim every i, remainder in remainders {
+    remainder == with_bit((old remainders)[i], u16(1) << layer, packed_bit(packed, i))
+  }
 
   bit = u16(1) << layer
   groups = remainders.size / lanes
   for group in 0..groups {
+    invariant every j, remainder in remainders {
+      remainder
+        == if j < group * lanes {
+          with_bit((old remainders)[j], bit, packed_bit(packed, j))
+        } else {
+          (old remainders)[j]
+        }
+    }
+
     edit row = remainders[group * lanes..(group + 1) * lanes]
     word = packed.load_le16(group * 2)
     for k in 0..lanes { row[k] = with_bit(row[k], bit, word & (u16(1) << k) != 0) }
   }
 
   for i in groups * lanes..remainders.size {
+    invariant every j, remainder in remainders {
+      remainder
+        == if j < i {
+          with_bit((old remainders)[j], bit, packed_bit(packed, j))
+        } else {
+          (old remainders)[j]
+        }
+    }
+
     remainders[i] = with_bit(remainders[i], bit, (packed[i / 8] >> (i % 8)) & 1 != 0)
   }
 }
@@ -81,4 +113,14 @@ pub simd fn layers_needed(misses: [i16]) -> LayerCount {
   var magnitudes = u16(0)
   for miss in misses { magnitudes |= u16.wrap(miss ^ (miss >> 15)) }
   u64(magnitudes).bit_width() + 1
+}
+
+pub spec fn bit_of(word: u16, n: Layer) -> Bool { (word >> n) & 1 != 0 }
+
+pub spec fn packed_bit(packed: [u8], i: Int) -> Bool {
+  0 <= i < 8 * packed.size and (packed[i / 8] >> (i % 8)) & 1 != 0
+}
+
+pub spec fn is_layer_of(packed: [u8], readings: [i16], layer: Layer) -> Bool {
+  every i, reading in readings { packed_bit(packed, i) == bit_of(u16.wrap(reading), layer) }
 }
