@@ -33,6 +33,9 @@ pub fn Inbox.store(edit self, frame: Frame) fails Refusal {
   claim if fails { identical(self, old self) }
   claim @checksum == old @checksum or @checksum == frame.checksum
   claim if old @released is not none { @released is not none }
+  claim every block: [i16] {
+    if (old self).is_all_of(frame, block) { @released is some(kept) and kept == block }
+  }
 
   if frame.span.start > @held { fail :skips_layers }
   frame.unpack(edit @remainders)
@@ -43,6 +46,12 @@ pub fn Inbox.store(edit self, frame: Frame) fails Refusal {
 
   // The whole readings replace even a guess that passed, since that may have been luck.
   whole = @remainders.map(remainder => i16.wrap(remainder))
+  prove every block: [i16] {
+    if (old self).is_all_of(frame, block) { whole == block }
+  } by {
+    wire.layers_settle_readings(frame.packed, @remainders, block)
+  }
+
   if sent == wire.checksum(@sensor, @round, whole) {
     @checksum = sent
     @released = whole
@@ -71,4 +80,12 @@ pub fn Inbox.wanted(self, assigned: LayerCount) -> Span {
   require @held < all_layers
 
   Span { start: @held, end: if @was_damaged { all_layers } else { max(assigned, @held + 1) } }
+}
+
+// Whether a frame has every layer of a block that belongs in this inbox, and its checksum.
+pub spec fn Inbox.is_all_of(self, frame: Frame, block: [i16]) -> Bool {
+  block.size == @remainders.size
+    and frame.span.is_whole()
+    and frame.checksum == wire.checksum(@sensor, @round, block)
+    and wire.are_layers_of(frame.packed, block, 0, all_layers)
 }

@@ -124,3 +124,9 @@ pub spec fn packed_bit(packed: [u8], i: Int) -> Bool {
 pub spec fn is_layer_of(packed: [u8], readings: [i16], layer: Layer) -> Bool {
   every i, reading in readings { packed_bit(packed, i) == bit_of(u16.wrap(reading), layer) }
 }
+
+pub proof fn same_bits_are_equal(a: u16, b: u16) {
+  require every n in 0..16 { bit_of(a, n) == bit_of(b, n) }
+
+  claim a == b by bits
+}

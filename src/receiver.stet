@@ -92,6 +92,10 @@ pub fn Receiver.new(
   }
 }
 
+pub fn Receiver.sensor_count(self) -> Size { @inboxes.size }
+
+pub fn Receiver.block_size(self) -> BlockSize { @terms.block_size }
+
 fn empty_inboxes(sensors: Size, round: Round, block_size: Size) -> List<Inbox> {
   List.filled_by(sensors, sensor => Inbox.new(u32(sensor), round, block_size))
 }
@@ -124,11 +128,15 @@ pub fn Receiver.decode(edit self) -> List<Message> {
 }
 
 fn Receiver.decode_in_order(edit self, may_wait: Bool) -> List<Message> {
+  claim keeps_what_passed(old @inboxes, @inboxes)
+
   var requests = List<Message>()
 
   // The sensors that aren't decoded, but are worth waiting for.
   var is_expected = List.filled(@inboxes.size, false)
   for at, planned in @plan.assignments {
+    invariant keeps_what_passed(old @inboxes, @inboxes)
+
     sensor = planned.sensor
     if is_decoded(@inboxes, sensor) { continue }
     if LayerCount.of(@inboxes[sensor].held) is some(held) {
@@ -193,6 +201,11 @@ pub fn Receiver.finish_round(edit self) -> Outcome {
     }
   }
 
+  // No block that has passed is lost or changed.
+  claim every sensor, own in old @inboxes {
+    own.released is none or result.readings[sensor] == own.released
+  }
+
   // Each sensor gets one assignment, after those of its neighbors.
   claim is_in_dependency_order(result.assignments)
   claim result.assignments.size == @inboxes.size
@@ -226,4 +239,12 @@ fn Receiver.notices(self) -> List<Message> {
     if @inboxes[sensor].checksum is none or @sending[sensor] == planned.layers { return none }
     some(Message { sensor, bytes: wire.write_notice(planned.layers) })
   })
+}
+
+// Decoding changes no checksum, and no block that was already released.
+spec fn keeps_what_passed(before: [Inbox], after: [Inbox]) -> Bool {
+  after.size == before.size and every sensor, own in before {
+    after[sensor].checksum == own.checksum
+      and (own.released is none or identical(after[sensor].released, own.released))
+  }
 }

@@ -17,7 +17,7 @@
 // Every number is little-endian.
 
 import crc
-import ./layers { Layer, LayerCount, all_layers, layer_size }
+import ./layers { Layer, LayerCount, all_layers, bit_of, layer_size, packed_bit }
 
 pub const notice_size = 1
 pub const request_size = 2
@@ -79,11 +79,26 @@ pub fn read_request(message: [u8], round: Round) -> Span fails Refusal {
 }
 
 pub fn write_frame(sensor: SensorId, round: Round, readings: [i16], span: Span) -> List<u8> {
+  claim read_frame(result, round, readings.size).span == span
+  claim read_frame(result, round, readings.size).checksum
+    == if span.start == 0 { some(checksum(sensor, round, readings)) } else { none }
+  claim are_layers_of(
+    read_frame(result, round, readings.size).packed,
+    readings,
+    span.start,
+    span.end,
+  )
+
   size = layer_size(readings.size)
   var frame = write_request(round, span)
   frame.reserve(checksum_size + (span.end - span.start) * size)
   if span.start == 0 { frame.put_le32(checksum(sensor, round, readings)) }
+  spec header = frame
   for layer in span.start..span.end {
+    invariant frame.size == header.size + (layer - span.start) * size
+    invariant frame[..header.size] == header
+    invariant are_layers_of(frame[header.size..], readings, span.start, layer)
+
     at = frame.size
     frame.grow_by(size, 0)
     layers.pack(readings, layer, edit frame[at..])
@@ -107,10 +122,44 @@ pub fn read_frame(message: [u8], round: Round, block_size: Size) -> Frame fails 
 // Writes the frame's layers into a block's remainders.
 pub fn Frame.unpack(self, edit remainders: [u16]) {
   require @packed.size == (@span.end - @span.start) * layer_size(remainders.size)
+  claim have_layers(remainders, @packed, @span.start, @span.end)
 
   size = layer_size(remainders.size)
   for layer in @span.start..@span.end {
+    invariant have_layers(remainders, @packed, @span.start, layer)
+
     at = (layer - @span.start) * size
     layers.unpack(@packed[at..at + size], layer, edit remainders)
+  }
+}
+
+// Whether the packed bytes are these layers of the readings.
+pub spec fn are_layers_of(packed: [u8], readings: [i16], start: Layer, end: Int) -> Bool {
+  every layer in start..min(end, all_layers) {
+    every i, reading in readings {
+      bit_of(u16.wrap(reading), layer)
+        == packed_bit(packed, 8 * ((layer - start) * ((readings.size + 7) / 8)) + i)
+    }
+  }
+}
+
+// Whether the remainders have the bits that the packed layers give.
+pub spec fn have_layers(remainders: [u16], packed: [u8], start: Layer, end: Int) -> Bool {
+  every layer in start..min(end, all_layers) {
+    every i, remainder in remainders {
+      bit_of(remainder, layer)
+        == packed_bit(packed, 8 * ((layer - start) * ((remainders.size + 7) / 8)) + i)
+    }
+  }
+}
+
+// Between them, all the layers leave no doubt about the readings.
+pub proof fn layers_settle_readings(packed: [u8], remainders: [u16], readings: [i16]) {
+  require remainders.size == readings.size
+  require have_layers(remainders, packed, 0, all_layers),
+    are_layers_of(packed, readings, 0, all_layers)
+
+  claim every i, remainder in remainders { i16.wrap(remainder) == readings[i] } by {
+    layers.same_bits_are_equal(remainder, u16.wrap(readings[i]))
   }
 }
