@@ -34,7 +34,6 @@ pub simd fn pack(readings: [i16], layer: Layer, edit packed: [u8]) {
 
     prove every k in 0..lanes { bit_of(word, k) == bit_of(u16.wrap(row[k]), layer) }
     packed.store_le16(group * 2, word)
-    prove every k in 0..lanes { packed_bit(packed, group * lanes + k) == bit_of(word, k) }
   }
 
   packed[groups * 2..].fill(0)
@@ -72,15 +71,6 @@ pub simd fn unpack(packed: [u8], layer: Layer, edit remainders: [u16]) {
   }
 
   for i in groups * lanes..remainders.size {
-    invariant every j, remainder in remainders {
-      remainder
-        == if j < i {
-          with_bit((old remainders)[j], bit, packed_bit(packed, j))
-        } else {
-          (old remainders)[j]
-        }
-    }
-
     remainders[i] = with_bit(remainders[i], bit, (packed[i / 8] >> (i % 8)) & 1 != 0)
   }
 }

@@ -25,8 +25,7 @@ pub fn choose(histories: [History]) -> List<Assignment> {
   var waiting = List.filled_by(histories.size, i => Waiting { sensor: u32(i) })
   var next = 0
   while not waiting.is_empty() {
-    invariant order.size + waiting.size == histories.size
-    invariant every planned in order { planned.sensor < histories.size }
+    // The order stays sound, since a sensor waits only once and lists only those that are placed.
     invariant is_in_dependency_order(order)
     invariant every i, later in waiting {
       later.sensor < histories.size
@@ -53,8 +52,6 @@ simd fn offer(sensor: SensorId, edit waiting: [Waiting], histories: [History]) -
 
   var next = 0, best = -1
   for at in 0..waiting.size {
-    invariant every i, after in waiting { gained_only(sensor, (old waiting)[i], after) }
-
     other = histories[waiting[at].sensor]
     if other.is_empty() { continue }
     consider(

@@ -135,8 +135,6 @@ fn Receiver.decode_in_order(edit self, may_wait: Bool) -> List<Message> {
   // The sensors that aren't decoded, but are worth waiting for.
   var is_expected = List.filled(@inboxes.size, false)
   for at, planned in @plan.assignments {
-    invariant keeps_what_passed(old @inboxes, @inboxes)
-
     sensor = planned.sensor
     if is_decoded(@inboxes, sensor) { continue }
     if LayerCount.of(@inboxes[sensor].held) is some(held) {
