@@ -4,7 +4,6 @@
 // Weights, sums and offsets are fixed-point numbers with 16 bits of fraction. A prediction only
 // matters modulo 2^16, so they're meant to wrap around in their 32 bits.
 
-import arrays
 import ./history { History, tracking_shift }
 import ./inbox { Inbox }
 import ./layers { LayerCount }
@@ -111,9 +110,14 @@ fn least_squares(
   }
 
   for i in 0..max_neighbors { matrix[i][i] += ridge }
-  arrays.map(solve(matrix, right), weight => {
-    i32.wrap((weight * F64(1 << fraction_bits)).round().to_int() else panic("a weight is finite"))
-  })
+
+  var weights = [Fixed(0); max_neighbors]
+  for i, weight in solve(matrix, right) {
+    scaled = (weight * F64(1 << fraction_bits)).round()
+    weights[i] = i32.wrap(scaled.to_int() else panic("a weight is finite"))
+  }
+
+  weights
 }
 
 // Solves linear equations by elimination. The matrix is positive definite, so no pivot is zero.
