@@ -66,3 +66,10 @@ test "a guess has the bits that were sent" (rows: List<[i16; 3]>, split: u8, hel
     expect (Int(reading) - target[learned + i]) % 2.pow(held) == 0
   }
 }
+
+test "a full set of identical neighbors, with a full history of the wildest swings, can be solved" {
+  size = history.memory + 64
+  wild = List.filled_by(size, i => if i % 2 == 0 { i16(32_767) } else { i16(-32_768) })
+  expect rebuilt(wild, List.filled(max_neighbors, wild), history.memory, 3)
+    == wild[history.memory..]
+}

@@ -161,3 +161,42 @@ test "whatever came before, requesting every layer gives the exact readings" (
     expect world.finish() == blocks.map(block => some(block))
   }
 }
+
+test "dead and babbling sensors cost no other's readings" (
+  seed: Int,
+  size: SmallBlock,
+  rounds: [Weather; 4],
+) {
+  var world = World.new(seed, size, [])
+  for weather in rounds {
+    blocks = blocks_in(weather, size, edit world.rng)
+    (dead, babbling) = (world.rng.below(2 * sensors), world.rng.below(2 * sensors))
+    var frames = List.filled_by(sensors, sensor => {
+      Message {
+        sensor: u32(sensor),
+        bytes: world.senders[sensor].send(world.receiver.round, blocks[sensor]),
+      }
+    })
+
+    while not frames.is_empty() {
+      for edit frame in frames {
+        if frame.sensor == babbling { frame.bytes[frame.bytes.size - 1] ^= 1 }
+        if frame.sensor != dead { world.receiver.receive(frame.sensor, frame.bytes) }
+      }
+
+      frames = world.receiver.decode().map(request => {
+        bytes =
+          world.senders[request.sensor].receive(request.bytes) else panic("a request has an answer")
+        Message { sensor: request.sensor, bytes }
+      })
+    }
+
+    for sensor, block in world.finish() {
+      if sensor == dead or sensor == babbling {
+        expect block is none
+      } else {
+        expect block == blocks[sensor]
+      }
+    }
+  }
+}
