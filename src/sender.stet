@@ -32,6 +32,9 @@ pub fn Sender.receive(edit self, message: [u8]) -> List<u8>? fails Refusal {
   claim never panics
   claim if fails { identical(self, old self) }
 
+  // No message can cost it the block that it may still be asked for.
+  claim identical(@latest, old @latest)
+
   if wire.read_notice(message) is some(assigned) {
     @layers = assigned
     return none
