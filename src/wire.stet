@@ -51,10 +51,18 @@ pub fn Span.is_whole(self) -> Bool { @start == 0 and @end == all_layers }
 pub data Frame { span: Span, checksum: u32?, packed: [u8] }
 
 pub fn checksum(sensor: SensorId, round: Round, readings: [i16]) -> u32 {
+  claim result == crc.crc32c_of(0, checked_bytes(sensor, round, readings))
+
   var bytes = List.filled(8 + 2 * readings.size, u8(0))
   bytes.store_le32(0, sensor)
   bytes.store_le32(4, round)
-  for i, reading in readings { bytes.store_le16(8 + 2 * i, u16.wrap(reading)) }
+  for i, reading in readings {
+    invariant every at in 0..8 + 2 * i { bytes[at] == checked_byte(sensor, round, readings, at) }
+
+    bytes.store_le16(8 + 2 * i, u16.wrap(reading))
+  }
+
+  prove bytes == checked_bytes(sensor, round, readings)
   crc.crc32c(0, bytes)
 }
 
@@ -131,6 +139,18 @@ pub fn Frame.unpack(self, edit remainders: [u16]) {
     at = (layer - @span.start) * size
     layers.unpack(@packed[at..at + size], layer, edit remainders)
   }
+}
+
+// The bytes that a checksum covers, as the top of this file gives them.
+pub spec fn checked_bytes(sensor: SensorId, round: Round, readings: [i16]) -> [u8] {
+  range_list(0, 8 + 2 * readings.size).map(at => checked_byte(sensor, round, readings, at))
+}
+
+pub spec fn checked_byte(sensor: SensorId, round: Round, readings: [i16], at: Int) -> u8 {
+  if 0 <= at < 4 { return u8.wrap(sensor >> (8 * at)) }
+  if 4 <= at < 8 { return u8.wrap(round >> (8 * (at - 4))) }
+  reading = u16.wrap(readings.get((at - 8) / 2) else 0)
+  u8.wrap(if at % 2 == 0 { reading } else { reading >> 8 })
 }
 
 // Whether the packed bytes are these layers of the readings.

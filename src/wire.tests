@@ -37,3 +37,9 @@ test "impossible layers are refused" {
   expect read_request([0, 0x32], 0) fails :malformed
   expect read_notice([0]) is none and read_notice([17]) is none
 }
+
+test "the checksum of a long block, from a sensor and a round that fill their four bytes" {
+  // This comes from a separate implementation too.
+  readings = List.filled_by(70_000, i => i16.wrap(i * 7919))
+  expect checksum(0x89ab_cdef, 0xfedc_ba98, readings) == 0x6aee_1218
+}
