@@ -6,6 +6,7 @@
 
 import ./assignment { Assignment, is_in_dependency_order }
 import ./history { History }
+import ./layers { all_layers }
 import ./predictor { max_neighbors }
 import ./wire { SensorId }
 
@@ -20,6 +21,8 @@ pub fn choose(histories: [History]) -> List<Assignment> {
   claim result.size == histories.size
   claim every planned in result { planned.sensor < histories.size }
   claim is_in_dependency_order(result)
+  claim every planned in result { has_only_known_neighbors(planned, histories) }
+  claim every planned in result { planned.layers == all_layers }
 
   var order = List<Assignment>()
   var waiting = List.filled_by(histories.size, i => Waiting { sensor: u32(i) })
@@ -37,6 +40,11 @@ pub fn choose(histories: [History]) -> List<Assignment> {
       every listed in later.shortlist { has_sensor(order, listed.sensor) }
     }
 
+    invariant every planned in order { has_only_known_neighbors(planned, histories) }
+    invariant every later in waiting {
+      every listed in later.shortlist { are_known(later.sensor, listed.sensor, histories) }
+    }
+
     Waiting { sensor, shortlist } = waiting.swap_remove(next)
     order.push(Assignment { sensor, neighbors: shortlist.map(candidate => candidate.sensor) })
     next = if histories[sensor].is_empty() { 0 } else { offer(sensor, edit waiting, histories) }
@@ -49,6 +57,9 @@ pub fn choose(histories: [History]) -> List<Assignment> {
 // now has the best neighbor.
 simd fn offer(sensor: SensorId, edit waiting: [Waiting], histories: [History]) -> Int {
   claim every i, after in waiting { gained_only(sensor, (old waiting)[i], after) }
+  claim every i, before in old waiting {
+    has_history(before.sensor, histories) or waiting[i].shortlist == before.shortlist
+  }
 
   var next = 0, best = -1
   for at in 0..waiting.size {
@@ -75,6 +86,19 @@ inline fn consider(candidate: Candidate, edit shortlist: List<Candidate>) {
 
   place = shortlist.find_where(listed => listed.likeness < candidate.likeness) else shortlist.size
   shortlist.insert(place, candidate)
+}
+
+// A sensor and each of its neighbors all have a history.
+pub spec fn has_only_known_neighbors(planned: Assignment, histories: [History]) -> Bool {
+  every neighbor in planned.neighbors { are_known(planned.sensor, neighbor, histories) }
+}
+
+spec fn are_known(a: SensorId, b: SensorId, histories: [History]) -> Bool {
+  has_history(a, histories) and has_history(b, histories)
+}
+
+spec fn has_history(sensor: SensorId, histories: [History]) -> Bool {
+  sensor < histories.size and not histories[sensor].is_empty()
 }
 
 spec fn has_sensor(order: [Assignment], sensor: SensorId) -> Bool {

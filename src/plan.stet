@@ -23,6 +23,10 @@ pub type Plan {
 pub fn Plan.new(histories: [History], sending: [LayerCount], terms: Terms) -> Plan {
   claim result.assignments.size == histories.size
   claim every planned in result.assignments { planned.sensor < histories.size }
+  claim every planned in result.assignments {
+    neighbors.has_only_known_neighbors(planned, histories)
+      and planned.neighbors.is_empty() == (planned.layers == all_layers)
+  }
 
   var assignments = neighbors.choose(histories), predictors = List<Predictor>()
   for edit planned in assignments {

@@ -209,25 +209,48 @@ pub fn Receiver.finish_round(edit self) -> Outcome {
   claim result.assignments.size == @inboxes.size
   claim every planned in result.assignments { planned.sensor < @inboxes.size }
 
+  // A sensor whose block wasn't released is assigned whole readings, and is nobody's neighbor.
+  claim every planned in result.assignments {
+    if result.readings[planned.sensor] is none { planned.layers == all_layers }
+  }
+
+  claim every planned in result.assignments {
+    every neighbor in planned.neighbors { result.readings[neighbor] is not none }
+  }
+
   // Nothing more will arrive, so nobody waits.
   _ = @decode_in_order(may_wait: false)
   readings = @inboxes.map(finished => finished.released)
-  for sensor, block in readings {
-    // A history with a gap wouldn't line up with its neighbors'.
-    if block is some(decoded) {
-      @histories[sensor].record(decoded)
-    } else {
-      @histories[sensor] = History.new()
+  learn(readings, edit @histories)
+  @plan = Plan.new(@histories, @sending, @terms)
+  prove every planned in @plan.assignments {
+    if planned.layers != all_layers {
+      planned.neighbors.size > 0
+        and planned.neighbors[0] < @inboxes.size
+        and not @histories[planned.sensor].is_empty()
     }
   }
 
-  @plan = Plan.new(@histories, @sending, @terms)
   outcome = Outcome { readings, assignments: @plan.assignments, notices: @notices() }
   @round = @round +% 1
   @inboxes = empty_inboxes(@inboxes.size, @round, @terms.block_size)
   @unanswered.fill(0)
   @passes = 0
   outcome
+}
+
+fn learn(readings: [List<i16>?], edit histories: [History]) {
+  require histories.size == readings.size
+  claim every sensor, block in readings { block is not none or histories[sensor].is_empty() }
+
+  for sensor, block in readings {
+    // A history with a gap wouldn't line up with its neighbors'.
+    if block is some(decoded) {
+      histories[sensor].record(decoded)
+    } else {
+      histories[sensor] = History.new()
+    }
+  }
 }
 
 // A sensor that wasn't heard in this round gets no notice, since it's probably not listening.

@@ -225,3 +225,39 @@ test "each round starts with its tries and its patience" {
   expect rig.receiver.passes == 0
   expect rig.receiver.decode().size == 3
 }
+
+// Runs a round in which one sensor, if any, is never heard.
+fn Rig.run_round(edit self, silent: SensorId? = none) -> Outcome {
+  for sensor, block in @blocks() {
+    if silent != u32(sensor) { @send(u32(sensor), block) }
+  }
+
+  loop {
+    requests = @receiver.decode()
+    if requests.is_empty() { break }
+    for request in requests {
+      if silent != request.sensor { @deliver(request) }
+    }
+  }
+
+  outcome = @receiver.finish_round()
+  for notice in outcome.notices { @deliver(notice) }
+  outcome
+}
+
+test "a history has the latest 512 readings, and starts over after a block that wasn't released" {
+  var rig = Rig.new(4), heard = wander(0, 32).map(reading => reading + 200)
+  for _ in 0..each(0, 3, 17) {
+    heard.extend(rig.blocks()[2])
+    _ = rig.run_round()
+  }
+
+  expect rig.receiver.histories[2].readings == heard.last_items(512)
+  assignments = rig.run_round(silent: 2).assignments
+  expect assignments.has(Assignment { sensor: 2, neighbors: [], layers: 16 })
+  expect assignments.all(planned => not planned.neighbors.has(2))
+
+  block = rig.blocks()[2]
+  expect rig.run_round().readings[2] == block
+  expect rig.receiver.histories[2].readings == block
+}
