@@ -22,6 +22,8 @@ pub type Inbox {
   pub readonly was_damaged: Bool = false,
 }
   claim if @released is some(readings) { @checksum == wire.checksum(@sensor, @round, readings) }
+  claim if @released is some(readings) { readings.size == @remainders.size }
+  claim @held < all_layers or @released is not none
 
 pub fn Inbox.new(sensor: SensorId, round: Round, block_size: Size) -> Inbox {
   Inbox { sensor, round, remainders: List.filled(block_size, u16(0)) }
@@ -64,6 +66,8 @@ pub fn Inbox.store(edit self, frame: Frame) fails Refusal {
 
 // Releases a guess at the readings, if it has the sensor's checksum.
 pub fn Inbox.offer(edit self, take guess: List<i16>) {
+  require guess.size == @remainders.size
+
   claim if @checksum == wire.checksum(@sensor, @round, old guess) {
     @released == old guess
   } else {

@@ -11,18 +11,24 @@ import ./predictor { max_neighbors }
 import ./wire { SensorId }
 
 data Candidate { sensor: SensorId, likeness: Int }
+type Shortlist = List<Candidate> where it.size <= max_neighbors
 
 // A sensor that hasn't had its turn, and its best neighbors so far, with the best first.
-data Waiting { sensor: SensorId, shortlist: List<Candidate> = [] }
+data Waiting { sensor: SensorId, shortlist: Shortlist = [] }
 
 // Returns an assignment for each sensor, with its layers still to be chosen. A sensor with no
 // history has no neighbors, and is nobody's neighbor.
 pub fn choose(histories: [History]) -> List<Assignment> {
+  require histories.size <= 1 << 32
+
+  claim never panics
   claim result.size == histories.size
   claim every planned in result { planned.sensor < histories.size }
   claim is_in_dependency_order(result)
   claim every planned in result { has_only_known_neighbors(planned, histories) }
-  claim every planned in result { planned.layers == all_layers }
+  claim every planned in result {
+    planned.layers == all_layers and planned.neighbors.size <= max_neighbors
+  }
 
   var order = List<Assignment>()
   var waiting = List.filled_by(histories.size, i => Waiting { sensor: u32(i) })
@@ -56,6 +62,9 @@ pub fn choose(histories: [History]) -> List<Assignment> {
 // Offers a sensor as a neighbor to all that are waiting, and returns the position of the one that
 // now has the best neighbor.
 simd fn offer(sensor: SensorId, edit waiting: [Waiting], histories: [History]) -> Int {
+  proved require sensor < histories.size, every later in waiting { later.sensor < histories.size }
+  claim never panics
+  claim result == 0 or 0 <= result < waiting.size
   claim every i, after in waiting { gained_only(sensor, (old waiting)[i], after) }
   claim every i, before in old waiting {
     has_history(before.sensor, histories) or waiting[i].shortlist == before.shortlist
@@ -76,7 +85,7 @@ simd fn offer(sensor: SensorId, edit waiting: [Waiting], histories: [History]) -
   next
 }
 
-inline fn consider(candidate: Candidate, edit shortlist: List<Candidate>) {
+inline fn consider(candidate: Candidate, edit shortlist: Shortlist) {
   claim every listed in shortlist { listed == candidate or (old shortlist).has(listed) }
 
   if shortlist.size == max_neighbors {

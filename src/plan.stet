@@ -5,7 +5,7 @@ import ./history { History }
 import ./layers { LayerCount, all_layers }
 import ./neighbors
 import ./predictor { Predictor }
-import ./wire
+import ./wire { SensorId }
 
 pub type BlockSize = Size where it >= 1
 
@@ -18,18 +18,33 @@ pub type Plan {
   pub readonly predictors: List<Predictor>,
 }
   claim is_in_dependency_order(@assignments)
+  claim @predictors.size == @assignments.size
+  claim every planned in @assignments {
+    planned.sensor < @assignments.size and are_below(planned.neighbors, @assignments.size)
+  }
+
+  claim every fitted in @predictors { are_below(fitted.neighbors, @assignments.size) }
+
+pub spec fn are_below(sensors: [SensorId], count: Int) -> Bool {
+  every sensor in sensors { sensor < count }
+}
 
 // `sending` has the number of layers that each sensor sends now.
 pub fn Plan.new(histories: [History], sending: [LayerCount], terms: Terms) -> Plan {
+  require sending.size == histories.size <= 1 << 32
+
+  claim never panics
   claim result.assignments.size == histories.size
-  claim every planned in result.assignments { planned.sensor < histories.size }
   claim every planned in result.assignments {
     neighbors.has_only_known_neighbors(planned, histories)
       and planned.neighbors.is_empty() == (planned.layers == all_layers)
   }
 
   var assignments = neighbors.choose(histories), predictors = List<Predictor>()
+  spec chosen = assignments
   for edit planned in assignments {
+    invariant differ_only_in_layers(chosen, assignments)
+
     fit = predictor.fit(planned.sensor, planned.neighbors, histories)
     if not planned.neighbors.is_empty() {
       planned.layers = cheapest_layers(fit.misses, sending[planned.sensor], terms)
@@ -39,10 +54,22 @@ pub fn Plan.new(histories: [History], sending: [LayerCount], terms: Terms) -> Pl
   }
 
   for at in hardest_to_predict(assignments, histories, sending).first_items(terms.whole_senders) {
+    invariant differ_only_in_layers(chosen, assignments)
+
     assignments[at].layers = all_layers
   }
 
-  for edit planned in assignments {
+  spec layered = assignments
+  for at, edit planned in assignments {
+    invariant every i, before in layered {
+      assignments[i].sensor == before.sensor
+        and assignments[i].layers == before.layers
+        and identical(
+          assignments[i].neighbors,
+          if i < at and before.layers == all_layers { [] } else { before.neighbors },
+        )
+    }
+
     if planned.layers == all_layers { planned.neighbors.clear() }
   }
 
@@ -52,18 +79,19 @@ pub fn Plan.new(histories: [History], sending: [LayerCount], terms: Terms) -> Pl
 // Returns the number of layers that would have cost the fewest bytes over the latest blocks. Each
 // layer that's too few costs a request and a frame, and a change of assignment costs a notice.
 fn cheapest_layers(misses: [i16], sending: LayerCount, terms: Terms) -> LayerCount {
+  require misses.size <= history.memory
+  claim never panics
+
   layer_cost = layers.layer_size(terms.block_size)
   request_cost = 2 * (wire.request_size + Int(terms.packet_overhead))
   notice_cost = wire.notice_size + Int(terms.packet_overhead)
   needs = misses.chunks(terms.block_size).map(block => layers.layers_needed(block))
 
-  var best = sending, lowest_cost = Int.max_value()
+  var best = sending, lowest_cost = i128.max_value()
   for count in 1..=all_layers {
-    var cost = if count == sending { 0 } else { notice_cost }
-    for needed in needs {
-      cost += count * layer_cost + max(needed - count, 0) * (request_cost + layer_cost)
-    }
-
+    requests = needs.sum(needed => max(needed - count, 0))
+    var cost = i128(count * needs.size + requests) * layer_cost + requests * request_cost
+    if count != sending { cost += notice_cost }
     if cost < lowest_cost { (best, lowest_cost) = (count, cost) }
   }
 
@@ -78,6 +106,11 @@ fn hardest_to_predict(
   histories: [History],
   sending: [LayerCount],
 ) -> List<Int> {
+  proved require sending.size == histories.size,
+    every planned in assignments { planned.sensor < histories.size }
+  claim never panics
+  claim every at in result { 0 <= at < assignments.size }
+
   var positions = List.filled_by(assignments.size, at => at)
   positions.retain(at => not histories[assignments[at].sensor].is_empty())
   positions.sort_by_int(at => {
@@ -86,4 +119,13 @@ fn hardest_to_predict(
   })
 
   positions
+}
+
+// Only a sensor that has neighbors may get fewer layers.
+spec fn differ_only_in_layers(before: [Assignment], after: [Assignment]) -> Bool {
+  after.size == before.size and every i, planned in after {
+    planned.sensor == before[i].sensor
+      and identical(planned.neighbors, before[i].neighbors)
+      and (planned.layers == all_layers or not planned.neighbors.is_empty())
+  }
 }

@@ -32,10 +32,17 @@ pub data Fit { predictor: Predictor, misses: List<i16> }
 // Fits a predictor to as much history as the sensor and its neighbors all have.
 pub fn fit(sensor: SensorId, neighbors: [SensorId], histories: [History]) -> Fit {
   require neighbors.size <= max_neighbors
+  proved require sensor < histories.size, every neighbor in neighbors { neighbor < histories.size }
+  claim never panics
   claim result.predictor.neighbors == neighbors
+  claim result.misses.size <= history.memory
 
   var count = histories[sensor].readings.size
-  for neighbor in neighbors { count = min(count, histories[neighbor].readings.size) }
+  for i, neighbor in neighbors {
+    invariant every j in 0..i { count <= histories[neighbors[j]].readings.size }
+
+    count = min(count, histories[neighbor].readings.size)
+  }
 
   weights = least_squares(histories[sensor], neighbors, histories, count)
   var sums = List.filled(count, Fixed(0))
@@ -60,6 +67,10 @@ pub fn Predictor.rebuild(self, remainders: [u16], held: LayerCount, inboxes: [In
   proved require every neighbor in @neighbors {
     neighbor < inboxes.size and inboxes[neighbor].released is not none
   }
+
+  proved require every own in inboxes { own.remainders.size == remainders.size }
+  claim never panics
+  claim result.size == remainders.size
 
   var sums = List.filled(remainders.size, Fixed(0))
   for i, neighbor in @neighbors {
@@ -113,8 +124,9 @@ fn least_squares(
 
   var weights = [Fixed(0); max_neighbors]
   for i, weight in solve(matrix, right) {
-    scaled = (weight * F64(1 << fraction_bits)).round()
-    weights[i] = i32.wrap(scaled.to_int() else panic("a weight is finite"))
+    // A weight should be finite, but floats are no reason to crash: a bad one only spoils a guess,
+    // which the checksum then refuses.
+    weights[i] = i32.wrap((weight * F64(1 << fraction_bits)).round().to_int_clamped())
   }
 
   weights

@@ -1,3 +1,4 @@
+import math
 import ./samples { history_of, wander, with_noise }
 import ./wire { Span }
 
@@ -72,4 +73,17 @@ test "a full set of identical neighbors, with a full history of the wildest swin
   wild = List.filled_by(size, i => if i % 2 == 0 { i16(32_767) } else { i16(-32_768) })
   expect rebuilt(wild, List.filled(max_neighbors, wild), history.memory, 3)
     == wild[history.memory..]
+}
+
+// A weight that isn't finite wouldn't panic, so this is where it would be noticed.
+test "the weights solve their equations, for any swings" (rows: List<[i16; 9]>) {
+  var matrix = [[0.0; 8]; 8], right = [0.0; 8]
+  for i in 0..8 {
+    right[i] = F64(rows.sum(row => Int(row[i]) * row[8]))
+    for j in 0..8 { matrix[i][j] = F64(rows.sum(row => Int(row[i]) * row[j])) }
+    matrix[i][i] += ridge
+  }
+
+  weights = solve(matrix, right)
+  for i in 0..8 { expect (math.dot(matrix[i], weights) - right[i]).abs() < 1.0 }
 }

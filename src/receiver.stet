@@ -50,7 +50,7 @@ pub type Receiver {
   patience: Size,
   plan: Plan,
 
-  // The calls of `decode` in this round.
+  // The calls of `decode` in this round, up to its patience.
   passes: Size,
 
   // These have an item for each sensor.
@@ -62,7 +62,8 @@ pub type Receiver {
   // has restarted, shows up here.
   sending: List<LayerCount>,
 }
-  claim @histories.size == @inboxes.size
+  claim @inboxes.size <= 1 << 32
+  claim @histories.size == @inboxes.size and @plan.assignments.size == @inboxes.size
   claim @unanswered.size == @inboxes.size and @sending.size == @inboxes.size
   claim every sensor, own in @inboxes {
     own.sensor == sensor and own.round == @round and own.remainders.size == @terms.block_size
@@ -74,6 +75,8 @@ pub fn Receiver.new(
   block_size: BlockSize,
   options: Options = Options {},
 ) -> Receiver {
+  claim never panics
+
   Options { whole_senders, packet_overhead, tries, patience, first_round } = options
   terms = Terms { block_size, whole_senders, packet_overhead }
   histories = List.filled(sensors, History.new())
@@ -97,6 +100,8 @@ pub fn Receiver.sensor_count(self) -> Size { @inboxes.size }
 pub fn Receiver.block_size(self) -> BlockSize { @terms.block_size }
 
 fn empty_inboxes(sensors: Size, round: Round, block_size: Size) -> List<Inbox> {
+  require sensors <= 1 << 32
+
   List.filled_by(sensors, sensor => Inbox.new(u32(sensor), round, block_size))
 }
 
@@ -104,6 +109,7 @@ fn empty_inboxes(sensors: Size, round: Round, block_size: Size) -> List<Inbox> {
 // refused changes nothing, so it's safe to carry on.
 pub fn Receiver.receive(edit self, sensor: SensorId, message: [u8]) fails Refusal {
   claim never panics
+  claim terminates
   claim if fails { identical(self, old self) }
 
   if sensor >= @inboxes.size { fail :unknown_sensor }
@@ -122,12 +128,16 @@ pub fn Receiver.receive(edit self, sensor: SensorId, message: [u8]) fails Refusa
 // expect have arrived or timed out, since it takes any others as lost. Transmit its requests, pass
 // the answers to `receive`, and call it again, until it has no more.
 pub fn Receiver.decode(edit self) -> List<Message> {
+  claim never panics
+  claim terminates
+
   may_wait = @passes < @patience
-  @passes += 1
+  if may_wait { @passes += 1 }
   @decode_in_order(may_wait)
 }
 
 fn Receiver.decode_in_order(edit self, may_wait: Bool) -> List<Message> {
+  claim never panics
   claim keeps_what_passed(old @inboxes, @inboxes)
 
   var requests = List<Message>()
@@ -166,6 +176,10 @@ fn attempt(
   histories: [History],
   edit inboxes: [Inbox],
 ) {
+  proved require sensor < inboxes.size == histories.size,
+    plan.are_below(planned.neighbors, inboxes.size)
+  proved require every own in inboxes { own.remainders.size == inboxes[sensor].remainders.size }
+
   decoded = planned.neighbors.filter(neighbor => is_decoded(inboxes, neighbor))
   guess = if decoded == planned.neighbors {
     planned.rebuild(inboxes[sensor].remainders, held, inboxes)
@@ -191,6 +205,9 @@ fn Receiver.request(self, sensor: SensorId, span: Span) -> Message {
 
 // Ends the round, learns from its readings, and starts the next.
 pub fn Receiver.finish_round(edit self) -> Outcome {
+  claim never panics
+  claim terminates
+
   // A block is released only if it has the checksum that came from its sensor in this round.
   claim result.readings.size == @inboxes.size
   claim every sensor, block in result.readings {

@@ -21,6 +21,8 @@ pub fn Sender.new(sensor: SensorId) -> Sender {
 // Returns the frame to transmit for a round's readings, of which there have to be as many as the
 // receiver's block size. The sender keeps them until the next call, to answer requests.
 pub fn Sender.send(edit self, round: Round, take readings: List<i16>) -> List<u8> {
+  claim never panics
+
   frame = wire.write_frame(@sensor, round, readings, Span { start: 0, end: @layers })
   @latest = Block { round, readings }
   frame
@@ -30,6 +32,7 @@ pub fn Sender.send(edit self, round: Round, take readings: List<i16>) -> List<u8
 // notice of a new assignment, it returns none.
 pub fn Sender.receive(edit self, message: [u8]) -> List<u8>? fails Refusal {
   claim never panics
+  claim terminates
   claim if fails { identical(self, old self) }
 
   // No message can cost it the block that it may still be asked for.
