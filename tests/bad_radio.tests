@@ -1,6 +1,6 @@
 // The package as a user sees it, on a radio that does its worst.
 import random
-import remainders { Message, Options, Receiver, Sender }
+import remainders { BlockSize, Message, Options, Outcome, Receiver, Sender }
 
 const sensors = 5
 
@@ -25,18 +25,25 @@ type World {
   delayed: List<Packet> = [],
 }
 
-fn World.new(seed: Int, block_size: SmallBlock, fates: [Fate]) -> World {
+fn World.new(
+  seed: Int,
+  block_size: BlockSize,
+  fates: [Fate],
+  sensor_count: u32 = sensors,
+  options: Options = Options { whole_senders: 1 },
+) -> World {
   World {
-    receiver: Receiver.new(sensors, block_size, Options { whole_senders: 1 }),
-    senders: List.filled_by(sensors, sensor => Sender.new(u32(sensor))),
+    receiver: Receiver.new(sensor_count, block_size, options),
+    senders: List.filled_by(sensor_count, sensor => Sender.new(u32(sensor))),
     rng: random.new(seed),
     fates,
   }
 }
 
-fn blocks_in(weather: Weather, size: SmallBlock, edit rng: random.Rng) -> List<List<i16>> {
-  air = List.filled_by(size, _ => rng.between(-100, 100))
-  List.filled_by(sensors, sensor => air.map(level => {
+fn World.blocks_in(edit self, weather: Weather) -> List<List<i16>> {
+  edit rng = @rng
+  air = List.filled_by(@receiver.block_size(), _ => rng.between(-100, 100))
+  List.filled_by(@senders.size, sensor => air.map(level => {
     noise = rng.between(-2, 2)
     match weather {
       :calm => i16(level + 10 * sensor + noise)
@@ -103,29 +110,37 @@ fn World.exchange(edit self, blocks: [List<i16>]) {
   }
 }
 
-// Ends a round, checks the next one's assignments, and returns the readings.
-fn World.finish(edit self) -> List<List<i16>?> {
+// Ends a round, and checks the next one's assignments.
+fn World.finish(edit self) -> Outcome {
   outcome = @receiver.finish_round()
   var earlier = List<u32>()
   for planned in outcome.assignments {
     expect planned.neighbors.all(neighbor => earlier.has(neighbor))
     expect planned.neighbors.is_empty() == (planned.layers == 16)
+    expect planned.neighbors.size <= 8
+    expect planned.neighbors.all(neighbor => outcome.readings[neighbor] is not none)
+    expect planned.layers == 16 or outcome.readings[planned.sensor] is not none
     earlier.push(planned.sensor)
   }
 
-  expect earlier.sorted() == [0, 1, 2, 3, 4]
+  expect earlier.sorted() == @senders.map(sender => sender.sensor)
   @transmit_down(outcome.notices)
   @deliver()
-  outcome.readings
+  outcome
+}
+
+// Runs a round in which every block has to arrive.
+fn World.run_sound_round(edit self, weather: Weather) -> Outcome {
+  blocks = @blocks_in(weather)
+  @exchange(blocks)
+  outcome = @finish()
+  expect outcome.readings == blocks.map(block => some(block))
+  outcome
 }
 
 test "a sound radio delivers every block" (seed: Int, size: SmallBlock, rounds: [Weather; 4]) {
   var world = World.new(seed, size, [])
-  for weather in rounds {
-    blocks = blocks_in(weather, size, edit world.rng)
-    world.exchange(blocks)
-    expect world.finish() == blocks.map(block => some(block))
-  }
+  for weather in rounds { _ = world.run_sound_round(weather) }
 }
 
 test "a bad radio never gives a wrong block" (
@@ -136,9 +151,9 @@ test "a bad radio never gives a wrong block" (
 ) {
   var world = World.new(seed, size, fates)
   for weather in rounds {
-    blocks = blocks_in(weather, size, edit world.rng)
+    blocks = world.blocks_in(weather)
     world.exchange(blocks)
-    for sensor, block in world.finish() { expect block is none or block == blocks[sensor] }
+    for sensor, block in world.finish().readings { expect block is none or block == blocks[sensor] }
   }
 }
 
@@ -150,7 +165,7 @@ test "whatever came before, requesting every layer gives the exact readings" (
 ) {
   var world = World.new(seed, size, fates)
   for weather in rounds {
-    blocks = blocks_in(weather, size, edit world.rng)
+    blocks = world.blocks_in(weather)
     world.exchange(blocks)
     for sensor in 0..sensors {
       request = world.receiver.request_whole(u32(sensor))
@@ -158,7 +173,7 @@ test "whatever came before, requesting every layer gives the exact readings" (
       world.receiver.receive(u32(sensor), frame)
     }
 
-    expect world.finish() == blocks.map(block => some(block))
+    expect world.finish().readings == blocks.map(block => some(block))
   }
 }
 
@@ -169,7 +184,7 @@ test "dead and babbling sensors cost no other's readings" (
 ) {
   var world = World.new(seed, size, [])
   for weather in rounds {
-    blocks = blocks_in(weather, size, edit world.rng)
+    blocks = world.blocks_in(weather)
     (dead, babbling) = (world.rng.below(2 * sensors), world.rng.below(2 * sensors))
     var frames = List.filled_by(sensors, sensor => {
       Message {
@@ -191,7 +206,7 @@ test "dead and babbling sensors cost no other's readings" (
       })
     }
 
-    for sensor, block in world.finish() {
+    for sensor, block in world.finish().readings {
       if sensor == dead or sensor == babbling {
         expect block is none
       } else {
@@ -199,4 +214,50 @@ test "dead and babbling sensors cost no other's readings" (
       }
     }
   }
+}
+
+// Three of these fill a history, and the largest are more than it holds.
+type LargeBlock = Int where 171 <= it <= 600
+
+// A sensor is asked up to 17 times for each try, so more would only make a round long.
+type Tries = Int where 1 <= it <= 6
+
+// Enough sensors to fill a list of neighbors, and to push some out of it.
+const crowd = 12
+
+test "a crowd with full histories gets through a spell of bad radio, with any options" (
+  seed: Int,
+  size: LargeBlock,
+  options: Options,
+  tries: Tries,
+  rounds: [Weather; 3],
+  fates: [Fate; 3],
+) {
+  set_time_limit(120s)
+  var world = World.new(seed, size, [], crowd, Options { ..options, tries })
+  for _ in 0..3 { _ = world.run_sound_round(:calm) }
+
+  world.fates = copy fates[..]
+  for weather in rounds {
+    blocks = world.blocks_in(weather)
+    world.exchange(blocks)
+    for sensor, block in world.finish().readings { expect block is none or block == blocks[sensor] }
+  }
+
+  (world.fates, world.delayed) = ([], [])
+  _ = world.run_sound_round(rounds[0])
+}
+
+test "hundreds of sensors get through a bad radio" {
+  set_time_limit(120s)
+  var world = World.new(1, 64, [], 300, Options {})
+  expect world.run_sound_round(:calm).assignments.any(planned => planned.neighbors.size == 8)
+
+  world.fates = [:lost, :doubled, :delayed, :flipped(70), :misdirected]
+  blocks = world.blocks_in(:spiky)
+  world.exchange(blocks)
+  for sensor, block in world.finish().readings { expect block is none or block == blocks[sensor] }
+
+  (world.fates, world.delayed) = ([], [])
+  _ = world.run_sound_round(:calm)
 }
