@@ -35,6 +35,11 @@ pub fn Inbox.store(edit self, frame: Frame) fails Refusal {
   claim if fails { identical(self, old self) }
   claim @checksum == old @checksum or @checksum == frame.checksum
   claim if old @released is not none { @released is not none }
+  claim if succeeds {
+    (@held == max(old @held, frame.span.end) and @was_damaged == old @was_damaged)
+      or (@held == 0 and @was_damaged and max(old @held, frame.span.end) == all_layers)
+  }
+
   claim every block: [i16] {
     if (old self).is_all_of(frame, block) { @released is some(kept) and kept == block }
   }
@@ -74,7 +79,7 @@ pub fn Inbox.offer(edit self, take guess: List<i16>) {
     @released == old @released
   }
 
-  claim @checksum == old @checksum
+  claim @checksum == old @checksum and @held == old @held and @was_damaged == old @was_damaged
 
   if @checksum == wire.checksum(@sensor, @round, guess) { @released = guess }
 }

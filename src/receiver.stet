@@ -65,6 +65,7 @@ pub type Receiver {
   claim @inboxes.size <= 1 << 32
   claim @histories.size == @inboxes.size and @plan.assignments.size == @inboxes.size
   claim @unanswered.size == @inboxes.size and @sending.size == @inboxes.size
+  claim every count in @unanswered { count <= @tries }
   claim every sensor, own in @inboxes {
     own.sensor == sensor and own.round == @round and own.remainders.size == @terms.block_size
   }
@@ -111,6 +112,7 @@ pub fn Receiver.receive(edit self, sensor: SensorId, message: [u8]) fails Refusa
   claim never panics
   claim terminates
   claim if fails { identical(self, old self) }
+  claim every other in 0..@inboxes.size { @requests_left(other) <= (old self).requests_left(other) }
 
   if sensor >= @inboxes.size { fail :unknown_sensor }
   frame = wire.read_frame(message, @round, @terms.block_size)
@@ -131,6 +133,12 @@ pub fn Receiver.decode(edit self) -> List<Message> {
   claim never panics
   claim terminates
 
+  // Each request uses up one of its sensor's, and no frame gives any back.
+  claim every request in result { request.sensor < @inboxes.size }
+  claim every sensor in 0..@inboxes.size {
+    @requests_left(sensor) == (old self).requests_left(sensor) - count_for(sensor, result)
+  }
+
   may_wait = @passes < @patience
   if may_wait { @passes += 1 }
   @decode_in_order(may_wait)
@@ -139,12 +147,21 @@ pub fn Receiver.decode(edit self) -> List<Message> {
 fn Receiver.decode_in_order(edit self, may_wait: Bool) -> List<Message> {
   claim never panics
   claim keeps_what_passed(old @inboxes, @inboxes)
+  claim every request in result { request.sensor < @inboxes.size }
+  claim every sensor, count in @unanswered {
+    count == (old @unanswered)[sensor] + count_for(sensor, result)
+  }
 
   var requests = List<Message>()
 
   // The sensors that aren't decoded, but are worth waiting for.
   var is_expected = List.filled(@inboxes.size, false)
   for at, planned in @plan.assignments {
+    invariant keeps_what_passed(old @inboxes, @inboxes)
+    invariant every i, count in @unanswered {
+      count == (old @unanswered)[i] + count_for(i, requests) and count <= @tries
+    }
+
     sensor = planned.sensor
     if is_decoded(@inboxes, sensor) { continue }
     if LayerCount.of(@inboxes[sensor].held) is some(held) {
@@ -279,10 +296,27 @@ fn Receiver.notices(self) -> List<Message> {
   })
 }
 
-// Decoding changes no checksum, and no block that was already released.
+// Decoding changes nothing that was received, and no block that was already released.
 spec fn keeps_what_passed(before: [Inbox], after: [Inbox]) -> Bool {
   after.size == before.size and every sensor, own in before {
     after[sensor].checksum == own.checksum
+      and after[sensor].held == own.held
+      and after[sensor].was_damaged == own.was_damaged
+      and identical(after[sensor].remainders, own.remainders)
       and (own.released is none or identical(after[sensor].released, own.released))
   }
+}
+
+pub spec fn count_for(sensor: Int, messages: [Message]) -> Int {
+  messages.count(message => message.sensor == sensor)
+}
+
+pub spec fn Receiver.allowed_tries(self) -> Int { @tries }
+
+// The most requests that a sensor can still get in this round: the rest of its tries, and a new set
+// for each layer that may yet arrive.
+pub spec fn Receiver.requests_left(self, sensor: Int) -> Int {
+  if not (0 <= sensor < @inboxes.size) { return 0 }
+  layers_to_come = if @inboxes[sensor].was_damaged { 0 } else { all_layers - @inboxes[sensor].held }
+  @tries - @unanswered[sensor] + layers_to_come * @tries
 }
