@@ -44,9 +44,20 @@ pub fn Inbox.store(edit self, frame: Frame) fails Refusal {
     if (old self).is_all_of(frame, block) { @released is some(kept) and kept == block }
   }
 
+  claim every block: [i16] {
+    if (old self).agrees_with(block) and (old self).is_part_of(frame, block) { @agrees_with(block) }
+  }
+
   if frame.span.start > @held { fail :skips_layers }
   frame.unpack(edit @remainders)
   @held = max(@held, frame.span.end)
+  prove every block: [i16] {
+    if (old self).is_part_of(frame, block)
+        and (frame.span.is_whole() or (old self).agrees_with(block)) {
+      wire.are_remainders_of(@remainders, block, @held)
+    }
+  }
+
   sent = frame.checksum else @checksum
   if @released is none { @checksum = sent }
   if @held < all_layers { return }
@@ -54,9 +65,9 @@ pub fn Inbox.store(edit self, frame: Frame) fails Refusal {
   // The whole readings replace even a guess that passed, since that may have been luck.
   whole = @remainders.map(remainder => i16.wrap(remainder))
   prove every block: [i16] {
-    if (old self).is_all_of(frame, block) { whole == block }
+    if wire.are_remainders_of(@remainders, block, all_layers) { whole == block }
   } by {
-    wire.layers_settle_readings(frame.packed, @remainders, block)
+    wire.layers_settle_readings(@remainders, block)
   }
 
   if sent == wire.checksum(@sensor, @round, whole) {
@@ -93,8 +104,25 @@ pub fn Inbox.wanted(self, assigned: LayerCount) -> Span {
 
 // Whether a frame has every layer of a block that belongs in this inbox, and its checksum.
 pub spec fn Inbox.is_all_of(self, frame: Frame, block: [i16]) -> Bool {
+  frame.span.is_whole() and @is_part_of(frame, block)
+}
+
+// Whether a frame is an intact copy of some layers of a block that belongs in this inbox.
+pub spec fn Inbox.is_part_of(self, frame: Frame, block: [i16]) -> Bool {
   block.size == @remainders.size
-    and frame.span.is_whole()
-    and frame.checksum == wire.checksum(@sensor, @round, block)
-    and wire.are_layers_of(frame.packed, block, 0, all_layers)
+    and frame.checksum
+      == (if frame.span.start == 0 { some(wire.checksum(@sensor, @round, block)) } else { none })
+    and wire.are_layers_of(frame.packed, block, frame.span.start, frame.span.end)
+}
+
+// Whether all that has arrived is true of this block. With every layer, it's the one released.
+pub spec fn Inbox.agrees_with(self, block: [i16]) -> Bool {
+  wire.are_remainders_of(@remainders, block, @held)
+    and not @was_damaged
+    and (if @checksum is none {
+      @held == 0
+    } else {
+      @checksum == wire.checksum(@sensor, @round, block)
+    })
+    and (@held < all_layers or (@released is some(kept) and kept == block))
 }

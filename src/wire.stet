@@ -131,10 +131,12 @@ pub fn read_frame(message: [u8], round: Round, block_size: Size) -> Frame fails 
 pub fn Frame.unpack(self, edit remainders: [u16]) {
   require @packed.size == (@span.end - @span.start) * layer_size(remainders.size)
   claim have_layers(remainders, @packed, @span.start, @span.end)
+  claim same_layers_outside(old remainders, remainders, @span.start, @span.end)
 
   size = layer_size(remainders.size)
   for layer in @span.start..@span.end {
     invariant have_layers(remainders, @packed, @span.start, layer)
+    invariant same_layers_outside(old remainders, remainders, @span.start, layer)
 
     at = (layer - @span.start) * size
     layers.unpack(@packed[at..at + size], layer, edit remainders)
@@ -173,11 +175,25 @@ pub spec fn have_layers(remainders: [u16], packed: [u8], start: Layer, end: Int)
   }
 }
 
+pub spec fn same_layers_outside(before: [u16], after: [u16], start: Int, end: Int) -> Bool {
+  after.size == before.size and every layer in 0..all_layers {
+    start <= layer < end
+      or every i, remainder in after { bit_of(remainder, layer) == bit_of(before[i], layer) }
+  }
+}
+
+// Whether the remainders have the lowest `count` bits of the readings.
+pub spec fn are_remainders_of(remainders: [u16], readings: [i16], count: Int) -> Bool {
+  remainders.size == readings.size and every layer in 0..min(count, all_layers) {
+    every i, reading in readings {
+      bit_of(remainders[i], layer) == bit_of(u16.wrap(reading), layer)
+    }
+  }
+}
+
 // Between them, all the layers leave no doubt about the readings.
-pub proof fn layers_settle_readings(packed: [u8], remainders: [u16], readings: [i16]) {
-  require remainders.size == readings.size
-  require have_layers(remainders, packed, 0, all_layers),
-    are_layers_of(packed, readings, 0, all_layers)
+pub proof fn layers_settle_readings(remainders: [u16], readings: [i16]) {
+  require are_remainders_of(remainders, readings, all_layers)
 
   claim every i, remainder in remainders { i16.wrap(remainder) == readings[i] } by {
     layers.same_bits_are_equal(remainder, u16.wrap(readings[i]))
