@@ -1,7 +1,8 @@
 // A law about several calls is a function that makes them. Users can't import this file.
 
-import ./src/receiver { Message, Outcome, Receiver, count_for }
+import ./src/receiver { Message, Outcome, Receiver, asks_for_next_layers, count_for, inbox_of }
 import ./src/sender { Sender }
+import ./src/wire { SensorId }
 
 data Unanswered {}
 
@@ -54,6 +55,144 @@ pub fn requests_come_to_an_end(edit hub: Receiver) -> List<Message> {
     }
 
     proof fewer_are_left(before, hub, requests[0].sensor)
+  }
+}
+
+// One sensor's block at the end of a round, and how many of its layers got through.
+pub data Recovery { block: List<i16>?, layers_heard: Int }
+
+// A sensor that answers the requests of `decode` gets its block released, whatever the other
+// sensors do. If `first_arrival` is some, those bytes arrive in place of its first frame.
+pub fn request_layer_by_layer(
+  edit hub: Receiver,
+  edit node: Sender,
+  readings: [i16],
+  first_arrival: List<u8>?,
+) -> Recovery {
+  require node.sensor < hub.sensor_count(), readings.size == hub.block_size()
+  proved require hub.is_unheard(node.sensor), hub.allowed_tries() >= 1
+
+  claim terminates
+  claim never panics
+  claim succeeds and result.block is not none
+
+  // Unless the first frame was damaged, the block has the checksum of the true readings. If every
+  // layer got through, it's exactly those readings.
+  claim if succeeds and (first_arrival is none or first_arrival is some([])) {
+    result.block is some(block)
+      and wire.checksum(node.sensor, old hub.round, block)
+        == wire.checksum(node.sensor, old hub.round, readings)
+      and (result.layers_heard < 16 or block == readings)
+  }
+
+  spec is_undamaged = first_arrival is none or first_arrival is some([])
+  sensor = node.sensor
+  open_round(edit hub, edit node, readings, first_arrival)
+
+  var layers_heard = if first_arrival is none { Int(node.layers) } else { 0 }
+  loop {
+    decreases all_requests_left(hub)
+    invariant node.sensor == sensor and node.holds(hub.round, readings)
+    invariant can_be_asked(hub, sensor)
+    invariant if is_undamaged {
+      inbox_of(hub, sensor).agrees_with(readings) and layers_heard <= inbox_of(hub, sensor).held
+    }
+
+    spec before = hub
+    requests = hub.decode()
+
+    // Stating this here saves the prover a long search.
+    proof decoding_keeps_agreement(before, hub, requests, sensor, readings)
+    if requests.is_empty() { break }
+    if requests.first_where(request => request.sensor == sensor) is some(request) {
+      layers_heard = max(layers_heard, wire.read_request(request.bytes, hub.round).end)
+      answer(edit hub, edit node, request, readings)
+    }
+
+    hear_others(edit hub, Radio.frames_after(requests), sensor)
+    proof fewer_are_left(before, hub, requests[0].sensor)
+  }
+
+  Recovery { block: hub.finish_round().readings[sensor], layers_heard }
+}
+
+fn open_round(edit hub: Receiver, edit node: Sender, readings: [i16], first_arrival: List<u8>?) {
+  proved require hub.is_unheard(node.sensor),
+    hub.allowed_tries() >= 1,
+    readings.size == hub.block_size()
+
+  claim never panics
+  claim node.holds(hub.round, readings)
+    and node.layers == old node.layers
+    and can_be_asked(hub, node.sensor)
+  claim if first_arrival is none or first_arrival is some([]) {
+    inbox_of(hub, node.sensor).agrees_with(readings)
+  }
+
+  claim if first_arrival is none { inbox_of(hub, node.sensor).held == node.layers }
+
+  first = node.send(hub.round, readings)
+  hub.receive(node.sensor, first_arrival else first) catch _ {}
+}
+
+fn answer(edit hub: Receiver, edit node: Sender, request: Message, readings: [i16]) {
+  proved require node.sensor < hub.sensor_count(), readings.size == hub.block_size()
+  proved require node.holds(hub.round, readings), hub.allowed_tries() >= 1
+  proved require asks_for_next_layers(request, inbox_of(hub, node.sensor))
+  proved require inbox_of(hub, node.sensor).held == 0 or not inbox_of(hub, node.sensor).was_damaged
+
+  claim never panics
+  claim succeeds and identical(node, old node) and can_be_asked(hub, node.sensor)
+  claim if inbox_of(old hub, node.sensor).agrees_with(readings) {
+    inbox_of(hub, node.sensor).agrees_with(readings)
+      and inbox_of(hub, node.sensor).held == wire.read_request(request.bytes, hub.round).end
+  }
+
+  claim every other in 0..hub.sensor_count() {
+    hub.requests_left(other) <= (old hub).requests_left(other)
+  }
+
+  frame = node.receive(request.bytes) else fail Unanswered {}
+  hub.receive(node.sensor, frame)
+}
+
+fn hear_others(edit hub: Receiver, frames: [Message], sensor: SensorId) {
+  require sensor < hub.sensor_count()
+  claim never panics
+  claim identical(inbox_of(hub, sensor), inbox_of(old hub, sensor))
+  claim hub.tries_left(sensor) == (old hub).tries_left(sensor)
+  claim every other in 0..hub.sensor_count() {
+    hub.requests_left(other) <= (old hub).requests_left(other)
+  }
+
+  for frame in frames {
+    if frame.sensor != sensor {
+      hub.receive(frame.sensor, frame.bytes) catch _ {}
+    }
+  }
+}
+
+// Whether a block is released, or else has a try left and no layers from before any damage.
+spec fn can_be_asked(hub: Receiver, sensor: SensorId) -> Bool {
+  require sensor < hub.sensor_count()
+
+  own = inbox_of(hub, sensor)
+  own.released is not none
+    or (hub.tries_left(sensor) > 0 and (own.held == 0 or not own.was_damaged))
+}
+
+proof fn decoding_keeps_agreement(
+  before: Receiver,
+  after: Receiver,
+  requests: [Message],
+  sensor: SensorId,
+  readings: [i16],
+) {
+  require sensor < before.sensor_count(), after.round == before.round
+  require before.is_pass_of_decoding(after, requests)
+
+  claim if inbox_of(before, sensor).agrees_with(readings) {
+    inbox_of(after, sensor).agrees_with(readings)
   }
 }
 

@@ -21,3 +21,42 @@ test "the slowest sensor gets exactly 17 requests for each try" {
   var hub = Receiver.new(1, 3, Options { tries })
   with Radio = Grudging { tries } { expect requests_come_to_an_end(edit hub).size == 17 * tries }
 }
+
+type Silent {}
+
+Silent is Radio {
+  fn frames_after(self, _requests: [Message]) -> List<Message> { [] }
+}
+
+// Sensor 1 has learned to send one layer, and its only neighbor has since gone silent.
+fn alone_with_one_layer(tries: Size) -> (Receiver, Sender) {
+  var hub = Receiver.new(2, 8, Options { whole_senders: 1, packet_overhead: 0, tries })
+  var nodes = [Sender.new(0), Sender.new(1)]
+  for edit node in nodes {
+    hub.receive(node.sensor, node.send(0, List.filled(8, i16(0))))
+  }
+
+  for notice in hub.finish_round().notices { _ = nodes[notice.sensor].receive(notice.bytes) }
+  expect nodes[1].layers == 1
+  (hub, nodes[1])
+}
+
+const far_off: List<i16> = [32_767, -32_768, 0, 1, 20_000, -9000, 5, -1]
+
+test "layer by layer, a block needs only the layers that it takes" with Radio = Silent {} {
+  (readings, layers_heard) = each((far_off, 16), (List.filled(8, i16(3)), 3))
+  var (hub, node) = alone_with_one_layer(tries: each(1, 5))
+  expect request_layer_by_layer(edit hub, edit node, readings, none)
+    == Recovery { block: readings, layers_heard }
+}
+
+test "a first frame that's lost or wrong is made up for" (junk: [u8; 5]) with Radio = Silent {} {
+  var (hub, node) = alone_with_one_layer(tries: 1)
+  first = if each(true, false) { List<u8>() } else { concat([[1, 0x00], junk]) }
+  expect request_layer_by_layer(edit hub, edit node, far_off, first).block == far_off
+}
+
+test "every layer at once needs no tries" {
+  var (hub, node) = alone_with_one_layer(tries: 0)
+  expect request_every_layer(edit hub, edit node, far_off).readings == [none, some(far_off)]
+}

@@ -98,6 +98,7 @@ pub fn Inbox.offer(edit self, take guess: List<i16>) {
 // Returns the layers to ask for next: the rest of the sensor's assignment, or else one more.
 pub fn Inbox.wanted(self, assigned: LayerCount) -> Span {
   require @held < all_layers
+  claim result.start == @held and (result.end == all_layers or not @was_damaged)
 
   Span { start: @held, end: if @was_damaged { all_layers } else { max(assigned, @held + 1) } }
 }
@@ -117,6 +118,8 @@ pub spec fn Inbox.is_part_of(self, frame: Frame, block: [i16]) -> Bool {
 
 // Whether all that has arrived is true of this block. With every layer, it's the one released.
 pub spec fn Inbox.agrees_with(self, block: [i16]) -> Bool {
+  opaque
+
   wire.are_remainders_of(@remainders, block, @held)
     and not @was_damaged
     and (if @checksum is none {

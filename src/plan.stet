@@ -23,6 +23,9 @@ pub type Plan {
     planned.sensor < @assignments.size and are_below(planned.neighbors, @assignments.size)
   }
 
+  claim every sensor in 0..@assignments.size {
+    any planned in @assignments { planned.sensor == sensor }
+  }
   claim every fitted in @predictors { are_below(fitted.neighbors, @assignments.size) }
 
 pub spec fn are_below(sensors: [SensorId], count: Int) -> Bool {
@@ -73,6 +76,7 @@ pub fn Plan.new(histories: [History], sending: [LayerCount], terms: Terms) -> Pl
     if planned.layers == all_layers { planned.neighbors.clear() }
   }
 
+  proof pigeonhole_in_range(assignments, planned => Int(planned.sensor), 0, assignments.size)
   Plan { assignments, predictors }
 }
 

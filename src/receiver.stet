@@ -77,6 +77,8 @@ pub fn Receiver.new(
   options: Options = Options {},
 ) -> Receiver {
   claim never panics
+  claim result.allowed_tries() == options.tries
+  claim every sensor in 0..sensors { result.is_unheard(sensor) }
 
   Options { whole_senders, packet_overhead, tries, patience, first_round } = options
   terms = Terms { block_size, whole_senders, packet_overhead }
@@ -114,6 +116,18 @@ pub fn Receiver.receive(edit self, sensor: SensorId, message: [u8]) fails Refusa
   claim if fails { identical(self, old self) }
   claim every other in 0..@inboxes.size { @requests_left(other) <= (old self).requests_left(other) }
 
+  // A frame touches only its own sensor's block, and a checksum comes only from a frame.
+  claim every other in 0..@inboxes.size {
+    other == sensor
+      or (identical(@inboxes[other], (old @inboxes)[other])
+        and @tries_left(other) == (old self).tries_left(other))
+  }
+
+  claim if succeeds {
+    @inboxes[sensor].checksum == (old @inboxes)[sensor].checksum
+      or @inboxes[sensor].checksum == message.le32(2)
+  }
+
   if sensor >= @inboxes.size { fail :unknown_sensor }
   frame = wire.read_frame(message, @round, @terms.block_size)
   is_first = @inboxes[sensor].checksum is none
@@ -139,6 +153,8 @@ pub fn Receiver.decode(edit self) -> List<Message> {
     @requests_left(sensor) == (old self).requests_left(sensor) - count_for(sensor, result)
   }
 
+  claim (old self).is_pass_of_decoding(self, result)
+
   may_wait = @passes < @patience
   if may_wait { @passes += 1 }
   @decode_in_order(may_wait)
@@ -146,11 +162,7 @@ pub fn Receiver.decode(edit self) -> List<Message> {
 
 fn Receiver.decode_in_order(edit self, may_wait: Bool) -> List<Message> {
   claim never panics
-  claim keeps_what_passed(old @inboxes, @inboxes)
-  claim every request in result { request.sensor < @inboxes.size }
-  claim every sensor, count in @unanswered {
-    count == (old @unanswered)[sensor] + count_for(sensor, result)
-  }
+  claim (old self).is_pass_of_decoding(self, result)
 
   var requests = List<Message>()
 
@@ -160,6 +172,22 @@ fn Receiver.decode_in_order(edit self, may_wait: Bool) -> List<Message> {
     invariant keeps_what_passed(old @inboxes, @inboxes)
     invariant every i, count in @unanswered {
       count == (old @unanswered)[i] + count_for(i, requests) and count <= @tries
+    }
+
+    invariant every request in requests {
+      request.sensor < @inboxes.size and asks_for_next_layers(request, @inboxes[request.sensor])
+    }
+
+    invariant every request in requests {
+      any j in 0..at { @plan.assignments[j].sensor == request.sensor }
+    }
+
+    invariant every i in 0..@inboxes.size { count_for(i, requests) <= 1 }
+
+    // Nobody waits unless someone has been asked.
+    invariant if requests.is_empty() {
+      (every flag in is_expected { not flag })
+        and every j in 0..at { @is_settled(@plan.assignments[j].sensor) }
     }
 
     sensor = planned.sensor
@@ -237,6 +265,9 @@ pub fn Receiver.finish_round(edit self) -> Outcome {
   claim every sensor, own in old @inboxes {
     own.released is none or result.readings[sensor] == own.released
   }
+
+  // The next round starts afresh.
+  claim @tries == old @tries and every sensor in 0..@inboxes.size { @is_unheard(sensor) }
 
   // Each sensor gets one assignment, after those of its neighbors.
   claim is_in_dependency_order(result.assignments)
@@ -319,4 +350,56 @@ pub spec fn Receiver.requests_left(self, sensor: Int) -> Int {
   if not (0 <= sensor < @inboxes.size) { return 0 }
   layers_to_come = if @inboxes[sensor].was_damaged { 0 } else { all_layers - @inboxes[sensor].held }
   @tries - @unanswered[sensor] + layers_to_come * @tries
+}
+
+// As a method, this would make Inbox part of the package's interface.
+pub spec fn inbox_of(receiver: Receiver, sensor: Int) -> Inbox {
+  require 0 <= sensor < receiver.inboxes.size
+
+  receiver.inboxes[sensor]
+}
+
+pub spec fn Receiver.tries_left(self, sensor: Int) -> Int {
+  require 0 <= sensor < @inboxes.size
+
+  @tries - @unanswered[sensor]
+}
+
+// Whether nothing has been heard from a sensor in this round, or asked of it.
+pub spec fn Receiver.is_unheard(self, sensor: Int) -> Bool {
+  @inboxes.get(sensor) is some(own)
+    and own.checksum is none
+    and own.held == 0
+    and not own.was_damaged
+    and @unanswered[sensor] == 0
+}
+
+// Whether a sensor is decoded, or has been given up on.
+pub spec fn Receiver.is_settled(self, sensor: Int) -> Bool {
+  0 <= sensor < @inboxes.size
+    and (@inboxes[sensor].released is not none or @unanswered[sensor] == @tries)
+}
+
+// A pass asks a sensor at most once, and asks nobody only when every sensor is settled.
+pub spec fn Receiver.is_pass_of_decoding(self, after: Receiver, requests: [Message]) -> Bool {
+  keeps_what_passed(@inboxes, after.inboxes)
+    and (every request in requests {
+      request.sensor < @inboxes.size
+        and asks_for_next_layers(request, after.inboxes[request.sensor])
+    })
+    and every sensor in 0..@inboxes.size {
+      count_for(sensor, requests) <= 1
+        and after.unanswered[sensor] == @unanswered[sensor] + count_for(sensor, requests)
+        and (not requests.is_empty() or after.is_settled(sensor))
+    }
+}
+
+// Whether a request is for a block that isn't decoded, and starts at the first layer that's
+// missing. After damage, it has to be for all the rest.
+pub spec fn asks_for_next_layers(request: Message, own: Inbox) -> Bool {
+  own.released is none
+    and request.bytes is [tag, halves]
+    and tag == u8.wrap(own.round)
+    and Int(halves) / 16 == own.held <= Int(halves) % 16
+    and (Int(halves) % 16 == 15 or not own.was_damaged)
 }

@@ -22,6 +22,7 @@ pub fn Sender.new(sensor: SensorId) -> Sender {
 // receiver's block size. The sender keeps them until the next call, to answer requests.
 pub fn Sender.send(edit self, round: Round, take readings: List<i16>) -> List<u8> {
   claim never panics
+  claim @holds(round, old readings) and @layers == old @layers
 
   frame = wire.write_frame(@sensor, round, readings, Span { start: 0, end: @layers })
   @latest = Block { round, readings }
@@ -38,6 +39,9 @@ pub fn Sender.receive(edit self, message: [u8]) -> List<u8>? fails Refusal {
   // No message can cost it the block that it may still be asked for.
   claim identical(@latest, old @latest)
 
+  // Only a notice changes its assignment.
+  claim @layers == if message is [count] and 1 <= count <= 16 { Int(count) } else { old @layers }
+
   if wire.read_notice(message) is some(assigned) {
     @layers = assigned
     return none
@@ -46,4 +50,8 @@ pub fn Sender.receive(edit self, message: [u8]) -> List<u8>? fails Refusal {
   block = @latest else fail :wrong_round
   span = wire.read_request(message, block.round)
   wire.write_frame(@sensor, block.round, block.readings, span)
+}
+
+pub spec fn Sender.holds(self, round: Round, readings: [i16]) -> Bool {
+  @latest is some(block) and block.round == round and block.readings == readings
 }
