@@ -38,7 +38,7 @@ pub data Outcome {
   // The next round's assignments, in the order of decoding.
   assignments: List<Assignment>,
 
-  // What to tell the sensors that aren't following those already.
+  // What to tell the sensors that aren't known to be following those already.
   notices: List<Message>,
 }
 
@@ -61,10 +61,14 @@ pub type Receiver {
   // The layers that each sensor last opened a round with. A sensor that has missed its notice, or
   // has restarted, shows up here.
   sending: List<LayerCount>,
+
+  // Whether each sensor has been sent a notice, and hasn't been heard to open a round since.
+  is_unconfirmed: List<Bool>,
 }
   claim @inboxes.size <= 1 << 32
   claim @histories.size == @inboxes.size and @plan.assignments.size == @inboxes.size
   claim @unanswered.size == @inboxes.size and @sending.size == @inboxes.size
+  claim @is_unconfirmed.size == @inboxes.size
   claim every count in @unanswered { count <= @tries }
   claim every sensor, own in @inboxes {
     own.sensor == sensor and own.round == @round and own.remainders.size == @terms.block_size
@@ -95,6 +99,7 @@ pub fn Receiver.new(
     histories,
     unanswered: List.filled(sensors, Size(0)),
     sending,
+    is_unconfirmed: List.filled(sensors, false),
   }
 }
 
@@ -136,7 +141,13 @@ pub fn Receiver.receive(edit self, sensor: SensorId, message: [u8]) fails Refusa
   // going forever.
   is_useful = frame.span.end > @inboxes[sensor].held and not @inboxes[sensor].was_damaged
   @inboxes[sensor].store(frame)
-  if is_first { @sending[sensor] = frame.span.end }
+
+  // An answer has the layers that were asked for, so it says nothing of what's sent unasked.
+  if is_first and @unanswered[sensor] == 0 {
+    @sending[sensor] = frame.span.end
+    @is_unconfirmed[sensor] = false
+  }
+
   if is_useful { @unanswered[sensor] = 0 }
 }
 
@@ -297,6 +308,7 @@ pub fn Receiver.finish_round(edit self) -> Outcome {
   }
 
   outcome = Outcome { readings, assignments: @plan.assignments, notices: @notices() }
+  for notice in outcome.notices { @is_unconfirmed[notice.sensor] = true }
   @round = @round +% 1
   @inboxes = empty_inboxes(@inboxes.size, @round, @terms.block_size)
   @unanswered.fill(0)
@@ -320,9 +332,12 @@ fn learn(readings: [List<i16>?], edit histories: [History]) {
 
 // A sensor that wasn't heard in this round gets no notice, since it's probably not listening.
 fn Receiver.notices(self) -> List<Message> {
+  claim every notice in result { notice.sensor < @inboxes.size }
+
   @plan.assignments.filter_map(planned => {
     sensor = planned.sensor
-    if @inboxes[sensor].checksum is none or @sending[sensor] == planned.layers { return none }
+    is_following = @sending[sensor] == planned.layers and not @is_unconfirmed[sensor]
+    if @inboxes[sensor].checksum is none or is_following { return none }
     some(Message { sensor, bytes: wire.write_notice(planned.layers) })
   })
 }

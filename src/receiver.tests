@@ -261,3 +261,41 @@ test "a history has the latest 512 readings, and starts over after a block that 
   expect rig.run_round().readings[2] == block
   expect rig.receiver.histories[2].readings == block
 }
+
+test "a notice that's lost is sent again, even if the next round's first frame is lost too" {
+  var rig = Rig.new(2)
+  rig.senders[1] = Sender.new(1)
+  rig.send_all(rig.blocks())
+  lost = rig.receiver.finish_round().notices
+  expect lost == [Message { sensor: 1, bytes: [1] }]
+
+  blocks = rig.blocks()
+  rig.send(0, blocks[0])
+  first = rig.senders[1].send(rig.receiver.round, blocks[1])
+  if each(true, false) { rig.receiver.receive(1, first) }
+  _ = rig.settle(counted: 1)
+  expect rig.receiver.finish_round().notices == lost
+}
+
+test "once a sensor follows its notice, a lost frame doesn't cost it another" {
+  var rig = Rig.new(2)
+  expect rig.run_round().notices.is_empty()
+  blocks = rig.blocks()
+  rig.send(0, blocks[0])
+  _ = rig.senders[1].send(rig.receiver.round, blocks[1])
+  expect rig.settle(counted: 1) == 1
+  expect rig.receiver.finish_round().notices.is_empty()
+}
+
+test "an answer with every layer isn't taken for a sensor that sends whole readings" {
+  var rig = Rig.new(2)
+  _ = rig.run_round()
+  expect rig.run_round(silent: 1).notices.is_empty()
+
+  // It missed its assignment of whole readings, and now its first frame is lost.
+  var rng = random.new(1)
+  _ = rig.senders[1].send(rig.receiver.round, List.filled_by(32, _ => i16.wrap(rng.next())))
+  rig.send(0, rig.blocks()[0])
+  expect rig.exchange() == [(1, 0, 16)]
+  expect rig.receiver.finish_round().notices == [Message { sensor: 1, bytes: [16] }]
+}

@@ -261,3 +261,24 @@ test "hundreds of sensors get through a bad radio" {
   (world.fates, world.delayed) = ([], [])
   _ = world.run_sound_round(:calm)
 }
+
+test "however many were lost before, a round's notices give each sensor its assignment" (
+  seed: Int,
+  size: SmallBlock,
+  rounds: [Weather; 6],
+) {
+  var world = World.new(seed, size, [:lost])
+  for weather in rounds {
+    world.exchange(world.blocks_in(weather))
+    outcome = world.receiver.finish_round()
+    var told = copy world.senders
+    for notice in outcome.notices { _ = told[notice.sensor].receive(notice.bytes) }
+    for planned in outcome.assignments {
+      expect outcome.readings[planned.sensor] is none
+        or told[planned.sensor].layers == planned.layers
+    }
+
+    world.transmit_down(outcome.notices)
+    world.deliver()
+  }
+}
