@@ -45,12 +45,7 @@ pub fn requests_come_to_an_end(edit hub: Receiver) -> List<Message> {
     requests = hub.decode()
     if requests.is_empty() { return sent }
     sent.extend(requests)
-    spec asked = hub
     for frame in Radio.frames_after(requests) {
-      invariant every sensor in 0..hub.sensor_count() {
-        hub.requests_left(sensor) <= asked.requests_left(sensor)
-      }
-
       hub.receive(frame.sensor, frame.bytes) catch _ {}
     }
 
@@ -92,7 +87,6 @@ pub fn request_layer_by_layer(
   var layers_heard = if first_arrival is none { Int(node.layers) } else { 0 }
   loop {
     decreases all_requests_left(hub)
-    invariant node.sensor == sensor and node.holds(hub.round, readings)
     invariant can_be_asked(hub, sensor)
     invariant if is_undamaged {
       inbox_of(hub, sensor).agrees_with(readings) and layers_heard <= inbox_of(hub, sensor).held

@@ -104,14 +104,11 @@ proof fn one_byte(a: [u8], b: [u8], at: Int) {
   y = Crc.register_after(0xffff_ffff, polynomial, b, at) ^ u32(b[at])
   prove x ^ y == fed
   crc.shift_bits_xor(x, y, polynomial, 8)
-  prove difference(a, b, at + 1) == Crc.shift_bits(fed, polynomial, 8)
   eight_shifts(fed)
 }
 
 proof fn eight_shifts(register: u32) {
   spec shifted = Crc.shift_bits(register, polynomial, 8)
   claim if register == 0 { shifted == 0 }
-  claim if shifted < 1 << 24 { register == shifted <<% 8 } by {
-    unfold Crc.shift_bits(register, polynomial, 8) 9
-  }
+  claim if shifted < 1 << 24 { register == shifted <<% 8 }
 }

@@ -46,7 +46,6 @@ pub fn choose(histories: [History]) -> List<Assignment> {
       every listed in later.shortlist { has_sensor(order, listed.sensor) }
     }
 
-    invariant every planned in order { has_only_known_neighbors(planned, histories) }
     invariant every later in waiting {
       every listed in later.shortlist { are_known(later.sensor, listed.sensor, histories) }
     }

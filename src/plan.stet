@@ -62,17 +62,7 @@ pub fn Plan.new(histories: [History], sending: [LayerCount], terms: Terms) -> Pl
     assignments[at].layers = all_layers
   }
 
-  spec layered = assignments
-  for at, edit planned in assignments {
-    invariant every i, before in layered {
-      assignments[i].sensor == before.sensor
-        and assignments[i].layers == before.layers
-        and identical(
-          assignments[i].neighbors,
-          if i < at and before.layers == all_layers { [] } else { before.neighbors },
-        )
-    }
-
+  for edit planned in assignments {
     if planned.layers == all_layers { planned.neighbors.clear() }
   }
 

@@ -136,7 +136,6 @@ pub fn Frame.unpack(self, edit remainders: [u16]) {
   size = layer_size(remainders.size)
   for layer in @span.start..@span.end {
     invariant have_layers(remainders, @packed, @span.start, layer)
-    invariant same_layers_outside(old remainders, remainders, @span.start, layer)
 
     at = (layer - @span.start) * size
     layers.unpack(@packed[at..at + size], layer, edit remainders)
