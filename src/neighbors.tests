@@ -30,3 +30,9 @@ test "identical sensors don't choose each other" {
   expect choose(List.filled(2, history_of(wander(1))))
     == [Assignment { sensor: 0, neighbors: [] }, Assignment { sensor: 1, neighbors: [0] }]
 }
+
+test "the next turn goes to the sensor that's most like one before it" {
+  air = wander(1)
+  turns = choose([0, 20, 5, 60, 10].map(noise => history_of(with_noise(air, noise, noise))))
+  expect turns.map(turn => turn.sensor) == [0, 2, 4, 1, 3]
+}

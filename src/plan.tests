@@ -51,3 +51,13 @@ test "an assignment isn't changed to save less than its notice costs" {
   expect cheapest_layers(misses, 4, Terms { ..usual, packet_overhead: 40 }) == 4
   expect cheapest_layers(misses, 5, Terms { ..usual, packet_overhead: 40 }) == 3
 }
+
+test "the job of sending whole readings doesn't change hands over a single layer" {
+  air = wander(1)
+  histories = [air, with_noise(air, 2, 10), with_noise(air, 3, 20)].map(block => history_of(block))
+  terms = Terms { ..usual, whole_senders: 2 }
+  expect planned_for(histories.map(history => history.readings)).map(planned => planned.layers)
+    == [16, 5, 6]
+  expect whole_senders_in(Plan.new(histories, [16, 5, 6], terms).assignments).sorted() == [0, 2]
+  expect whole_senders_in(Plan.new(histories, [16, 16, 6], terms).assignments).sorted() == [0, 1]
+}

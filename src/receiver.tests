@@ -299,3 +299,40 @@ test "an answer with every layer isn't taken for a sensor that sends whole readi
   expect rig.exchange() == [(1, 0, 16)]
   expect rig.receiver.finish_round().notices == [Message { sensor: 1, bytes: [16] }]
 }
+
+test "the defaults are those that the README gives" {
+  expect Options {}
+    == Options { whole_senders: 3, packet_overhead: 16, tries: 5, patience: 32, first_round: 0 }
+}
+
+test "as many sensors send whole readings as the option says, and the job doesn't rotate" {
+  whole_senders = each(0, 2, 4)
+  var rig = Rig.new(6)
+  rig.receiver = Receiver.new(6, 32, Options { whole_senders })
+  _ = rig.run_round()
+  for _ in 0..3 {
+    expect rig.senders.count(each_one => each_one.layers == 16) == max(whole_senders, 1)
+    expect rig.run_round().notices.is_empty()
+  }
+}
+
+test "a sensor keeps a spare layer while a notice would cost more" {
+  var rig = Rig.new(2, Options { packet_overhead: 40 })
+  _ = rig.senders[1].receive([2])
+  expect rig.run_round().notices.is_empty()
+}
+
+test "a sensor whose layers were dropped as damaged is still told to send whole readings" {
+  var rig = Rig.new(2)
+  rig.senders[1] = Sender.new(99)
+  _ = rig.senders[1].receive([1])
+  expect rig.run_round().notices == [Message { sensor: 1, bytes: [16] }]
+}
+
+test "with no tries, nobody is asked and nobody waits" {
+  var rig = Rig.new(3, Options { tries: 0 }), blocks = rig.blocks()
+  blocks[2][9] += 2
+  rig.send_all(blocks)
+  expect rig.receiver.decode().is_empty()
+  expect is_decoded(rig.receiver.inboxes, 1)
+}

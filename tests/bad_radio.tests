@@ -129,12 +129,13 @@ fn World.finish(edit self) -> Outcome {
   outcome
 }
 
-// Runs a round in which every block has to arrive.
+// Runs a round in which every block has to arrive, and every assignment.
 fn World.run_sound_round(edit self, weather: Weather) -> Outcome {
   blocks = @blocks_in(weather)
   @exchange(blocks)
   outcome = @finish()
   expect outcome.readings == blocks.map(block => some(block))
+  expect outcome.assignments.all(planned => @senders[planned.sensor].layers == planned.layers)
   outcome
 }
 
