@@ -78,17 +78,23 @@ Your link has to say which sensor a frame came from, and carry a whole block, wh
 So use blocks of well over 16 readings, and a multiple of 8. It hasn't been tried on a real greenhouse's data. A round of 500 sensors takes about 7 ms on one core of a Xeon with AVX-512, for both ends. Every pair of sensors is compared, so 5,000 take 0.8 s.
 
 ## What's proved
+proved.stet has the laws that take several calls. The proofs rely on the claims of Stet's library, such as its CRC and its sort, and suppose that memory doesn't run out.
+
 - A sensor is never predicted from one that hasn't been decoded yet.
 - Each sensor gets one assignment, after those of its neighbors, so assignments never form a loop.
-- A block is released only if it has the checksum that was received for it. That this checksum is the CRC-32C of the sensor, the round and the readings is only tested.
-- If a request for every layer and its answer both arrive intact, finishing the round then gives the exact readings, whatever was lost, damaged or guessed before.
+- A sensor whose block wasn't released is assigned whole readings, and is nobody's neighbor.
+- A block is released only if it has the checksum that was received for it, and that checksum is the CRC-32C of the sensor's number, the round's and every reading. The same readings never have the same checksum for another sensor or another round, and nor does a guess with just one wrong reading.
+- If `request_whole` and its answer both arrive intact, finishing the round then gives the exact readings, whatever was lost, damaged or guessed before.
+- If `tries` is at least 1, and a sensor answers each request of `decode` intact before the next call, its block is released. That holds whatever the other sensors send or leave out, so a dead or faulty one can't cost it its block. If its first frame arrived intact or was lost, the block has the checksum of the true readings, and if all 16 layers got through, it's exactly those readings.
+- Whatever comes over the radio, a round's requests come to an end. `decode` asks a sensor at most 17 times for each of its `tries`.
 - k layers rebuild a reading whose prediction is off by less than 2^(k-1).
-- No bytes can crash `Sender.receive` or `Receiver.receive`, and a message that they refuse changes nothing.
+- Nothing that comes over the radio can crash or hang `receive` at either end, `decode` or `finish_round`, with any options and any number of sensors. A message that's refused changes nothing.
+- Only a notice changes how many layers a sensor sends.
+
+A block that's released before its last layer is a guess that passed. A checksum has 32 bits, so about one wrong guess in four billion does. It detects accidents, and is no defense against forgery.
 
 ## What's only tested
-- That asking for one layer at a time ends in the exact readings, and that a round's requests come to an end.
-- That a dead or faulty sensor costs no other sensor's readings.
-- That `decode` and `finish_round` don't crash when messages are lost, repeated, delayed, misdirected or damaged. Their indexes and sums are checked as they run.
-- That the neighbors, weights and layers are good choices.
-
-A checksum has 32 bits, so about one wrong guess in four billion passes it. It detects accidents, and is no defense against forgery.
+- That the block is the right one when a sensor's own messages are damaged, delayed, repeated or misdirected, or its answers are lost. The tests' bad radio has up to 300 sensors, and blocks of up to 600 readings.
+- That notices give each sensor its assignment, and that lost ones are sent again.
+- That a failed check asks for just one more layer, and that `patience` limits the waiting.
+- That the neighbors, weights, layers and whole senders are good choices. A bad one costs bytes and time, and its guess still has to pass the checksum.
