@@ -336,3 +336,18 @@ test "with no tries, nobody is asked and nobody waits" {
   expect rig.receiver.decode().is_empty()
   expect is_decoded(rig.receiver.inboxes, 1)
 }
+
+test "a late copy of a damaged frame doesn't stop the block from being asked for whole" {
+  var rig = Rig.new(2, Options { tries: each(1, 5) })
+  blocks = rig.blocks()
+  rig.send(0, blocks[0])
+  var damaged = rig.senders[1].send(rig.receiver.round, blocks[1])
+  damaged[6] ^= 1
+  rig.receiver.receive(1, damaged)
+  for layer in 1..16 { expect rig.exchange() == [(1, layer, layer + 1)] }
+
+  rig.receiver.receive(1, damaged)
+  asked = rig.exchange()
+  expect rig.receiver.finish_round().readings == all_of(blocks)
+  expect asked == [(1, 0, 16)]
+}
