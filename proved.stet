@@ -53,6 +53,87 @@ pub fn requests_come_to_an_end(edit hub: Receiver) -> List<Message> {
   }
 }
 
+// A sensor that answers the requests of `decode` gets its block released, whatever else arrives
+// before or after each answer, even under its own number.
+pub fn answer_amid_noise(edit hub: Receiver, edit node: Sender, readings: [i16]) -> List<i16>? {
+  require node.sensor < hub.sensor_count(), readings.size == hub.block_size()
+  proved require hub.is_unheard(node.sensor), hub.allowed_tries() >= 1
+
+  claim terminates
+  claim never panics
+  claim succeeds and result is not none
+
+  sensor = node.sensor
+  _ = node.send(hub.round, readings)
+  hear_anything(edit hub, Radio.frames_after([]), sensor)
+  loop {
+    decreases all_requests_left(hub)
+    invariant is_released_or_has_a_try(hub, sensor)
+
+    spec before = hub
+    requests = hub.decode()
+    if requests.is_empty() { break }
+    if requests.first_where(request => request.sensor == sensor) is some(request) {
+      answer_after(edit hub, edit node, request, readings, Radio.frames_after(requests))
+    }
+
+    hear_anything(edit hub, Radio.frames_after(requests), sensor)
+    proof fewer_are_left(before, hub, requests[0].sensor)
+  }
+
+  hub.finish_round().readings[sensor]
+}
+
+// The noise arrives first, so the answer may no longer be what the receiver needs.
+fn answer_after(
+  edit hub: Receiver,
+  edit node: Sender,
+  request: Message,
+  readings: [i16],
+  noise: [Message],
+) {
+  proved require node.sensor < hub.sensor_count(), readings.size == hub.block_size()
+  proved require node.holds(hub.round, readings), hub.allowed_tries() >= 1
+  proved require asks_for_next_layers(request, inbox_of(hub, node.sensor))
+
+  claim never panics
+  claim succeeds and identical(node, old node) and is_released_or_has_a_try(hub, node.sensor)
+  claim every other in 0..hub.sensor_count() {
+    hub.requests_left(other) <= (old hub).requests_left(other)
+  }
+
+  frame = node.receive(request.bytes) else fail Unanswered {}
+  hear_anything(edit hub, noise, node.sensor)
+  hub.receive(node.sensor, frame) catch _ {}
+}
+
+fn hear_anything(edit hub: Receiver, frames: [Message], sensor: SensorId) {
+  proved require sensor < hub.sensor_count(), hub.allowed_tries() >= 1
+
+  claim never panics
+  claim if is_released_or_has_a_try(old hub, sensor) { is_released_or_has_a_try(hub, sensor) }
+
+  // Whatever changes the count of layers also gives the sensor its tries back, until there's
+  // damage.
+  claim inbox_of(old hub, sensor).was_damaged
+    or is_released_or_has_a_try(hub, sensor)
+    or (inbox_of(hub, sensor).held == inbox_of(old hub, sensor).held
+      and not inbox_of(hub, sensor).was_damaged)
+  claim every other in 0..hub.sensor_count() {
+    hub.requests_left(other) <= (old hub).requests_left(other)
+  }
+
+  for frame in frames {
+    hub.receive(frame.sensor, frame.bytes) catch _ {}
+  }
+}
+
+spec fn is_released_or_has_a_try(hub: Receiver, sensor: SensorId) -> Bool {
+  require sensor < hub.sensor_count()
+
+  inbox_of(hub, sensor).released is not none or hub.tries_left(sensor) > 0
+}
+
 // One sensor's block at the end of a round, and how many of its layers got through.
 pub data Recovery { block: List<i16>?, layers_heard: Int }
 

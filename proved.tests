@@ -60,3 +60,20 @@ test "every layer at once needs no tries" {
   var (hub, node) = alone_with_one_layer(tries: 0)
   expect request_every_layer(edit hub, edit node, far_off).readings == [none, some(far_off)]
 }
+
+// Sensor 1's address keeps carrying the first layers of somebody else's block.
+type Crosstalk { layer_count: Int }
+
+Crosstalk is Radio {
+  fn frames_after(self, _requests: [Message]) -> List<Message> {
+    bytes = wire.write_frame(99, 1, List.filled(8, i16(7)), Span { start: 0, end: @layer_count })
+    [Message { sensor: 1, bytes }]
+  }
+}
+
+test "a sensor that answers gets its block through frames that keep spoiling it" {
+  var (hub, node) = alone_with_one_layer(tries: each(1, 5))
+  with Radio = Crosstalk { layer_count: each(1..=16) } {
+    expect answer_amid_noise(edit hub, edit node, far_off) == far_off
+  }
+}
