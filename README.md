@@ -85,7 +85,8 @@ proved.stet has the laws that take several calls. The proofs rely on the claims 
 - A sensor whose block wasn't released is assigned whole readings, and is nobody's neighbor.
 - A block is released only if it has the checksum that was received for it, and that checksum is the CRC-32C of the sensor's number, the round's and every reading. The same readings never have the same checksum for another sensor or another round, and nor does a guess with just one wrong reading.
 - If `request_whole` and its answer both arrive intact, finishing the round then gives the exact readings, whatever was lost, damaged or guessed before.
-- If `tries` is at least 1, and a sensor answers each request of `decode` intact before the next call, its block is released. That holds whatever the other sensors send or leave out, so a dead or faulty one can't cost it its block. If its first frame arrived intact or was lost, the block has the checksum of the true readings, and if all 16 layers got through, it's exactly those readings.
+- If `tries` is at least 1, and a sensor answers each request of `decode` intact before the next call, its block is released. That holds whatever else arrives or is lost, so a dead or faulty sensor can't cost another its block.
+- If nothing arrives from such a sensor but those answers and perhaps its intact first frame, the block has the checksum of the true readings. If all 16 layers got through, it's exactly those readings.
 - Whatever comes over the radio, a round's requests come to an end. `decode` asks a sensor at most 17 times for each of its `tries`.
 - k layers rebuild a reading whose prediction is off by less than 2^(k-1).
 - Nothing that comes over the radio can crash or hang `receive` at either end, `decode` or `finish_round`, with any options and any number of sensors. A message that's refused changes nothing.

@@ -168,7 +168,7 @@ pub fn request_layer_by_layer(
   var layers_heard = if first_arrival is none { Int(node.layers) } else { 0 }
   loop {
     decreases all_requests_left(hub)
-    invariant can_be_asked(hub, sensor)
+    invariant is_released_or_has_a_try(hub, sensor)
     invariant if is_undamaged {
       inbox_of(hub, sensor).agrees_with(readings) and layers_heard <= inbox_of(hub, sensor).held
     }
@@ -199,7 +199,7 @@ fn open_round(edit hub: Receiver, edit node: Sender, readings: [i16], first_arri
   claim never panics
   claim node.holds(hub.round, readings)
     and node.layers == old node.layers
-    and can_be_asked(hub, node.sensor)
+    and is_released_or_has_a_try(hub, node.sensor)
   claim if first_arrival is none or first_arrival is some([]) {
     inbox_of(hub, node.sensor).agrees_with(readings)
   }
@@ -214,10 +214,9 @@ fn answer(edit hub: Receiver, edit node: Sender, request: Message, readings: [i1
   proved require node.sensor < hub.sensor_count(), readings.size == hub.block_size()
   proved require node.holds(hub.round, readings), hub.allowed_tries() >= 1
   proved require asks_for_next_layers(request, inbox_of(hub, node.sensor))
-  proved require inbox_of(hub, node.sensor).held == 0 or not inbox_of(hub, node.sensor).was_damaged
 
   claim never panics
-  claim succeeds and identical(node, old node) and can_be_asked(hub, node.sensor)
+  claim succeeds and identical(node, old node) and is_released_or_has_a_try(hub, node.sensor)
   claim if inbox_of(old hub, node.sensor).agrees_with(readings) {
     inbox_of(hub, node.sensor).agrees_with(readings)
       and inbox_of(hub, node.sensor).held == wire.read_request(request.bytes, hub.round).end
@@ -245,15 +244,6 @@ fn hear_others(edit hub: Receiver, frames: [Message], sensor: SensorId) {
       hub.receive(frame.sensor, frame.bytes) catch _ {}
     }
   }
-}
-
-// Whether a block is released, or else has a try left and no layers from before any damage.
-spec fn can_be_asked(hub: Receiver, sensor: SensorId) -> Bool {
-  require sensor < hub.sensor_count()
-
-  own = inbox_of(hub, sensor)
-  own.released is not none
-    or (hub.tries_left(sensor) > 0 and (own.held == 0 or not own.was_damaged))
 }
 
 proof fn decoding_keeps_agreement(

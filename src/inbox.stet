@@ -95,12 +95,15 @@ pub fn Inbox.offer(edit self, take guess: List<i16>) {
   if @checksum == wire.checksum(@sensor, @round, guess) { @released = guess }
 }
 
-// Returns the layers to ask for next: the rest of the sensor's assignment, or else one more.
+// Returns the layers to ask for next: the rest of the sensor's assignment, or else one more. After
+// damage, it's all of them.
 pub fn Inbox.wanted(self, assigned: LayerCount) -> Span {
   require @held < all_layers
-  claim result.start == @held and (result.end == all_layers or not @was_damaged)
+  claim if @was_damaged { result.is_whole() } else { result.start == @held }
 
-  Span { start: @held, end: if @was_damaged { all_layers } else { max(assigned, @held + 1) } }
+  // Any layers that have come since the damage may be late copies of it.
+  if @was_damaged { return Span { start: 0, end: all_layers } }
+  Span { start: @held, end: max(assigned, @held + 1) }
 }
 
 // Whether a frame has every layer of a block that belongs in this inbox, and its checksum.

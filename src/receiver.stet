@@ -410,11 +410,14 @@ pub spec fn Receiver.is_pass_of_decoding(self, after: Receiver, requests: [Messa
 }
 
 // Whether a request is for a block that isn't decoded, and starts at the first layer that's
-// missing. After damage, it has to be for all the rest.
+// missing. After damage, it has to be for the whole block.
 pub spec fn asks_for_next_layers(request: Message, own: Inbox) -> Bool {
   own.released is none
     and request.bytes is [tag, halves]
     and tag == u8.wrap(own.round)
-    and Int(halves) / 16 == own.held <= Int(halves) % 16
-    and (Int(halves) % 16 == 15 or not own.was_damaged)
+    and if own.was_damaged {
+      halves == 0x0f
+    } else {
+      Int(halves) / 16 == own.held <= Int(halves) % 16
+    }
 }
