@@ -351,3 +351,33 @@ test "a late copy of a damaged frame doesn't stop the block from being asked for
   expect rig.receiver.finish_round().readings == all_of(blocks)
   expect asked == [(1, 0, 16)]
 }
+
+test "a sensor is told its assignment even if request_whole stood in for its first frame" {
+  var rig = Rig.new(2), rng = random.new(1)
+  _ = rig.run_round()
+  rig.send(0, rig.blocks()[0])
+  _ = rig.senders[1].send(rig.receiver.round, List.filled_by(32, _ => i16.wrap(rng.next())))
+  rig.deliver(rig.receiver.request_whole(1))
+  outcome = rig.receiver.finish_round()
+  expect rig.senders[1].layers == 1
+  expect outcome.assignments.has(Assignment { sensor: 1, neighbors: [], layers: 16 })
+  expect outcome.notices == [Message { sensor: 1, bytes: [16] }]
+}
+
+test "the answer to request_whole doesn't take a whole sender's job" {
+  var rig = Rig.new(3)
+  rig.receiver = Receiver.new(3, 32, Options { whole_senders: 2 })
+  for _ in 0..3 { _ = rig.run_round() }
+  expect rig.senders.map(each_one => Int(each_one.layers)) == [16, 1, 16]
+
+  // This makes sensor 1 a layer harder to predict than sensor 2.
+  var blocks = rig.blocks()
+  blocks[1][9] += 1
+  rig.send(0, blocks[0])
+  rig.send(2, blocks[2])
+  _ = rig.senders[1].send(rig.receiver.round, blocks[1])
+  rig.deliver(rig.receiver.request_whole(1))
+  assignments = rig.receiver.finish_round().assignments
+  expect assignments.filter(planned => planned.layers == 16).map(planned => planned.sensor)
+    == [0, 2]
+}
