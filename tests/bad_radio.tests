@@ -21,6 +21,9 @@ type World {
 
   // Half of all messages meet one of these.
   fates: List<Fate>,
+
+  // Whether the receiver's owner asks for some blocks whole, at any point in a round.
+  asks_whole: Bool = false,
   in_flight: List<Packet> = [],
   delayed: List<Packet> = [],
 }
@@ -103,6 +106,11 @@ fn World.exchange(edit self, blocks: [List<i16>]) {
   }
 
   loop {
+    if @asks_whole {
+      request = @receiver.request_whole(u32(@rng.below(@senders.size)))
+      @transmit_down([request])
+    }
+
     @deliver()
     requests = @receiver.decode()
     if requests.is_empty() { return }
@@ -269,6 +277,7 @@ test "however many were lost before, a round's notices give each sensor its assi
   rounds: [Weather; 6],
 ) {
   var world = World.new(seed, size, [:lost])
+  world.asks_whole = each(false, true)
   for weather in rounds {
     world.exchange(world.blocks_in(weather))
     outcome = world.receiver.finish_round()
