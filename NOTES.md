@@ -17,7 +17,8 @@
 - A sensor is predicted from up to eight neighbors, which are learned from the latest 512 readings and not from where they stand.
 - The few whole senders are the sensors that gain least from prediction. The job doesn't rotate to spare their batteries.
 - A sensor whose block wasn't released is assigned whole readings for the next round, and is nobody's neighbor in it.
-- A sensor keeps its assignment until a notice changes it. If a notice is lost, it's sent again after the next round, unless the sensor's first frame in that round was lost too and `request_whole` stood in for it, since its answer can't be told from a whole sender's frame. A sensor that wasn't heard gets none.
+- A sensor keeps its assignment until a notice changes it. If a notice is lost, it's sent again after the next round. A sensor that wasn't heard gets none.
+- If a sensor's first frame of a round is whole, and comes after `request_whole`, it's sent a notice in any case, since that frame may have been the answer.
 - A sensor that has sent fewer layers than its assignment is asked for the rest at once.
 - If a checksum fails with all 16 layers in hand, the layers are dropped and the block is asked for whole.
 - A sender keeps only its latest block, so a block can't be recovered once its round is finished.

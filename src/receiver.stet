@@ -62,13 +62,17 @@ pub type Receiver {
   // has restarted, shows up here.
   sending: List<LayerCount>,
 
-  // Whether each sensor has been sent a notice, and hasn't been heard to open a round since.
+  // Whether each sensor may be sending some other number. That's so from when it's sent a notice,
+  // or a frame leaves it in doubt, until it's heard to open a round.
   is_unconfirmed: List<Bool>,
+
+  // Whether `request_whole` has been called for each sensor in this round.
+  was_asked_whole: List<Bool>,
 }
   claim @inboxes.size <= 1 << 32
   claim @histories.size == @inboxes.size and @plan.assignments.size == @inboxes.size
   claim @unanswered.size == @inboxes.size and @sending.size == @inboxes.size
-  claim @is_unconfirmed.size == @inboxes.size
+  claim @is_unconfirmed.size == @inboxes.size and @was_asked_whole.size == @inboxes.size
   claim every count in @unanswered { count <= @tries }
   claim every sensor, own in @inboxes {
     own.sensor == sensor and own.round == @round and own.remainders.size == @terms.block_size
@@ -100,6 +104,7 @@ pub fn Receiver.new(
     unanswered: List.filled(sensors, Size(0)),
     sending,
     is_unconfirmed: List.filled(sensors, false),
+    was_asked_whole: List.filled(sensors, false),
   }
 }
 
@@ -144,8 +149,10 @@ pub fn Receiver.receive(edit self, sensor: SensorId, message: [u8]) fails Refusa
 
   // An answer has the layers that were asked for, so it says nothing of what's sent unasked.
   if is_first and @unanswered[sensor] == 0 {
-    @sending[sensor] = frame.span.end
-    @is_unconfirmed[sensor] = false
+    // The answer to `request_whole` looks just like a whole sender's first frame.
+    is_in_doubt = @was_asked_whole[sensor] and frame.span.is_whole()
+    @is_unconfirmed[sensor] = is_in_doubt
+    if not is_in_doubt { @sending[sensor] = frame.span.end }
   }
 
   if is_useful { @unanswered[sensor] = 0 }
@@ -251,7 +258,8 @@ fn is_decoded(inboxes: [Inbox], sensor: SensorId) -> Bool { inboxes[sensor].rele
 
 // Returns a request for every layer of a sensor's block. The answer gives its exact readings, with
 // no guessing, even if the block has been decoded already.
-pub fn Receiver.request_whole(self, sensor: SensorId) -> Message {
+pub fn Receiver.request_whole(edit self, sensor: SensorId) -> Message {
+  if edit @was_asked_whole.get(sensor) is some(was_asked) { was_asked = true }
   @request(sensor, Span { start: 0, end: all_layers })
 }
 
@@ -312,6 +320,7 @@ pub fn Receiver.finish_round(edit self) -> Outcome {
   @round = @round +% 1
   @inboxes = empty_inboxes(@inboxes.size, @round, @terms.block_size)
   @unanswered.fill(0)
+  @was_asked_whole.fill(false)
   @passes = 0
   outcome
 }

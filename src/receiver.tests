@@ -381,3 +381,22 @@ test "the answer to request_whole doesn't take a whole sender's job" {
   expect assignments.filter(planned => planned.layers == 16).map(planned => planned.sensor)
     == [0, 2]
 }
+
+test "only a whole first frame that follows request_whole costs a notice, and just once" {
+  has_restarted = each(true, false)
+  var rig = Rig.new(2)
+  _ = rig.run_round()
+  if has_restarted { rig.senders[1] = Sender.new(1) }
+  _ = rig.receiver.request_whole(1)
+  expect rig.run_round().notices.size == Int(has_restarted)
+
+  _ = rig.receiver.request_whole(0)
+  expect rig.run_round().notices == [Message { sensor: 0, bytes: [16] }]
+  expect rig.run_round().notices.is_empty()
+}
+
+test "request_whole changes nothing for a sensor that doesn't exist" {
+  var rig = Rig.new(2)
+  expect rig.receiver.request_whole(2).sensor == 2
+  expect rig.run_round().notices.is_empty()
+}
