@@ -11,3 +11,19 @@ test "a greenhouse's readings arrive exactly, in under half of their raw bytes" 
 
   expect spent < 4 * 60 * (2 * 64 + 16) / 2
 }
+
+// Returns the radio bytes of four rounds, once the receiver has learned.
+fn bytes_for(block_size: Size) -> Int {
+  var house = Greenhouse.new(30, seed: 1), radio = Network.new(30, block_size, loss: 0.0)
+  var spent = 0
+  for round in 0..7 {
+    _ = radio.run_round(house.next_blocks(block_size))
+    if round >= 3 { spent += radio.traffic.bytes_up + radio.traffic.bytes_down }
+  }
+
+  spent
+}
+
+test "blocks of 504 readings cost no more than blocks of 512" {
+  expect bytes_for(504) <= bytes_for(512)
+}
