@@ -400,3 +400,26 @@ test "request_whole changes nothing for a sensor that doesn't exist" {
   expect rig.receiver.request_whole(2).sensor == 2
   expect rig.run_round().notices.is_empty()
 }
+
+// These go from a small part of a history to more than it holds.
+type AnyBlock = Int where 16 <= it <= 600
+
+test "a sensor whose blocks are all equally hard is assigned enough layers, for any block size" (
+  size: AnyBlock,
+  packet_overhead: u8,
+  spike_at: u16,
+) {
+  var rig = Rig {
+    receiver: Receiver.new(2, size, Options { whole_senders: 1, packet_overhead }),
+    senders: [Sender.new(0), Sender.new(1)],
+  }
+
+  // The air is still, so that no weight can explain part of the spike by chance.
+  var blocks = List.filled(2, List.filled(size, i16(2000)))
+  blocks[1][size - 1 - Int(spike_at) % min(size, history.memory)] += 48
+  for _ in 0..history.memory / size + 3 {
+    rig.send_all(blocks)
+    expect rig.settle(counted: 1) == 0
+    for notice in rig.receiver.finish_round().notices { rig.deliver(notice) }
+  }
+}
