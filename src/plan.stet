@@ -79,7 +79,10 @@ fn cheapest_layers(misses: [i16], sending: LayerCount, terms: Terms) -> LayerCou
   layer_cost = layers.layer_size(terms.block_size)
   request_cost = 2 * (wire.request_size + Int(terms.packet_overhead))
   notice_cost = wire.notice_size + Int(terms.packet_overhead)
-  needs = misses.chunks(terms.block_size).map(block => layers.layers_needed(block))
+
+  // The oldest block may be partly forgotten, and what's left of it would look too easy.
+  partial = if misses.size > terms.block_size { misses.size % terms.block_size } else { 0 }
+  needs = misses[partial..].chunks(terms.block_size).map(block => layers.layers_needed(block))
 
   var best = sending, lowest_cost = i128.max_value()
   for count in 1..=all_layers {
