@@ -3,6 +3,7 @@
 ## Open questions
 - **How sure must a released block be?** No short checksum can tell every wrong guess from the right one. This one has 32 bits, so about one wrong guess in four billion passes. Only a block that's sent whole involves no guess.
 - **How wide is a reading?** The spec doesn't say. It's a signed 16-bit number, which holds ±327 degrees in hundredths.
+- **Should a big miss get its layers faster?** A failed check asks for one more layer, as the spec says, so one wild reading can take a dozen requests. When every sensor has one, a round costs over three times its raw bytes. Doubling each request would cap that, and send some layers that aren't needed.
 
 ## Rules that always hold
 1. A sensor is never predicted from one that hasn't been decoded yet.
@@ -13,13 +14,14 @@
 6. Nothing that comes over the radio crashes a sensor or the receiver.
 
 ## Other rules
-- Every sensor sends whole readings in the first round, and after it restarts.
+- Every sensor sends whole readings in the first round, and after it restarts. The receiver notices a restart in the first round in which it hears that sensor without asking.
 - A sensor is predicted from up to eight neighbors, which are learned from the latest 512 readings and not from where they stand.
-- The few whole senders are the sensors that gain least from prediction. The job doesn't rotate to spare their batteries.
+- The few whole senders are the first sensor to be decoded, and those that gain least from prediction. The job doesn't rotate to spare their batteries.
 - A sensor whose block wasn't released is assigned whole readings for the next round, and is nobody's neighbor in it.
 - A sensor keeps its assignment until a notice changes it. If a notice is lost, it's sent again after the next round. A sensor that wasn't heard gets none.
 - If a sensor's first frame of a round is whole, and comes after `request_whole`, it's sent a notice in any case, since that frame may have been the answer.
-- A sensor that has sent fewer layers than its assignment is asked for the rest at once.
+- A sensor that has sent fewer layers than its assignment is asked for all the rest in one request.
 - If a checksum fails with all 16 layers in hand, the layers are dropped and the block is asked for whole.
+- A sensor has one block in a round. If it sends a second, as it might after a restart, only one is returned, and the second replaces a block that has passed only if all its layers arrive.
 - A sender keeps only its latest block, so a block can't be recovered once its round is finished.
 - A round's number goes back to 0 after 2^32 - 1.

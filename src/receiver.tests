@@ -423,3 +423,29 @@ test "a sensor whose blocks are all equally hard is assigned enough layers, for 
     for notice in rig.receiver.finish_round().notices { rig.deliver(notice) }
   }
 }
+
+test "a second block in one round replaces the first only if it's whole" {
+  has_restarted = each(true, false)
+  var rig = Rig.new(2)
+  blocks = rig.blocks()
+  rig.send_all(blocks)
+  expect rig.exchange().is_empty()
+
+  second = wander(9, 32)
+  if has_restarted { rig.senders[1] = Sender.new(1) }
+  rig.send(1, second)
+  expect rig.exchange().is_empty()
+  expect rig.receiver.finish_round().readings[1] == if has_restarted { second } else { blocks[1] }
+}
+
+test "a restart is noticed only from a first frame that wasn't asked for" {
+  var rig = Rig.new(2)
+  _ = rig.run_round()
+  rig.senders[1] = Sender.new(1)
+  blocks = rig.blocks()
+  rig.send(0, blocks[0])
+  _ = rig.senders[1].send(rig.receiver.round, blocks[1])
+  expect rig.settle(counted: 1) == 1
+  expect rig.receiver.finish_round().notices.is_empty()
+  expect rig.run_round().notices == [Message { sensor: 1, bytes: [1] }]
+}
