@@ -75,7 +75,7 @@ Your link has to say which sensor a frame came from, and carry a whole block, wh
 | 64 | 144 | 71 | 58 |
 | 256 | 528 | 236 | 162 |
 
-So use blocks of well over 16 readings, and a multiple of 8. It hasn't been tried on a real greenhouse's data. A round of 500 sensors takes about 7 ms on one core of a Xeon with AVX-512, for both ends. Every pair of sensors is compared, so 5,000 take 0.8 s.
+So use blocks of well over 16 readings, and a multiple of 8. The figures are averages, and a round in which most sensors have a wild reading costs about three times its raw bytes. It hasn't been tried on a real greenhouse's data. A round of 500 sensors takes about 7 ms on one core of a Xeon with AVX-512, for both ends. Every pair of sensors is compared, so 5,000 take 0.8 s.
 
 ## What's proved
 proved.stet has the laws that take several calls. The proofs rely on the claims of Stet's library, such as its CRC and its sort, and suppose that memory doesn't run out.
@@ -86,11 +86,11 @@ proved.stet has the laws that take several calls. The proofs rely on the claims 
 - A block is released only if it has the checksum that was received for it, and that checksum is the CRC-32C of the sensor's number, the round's and every reading. The same readings never have the same checksum for another sensor or another round, and nor does a guess with just one wrong reading.
 - If `request_whole` and its answer both arrive intact, finishing the round then gives the exact readings, whatever was lost, damaged or guessed before.
 - If `tries` is at least 1, and a sensor answers each request of `decode` intact before the next call, its block is released. That holds whatever else arrives or is lost, so a dead or faulty sensor can't cost another its block.
-- If nothing arrives from such a sensor but those answers and perhaps its intact first frame, the block has the checksum of the true readings. If all 16 layers got through, it's exactly those readings.
+- If those answers and its first frame are all that arrive from that sensor, and that frame was either lost or intact and on time, the block has the checksum of the true readings. If all 16 layers got through, it's exactly those readings.
 - Whatever comes over the radio, a round's requests come to an end. `decode` asks a sensor at most 17 times for each of its `tries`.
-- k layers rebuild a reading whose prediction is off by less than 2^(k-1).
+- k layers rebuild a reading whose prediction is off by less than 2^(k-1). That's proved of one reading, and guessing a whole block that way is only tested.
 - Nothing that comes over the radio can crash or hang `receive` at either end, `decode` or `finish_round`, with any options and any number of sensors. A message that's refused changes nothing.
-- Only a notice changes how many layers a sensor sends.
+- Only a notice changes how many layers a sensor sends. A notice is one byte with no checksum, so noise can pass for one, which costs bytes until the receiver sends another.
 
 A block that's released before its last layer is a guess that passed. A checksum has 32 bits, so about one wrong guess in four billion does. It detects accidents, and is no defense against forgery.
 
