@@ -113,8 +113,7 @@ fn hear_anything(edit hub: Receiver, frames: [Message], sensor: SensorId) {
   claim never panics
   claim if is_released_or_has_a_try(old hub, sensor) { is_released_or_has_a_try(hub, sensor) }
 
-  // Whatever changes the count of layers also gives the sensor its tries back, until there's
-  // damage.
+  // Until there's damage, a frame that adds a layer also gives the sensor its tries back.
   claim inbox_of(old hub, sensor).was_damaged
     or is_released_or_has_a_try(hub, sensor)
     or (inbox_of(hub, sensor).held == inbox_of(old hub, sensor).held
@@ -137,8 +136,8 @@ spec fn is_released_or_has_a_try(hub: Receiver, sensor: SensorId) -> Bool {
 // One sensor's block at the end of a round, and how many of its layers got through.
 pub data Recovery { block: List<i16>?, layers_heard: Int }
 
-// A sensor that answers the requests of `decode` gets its block released, whatever the other
-// sensors do. If `first_arrival` is some, those bytes arrive in place of its first frame.
+// When only other sensors make noise, the block that's released is true to the readings. If
+// `first_arrival` is some, those bytes arrive in place of the sensor's first frame.
 pub fn request_layer_by_layer(
   edit hub: Receiver,
   edit node: Sender,

@@ -46,8 +46,6 @@ pub fn Plan.new(histories: [History], sending: [LayerCount], terms: Terms) -> Pl
   var assignments = neighbors.choose(histories), predictors = List<Predictor>()
   spec chosen = assignments
   for edit planned in assignments {
-    invariant differ_only_in_layers(chosen, assignments)
-
     fit = predictor.fit(planned.sensor, planned.neighbors, histories)
     if not planned.neighbors.is_empty() {
       planned.layers = cheapest_layers(fit.misses, sending[planned.sensor], terms)

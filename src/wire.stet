@@ -135,6 +135,7 @@ pub fn Frame.unpack(self, edit remainders: [u16]) {
 
   size = layer_size(remainders.size)
   for layer in @span.start..@span.end {
+    // Writing a layer leaves those before it in place.
     invariant have_layers(remainders, @packed, @span.start, layer)
 
     at = (layer - @span.start) * size
