@@ -1,8 +1,6 @@
 # Notes
 
 ## Open questions
-- **How sure must a released block be?** No short checksum can tell every wrong guess from the right one. This one has 32 bits, so about one wrong guess in four billion passes. Only a block that's sent whole involves no guess.
-- **How wide is a reading?** The spec doesn't say. It's a signed 16-bit number, which holds ±327 degrees in hundredths.
 - **Should a big miss get its layers faster?** A failed check asks for one more layer, as the spec says, so one wild reading can take a dozen requests. When every sensor has one, a round costs over three times its raw bytes. Doubling each request would cap that, and send some layers that aren't needed.
 
 ## Rules that always hold
