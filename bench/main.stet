@@ -1,8 +1,12 @@
 // Times both ends of the codec on the demo's greenhouse, and counts its radio bytes.
 
+import random
 import remainders { BlockSize, Options }
 import ../demo/greenhouse { Greenhouse }
 import ../demo/network { Network }
+
+// What a cheap probe reports now and then, which is 85 degrees.
+const wild_reading = 8500
 
 // What a sensor could do alone: its first reading, a width, and each change in that many bits.
 fn delta_coded_size(block: [i16]) -> Int {
@@ -15,11 +19,16 @@ fn delta_coded_size(block: [i16]) -> Int {
   3 + ((block.size - 1) * width).ceil_div(8)
 }
 
-fn measure(sensors: u32, block_size: BlockSize, rounds: Int) {
+fn measure(sensors: u32, block_size: BlockSize, rounds: Int, wild_percent: Int) {
   var house = Greenhouse.new(sensors, seed: 1), radio = Network.new(sensors, block_size, loss: 0.0)
+  var rng = random.new(2)
   var elapsed = 0s, bytes = 0, delta_bytes = 0, exchanges = 0
   for _ in 0..rounds {
-    blocks = house.next_blocks(block_size)
+    var blocks = house.next_blocks(block_size)
+    for edit block in blocks {
+      if rng.below(100) < wild_percent { block[rng.below(block_size)] = wild_reading }
+    }
+
     start = Clock.monotonic()
     outcome = radio.run_round(blocks)
     elapsed += Clock.monotonic() - start
@@ -40,12 +49,18 @@ fn measure(sensors: u32, block_size: BlockSize, rounds: Int) {
 }
 
 fn main() -> u8 {
-  numbers = Env.args().map(arg => u32.of(try arg.to_int()))
-  if numbers is [some(sensors), some(block_size), some(rounds)] and not numbers.has(some(0)) {
-    measure(sensors, block_size, rounds)
+  var numbers = Env.args().map(arg => u32.of(try arg.to_int()))
+  if numbers.size == 3 { numbers.push(some(0)) }
+  if numbers is [some(sensors), some(block_size), some(rounds), some(wild_percent)]
+      and not numbers[..3].has(some(0))
+      and wild_percent <= 100 {
+    measure(sensors, block_size, rounds, wild_percent)
     return 0
   }
 
-  Log.line("usage: bench SENSORS BLOCK_SIZE ROUNDS, each at least 1")
+  Log.line("usage: bench SENSORS BLOCK_SIZE ROUNDS [WILD_PERCENT]")
+  Log.line(
+    "The first three are at least 1. The last is how many blocks in 100 have a wild reading."
+  )
   2
 }
