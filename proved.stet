@@ -190,6 +190,34 @@ pub fn request_layer_by_layer(
   Recovery { block: hub.finish_round().readings[sensor], layers_heard }
 }
 
+// A sensor whose first frame and answers arrive intact is asked at most four times for layers
+// beyond its assignment, whatever it reads and whatever the others send. It returns how many times.
+pub fn count_extra_requests(
+  edit hub: Receiver,
+  edit node: Sender,
+  readings: [i16],
+  assigned: Int,
+) -> Int {
+  require node.sensor < hub.sensor_count(), readings.size == hub.block_size()
+  proved require hub.is_unheard(node.sensor), hub.allowed_tries() >= 1
+  proved require hub.is_assigned(node.sensor, assigned)
+
+  claim succeeds and result <= 4
+
+  sensor = node.sensor
+  open_round(edit hub, edit node, readings, none)
+  var count = 0
+  loop {
+    hear_others(edit hub, Radio.frames_after([]), sensor)
+    requests = hub.decode()
+    if requests.is_empty() { return count }
+    if requests.first_where(request => request.sensor == sensor) is some(request) {
+      if wire.read_request(request.bytes, hub.round).end > assigned { count += 1 }
+      answer(edit hub, edit node, request, readings)
+    }
+  }
+}
+
 fn open_round(edit hub: Receiver, edit node: Sender, readings: [i16], first_arrival: List<u8>?) {
   proved require hub.is_unheard(node.sensor),
     hub.allowed_tries() >= 1,

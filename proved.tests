@@ -1,4 +1,5 @@
 // Runs each law, which shows that its conditions can be met.
+import ./src/layers { LayerCount }
 import ./src/receiver { Options }
 import ./src/wire { Span }
 
@@ -54,6 +55,15 @@ test "a first frame that's lost or wrong is made up for" (junk: [u8; 5]) with Ra
   var (hub, node) = alone_with_one_layer(tries: 1)
   first = if each(true, false) { List<u8>() } else { concat([[1, 0x00], junk]) }
   expect request_layer_by_layer(edit hub, edit node, far_off, first).block == far_off
+}
+
+test "four requests are enough for any readings, from any first frame" (
+  readings: [i16; 8],
+  sent: LayerCount,
+) with Radio = Silent {} {
+  var (hub, node) = alone_with_one_layer(tries: each(1, 5))
+  _ = node.receive([u8(sent)])
+  expect count_extra_requests(edit hub, edit node, readings, assigned: 1) <= 4
 }
 
 test "every layer at once needs no tries" {

@@ -288,6 +288,9 @@ pub fn Receiver.finish_round(edit self) -> Outcome {
   // The next round starts afresh.
   claim @tries == old @tries and every sensor in 0..@inboxes.size { @is_unheard(sensor) }
 
+  // The assignments that are returned are those that the next round's requests go by.
+  claim every planned in result.assignments { @is_assigned(planned.sensor, planned.layers) }
+
   // Each sensor gets one assignment, after those of its neighbors.
   claim is_in_dependency_order(result.assignments)
   claim result.assignments.size == @inboxes.size
@@ -396,6 +399,11 @@ pub spec fn Receiver.is_unheard(self, sensor: Int) -> Bool {
     and own.held == 0
     and not own.was_damaged
     and @unanswered[sensor] == 0
+}
+
+// Whether a sensor is assigned this many layers in this round.
+pub spec fn Receiver.is_assigned(self, sensor: Int, layer_count: Int) -> Bool {
+  any planned in @plan.assignments { planned.sensor == sensor and planned.layers == layer_count }
 }
 
 // Whether a sensor is decoded, or has been given up on.
