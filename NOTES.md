@@ -1,7 +1,7 @@
 # Notes
 
 ## Open questions
-- **Should a big miss get its layers faster?** A failed check asks for one more layer, as the spec says, so one wild reading can take a dozen requests. When every sensor has one, a round costs over three times its raw bytes. Doubling each request would cap that, and send some layers that aren't needed.
+None.
 
 ## Rules that always hold
 1. A sensor is never predicted from one that hasn't been decoded yet.
@@ -10,6 +10,7 @@
 4. Requesting every layer always recovers the exact readings.
 5. A sensor that's dead or faulty never costs me another sensor's readings.
 6. Nothing that comes over the radio crashes a sensor or the receiver.
+7. A sensor whose first frame and answers all arrive intact is asked at most four times for layers beyond its assignment, whatever anyone reads.
 
 ## Other rules
 - Every sensor sends whole readings in the first round, and after it restarts. The receiver notices a restart in the first round in which it hears that sensor without asking.
@@ -19,6 +20,8 @@
 - A sensor keeps its assignment until a notice changes it. If a notice is lost, it's sent again after the next round. A sensor that wasn't heard gets none.
 - If a sensor's first frame of a round is whole, and comes after `request_whole`, it's sent a notice in any case, since that frame may have been the answer.
 - A sensor that has sent fewer layers than its assignment is asked for all the rest in one request.
+- When a check fails with at least the assigned layers in hand, the request is for one more layer than are held beyond the assignment, but never past the last. That's what the spec means by "another layer". Layers that were sent unasked count too.
+- A request whose answer is lost is repeated as it was.
 - If a checksum fails with all 16 layers in hand, the layers are dropped and the block is asked for whole.
 - A sensor has one block in a round. If it sends a second, as it might after a restart, only one is returned, and the second replaces a block that has passed only if all its layers arrive.
 - A sender keeps only its latest block, so a block can't be recovered once its round is finished.

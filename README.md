@@ -1,5 +1,5 @@
 # remainders
-Slepian-Wolf coding for sensors that read nearly the same thing but can't hear one another. A few send whole readings, and the rest send only their lowest bits and a checksum. The receiver learns which neighbors predict each sensor, decodes them in dependency order, and asks for another layer of bits when a check fails. Layer n is bit n of every reading in a block.
+Slepian-Wolf coding for sensors that read nearly the same thing but can't hear one another. A few send whole readings, and the rest send only their lowest bits and a checksum. The receiver learns which neighbors predict each sensor, decodes them in dependency order, and asks for more layers of bits when a check fails: first one, and then two, four and eight. Layer n is bit n of every reading in a block.
 
 Readings are `i16`s. The package only takes and returns bytes, so the radio and the clock are yours.
 
@@ -75,7 +75,7 @@ Your link has to say which sensor a frame came from, and carry a whole block, wh
 | 64 | 144 | 71 | 58 |
 | 256 | 528 | 236 | 162 |
 
-So use blocks of well over 16 readings, and a multiple of 8. The figures are averages, and a round in which most sensors have a wild reading costs about three times its raw bytes. It hasn't been tried on a real greenhouse's data. A round of 500 sensors takes about 7 ms on one core of a Xeon with AVX-512, for both ends. Every pair of sensors is compared, so 5,000 take 0.8 s.
+So use blocks of well over 16 readings, and a multiple of 8. The figures are averages, and a round in which most sensors have a wild reading costs about twice its raw bytes. It hasn't been tried on a real greenhouse's data. A round of 500 sensors takes about 7 ms on one core of a Xeon with AVX-512, for both ends. Every pair of sensors is compared, so 5,000 take 0.8 s.
 
 ## What's proved
 proved.stet has the laws that take several calls. The proofs rely on the claims of Stet's library, such as its CRC and its sort, and suppose that memory doesn't run out.
@@ -87,6 +87,7 @@ proved.stet has the laws that take several calls. The proofs rely on the claims 
 - If `request_whole` and its answer both arrive intact, finishing the round then gives the exact readings, whatever was lost, damaged or guessed before.
 - If `tries` is at least 1, and a sensor answers each request of `decode` intact before the next call, its block is released. That holds whatever else arrives or is lost, so a dead or faulty sensor can't cost another its block.
 - If those answers and its first frame are all that arrive from that sensor, and that frame was either lost or intact and on time, the block has the checksum of the true readings. If all 16 layers got through, it's exactly those readings.
+- Unless its block was damaged, `decode` asks a sensor for the rest of its assignment, or else for one more layer than are held beyond it, up to the last. So if its first frame and its answers are all that arrive from it, each intact and before the next call, it's asked at most four times for layers beyond its assignment, whatever anyone reads.
 - Whatever comes over the radio, a round's requests come to an end. `decode` asks a sensor at most 17 times for each of its `tries`.
 - k layers rebuild a reading whose prediction is off by less than 2^(k-1). That's proved of one reading, and guessing a whole block that way is only tested.
 - Nothing that comes over the radio can crash or hang `receive` at either end, `decode` or `finish_round`, with any options and any number of sensors. A message that's refused changes nothing.
@@ -97,5 +98,5 @@ A block that's released before its last layer is a guess that passed. A checksum
 ## What's only tested
 - That the block is the right one when a sensor's own messages are damaged, delayed, repeated or misdirected, or its answers are lost. The tests' bad radio has up to 300 sensors, and blocks of up to 600 readings.
 - That notices give each sensor its assignment, and that lost ones are sent again.
-- That a failed check asks for just one more layer, and that `patience` limits the waiting.
+- That `patience` limits the waiting.
 - That the neighbors, weights, layers and whole senders are good choices. A bad one costs bytes and time, and its guess still has to pass the checksum.

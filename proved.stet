@@ -208,8 +208,17 @@ pub fn count_extra_requests(
   open_round(edit hub, edit node, readings, none)
   var count = 0
   loop {
+    invariant hub.is_assigned(sensor, assigned)
+    invariant inbox_of(hub, sensor).agrees_with(readings)
+
+    // The answers bring 1, 3, 7 and then 15 layers beyond the assignment, and there are no more.
+    invariant 0 <= count <= 4
+      and (count == 0 or inbox_of(hub, sensor).held >= min(assigned + (1 << count) - 1, 16))
+
     hear_others(edit hub, Radio.frames_after([]), sensor)
+    spec before = hub
     requests = hub.decode()
+    proof decoding_keeps_agreement(before, hub, requests, sensor, readings)
     if requests.is_empty() { return count }
     if requests.first_where(request => request.sensor == sensor) is some(request) {
       if wire.read_request(request.bytes, hub.round).end > assigned { count += 1 }

@@ -44,8 +44,8 @@ fn alone_with_one_layer(tries: Size) -> (Receiver, Sender) {
 
 const far_off: List<i16> = [32_767, -32_768, 0, 1, 20_000, -9000, 5, -1]
 
-test "layer by layer, a block needs only the layers that it takes" with Radio = Silent {} {
-  (readings, layers_heard) = each((far_off, 16), (List.filled(8, i16(3)), 3))
+test "a block is asked for layers only until it has enough" with Radio = Silent {} {
+  (readings, layers_heard) = each((far_off, 16), (List.filled(8, i16(3)), 4))
   var (hub, node) = alone_with_one_layer(tries: each(1, 5))
   expect request_layer_by_layer(edit hub, edit node, readings, none)
     == Recovery { block: readings, layers_heard }

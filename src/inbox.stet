@@ -95,15 +95,16 @@ pub fn Inbox.offer(edit self, take guess: List<i16>) {
   if @checksum == wire.checksum(@sensor, @round, guess) { @released = guess }
 }
 
-// Returns the layers to ask for next: the rest of the sensor's assignment, or else one more. After
-// damage, it's all of them.
+// Returns the layers to ask for next: the rest of the sensor's assignment, or else one more than
+// are held beyond it, so that the requests double. After damage, it's all of them.
 pub fn Inbox.wanted(self, assigned: LayerCount) -> Span {
   require @held < all_layers
   claim if @was_damaged { result.is_whole() } else { result.start == @held }
 
   // Any layers that have come since the damage may be late copies of it.
   if @was_damaged { return Span { start: 0, end: all_layers } }
-  Span { start: @held, end: max(assigned, @held + 1) }
+  count = if @held < assigned { assigned - @held } else { @held - assigned + 1 }
+  Span { start: @held, end: min(@held + count, all_layers) }
 }
 
 // Whether a frame has every layer of a block that belongs in this inbox, and its checksum.

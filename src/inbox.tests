@@ -20,10 +20,12 @@ test "only the right guess is released" {
 
 test "asking for what's wanted ends in the readings" (readings: List<i16>, assigned: LayerCount) {
   var inbox = Inbox.new(1, 2, readings.size)
-  for _ in assigned..=16 {
+  for beyond in [0, 1, 3, 7, 15] {
     expect inbox.released is none
     span = inbox.wanted(assigned)
+    expect span.end == min(assigned + beyond, 16)
     inbox.hear(frame_of(readings, span.start, span.end))
+    if span.end == 16 { break }
   }
 
   expect inbox.released == readings

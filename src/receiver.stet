@@ -171,7 +171,7 @@ pub fn Receiver.decode(edit self) -> List<Message> {
     @requests_left(sensor) == (old self).requests_left(sensor) - count_for(sensor, result)
   }
 
-  claim (old self).is_pass_of_decoding(self, result)
+  claim (old self).is_pass_of_decoding(self, result) and @have_right_sizes(result)
 
   may_wait = @passes < @patience
   if may_wait { @passes += 1 }
@@ -180,7 +180,7 @@ pub fn Receiver.decode(edit self) -> List<Message> {
 
 fn Receiver.decode_in_order(edit self, may_wait: Bool) -> List<Message> {
   claim never panics
-  claim (old self).is_pass_of_decoding(self, result)
+  claim (old self).is_pass_of_decoding(self, result) and @have_right_sizes(result)
 
   var requests = List<Message>()
 
@@ -197,7 +197,10 @@ fn Receiver.decode_in_order(edit self, may_wait: Bool) -> List<Message> {
     }
 
     invariant every request in requests {
-      any j in 0..at { @plan.assignments[j].sensor == request.sensor }
+      any j in 0..at {
+        @plan.assignments[j].sensor == request.sensor
+          and has_right_size(request, @inboxes[request.sensor], @plan.assignments[j].layers)
+      }
     }
 
     invariant every i in 0..@inboxes.size { count_for(i, requests) <= 1 }
@@ -437,4 +440,22 @@ pub spec fn asks_for_next_layers(request: Message, own: Inbox) -> Bool {
     } else {
       Int(halves) / 16 == own.held <= Int(halves) % 16
     }
+}
+
+pub spec fn Receiver.have_right_sizes(self, requests: [Message]) -> Bool {
+  every request in requests {
+    request.sensor < @inboxes.size and every planned in @plan.assignments {
+      if planned.sensor == request.sensor {
+        has_right_size(request, @inboxes[request.sensor], planned.layers)
+      }
+    }
+  }
+}
+
+// Unless the block was damaged, a request is for the rest of the assignment, or else for one more
+// layer than are held beyond it, but never past the last.
+pub spec fn has_right_size(request: Message, own: Inbox, assigned: Int) -> Bool {
+  beyond = own.held - assigned
+  last = if beyond < 0 { assigned - 1 } else { min(own.held + beyond, 15) }
+  own.was_damaged or (request.bytes is [_, halves] and Int(halves) % 16 == last)
 }

@@ -62,7 +62,7 @@ test "after one round of whole readings, one bit of each is enough" {
   expect outcome.readings == all_of(blocks) and outcome.notices.is_empty()
 }
 
-test "a failed check asks for one more layer, while the sensors that depend on it wait" {
+test "a failed check asks for more layers, while the sensors that depend on it wait" {
   var rig = Rig.new(3)
   expect rig.receiver.plan.assignments.map(planned => planned.sensor) == [0, 2, 1]
   var blocks = rig.blocks()
@@ -70,7 +70,7 @@ test "a failed check asks for one more layer, while the sensors that depend on i
   blocks[1][9] += 1
   rig.send_all(blocks)
   expect rig.exchange() == [(2, 1, 2)]
-  expect rig.exchange() == [(2, 2, 3)]
+  expect rig.exchange() == [(2, 2, 4)]
   expect rig.exchange().is_empty()
   expect rig.receiver.finish_round().readings == all_of(blocks)
 }
@@ -202,7 +202,7 @@ test "a sensor whose checksum is always wrong can't keep a round going" {
   _ = rig.senders[2].receive([1])
   blocks = rig.blocks()
   rig.send_all(blocks)
-  expect rig.settle(counted: 2) == 15 + 5
+  expect rig.settle(counted: 2) == 4 + 5
   expect rig.receiver.finish_round().readings == [some(blocks[0]), some(blocks[1]), none]
 }
 
@@ -213,7 +213,7 @@ test "patience limits how long a round takes when every prediction fails" {
   rig.send_all(blocks)
   var exchanges = 0
   while not rig.exchange().is_empty() { exchanges += 1 }
-  expect exchanges == patience + 15
+  expect exchanges == patience + 4
   expect rig.receiver.finish_round().readings == all_of(blocks)
 }
 
@@ -344,7 +344,7 @@ test "a late copy of a damaged frame doesn't stop the block from being asked for
   var damaged = rig.senders[1].send(rig.receiver.round, blocks[1])
   damaged[6] ^= 1
   rig.receiver.receive(1, damaged)
-  for layer in 1..16 { expect rig.exchange() == [(1, layer, layer + 1)] }
+  for layer in [1, 2, 4, 8] { expect rig.exchange() == [(1, layer, 2 * layer)] }
 
   rig.receiver.receive(1, damaged)
   asked = rig.exchange()
