@@ -68,8 +68,8 @@ pub fn Plan.new(histories: [History], sending: [LayerCount], terms: Terms) -> Pl
   Plan { assignments, predictors }
 }
 
-// Returns the number of layers that would have cost the fewest bytes over the latest blocks. Each
-// layer that's too few costs a request and a frame, and a change of assignment costs a notice.
+// Returns the number of layers that would have cost the fewest bytes over the latest blocks. Too
+// few cost requests and their answers, and a change of assignment costs a notice.
 fn cheapest_layers(misses: [i16], sending: LayerCount, terms: Terms) -> LayerCount {
   require misses.size <= history.memory
   claim never panics
@@ -82,10 +82,21 @@ fn cheapest_layers(misses: [i16], sending: LayerCount, terms: Terms) -> LayerCou
   partial = if misses.size > terms.block_size { misses.size % terms.block_size } else { 0 }
   needs = misses[partial..].chunks(terms.block_size).map(block => layers.layers_needed(block))
 
+  // How many blocks need more than each number of layers.
+  needing_more = List.filled_by(all_layers, held => needs.count(needed => needed > held))
+
   var best = sending, lowest_cost = i128.max_value()
   for count in 1..=all_layers {
-    requests = needs.sum(needed => max(needed - count, 0))
-    var cost = i128(count * needs.size + requests) * layer_cost + requests * request_cost
+    var cost = i128(count * needs.size) * layer_cost
+
+    // These are the sizes of the requests that Inbox.wanted makes.
+    for size in [1, 2, 4, 8] {
+      held = count + size - 1
+      if held >= all_layers { break }
+      answer_cost = i128(min(size, all_layers - held)) * layer_cost
+      cost += needing_more[held] * (request_cost + answer_cost)
+    }
+
     if count != sending { cost += notice_cost }
     if cost < lowest_cost { (best, lowest_cost) = (count, cost) }
   }

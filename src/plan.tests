@@ -1,4 +1,5 @@
 import random
+import ./inbox { Inbox }
 import ./samples { history_of, wander, with_noise }
 
 const usual = Terms { block_size: 64, whole_senders: 1, packet_overhead: 16 }
@@ -44,6 +45,33 @@ test "a rare miss gets a layer of its own only if asking is dear" {
   misses[100] = 4
   expect cheapest_layers(misses, 16, Terms { ..usual, packet_overhead: 0 }) == 3
   expect cheapest_layers(misses, 16, Terms { ..usual, packet_overhead: 30 }) == 4
+}
+
+// Returns what a block of 64 costs after its first frame's header, by asking as the receiver does.
+fn cost_of_block(needed: LayerCount, assigned: LayerCount, packet_overhead: Int) -> Int {
+  var inbox = Inbox.new(0, 0, 64), requests = -1
+  while inbox.held < needed {
+    frame = wire.write_frame(0, 0, List.filled(64, i16(0)), inbox.wanted(assigned))
+    inbox.store(wire.read_frame(frame, 0, 64))
+    requests += 1
+  }
+
+  8 * inbox.held + requests * 2 * (2 + packet_overhead)
+}
+
+test "no other assignment would have cost less, with the requests that the receiver makes" (
+  needs: [LayerCount; 3],
+  sending: LayerCount,
+  packet_overhead: u8,
+) {
+  misses = needs.flat_map(needed => List.filled(64, i16(-(1 << (needed - 1)))))
+  costs = List.filled_by(16, i => {
+    notice = if i + 1 == sending { 0 } else { 1 + Int(packet_overhead) }
+    notice + needs.sum(needed => cost_of_block(needed, i + 1, packet_overhead))
+  })
+
+  chosen = cheapest_layers(misses, sending, Terms { ..usual, packet_overhead })
+  expect costs.min() == costs[chosen - 1]
 }
 
 test "an assignment isn't changed to save less than its notice costs" {
