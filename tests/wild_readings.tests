@@ -107,12 +107,20 @@ test "a small miss is asked for one layer, and then two" {
 }
 
 test "a wild sensor is asked four times, and nobody else is asked" {
-  wild = 5
+  wild = each(1..=18)
   var house = Greenhouse.new()
   house.make_wild(wild)
   house.run_round()
   expect house.requests == four_requests(wild)
   expect house.bytes == 1138
+}
+
+test "a wild reading that's sent whole costs nothing" {
+  var house = Greenhouse.new()
+  house.make_wild(each(0, 19))
+  house.run_round()
+  expect house.requests.is_empty()
+  expect house.bytes == 840
 }
 
 test "a request whose answer is lost is repeated as it was" {
@@ -129,6 +137,15 @@ test "layers that were sent unasked count as beyond the assignment" {
   house.make_wild(5)
   house.run_round()
   expect house.requests == [(5, 6, 11), (5, 12, 15)]
+}
+
+test "a sensor whose only decoded neighbor is wild is asked for more, and nobody else is" {
+  var house = Greenhouse.new()
+  house.silent = 19
+  house.make_wild(0)
+  house.run_round()
+  expect house.requests.filter(request => request.0 == 19) == List.filled(5, (19, 0, 15))
+  expect house.requests.filter(request => request.0 != 19) == four_requests(18)
 }
 
 test "when every sensor is wild, none is asked more than four times" {
