@@ -87,6 +87,25 @@ pub fn Predictor.rebuild(self, remainders: [u16], held: LayerCount, inboxes: [In
   })
 }
 
+// Returns the neighbors that a guess may use now, with the likest first.
+pub fn Predictor.decoded_neighbors(
+  self,
+  inboxes: [Inbox],
+  except: SensorId? = none,
+) -> List<SensorId> {
+  proved require every neighbor in @neighbors { neighbor < inboxes.size }
+  claim result.size <= max_neighbors
+  claim every neighbor in result {
+    neighbor < inboxes.size and inboxes[neighbor].released is not none and except != neighbor
+  }
+
+  claim every neighbor in @neighbors {
+    result.has(neighbor) or inboxes[neighbor].released is none or except == neighbor
+  }
+
+  @neighbors.filter(neighbor => except != neighbor and inboxes[neighbor].released is not none)
+}
+
 fn to_fixed(reading: i16) -> Fixed { i32(reading) <<% fraction_bits }
 
 fn rounded(value: Fixed) -> i16 { i16((value +% (1 << (fraction_bits - 1))) >> fraction_bits) }
@@ -148,4 +167,49 @@ fn solve(take matrix: [Row; max_neighbors], take right: Row) -> Row {
   }
 
   right
+}
+
+// Whether a sensor has a decoded neighbor without which the others predict it, within the layers in
+// hand.
+pub spec fn Predictor.all_but_one_predict(
+  self,
+  sensor: SensorId,
+  histories: [History],
+  inboxes: [Inbox],
+) -> Bool {
+  require @fits_in(sensor, histories, inboxes)
+
+  any wild in @neighbors {
+    inboxes[wild].released is not none and @others_predict(wild, sensor, histories, inboxes)
+  }
+}
+
+// Whether the block that's guessed from the other decoded neighbors has the sensor's checksum.
+spec fn Predictor.others_predict(
+  self,
+  wild: SensorId,
+  sensor: SensorId,
+  histories: [History],
+  inboxes: [Inbox],
+) -> Bool {
+  require @fits_in(sensor, histories, inboxes)
+
+  own = inboxes[sensor]
+  held = LayerCount.of(own.held) else return false
+  others = @decoded_neighbors(inboxes, except: wild)
+  guess = fit(sensor, others, histories).predictor.rebuild(own.remainders, held, inboxes)
+  not others.is_empty() and own.checksum == wire.checksum(own.sensor, own.round, guess)
+}
+
+// Whether a sensor and its neighbors each have a history and an inbox, and all blocks are of one
+// size.
+pub spec fn Predictor.fits_in(
+  self,
+  sensor: SensorId,
+  histories: [History],
+  inboxes: [Inbox],
+) -> Bool {
+  sensor < inboxes.size == histories.size
+    and (every neighbor in @neighbors { neighbor < inboxes.size })
+    and every own in inboxes { own.remainders.size == inboxes[sensor].remainders.size }
 }

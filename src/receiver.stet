@@ -182,6 +182,15 @@ fn Receiver.decode_in_order(edit self, may_wait: Bool) -> List<Message> {
   claim never panics
   claim (old self).is_pass_of_decoding(self, result) and @have_right_sizes(result)
 
+  // One wild neighbor never costs a sensor a request, if its other decoded neighbors predict it.
+  claim before Receiver.request(hub, sensor, _) {
+    every at, planned in hub.plan.assignments {
+      if planned.sensor == sensor {
+        not hub.plan.predictors[at].all_but_one_predict(sensor, hub.histories, hub.inboxes)
+      }
+    }
+  }
+
   var requests = List<Message>()
 
   // The sensors that aren't decoded, but are worth waiting for.
@@ -246,7 +255,7 @@ fn attempt(
     plan.are_below(planned.neighbors, inboxes.size)
   proved require every own in inboxes { own.remainders.size == inboxes[sensor].remainders.size }
 
-  decoded = planned.neighbors.filter(neighbor => is_decoded(inboxes, neighbor))
+  decoded = planned.decoded_neighbors(inboxes)
   guess = if decoded == planned.neighbors {
     planned.rebuild(inboxes[sensor].remainders, held, inboxes)
   } else {

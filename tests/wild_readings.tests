@@ -1,5 +1,5 @@
 // The README's greenhouse, in a round with wild readings.
-import remainders { Message, Options, Receiver, Sender, SensorId }
+import remainders { Assignment, Message, Options, Receiver, Sender, SensorId }
 
 const sensors = 20
 const block_size = 64
@@ -20,6 +20,9 @@ type Greenhouse {
   // What the latest round took.
   requests: List<Request> = [],
   bytes: Int = 0,
+
+  // These are for the next round.
+  assignments: List<Assignment> = [],
 }
 
 // Runs two ordinary rounds, after which sensors 0 and 19 send whole readings and the rest one
@@ -71,6 +74,7 @@ fn Greenhouse.run_round(edit self) {
     _ = @senders[notice.sensor].receive(notice.bytes)
   }
 
+  @assignments = outcome.assignments
   @blocks = ordinary_blocks(@receiver.round)
 }
 
@@ -157,4 +161,28 @@ test "when every sensor is wild, none is asked more than four times" {
   }
 
   expect house.bytes <= 6204
+}
+
+type AnySensor = Int where 0 <= it < sensors
+type Position = Int where 0 <= it < block_size
+data Spike { at: Position, reading: i16 }
+
+// Here any sound sensor predicts any other exactly. Later rounds also have the earlier spikes in
+// the wild sensor's history.
+test "whatever one sensor reads, round after round, no other with a sound neighbor is asked" (
+  wild: AnySensor,
+  rounds: [List<Spike>; 3],
+) {
+  set_time_limit(120s)
+  var house = Greenhouse.new()
+  for spikes in rounds {
+    for spike in spikes { house.blocks[wild][spike.at] = spike.reading }
+    assignments = house.assignments
+    house.run_round()
+    for planned in assignments {
+      if planned.sensor != wild and planned.neighbors != [u32(wild)] {
+        expect house.requests.all(request => request.0 != planned.sensor)
+      }
+    }
+  }
 }
