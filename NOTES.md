@@ -4,13 +4,14 @@
 None.
 
 ## Rules that always hold
-1. A sensor is never predicted from one that hasn't been decoded yet.
+1. However its block is guessed, a sensor is never predicted from one that hasn't been decoded yet.
 2. Assignments never form a loop.
-3. A block is released only when its checksum passes.
+3. However it was guessed, a block is released only when its checksum passes.
 4. Requesting every layer always recovers the exact readings.
 5. A sensor that's dead or faulty never costs me another sensor's readings.
 6. Nothing that comes over the radio crashes a sensor or the receiver.
 7. A sensor whose first frame and answers all arrive intact is asked at most four times for layers beyond its assignment, whatever anyone reads.
+8. One neighbor's wild readings never cost a sensor a request, if its other decoded neighbors predict it.
 
 ## Other rules
 - Every sensor sends whole readings in the first round, and after it restarts. The receiver notices a restart in the first round in which it hears that sensor without asking.
@@ -19,6 +20,8 @@ None.
 - A sensor whose block wasn't released is assigned whole readings for the next round, and is nobody's neighbor in it.
 - A sensor keeps its assignment until a notice changes it. If a notice is lost, it's sent again after the next round. A sensor that wasn't heard gets none.
 - If a sensor's first frame of a round is whole, and comes after `request_whole`, it's sent a notice in any case, since that frame may have been the answer.
+- A sensor may be asked for more if its only decoded neighbor is wild, or if two or more are.
+- A wild reading is returned exactly as it was read, since it may be a real fire. It's learned from like any other.
 - A sensor that has sent fewer layers than its assignment is asked for all the rest in one request.
 - When a check fails with at least the assigned layers in hand, the request is for one more layer than are held beyond the assignment, but never past the last. That's what the spec means by "another layer". Layers that were sent unasked count too.
 - A request whose answer is lost is repeated as it was.

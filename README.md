@@ -1,5 +1,5 @@
 # remainders
-Slepian-Wolf coding for sensors that read nearly the same thing but can't hear one another. A few send whole readings, and the rest send only their lowest bits and a checksum. The receiver learns which neighbors predict each sensor, decodes them in dependency order, and asks for more layers of bits when a check fails: first one, and then two, four and eight. Layer n is bit n of every reading in a block.
+Slepian-Wolf coding for sensors that read nearly the same thing but can't hear one another. A few send whole readings, and the rest send only their lowest bits and a checksum. The receiver learns which neighbors predict each sensor, decodes them in dependency order, and asks for more layers of bits when a check fails: first one, and then two, four and eight. Before it asks, it tries leaving out each neighbor in turn, so that sound sensors don't pay for one neighbor's wild reading. Layer n is bit n of every reading in a block.
 
 Readings are `i16`s. The package only takes and returns bytes, so the radio and the clock are yours.
 
@@ -88,6 +88,7 @@ proved.stet has the laws that take several calls. The proofs rely on the claims 
 - If `tries` is at least 1, and a sensor answers each request of `decode` intact before the next call, its block is released. That holds whatever else arrives or is lost, so a dead or faulty sensor can't cost another its block.
 - If those answers and its first frame are all that arrive from that sensor, and that frame was either lost or intact and on time, the block has the checksum of the true readings. If all 16 layers got through, it's exactly those readings.
 - Unless its block was damaged, `decode` asks a sensor for the rest of its assignment, or else for one more layer than are held beyond it, up to the last. So if its first frame and its answers are all that arrive from it, each intact and before the next call, it's asked at most four times for layers beyond its assignment, whatever anyone reads.
+- If a sensor has two or more decoded neighbors, it isn't asked for more while leaving one of them out gives a guess that passes. That the rest then make a good guess is only tested.
 - Whatever comes over the radio, a round's requests come to an end. `decode` asks a sensor at most 17 times for each of its `tries`.
 - k layers rebuild a reading whose prediction is off by less than 2^(k-1). That's proved of one reading, and guessing a whole block that way is only tested.
 - Nothing that comes over the radio can crash or hang `receive` at either end, `decode` or `finish_round`, with any options and any number of sensors. A message that's refused changes nothing.

@@ -92,7 +92,11 @@ pub fn Inbox.offer(edit self, take guess: List<i16>) {
 
   claim @checksum == old @checksum and @held == old @held and @was_damaged == old @was_damaged
 
-  if @checksum == wire.checksum(@sensor, @round, guess) { @released = guess }
+  if @passes(guess) { @released = guess }
+}
+
+pub fn Inbox.passes(self, guess: [i16]) -> Bool {
+  @checksum == wire.checksum(@sensor, @round, guess)
 }
 
 // Returns the layers to ask for next: the rest of the sensor's assignment, or else one more than

@@ -87,6 +87,39 @@ pub fn Predictor.rebuild(self, remainders: [u16], held: LayerCount, inboxes: [In
   })
 }
 
+// One neighbor's wild readings spoil a guess, so this leaves out each decoded neighbor in turn,
+// unless it's the only one. It returns the first guess that passes the checksum.
+pub fn Predictor.guess_without_one(
+  self,
+  sensor: SensorId,
+  held: LayerCount,
+  histories: [History],
+  inboxes: [Inbox],
+) -> List<i16>? {
+  proved require @fits_in(sensor, histories, inboxes), held == inboxes[sensor].held
+  claim result is not none or not @all_but_one_predict(sensor, histories, inboxes)
+  claim if result is some(guess) {
+    inboxes[sensor].passes(guess) and guess.size == inboxes[sensor].remainders.size
+  }
+
+  claim Predictor.rebuild.calls.size <= max_neighbors
+
+  own = inboxes[sensor]
+  for at, suspect in @neighbors {
+    invariant Predictor.rebuild.calls.size <= at
+    invariant every wild in @neighbors[..at] {
+      inboxes[wild].released is none or not @others_predict(wild, sensor, histories, inboxes)
+    }
+
+    others = @decoded_neighbors(inboxes, except: suspect)
+    if inboxes[suspect].released is none or others.is_empty() { continue }
+    guess = fit(sensor, others, histories).predictor.rebuild(own.remainders, held, inboxes)
+    if own.passes(guess) { return guess }
+  }
+
+  none
+}
+
 // Returns the neighbors that a guess may use now, with the likest first.
 pub fn Predictor.decoded_neighbors(
   self,

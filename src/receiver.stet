@@ -251,9 +251,11 @@ fn attempt(
   histories: [History],
   edit inboxes: [Inbox],
 ) {
-  proved require sensor < inboxes.size == histories.size,
-    plan.are_below(planned.neighbors, inboxes.size)
-  proved require every own in inboxes { own.remainders.size == inboxes[sensor].remainders.size }
+  proved require planned.fits_in(sensor, histories, inboxes), held == inboxes[sensor].held
+  claim is_decoded(inboxes, sensor) or not planned.all_but_one_predict(sensor, histories, inboxes)
+
+  // Each guess is another chance for a wrong block to pass.
+  claim Predictor.rebuild.calls.size <= 9
 
   decoded = planned.decoded_neighbors(inboxes)
   guess = if decoded == planned.neighbors {
@@ -264,6 +266,10 @@ fn attempt(
   }
 
   inboxes[sensor].offer(guess)
+  if is_decoded(inboxes, sensor) { return }
+  if planned.guess_without_one(sensor, held, histories, inboxes) is some(passed) {
+    inboxes[sensor].offer(passed)
+  }
 }
 
 fn is_decoded(inboxes: [Inbox], sensor: SensorId) -> Bool { inboxes[sensor].released is not none }
