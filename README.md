@@ -71,11 +71,33 @@ Your link has to say which sensor a frame came from, and carry a whole block, wh
 
 | Readings in a block | Raw | Each sensor delta-coding alone | Remainders |
 |-:|-:|-:|-:|
-| 16 | 48 | 31 | 32 |
-| 64 | 144 | 71 | 58 |
-| 256 | 528 | 236 | 162 |
+| 16 | 48 | 31 | 31 |
+| 64 | 144 | 71 | 57 |
+| 256 | 528 | 236 | 159 |
 
-So use blocks of well over 16 readings, and a multiple of 8. The figures are averages, and a round in which most sensors have a wild reading costs about twice its raw bytes. It hasn't been tried on a real greenhouse's data. A round of 500 sensors takes about 7 ms on one core of a Xeon with AVX-512, for both ends. Every pair of sensors is compared, so 5,000 take 0.8 s.
+So use blocks of well over 16 readings, and a multiple of 8. The figures are averages. It hasn't been tried on a real greenhouse's data. A round of 500 sensors takes about 11 ms on one core of a Xeon with AVX-512, for both ends. Every pair of sensors is compared, so 5,000 take 1 s.
+
+A fourth argument, as in `tmp/bench 500 64 300 2`, puts one wild reading of 85 degrees in that percentage of the blocks. A block of 64 then costs:
+
+| Blocks with a wild reading | Raw | Each sensor delta-coding alone | Remainders |
+|-:|-:|-:|-:|
+| 2% | 144 | 72 | 70 |
+| All | 144 | 130 | 135 |
+
+So wild readings still take most of the saving. Their own sensor is asked for nearly every layer, and is harder to predict until they've left its latest 512 readings. When every block has one, sensors are assigned enough layers for it. If that starts without warning, its first round costs 309 bytes a block.
+
+## How many guesses a block gets
+A block that's released before its last layer is a guess that passed. A checksum has 32 bits, so about one wrong guess in four billion does. It detects accidents, and is no defense against forgery.
+
+A check makes up to 9 guesses: one from all the decoded neighbors, and one without each of them. With the default options, these are the most different guesses that one block can get in a round:
+
+| The sensor | Guesses | A wrong block passes at most once in about |
+|-|-:|-:|
+| Sends its assigned layers and answers on time, so it's checked up to four times | 36 | 120 million |
+| Sends its assigned layers, but messages are lost or late | 64 | 67 million |
+| Sends any number of layers, and messages are lost or late | 163 | 26 million |
+
+A block that's waiting for an answer is checked again as its neighbors are decoded, which can make 37 different guesses from the same layers. Each further number of layers adds 9, and there are 15 at most. The table supposes that no frame is damaged, and that no sensor sends a second block. Otherwise there's no fixed limit, since each frame from the sensor or a neighbor can bring 9 more.
 
 ## What's proved
 proved.stet has the laws that take several calls. The proofs rely on the claims of Stet's library, such as its CRC and its sort, and suppose that memory doesn't run out.
@@ -89,12 +111,11 @@ proved.stet has the laws that take several calls. The proofs rely on the claims 
 - If those answers and its first frame are all that arrive from that sensor, and that frame was either lost or intact and on time, the block has the checksum of the true readings. If all 16 layers got through, it's exactly those readings.
 - Unless its block was damaged, `decode` asks a sensor for the rest of its assignment, or else for one more layer than are held beyond it, up to the last. So if its first frame and its answers are all that arrive from it, each intact and before the next call, it's asked at most four times for layers beyond its assignment, whatever anyone reads.
 - If a sensor has two or more decoded neighbors, it isn't asked for more while leaving one of them out gives a guess that passes. That the rest then make a good guess is only tested.
+- A check makes at most 9 guesses. The totals for a round are worked out from that by hand.
 - Whatever comes over the radio, a round's requests come to an end. `decode` asks a sensor at most 17 times for each of its `tries`.
 - k layers rebuild a reading whose prediction is off by less than 2^(k-1). That's proved of one reading, and guessing a whole block that way is only tested.
 - Nothing that comes over the radio can crash or hang `receive` at either end, `decode` or `finish_round`, with any options and any number of sensors. A message that's refused changes nothing.
 - Only a notice changes how many layers a sensor sends. A notice is one byte with no checksum, so noise can pass for one, which costs bytes until the receiver sends another.
-
-A block that's released before its last layer is a guess that passed. A checksum has 32 bits, so about one wrong guess in four billion does. It detects accidents, and is no defense against forgery.
 
 ## What's only tested
 - That the block is the right one when a sensor's own messages are damaged, delayed, repeated or misdirected, or its answers are lost. The tests' bad radio has up to 300 sensors, and blocks of up to 600 readings.
