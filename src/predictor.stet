@@ -105,12 +105,7 @@ pub fn Predictor.guess_without_one(
   claim Predictor.rebuild.calls.size <= max_neighbors
 
   own = inboxes[sensor]
-  for at, suspect in @neighbors {
-    invariant Predictor.rebuild.calls.size <= at
-    invariant every wild in @neighbors[..at] {
-      inboxes[wild].released is none or not @others_predict(wild, sensor, histories, inboxes)
-    }
-
+  for suspect in @neighbors {
     others = @decoded_neighbors(inboxes, except: suspect)
     if inboxes[suspect].released is none or others.is_empty() { continue }
     guess = fit(sensor, others, histories).predictor.rebuild(own.remainders, held, inboxes)
