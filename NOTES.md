@@ -1,7 +1,7 @@
 # Notes
 
 ## Open questions
-None.
+- **Should the receiver learn from a wild reading?** It does now, so that sensor looks hard to predict for its next 512 readings, and may be given a whole sender's job. With one in 2% of the blocks, a block costs only a little less than delta-coding. Leaving wild readings out of what's learned should save more, but it needs a rule for telling them from a real change.
 
 ## Rules that always hold
 1. However its block is guessed, a sensor is never predicted from one that hasn't been decoded yet.
@@ -21,7 +21,7 @@ None.
 - A sensor keeps its assignment until a notice changes it. If a notice is lost, it's sent again after the next round. A sensor that wasn't heard gets none.
 - If a sensor's first frame of a round is whole, and comes after `request_whole`, it's sent a notice in any case, since that frame may have been the answer.
 - A sensor may be asked for more if its only decoded neighbor is wild, or if two or more are.
-- A wild reading is returned exactly as it was read, since it may be a real fire. It's learned from like any other.
+- A wild reading is returned exactly as it was read, since it may be a real fire.
 - A sensor that has sent fewer layers than its assignment is asked for all the rest in one request.
 - When a check fails with at least the assigned layers in hand, the request is for one more layer than are held beyond the assignment, but never past the last. That's what the spec means by "another layer". Layers that were sent unasked count too.
 - A request whose answer is lost is repeated as it was.
