@@ -1,9 +1,11 @@
 # Notes
 
 ## Open questions
-- **Should the receiver learn from a wild reading?** It does now, so that sensor looks hard to predict for its next 512 readings, and may be given a whole sender's job. With one in 2% of the blocks, a block costs only a little less than delta-coding. Leaving wild readings out of what's learned should save more, but it needs a rule for telling them from a real change.
+None.
 
 ## Rules that always hold
+These cover blocks that come late as well as those that come on time.
+
 1. However its block is guessed, a sensor is never predicted from one that hasn't been decoded yet.
 2. Assignments never form a loop.
 3. However it was guessed, a block is released only when its checksum passes.
@@ -12,6 +14,9 @@
 6. Nothing that comes over the radio crashes a sensor or the receiver.
 7. A sensor whose first frame and answers all arrive intact is asked at most four times for layers beyond its assignment, whatever anyone reads.
 8. One neighbor's wild readings never cost a sensor a request, if its other decoded neighbors predict it.
+9. By the time its backlog ends, every sensor's block for every round is accounted for exactly once: returned on time, returned late or reported lost.
+10. A round's requests come to an end.
+11. Catching up never changes the current round's readings, assignments or notices.
 
 ## Other rules
 - Every sensor sends whole readings in the first round, and after it restarts. The receiver notices a restart in the first round in which it hears that sensor without asking.
@@ -21,11 +26,24 @@
 - A sensor keeps its assignment until a notice changes it. If a notice is lost, it's sent again after the next round. A sensor that wasn't heard gets none.
 - If a sensor's first frame of a round is whole, and comes after `request_whole`, it's sent a notice in any case, since that frame may have been the answer.
 - A sensor may be asked for more if its only decoded neighbor is wild, or if two or more are.
-- A wild reading is returned exactly as it was read, since it may be a real fire.
+- A wild reading is returned exactly as it was read, since it may be a real fire. The receiver learns from it too, since nothing tells it from a real change.
 - A sensor that has sent fewer layers than its assignment is asked for all the rest in one request.
 - When a check fails with at least the assigned layers in hand, the request is for one more layer than are held beyond the assignment, but never past the last. That's what the spec means by "another layer". Layers that were sent unasked count too.
 - A request whose answer is lost is repeated as it was.
 - If a checksum fails with all 16 layers in hand, the layers are dropped and the block is asked for whole.
 - A sensor has one block in a round. If it sends a second, as it might after a restart, only one is returned, and the second replaces a block that has passed only if all its layers arrive.
-- A sender keeps only its latest block, so a block can't be recovered once its round is finished.
 - A round's number goes back to 0 after 2^32 - 1.
+
+### Catching up
+- Each end has a backlog of 0 to 127 rounds, which is 0 by default. A sender keeps its blocks for that many rounds before its latest, by their numbers, even if it skipped some.
+- A block that isn't released in its own round is missing, and can be recovered in that many rounds after it. With a backlog of 0, it's lost in its own round.
+- A batch with any request for the current round has none for missing blocks.
+- A sensor is asked for missing blocks only once its current block is released, one at a time, oldest first, and for at most four different ones in a round, which is an option's default.
+- Throughout an unbroken run of rounds that a sensor missed, its blocks count as assigned the layers that it was assigned in the run's first round, and have that round's neighbors. Recovering a block doesn't break the run.
+- A block is guessed only from decoded blocks of its own round, whether they came on time or late.
+- Layers that came in a block's own round are kept, and so is the memory of any damage. A frame for a missing block is taken and tried whenever it comes, even unasked. A frame for any other past block is refused as belonging to another round.
+- A sensor has its usual tries for missing blocks, counted apart from those for its current block. When they run out, its catching up waits for the next round. Only a useful answer about the block that it was last asked for gives them back.
+- A missing block waits for neighbors that are catching up on its round, out of the same `patience` as the current round.
+- A sender whose backlog isn't 0 answers that a block is gone if it's asked for one of the 127 rounds before its latest and doesn't have it. It refuses requests for other rounds that it lacks.
+- The receiver stops asking for a block that's gone, which counts as one of the sensor's four. It refuses that answer as malformed if its checksum is wrong or the block isn't missing.
+- A round's outcome lists as late each missing block that passed in it, even one that was called gone. It lists as lost each other one that was called gone in it, or whose backlog ends with it. Both lists go by round, oldest first, and then by sensor. A block is missing until it's listed.
