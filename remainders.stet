@@ -24,6 +24,7 @@ pub type Assignment = assignment.Assignment
 
 pub type SensorId = wire.SensorId
 pub type Round = wire.Round
+pub type BacklogLength = wire.BacklogLength
 pub type BlockSize = plan.BlockSize
 pub type LayerCount = layers.LayerCount
 pub type Refusal = wire.Refusal

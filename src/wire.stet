@@ -11,6 +11,9 @@
 //   frame     2 bytes   a request for the layers that follow
 //             4 bytes   the block's checksum, only if the first layer is 0
 //             the rest  the layers, lowest first, each padded with zeros to a whole byte
+//   gone      1 byte    the round's number, modulo 256
+//             1 byte    0xF0, which no frame has there, since its first layer would follow its last
+//             4 bytes   the checksum of that sensor and round, with no readings
 //
 // The checksum is the CRC-32C of the sensor's number (4 bytes), the round's (4 bytes) and the
 // readings (2 bytes each), so another sensor's block doesn't pass, and nor does another round's.
@@ -22,12 +25,20 @@ import ./layers { Layer, LayerCount, all_layers, bit_of, layer_size, packed_bit 
 pub const notice_size = 1
 pub const request_size = 2
 const checksum_size = 4
+const gone_mark = 0xf0
+
+// A message has only a byte of its round's number. Half of those stand for earlier rounds, so that
+// a round that's still to come isn't taken for one.
+pub const max_backlog = 127
 
 // Sensors are numbered from 0.
 pub type SensorId = u32
 
 // A round's number goes back to 0 after the largest.
 pub type Round = u32
+
+// For how many rounds after its own a block can still be recovered.
+pub type BacklogLength = Int where 0 <= it <= max_backlog
 
 // Why a message wasn't used.
 pub type Refusal = malformed | wrong_round | unknown_sensor | skips_layers
@@ -84,6 +95,20 @@ pub fn read_request(message: [u8], round: Round) -> Span fails Refusal {
   if first > last { fail :malformed }
   if tag != u8.wrap(round) { fail :wrong_round }
   Span { start: first, end: last + 1 }
+}
+
+// Returns how many rounds before this one a message's round is, modulo 256. An empty message names
+// no other round.
+pub fn age_of(message: [u8], round: Round) -> u8 {
+  tag = message.first() else return 0
+  u8.wrap(round) -% tag
+}
+
+// A sender's answer to a request for a block that it doesn't have.
+pub fn write_gone(sensor: SensorId, round: Round) -> List<u8> {
+  var answer: List<u8> = [u8.wrap(round), gone_mark]
+  answer.put_le32(checksum(sensor, round, []))
+  answer
 }
 
 pub fn write_frame(sensor: SensorId, round: Round, readings: [i16], span: Span) -> List<u8> {

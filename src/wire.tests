@@ -43,3 +43,8 @@ test "the checksum of a long block, from a sensor and a round that fill their fo
   readings = List.filled_by(70_000, i => i16.wrap(i * 7919))
   expect checksum(0x89ab_cdef, 0xfedc_ba98, readings) == 0x6aee_1218
 }
+
+test "the answer that a block is gone, which is no frame" {
+  expect write_gone(5, 2) == [0x02, 0xf0, 0x41, 0x6e, 0x6e, 0x5b]
+  expect read_frame(write_gone(5, 2), 2, each(1..=32)) fails :malformed
+}
