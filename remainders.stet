@@ -9,6 +9,7 @@ pub module
 
 import ./src/assignment
 import ./src/layers
+import ./src/past_round
 import ./src/plan
 import ./src/receiver
 import ./src/sender
@@ -20,6 +21,8 @@ pub type Receiver = receiver.Receiver
 pub type Options = receiver.Options
 pub type Message = receiver.Message
 pub type Outcome = receiver.Outcome
+pub type LateBlock = past_round.LateBlock
+pub type LostBlock = past_round.LostBlock
 pub type Assignment = assignment.Assignment
 
 pub type SensorId = wire.SensorId

@@ -2,12 +2,14 @@
 // requests until it has none, and then `finish_round`.
 
 import ./assignment { Assignment, is_in_dependency_order }
+import ./backlog { Backlog }
 import ./history { History }
 import ./inbox { Inbox }
 import ./layers { LayerCount, all_layers }
+import ./past_round { LateBlock, LostBlock, Report }
 import ./plan { BlockSize, Plan, Terms }
 import ./predictor { Predictor }
-import ./wire { Refusal, Round, SensorId, Span }
+import ./wire { BacklogLength, Refusal, Round, SensorId, Span }
 
 pub data Options {
   // How many working sensors send whole readings. The first to be decoded always does, and so does
@@ -26,6 +28,9 @@ pub data Options {
   // Waiting saves bytes, and takes time.
   patience: Size = 32,
   first_round: Round = 0,
+
+  // For how many rounds after its own a block can be recovered. The senders need a backlog too.
+  backlog: BacklogLength = 0,
 }
 
 // Bytes to transmit to one sensor.
@@ -40,6 +45,11 @@ pub data Outcome {
 
   // What to tell the sensors that aren't known to be following those already.
   notices: List<Message>,
+
+  // The missing blocks that passed in this round, and those that now never will. Both go by round,
+  // oldest first, and then by sensor.
+  late: List<LateBlock>,
+  lost: List<LostBlock>,
 }
 
 pub type Receiver {
@@ -49,6 +59,7 @@ pub type Receiver {
   tries: Size,
   patience: Size,
   plan: Plan,
+  backlog: Backlog,
 
   // The calls of `decode` in this round, up to its patience.
   passes: Size,
@@ -88,7 +99,7 @@ pub fn Receiver.new(
   claim result.allowed_tries() == options.tries
   claim every sensor in 0..sensors { result.is_unheard(sensor) }
 
-  Options { whole_senders, packet_overhead, tries, patience, first_round } = options
+  Options { whole_senders, packet_overhead, tries, patience, first_round, backlog } = options
   terms = Terms { block_size, whole_senders, packet_overhead }
   histories = List.filled(sensors, History.new())
   sending = List.filled(sensors, LayerCount(all_layers))
@@ -98,6 +109,7 @@ pub fn Receiver.new(
     tries,
     patience,
     plan: Plan.new(histories, sending, terms),
+    backlog: Backlog.new(backlog, first_round),
     passes: 0,
     inboxes: empty_inboxes(sensors, first_round, block_size),
     histories,
@@ -118,8 +130,8 @@ fn empty_inboxes(sensors: Size, round: Round, block_size: Size) -> List<Inbox> {
   List.filled_by(sensors, sensor => Inbox.new(u32(sensor), round, block_size))
 }
 
-// Stores a frame from a sensor. Frames may come in any order, and more than once. One that's
-// refused changes nothing, so it's safe to carry on.
+// Stores a frame from a sensor, for this round or for a missing block. Frames may come in any
+// order, and more than once. One that's refused changes nothing, so it's safe to carry on.
 pub fn Receiver.receive(edit self, sensor: SensorId, message: [u8]) fails Refusal {
   claim never panics
   claim terminates
@@ -139,6 +151,11 @@ pub fn Receiver.receive(edit self, sensor: SensorId, message: [u8]) fails Refusa
   }
 
   if sensor >= @inboxes.size { fail :unknown_sensor }
+  if @backlog.expects(sensor, message) {
+    @backlog.receive(sensor, message)
+    return
+  }
+
   frame = wire.read_frame(message, @round, @terms.block_size)
   is_first = @inboxes[sensor].checksum is none
 
@@ -325,6 +342,7 @@ pub fn Receiver.finish_round(edit self) -> Outcome {
 
   // Nothing more will arrive, so nobody waits.
   _ = @decode_in_order(may_wait: false)
+  Report { late, lost } = @backlog.finish_round(@inboxes)
   readings = @inboxes.map(finished => finished.released)
   learn(readings, edit @histories)
   @plan = Plan.new(@histories, @sending, @terms)
@@ -336,7 +354,7 @@ pub fn Receiver.finish_round(edit self) -> Outcome {
     }
   }
 
-  outcome = Outcome { readings, assignments: @plan.assignments, notices: @notices() }
+  outcome = Outcome { readings, assignments: @plan.assignments, notices: @notices(), late, lost }
   for notice in outcome.notices { @is_unconfirmed[notice.sensor] = true }
   @round = @round +% 1
   @inboxes = empty_inboxes(@inboxes.size, @round, @terms.block_size)

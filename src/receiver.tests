@@ -301,8 +301,14 @@ test "an answer with every layer isn't taken for a sensor that sends whole readi
 }
 
 test "the defaults are those that the README gives" {
-  expect Options {}
-    == Options { whole_senders: 3, packet_overhead: 16, tries: 5, patience: 32, first_round: 0 }
+  expect Options {} == Options {
+    whole_senders: 3,
+    packet_overhead: 16,
+    tries: 5,
+    patience: 32,
+    first_round: 0,
+    backlog: 0,
+  }
 }
 
 test "as many sensors send whole readings as the option says, and the job doesn't rotate" {

@@ -1,0 +1,160 @@
+// The README's greenhouse, with sensors that go out of range.
+import remainders { BacklogLength, Message, Options, Outcome, Receiver, Round, Sender }
+
+const sensors = 20
+const block_size = 64
+const packet_overhead = 16
+
+// A block's sensor and round. Here rounds are counted from the greenhouse's first.
+type Block = (Int, Int)
+
+// A request's sensor and round, and the first and last layers that it asks for.
+type Request = (Int, Int, Int, Int)
+
+type Greenhouse {
+  receiver: Receiver,
+  senders: List<Sender>,
+  first_round: Round,
+  round: Int = 0,
+
+  // What goes wrong. Nothing reaches a sensor that's out of range, or arrives from it.
+  out_of_range: List<Int> = [],
+
+  // What the latest round took and gave.
+  first_frames: List<List<u8>> = [],
+  batches: List<List<Request>> = [],
+  bytes: Int = 0,
+  late: List<Block> = [],
+  lost: List<Block> = [],
+}
+
+// Runs two ordinary rounds, after which sensors 0 and 19 send whole readings and the rest one
+// layer.
+fn Greenhouse.new(options: Options = Options { backlog: 8 }) -> Greenhouse {
+  var house = Greenhouse {
+    receiver: Receiver.new(sensors, block_size, Options { ..options, whole_senders: 2 }),
+    senders: List.filled_by(sensors, sensor => Sender.new(u32(sensor), options.backlog)),
+    first_round: options.first_round,
+  }
+
+  house.miss([], rounds: 2)
+  expect house.senders.map(sender => Int(sender.layers)) == [16] + List.filled(18, 1) + [16]
+  expect house.bytes == 840
+  house
+}
+
+fn Greenhouse.readings(self, sensor: Int, round: Int) -> List<i16> {
+  List.filled_by(block_size, i => i16(2000 + sensor + (round + i * i) % 97))
+}
+
+// Runs rounds in which these sensors are out of range, and nothing is late or lost.
+fn Greenhouse.miss(edit self, out_of_range: [Int], rounds: Int = 1) {
+  @out_of_range = out_of_range
+  for _ in 0..rounds {
+    @run_round()
+    expect @late.is_empty() and @lost.is_empty()
+  }
+
+  @out_of_range = []
+}
+
+fn Greenhouse.run_round(edit self) {
+  @send()
+  @exchange()
+  @finish()
+}
+
+fn Greenhouse.send(edit self) {
+  (@first_frames, @batches, @bytes) = ([], [], 0)
+  for sensor in 0..sensors {
+    readings = @readings(sensor, @round)
+    frame = @senders[sensor].send(@first_round +% u32(@round), readings)
+    @first_frames.push(frame)
+    @bytes += frame.size + packet_overhead
+    if not @out_of_range.has(sensor) { @receiver.receive(u32(sensor), frame) }
+  }
+}
+
+fn Greenhouse.exchange(edit self) {
+  loop {
+    requests = @receiver.decode()
+    if requests.is_empty() { return }
+    @batches.push(requests.map(message => @read_request(message)))
+    for message in requests { @transmit(message) }
+  }
+}
+
+fn Greenhouse.read_request(self, message: Message) -> Request {
+  round = Int(message.bytes[0] -% u8.wrap(@first_round))
+  (Int(message.sensor), round, Int(message.bytes[1]) / 16, Int(message.bytes[1]) % 16)
+}
+
+fn Greenhouse.transmit(edit self, message: Message) {
+  @bytes += message.bytes.size + packet_overhead
+  if @out_of_range.has(message.sensor) { return }
+  answer = @senders[message.sensor].receive(message.bytes) else return
+  @bytes += answer.size + packet_overhead
+  @receiver.receive(message.sensor, answer)
+}
+
+// Ends a round. Each sensor that's in range has to be on time, and every block has to be exact.
+fn Greenhouse.finish(edit self) {
+  outcome = @receiver.finish_round()
+  for sensor, block in outcome.readings {
+    expect if @out_of_range.has(sensor) {
+      block is none
+    } else {
+      block == @readings(sensor, @round)
+    }
+  }
+
+  @late = outcome.late.map(block => (Int(block.sensor), Int(block.round -% @first_round)))
+  @lost = outcome.lost.map(block => (Int(block.sensor), Int(block.round -% @first_round)))
+  for i, (sensor, round) in @late { expect outcome.late[i].readings == @readings(sensor, round) }
+  for notice in outcome.notices { @transmit(notice) }
+  @round += 1
+}
+
+test "with no backlog, a block is lost in its own round, and nothing more is sent" {
+  var house = Greenhouse.new(Options {})
+  house.out_of_range = [5]
+  house.run_round()
+  expect house.late.is_empty() and house.lost == [(5, 2)]
+
+  frame = house.first_frames[5]
+  expect house.receiver.receive(5, frame) fails :wrong_round
+  house.miss([])
+  expect house.batches == [[(5, 3, 1, 15)]] and house.bytes == 996
+}
+
+test "a block is lost in the last round of its backlog, whatever its length" {
+  backlog: BacklogLength = each(1, 2, 127)
+  var house = Greenhouse.new(Options { backlog, first_round: 0xffff_fffc })
+  house.miss([7, 5], rounds: backlog)
+  house.out_of_range = [5, 7]
+  house.run_round()
+  expect house.late.is_empty() and house.lost == [(5, 2), (7, 2)]
+}
+
+test "a whole frame for a missing block is taken until its backlog ends" {
+  var house = Greenhouse.new()
+  house.miss([0, 19])
+  frames = house.first_frames
+  house.miss([0, 19], rounds: 7)
+  house.receiver.receive(19, frames[19])
+  house.out_of_range = [0, 19]
+  house.run_round()
+  expect house.late == [(19, 2)] and house.lost == [(0, 2)]
+  for sensor in [0, 5, 19] {
+    expect house.receiver.receive(u32(sensor), frames[sensor]) fails :wrong_round
+  }
+}
+
+test "a frame for a block that came on time is refused, even if its round has missing ones" {
+  var house = Greenhouse.new()
+  house.miss([5])
+  frames = house.first_frames
+  expect house.receiver.receive(6, frames[6]) fails :wrong_round
+  expect house.receiver.receive(5, frames[5] + [0]) fails :malformed
+  expect house.receiver.receive(20, frames[5]) fails :unknown_sensor
+}
