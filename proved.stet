@@ -1,6 +1,7 @@
 // A law about several calls is a function that makes them. Users can't import this file.
 
-import ./src/receiver { Message, Outcome, Receiver, asks_for_next_layers, count_for, inbox_of }
+import ./src/messages { Message, asks_for_next_layers, count_for }
+import ./src/receiver { Outcome, Receiver, inbox_of }
 import ./src/sender { Sender }
 import ./src/wire { SensorId }
 

@@ -9,6 +9,7 @@ pub module
 
 import ./src/assignment
 import ./src/layers
+import ./src/messages
 import ./src/past_round
 import ./src/plan
 import ./src/receiver
@@ -19,7 +20,7 @@ pub type Sender = sender.Sender
 
 pub type Receiver = receiver.Receiver
 pub type Options = receiver.Options
-pub type Message = receiver.Message
+pub type Message = messages.Message
 pub type Outcome = receiver.Outcome
 pub type LateBlock = past_round.LateBlock
 pub type LostBlock = past_round.LostBlock

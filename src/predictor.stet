@@ -87,6 +87,39 @@ pub fn Predictor.rebuild(self, remainders: [u16], held: LayerCount, inboxes: [In
   })
 }
 
+// Guesses a sensor's block from those of its neighbors that are decoded, and releases it if it's
+// right.
+pub fn attempt(
+  sensor: SensorId,
+  held: LayerCount,
+  planned: Predictor,
+  histories: [History],
+  edit inboxes: [Inbox],
+) {
+  proved require planned.fits_in(sensor, histories, inboxes), held == inboxes[sensor].held
+  claim is_decoded(inboxes, sensor) or not planned.all_but_one_predict(sensor, histories, inboxes)
+
+  // Each guess is another chance for a wrong block to pass.
+  claim Predictor.rebuild.calls.size <= 9
+
+  decoded = planned.decoded_neighbors(inboxes)
+  guess = if decoded == planned.neighbors {
+    planned.rebuild(inboxes[sensor].remainders, held, inboxes)
+  } else {
+    fit(sensor, decoded, histories).predictor.rebuild(inboxes[sensor].remainders, held, inboxes)
+  }
+
+  inboxes[sensor].offer(guess)
+  if is_decoded(inboxes, sensor) { return }
+  if planned.guess_without_one(sensor, held, histories, inboxes) is some(passed) {
+    inboxes[sensor].offer(passed)
+  }
+}
+
+pub fn is_decoded(inboxes: [Inbox], sensor: SensorId) -> Bool {
+  inboxes[sensor].released is not none
+}
+
 // One neighbor's wild readings spoil a guess, so this leaves out each decoded neighbor in turn,
 // unless it's the only one. It returns the first guess that passes the checksum.
 pub fn Predictor.guess_without_one(

@@ -6,9 +6,10 @@ import ./backlog { Backlog }
 import ./history { History }
 import ./inbox { Inbox }
 import ./layers { LayerCount, all_layers }
+import ./messages { Message, asks_for_next_layers, count_for, has_right_size }
 import ./past_round { LateBlock, LostBlock, Report }
 import ./plan { BlockSize, Plan, Terms }
-import ./predictor { Predictor }
+import ./predictor { attempt, is_decoded }
 import ./wire { BacklogLength, Refusal, Round, SensorId, Span }
 
 pub data Options {
@@ -32,9 +33,6 @@ pub data Options {
   // For how many rounds after its own a block can be recovered. The senders need a backlog too.
   backlog: BacklogLength = 0,
 }
-
-// Bytes to transmit to one sensor.
-pub data Message { sensor: SensorId, bytes: List<u8> }
 
 pub data Outcome {
   // Each sensor's block, by its number, or none if its checksum never passed.
@@ -259,38 +257,6 @@ fn Receiver.decode_in_order(edit self, may_wait: Bool) -> List<Message> {
   requests
 }
 
-// Guesses a sensor's block from those of its neighbors that are decoded, and releases it if it's
-// right.
-fn attempt(
-  sensor: SensorId,
-  held: LayerCount,
-  planned: Predictor,
-  histories: [History],
-  edit inboxes: [Inbox],
-) {
-  proved require planned.fits_in(sensor, histories, inboxes), held == inboxes[sensor].held
-  claim is_decoded(inboxes, sensor) or not planned.all_but_one_predict(sensor, histories, inboxes)
-
-  // Each guess is another chance for a wrong block to pass.
-  claim Predictor.rebuild.calls.size <= 9
-
-  decoded = planned.decoded_neighbors(inboxes)
-  guess = if decoded == planned.neighbors {
-    planned.rebuild(inboxes[sensor].remainders, held, inboxes)
-  } else {
-    fit = predictor.fit(sensor, decoded, histories)
-    fit.predictor.rebuild(inboxes[sensor].remainders, held, inboxes)
-  }
-
-  inboxes[sensor].offer(guess)
-  if is_decoded(inboxes, sensor) { return }
-  if planned.guess_without_one(sensor, held, histories, inboxes) is some(passed) {
-    inboxes[sensor].offer(passed)
-  }
-}
-
-fn is_decoded(inboxes: [Inbox], sensor: SensorId) -> Bool { inboxes[sensor].released is not none }
-
 // Returns a request for every layer of a sensor's block. The answer gives its exact readings, with
 // no guessing, even if the block has been decoded already.
 pub fn Receiver.request_whole(edit self, sensor: SensorId) -> Message {
@@ -401,10 +367,6 @@ spec fn keeps_what_passed(before: [Inbox], after: [Inbox]) -> Bool {
   }
 }
 
-pub spec fn count_for(sensor: Int, messages: [Message]) -> Int {
-  messages.count(message => message.sensor == sensor)
-}
-
 pub spec fn Receiver.allowed_tries(self) -> Int { @tries }
 
 // The most requests that a sensor can still get in this round: the rest of its tries, and a new set
@@ -462,19 +424,6 @@ pub spec fn Receiver.is_pass_of_decoding(self, after: Receiver, requests: [Messa
     }
 }
 
-// Whether a request is for a block that isn't decoded, and starts at the first layer that's
-// missing. After damage, it has to be for the whole block.
-pub spec fn asks_for_next_layers(request: Message, own: Inbox) -> Bool {
-  own.released is none
-    and request.bytes is [tag, halves]
-    and tag == u8.wrap(own.round)
-    and if own.was_damaged {
-      halves == 0x0f
-    } else {
-      Int(halves) / 16 == own.held <= Int(halves) % 16
-    }
-}
-
 pub spec fn Receiver.have_right_sizes(self, requests: [Message]) -> Bool {
   every request in requests {
     request.sensor < @inboxes.size and every planned in @plan.assignments {
@@ -483,12 +432,4 @@ pub spec fn Receiver.have_right_sizes(self, requests: [Message]) -> Bool {
       }
     }
   }
-}
-
-// Unless the block was damaged, a request is for the rest of the assignment, or else for one more
-// layer than are held beyond it, but never past the last.
-pub spec fn has_right_size(request: Message, own: Inbox, assigned: Int) -> Bool {
-  beyond = own.held - assigned
-  last = if beyond < 0 { assigned - 1 } else { min(own.held + beyond, 15) }
-  own.was_damaged or (request.bytes is [_, halves] and Int(halves) % 16 == last)
 }
