@@ -1,8 +1,11 @@
 // Catches up on the blocks that weren't released in their own rounds. It only ever reads the
 // receiver's current round, so it can't change what that returns.
 
+import ./gaps { Gaps }
+import ./history { History }
 import ./inbox { Inbox }
 import ./past_round { LostBlock, PastRound, Report }
+import ./plan { Plan }
 import ./wire { BacklogLength, Refusal, Round, SensorId }
 
 pub type Backlog {
@@ -11,9 +14,12 @@ pub type Backlog {
   // The current round, and up to `length` of those just before it, with the oldest first.
   round: Round,
   past: List<PastRound> = [],
+  gaps: Gaps,
 }
 
-pub fn Backlog.new(length: BacklogLength, round: Round) -> Backlog { Backlog { length, round } }
+pub fn Backlog.new(length: BacklogLength, sensors: Size, round: Round) -> Backlog {
+  Backlog { length, round, gaps: Gaps.new(sensors) }
+}
 
 // Whether a message is about one of a sensor's missing blocks.
 pub fn Backlog.expects(self, sensor: SensorId, message: [u8]) -> Bool {
@@ -28,8 +34,20 @@ pub fn Backlog.receive(edit self, sensor: SensorId, message: [u8]) fails Refusal
   @past[at].receive(sensor, message)
 }
 
-// Adds the current round, and reports each missing block that has passed or never will.
-pub fn Backlog.finish_round(edit self, inboxes: [Inbox]) -> Report {
+// Decodes the missing blocks that it can.
+pub fn Backlog.decode(edit self) {
+  for at in 0..@past.size { @past[at].decode(@past[..at]) }
+}
+
+// Adds the current round, and reports each missing block that has passed or never will. The plan
+// and the histories are those that the round was decoded by.
+pub fn Backlog.finish_round(
+  edit self,
+  inboxes: [Inbox],
+  plan: Plan,
+  histories: [History],
+) -> Report {
+  @decode()
   round = @round
   @round = round +% 1
   if @length == 0 { return Report { lost: unreleased(inboxes) } }
@@ -41,7 +59,8 @@ pub fn Backlog.finish_round(edit self, inboxes: [Inbox]) -> Report {
   }
 
   if is_full { _ = @past.remove(0) }
-  @past.push(PastRound.new(round, inboxes))
+  @gaps.record(round, inboxes, plan, histories)
+  @past.push(PastRound.new(round, inboxes, @gaps))
   report
 }
 

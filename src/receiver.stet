@@ -107,7 +107,7 @@ pub fn Receiver.new(
     tries,
     patience,
     plan: Plan.new(histories, sending, terms),
-    backlog: Backlog.new(backlog, first_round),
+    backlog: Backlog.new(backlog, sensors, first_round),
     passes: 0,
     inboxes: empty_inboxes(sensors, first_round, block_size),
     histories,
@@ -190,7 +190,9 @@ pub fn Receiver.decode(edit self) -> List<Message> {
 
   may_wait = @passes < @patience
   if may_wait { @passes += 1 }
-  @decode_in_order(may_wait)
+  requests = @decode_in_order(may_wait)
+  @backlog.decode()
+  requests
 }
 
 fn Receiver.decode_in_order(edit self, may_wait: Bool) -> List<Message> {
@@ -308,7 +310,7 @@ pub fn Receiver.finish_round(edit self) -> Outcome {
 
   // Nothing more will arrive, so nobody waits.
   _ = @decode_in_order(may_wait: false)
-  Report { late, lost } = @backlog.finish_round(@inboxes)
+  Report { late, lost } = @backlog.finish_round(@inboxes, @plan, @histories)
   readings = @inboxes.map(finished => finished.released)
   learn(readings, edit @histories)
   @plan = Plan.new(@histories, @sending, @terms)

@@ -5,6 +5,8 @@ const sensors = 20
 const block_size = 64
 const packet_overhead = 16
 
+const everyone = range(0, sensors)
+
 // A block's sensor and round. Here rounds are counted from the greenhouse's first.
 type Block = (Int, Int)
 
@@ -115,6 +117,13 @@ fn Greenhouse.finish(edit self) {
   @round += 1
 }
 
+fn range(start: Int, end: Int) -> List<Int> { List.filled_by(end - start, i => start + i) }
+
+// Returns these sensors' blocks of these rounds, in the order of an outcome's lists.
+fn blocks(of_sensors: [Int], rounds: [Int]) -> List<Block> {
+  rounds.flat_map(round => of_sensors.map(sensor => (sensor, round)))
+}
+
 test "with no backlog, a block is lost in its own round, and nothing more is sent" {
   var house = Greenhouse.new(Options {})
   house.out_of_range = [5]
@@ -157,4 +166,40 @@ test "a frame for a block that came on time is refused, even if its round has mi
   expect house.receiver.receive(6, frames[6]) fails :wrong_round
   expect house.receiver.receive(5, frames[5] + [0]) fails :malformed
   expect house.receiver.receive(20, frames[5]) fails :unknown_sensor
+}
+
+test "a frame that comes a round late is guessed unasked, and listed once" {
+  var house = Greenhouse.new()
+  house.miss([5])
+  frame = house.first_frames[5]
+  house.out_of_range = [5]
+  house.send()
+  house.receiver.receive(5, frame)
+  house.exchange()
+  house.receiver.receive(5, frame)
+  house.finish()
+  expect house.late == [(5, 2)] and house.lost.is_empty()
+  expect house.batches == List.filled(5, [(5, 3, 0, 15)])
+  expect house.receiver.receive(5, frame) fails :wrong_round
+}
+
+test "a block is guessed from neighbors that come late, in that round or in an earlier one" {
+  var house = Greenhouse.new()
+  house.miss(everyone)
+  frames = house.first_frames
+  house.out_of_range = everyone
+  for sensor in 1..10 { house.receiver.receive(u32(sensor), frames[sensor]) }
+  house.run_round()
+  expect house.late.is_empty()
+
+  house.receiver.receive(0, frames[0])
+  house.run_round()
+  expect house.late == blocks(range(0, 10), [2])
+
+  // These come too late for any call of decode.
+  house.send()
+  house.exchange()
+  for sensor in 10..19 { house.receiver.receive(u32(sensor), frames[sensor]) }
+  house.finish()
+  expect house.late == blocks(range(10, 19), [2])
 }
