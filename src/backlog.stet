@@ -4,8 +4,10 @@
 import ./gaps { Gaps }
 import ./history { History }
 import ./inbox { Inbox }
-import ./past_round { LostBlock, PastRound, Report }
+import ./messages { Message }
+import ./past_round { LostBlock, Pass, PastRound, Report }
 import ./plan { Plan }
+import ./quota { Quota }
 import ./wire { BacklogLength, Refusal, Round, SensorId }
 
 pub type Backlog {
@@ -15,10 +17,20 @@ pub type Backlog {
   round: Round,
   past: List<PastRound> = [],
   gaps: Gaps,
+
+  // Each sensor starts a round with the full quota.
+  full_quota: Quota,
+  quotas: List<Quota>,
 }
 
-pub fn Backlog.new(length: BacklogLength, sensors: Size, round: Round) -> Backlog {
-  Backlog { length, round, gaps: Gaps.new(sensors) }
+pub fn Backlog.new(
+  length: BacklogLength,
+  sensors: Size,
+  round: Round,
+  full_quota: Quota,
+) -> Backlog {
+  quotas = List.filled(sensors, full_quota)
+  Backlog { length, round, gaps: Gaps.new(sensors), full_quota, quotas }
 }
 
 // Whether a message is about one of a sensor's missing blocks.
@@ -32,11 +44,20 @@ fn Backlog.position_of(self, message: [u8]) -> Int { @past.size - wire.age_of(me
 pub fn Backlog.receive(edit self, sensor: SensorId, message: [u8]) fails Refusal {
   at = @position_of(message)
   @past[at].receive(sensor, message)
+  @quotas[sensor].hear(@past[at].round, @past[at].progress(sensor))
 }
 
-// Decodes the missing blocks that it can.
-pub fn Backlog.decode(edit self) {
-  for at in 0..@past.size { @past[at].decode(@past[..at]) }
+// Decodes the missing blocks that it can. If it may ask, it returns requests for the sensors whose
+// blocks in the current round's inboxes are released.
+pub fn Backlog.decode(edit self, inboxes: [Inbox], may_ask: Bool, may_wait: Bool) -> List<Message> {
+  var pass = Pass {
+    may_wait,
+    is_free: inboxes.map(own => may_ask and own.released is not none),
+    is_expected: List.filled(inboxes.size, false),
+  }
+
+  for at in 0..@past.size { @past[at].decode(@past[..at], edit @quotas, edit pass) }
+  pass.requests
 }
 
 // Adds the current round, and reports each missing block that has passed or never will. The plan
@@ -47,7 +68,8 @@ pub fn Backlog.finish_round(
   plan: Plan,
   histories: [History],
 ) -> Report {
-  @decode()
+  _ = @decode(inboxes, may_ask: false, may_wait: false)
+  @quotas.fill(@full_quota)
   round = @round
   @round = round +% 1
   if @length == 0 { return Report { lost: unreleased(inboxes) } }

@@ -2,8 +2,11 @@
 
 import ./gaps { Gap, Gaps }
 import ./inbox { Inbox }
+import ./layers { all_layers }
+import ./messages { Message }
 import ./neighborhood { Neighborhood }
 import ./predictor { is_decoded }
+import ./quota { Progress, Quota }
 import ./wire { Refusal, Round, SensorId }
 
 // A block that passed its checksum after its own round.
@@ -14,6 +17,18 @@ pub data LostBlock { sensor: SensorId, round: Round }
 
 // The missing blocks that a round has accounted for.
 pub data Report { late: List<LateBlock> = [], lost: List<LostBlock> = [] }
+
+// One pass over the past rounds, from the oldest on.
+pub data Pass {
+  may_wait: Bool,
+
+  // Whether each sensor may be asked, and has no older block that's still wanted.
+  is_free: List<Bool>,
+
+  // The sensors that are catching up, and are worth waiting for.
+  is_expected: List<Bool>,
+  requests: List<Message> = [],
+}
 
 data Missing {
   gap: Frozen<Gap>,
@@ -50,17 +65,67 @@ pub fn PastRound.receive(edit self, sensor: SensorId, message: [u8]) fails Refus
   block.checked_with = none
 }
 
-// Guesses each missing block that has a new frame or a newly decoded neighbor.
-pub fn PastRound.decode(edit self, earlier: [PastRound]) {
-  for sensor in @order {
-    edit block = @missing[sensor] else continue
-    if is_decoded(@inboxes, sensor) or @inboxes[sensor].held == 0 { continue }
-    decoded = block.gap.neighbors.count(neighbor => is_decoded(@inboxes, neighbor.sensor))
-    if block.checked_with == decoded { continue }
-    block.checked_with = decoded
-    if Neighborhood.new(block.gap, @inboxes, earlier).guess() is some(passed) {
-      @inboxes[sensor].offer(passed)
-    }
+pub fn PastRound.progress(self, sensor: SensorId) -> Progress {
+  own = @inboxes[sensor]
+  if own.held == all_layers {
+    quota.settled
+  } else if own.was_damaged {
+    quota.damaged
+  } else {
+    own.held
+  }
+}
+
+// Whether more of a block is worth asking for.
+fn PastRound.is_wanted(self, sensor: SensorId) -> Bool {
+  @is_missing(sensor) and not is_decoded(@inboxes, sensor)
+}
+
+// Decodes the missing blocks that it can, and asks for those whose turn it is.
+pub fn PastRound.decode(edit self, earlier: [PastRound], edit quotas: [Quota], edit pass: Pass) {
+  for sensor in copy @order {
+    @decode_block(sensor, earlier, edit quotas[sensor], edit pass)
+  }
+}
+
+fn PastRound.decode_block(
+  edit self,
+  sensor: SensorId,
+  earlier: [PastRound],
+  edit allowed: Quota,
+  edit pass: Pass,
+) {
+  block = @missing[sensor] else return
+  if is_decoded(@inboxes, sensor) { return }
+  is_next = pass.is_free[sensor] and allowed.allows(@round)
+  has_layers = @inboxes[sensor].held > 0
+  waits = has_layers and pass.may_wait and @expects_a_neighbor(block.gap, pass)
+  if has_layers and not waits { @check(sensor, earlier, is_next) }
+  if not @is_wanted(sensor) { return }
+
+  pass.is_free[sensor] = false
+  if not is_next { return }
+  pass.is_expected[sensor] = allowed.is_answered()
+  if waits { return }
+
+  allowed.ask(@round, @progress(sensor))
+  span = @inboxes[sensor].wanted(block.gap.layers)
+  pass.requests.push(Message { sensor, bytes: wire.write_request(@round, span) })
+}
+
+fn PastRound.expects_a_neighbor(self, gap: Gap, pass: Pass) -> Bool {
+  gap.neighbors.any(neighbor => pass.is_expected[neighbor.sensor] and @is_wanted(neighbor.sensor))
+}
+
+// Guesses a missing block. A backlog can have very many, so one that isn't about to be asked for is
+// only checked again when it has a new frame or a newly decoded neighbor.
+fn PastRound.check(edit self, sensor: SensorId, earlier: [PastRound], is_next: Bool) {
+  edit block = @missing[sensor] else return
+  decoded = block.gap.neighbors.count(neighbor => is_decoded(@inboxes, neighbor.sensor))
+  if block.checked_with == decoded and not is_next { return }
+  block.checked_with = decoded
+  if Neighborhood.new(block.gap, @inboxes, earlier).guess() is some(passed) {
+    @inboxes[sensor].offer(passed)
   }
 }
 

@@ -10,6 +10,7 @@ import ./messages { Message, asks_for_next_layers, count_for, has_right_size }
 import ./past_round { LateBlock, LostBlock, Report }
 import ./plan { BlockSize, Plan, Terms }
 import ./predictor { attempt, is_decoded }
+import ./quota { Quota }
 import ./wire { BacklogLength, Refusal, Round, SensorId, Span }
 
 pub data Options {
@@ -22,7 +23,7 @@ pub data Options {
   packet_overhead: u16 = 16,
 
   // How many requests in a row a sensor may leave without a useful answer. After that, it isn't
-  // asked again in this round.
+  // asked again in this round. Requests for missing blocks are counted apart.
   tries: Size = 5,
 
   // For how many calls of `decode` in a round a sensor waits for its neighbors to be decoded.
@@ -32,6 +33,9 @@ pub data Options {
 
   // For how many rounds after its own a block can be recovered. The senders need a backlog too.
   backlog: BacklogLength = 0,
+
+  // How many different missing blocks a sensor may be asked for in a round.
+  catch_up_blocks: Size = 4,
 }
 
 pub data Outcome {
@@ -97,8 +101,9 @@ pub fn Receiver.new(
   claim result.allowed_tries() == options.tries
   claim every sensor in 0..sensors { result.is_unheard(sensor) }
 
-  Options { whole_senders, packet_overhead, tries, patience, first_round, backlog } = options
+  Options { whole_senders, packet_overhead, tries, patience, first_round, .. } = options
   terms = Terms { block_size, whole_senders, packet_overhead }
+  full_quota = Quota.new(tries, options.catch_up_blocks)
   histories = List.filled(sensors, History.new())
   sending = List.filled(sensors, LayerCount(all_layers))
   Receiver {
@@ -107,7 +112,7 @@ pub fn Receiver.new(
     tries,
     patience,
     plan: Plan.new(histories, sending, terms),
-    backlog: Backlog.new(backlog, sensors, first_round),
+    backlog: Backlog.new(options.backlog, sensors, first_round, full_quota),
     passes: 0,
     inboxes: empty_inboxes(sensors, first_round, block_size),
     histories,
@@ -175,7 +180,8 @@ pub fn Receiver.receive(edit self, sensor: SensorId, message: [u8]) fails Refusa
 
 // Decodes what it can, and returns requests for more layers. Call it when the frames that you
 // expect have arrived or timed out, since it takes any others as lost. Transmit its requests, pass
-// the answers to `receive`, and call it again, until it has no more.
+// the answers to `receive`, and call it again, until it has no more. It asks for missing blocks
+// only when it has no request for the current round.
 pub fn Receiver.decode(edit self) -> List<Message> {
   claim never panics
   claim terminates
@@ -191,8 +197,8 @@ pub fn Receiver.decode(edit self) -> List<Message> {
   may_wait = @passes < @patience
   if may_wait { @passes += 1 }
   requests = @decode_in_order(may_wait)
-  @backlog.decode()
-  requests
+  for_missing = @backlog.decode(@inboxes, may_ask: requests.is_empty(), may_wait)
+  if requests.is_empty() { for_missing } else { requests }
 }
 
 fn Receiver.decode_in_order(edit self, may_wait: Bool) -> List<Message> {

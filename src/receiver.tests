@@ -308,6 +308,7 @@ test "the defaults are those that the README gives" {
     patience: 32,
     first_round: 0,
     backlog: 0,
+    catch_up_blocks: 4,
   }
 }
 

@@ -37,7 +37,7 @@ fn World.new(
 ) -> World {
   World {
     receiver: Receiver.new(sensor_count, block_size, options),
-    senders: List.filled_by(sensor_count, sensor => Sender.new(u32(sensor))),
+    senders: List.filled_by(sensor_count, sensor => Sender.new(u32(sensor), options.backlog)),
     rng: random.new(seed),
     fates,
   }

@@ -21,6 +21,8 @@ type Greenhouse {
 
   // What goes wrong. Nothing reaches a sensor that's out of range, or arrives from it.
   out_of_range: List<Int> = [],
+  wild: List<Block> = [],
+  loses_late_answers: Bool = false,
 
   // What the latest round took and gave.
   first_frames: List<List<u8>> = [],
@@ -46,7 +48,9 @@ fn Greenhouse.new(options: Options = Options { backlog: 8 }) -> Greenhouse {
 }
 
 fn Greenhouse.readings(self, sensor: Int, round: Int) -> List<i16> {
-  List.filled_by(block_size, i => i16(2000 + sensor + (round + i * i) % 97))
+  var readings = List.filled_by(block_size, i => i16(2000 + sensor + (round + i * i) % 97))
+  if @wild.has((sensor, round)) { readings[9] = 8500 }
+  readings
 }
 
 // Runs rounds in which these sensors are out of range, and nothing is late or lost.
@@ -81,7 +85,10 @@ fn Greenhouse.exchange(edit self) {
   loop {
     requests = @receiver.decode()
     if requests.is_empty() { return }
-    @batches.push(requests.map(message => @read_request(message)))
+    batch = requests.map(message => @read_request(message))
+    expect batch.all(request => request.1 == @round) or batch.all(request => request.1 < @round)
+    expect Set.of(batch.map(request => request.0)).size == batch.size
+    @batches.push(batch)
     for message in requests { @transmit(message) }
   }
 }
@@ -96,7 +103,14 @@ fn Greenhouse.transmit(edit self, message: Message) {
   if @out_of_range.has(message.sensor) { return }
   answer = @senders[message.sensor].receive(message.bytes) else return
   @bytes += answer.size + packet_overhead
+  if @loses_late_answers and @read_request(message).1 != @round { return }
   @receiver.receive(message.sensor, answer)
+}
+
+// Returns the latest round's requests for missing blocks, by round and then by sensor.
+fn Greenhouse.late_requests(self) -> List<Request> {
+  requests = @batches.flat_map(batch => batch).filter(request => request.1 != @round - 1)
+  requests.sorted_by(request => (request.1, request.0))
 }
 
 // Ends a round. Each sensor that's in range has to be on time, and every block has to be exact.
@@ -122,6 +136,11 @@ fn range(start: Int, end: Int) -> List<Int> { List.filled_by(end - start, i => s
 // Returns these sensors' blocks of these rounds, in the order of an outcome's lists.
 fn blocks(of_sensors: [Int], rounds: [Int]) -> List<Block> {
   rounds.flat_map(round => of_sensors.map(sensor => (sensor, round)))
+}
+
+// One request for each block, for the layers that its sensor was first assigned.
+fn as_assigned(missing: [Block]) -> List<Request> {
+  missing.map(((sensor, round)) => (sensor, round, 0, if sensor is 0 | 19 { 15 } else { 0 }))
 }
 
 test "with no backlog, a block is lost in its own round, and nothing more is sent" {
@@ -181,6 +200,11 @@ test "a frame that comes a round late is guessed unasked, and listed once" {
   expect house.late == [(5, 2)] and house.lost.is_empty()
   expect house.batches == List.filled(5, [(5, 3, 0, 15)])
   expect house.receiver.receive(5, frame) fails :wrong_round
+
+  house.out_of_range = []
+  house.run_round()
+  expect house.late == [(5, 3)] and house.lost.is_empty()
+  expect house.late_requests() == [(5, 3, 0, 0)]
 }
 
 test "a block is guessed from neighbors that come late, in that round or in an earlier one" {
@@ -202,4 +226,161 @@ test "a block is guessed from neighbors that come late, in that round or in an e
   for sensor in 10..19 { house.receiver.receive(u32(sensor), frames[sensor]) }
   house.finish()
   expect house.late == blocks(range(10, 19), [2])
+}
+
+test "a missed block is asked for after the current one, and travels as a remainder" {
+  var house = Greenhouse.new()
+  house.miss([5])
+  house.run_round()
+  expect house.batches == [[(5, 3, 1, 15)], [(5, 2, 0, 0)]]
+  expect house.late == [(5, 2)] and house.lost.is_empty() and house.bytes == 1044
+  house.miss([])
+  expect house.bytes == 840
+}
+
+test "after everyone's outage, four rounds are caught up on at a time" {
+  var house = Greenhouse.new(Options { backlog: 8, first_round: each(0, 0xffff_fffc) })
+  house.miss(everyone, rounds: 6)
+  for (rounds, bytes) in [(range(2, 6), 3648 + 4 * 1200), (range(6, 8), 840 + 2 * 1200)] {
+    house.run_round()
+    expect house.late == blocks(everyone, rounds) and house.lost.is_empty()
+    expect house.late_requests() == as_assigned(house.late) and house.bytes == bytes
+  }
+
+  house.miss([])
+}
+
+test "an outage that outlasts the backlog loses its oldest blocks" {
+  var house = Greenhouse.new()
+  house.miss([5], rounds: 8)
+  house.out_of_range = [5]
+  for round in 2..=4 {
+    house.run_round()
+    expect house.late.is_empty() and house.lost == [(5, round)]
+  }
+
+  house.out_of_range = []
+  for rounds in [range(5, 9), range(9, 13)] {
+    house.run_round()
+    expect house.late == blocks([5], rounds) and house.lost.is_empty()
+    expect house.late_requests() == as_assigned(house.late)
+    expect house.batches.last_items(4).flat_map(batch => batch) == house.late_requests()
+  }
+}
+
+test "a missed block with a wild reading is asked for layers that double" {
+  var house = Greenhouse.new()
+  house.wild = [(5, 2)]
+  house.miss([5])
+  house.run_round()
+  expect house.late_requests()
+    == [(5, 2, 0, 0), (5, 2, 1, 1), (5, 2, 2, 3), (5, 2, 4, 7), (5, 2, 8, 15)]
+  expect house.late == [(5, 2)] and house.lost.is_empty()
+}
+
+test "a neighbor's wild reading in a missed round costs no request, then or in the next" {
+  var house = Greenhouse.new()
+  house.wild = [(0, 2)]
+  rounds = each(1, 3)
+  house.miss(everyone, rounds)
+  house.run_round()
+  expect house.late == blocks(everyone, range(2, 2 + rounds)) and house.lost.is_empty()
+  expect house.late_requests() == as_assigned(house.late)
+}
+
+test "when its tries for missing blocks run out, a sensor's catching up waits for the next round" {
+  var house = Greenhouse.new()
+  house.miss([5], rounds: 2)
+  house.loses_late_answers = true
+  house.miss([])
+  expect house.late_requests() == List.filled(5, (5, 2, 0, 0))
+
+  house.loses_late_answers = false
+  house.run_round()
+  expect house.late == [(5, 2), (5, 3)] and house.lost.is_empty()
+}
+
+test "a new receiver catches up on the rounds that the gateway was down for" {
+  var house = Greenhouse.new()
+  house.miss(everyone, rounds: 2)
+  options = Options { whole_senders: 2, backlog: 8, first_round: 2 }
+  house.receiver = Receiver.new(sensors, block_size, options)
+  for _ in 0..2 {
+    outcome = house.receiver.finish_round()
+    expect outcome.late.is_empty() and outcome.lost.is_empty()
+  }
+
+  house.run_round()
+  expect house.late == blocks(everyone, [2, 3]) and house.lost.is_empty()
+  expect house.late_requests() == house.late.map(((sensor, round)) => (sensor, round, 0, 15))
+}
+
+test "as many blocks are asked for in a round as the option says, even with one try" {
+  catch_up_blocks = each(0, 1, 6)
+  var house = Greenhouse.new(Options { backlog: 8, catch_up_blocks, tries: each(1, 5) })
+  house.miss([5], rounds: 7)
+  house.run_round()
+  expect house.late == blocks([5], range(2, 2 + catch_up_blocks))
+  expect house.late_requests() == as_assigned(house.late)
+}
+
+test "layers that came in a block's own round are kept" {
+  var house = Greenhouse.new()
+  house.wild = [(5, 2)]
+  house.send()
+  for _ in 0..2 { house.transmit(house.receiver.decode()[0]) }
+  house.out_of_range = [5]
+  house.finish()
+
+  house.out_of_range = []
+  house.run_round()
+  expect house.late == [(5, 2)] and house.late_requests() == [(5, 2, 4, 7), (5, 2, 8, 15)]
+}
+
+test "a missing block that turns out damaged is asked for whole, and the next has its tries" {
+  var house = Greenhouse.new(Options { backlog: 8, tries: each(1, 5) })
+  house.miss([5])
+  var frame = copy house.first_frames[5]
+  frame[6] ^= 1
+  house.miss([5])
+  house.receiver.receive(5, frame)
+  house.run_round()
+  expect house.late == [(5, 2), (5, 3)]
+  expect house.late_requests()
+    == [(5, 2, 1, 1), (5, 2, 2, 3), (5, 2, 4, 7), (5, 2, 8, 15), (5, 2, 0, 15), (5, 3, 0, 0)]
+}
+
+test "a block with layers in hand waits for its neighbors to catch up, if there's patience" {
+  patience = each(0, 32)
+  var house = Greenhouse.new(Options { backlog: 8, patience })
+  house.miss(everyone)
+  house.receiver.receive(5, house.first_frames[5])
+  house.run_round()
+  expect house.late == blocks(everyone, [2])
+  expect house.late_requests().count(request => request.0 == 5) == Int(patience == 0)
+}
+
+test "a sensor that stays out of range holds up nobody's catching up" {
+  dead = each(0, 5, 18, 19)
+  var house = Greenhouse.new()
+  house.miss(everyone, rounds: 3)
+  house.out_of_range = [dead]
+  house.run_round()
+  expect house.late == blocks(everyone.filter(sensor => sensor != dead), [2, 3, 4])
+  expect house.late_requests() == as_assigned(house.late)
+}
+
+test "a second outage starts from the assignment of its own first round" {
+  var house = Greenhouse.new(Options { backlog: 8, catch_up_blocks: 1 })
+  house.miss([5], rounds: 2)
+  house.wild = [(5, 4)]
+  house.run_round()
+  assigned = Int(house.senders[5].layers)
+  expect assigned > 1
+
+  house.miss([5])
+  for request in [(5, 3, 0, 0), (5, 5, 0, assigned - 1)] {
+    house.run_round()
+    expect house.late == [(5, request.1)] and house.late_requests() == [request]
+  }
 }

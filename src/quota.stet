@@ -1,0 +1,51 @@
+// Limits how much one sensor is asked for missing blocks in a round.
+
+import ./layers { all_layers }
+import ./wire { Round }
+
+// How far a block's answers have got. They bring layers, which may turn out to be damaged, and then
+// only an answer that settles the block counts.
+pub type Progress = Int where 0 <= it <= settled
+
+pub const damaged = all_layers
+pub const settled = damaged + 1
+
+pub type Quota {
+  tries: Size,
+  tries_left: Size,
+  blocks_left: Size,
+
+  // The block that was last asked for. It starts as settled, since there's none.
+  round: Round = 0,
+  progress: Progress = settled,
+}
+
+pub fn Quota.new(tries: Size, blocks: Size) -> Quota {
+  Quota { tries, tries_left: tries, blocks_left: blocks }
+}
+
+pub fn Quota.allows(self, round: Round) -> Bool {
+  @tries_left > 0 and (@is_asking_for(round) or @blocks_left > 0)
+}
+
+fn Quota.is_asking_for(self, round: Round) -> Bool { @round == round and @progress < settled }
+
+// Whether no request is still without a useful answer.
+pub fn Quota.is_answered(self) -> Bool { @tries_left == @tries }
+
+// Counts a request for the block of this round.
+pub fn Quota.ask(edit self, round: Round, progress: Progress) {
+  require @allows(round)
+
+  if not @is_asking_for(round) {
+    @blocks_left -= 1
+    (@round, @progress) = (round, progress)
+  }
+
+  @tries_left -= 1
+}
+
+// Gives the tries back, if the block that was asked for has got further.
+pub fn Quota.hear(edit self, round: Round, progress: Progress) {
+  if @round == round and progress > @progress { (@progress, @tries_left) = (progress, @tries) }
+}
