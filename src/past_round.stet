@@ -33,6 +33,9 @@ pub data Pass {
 data Missing {
   gap: Frozen<Gap>,
 
+  // Whether its sensor has answered that it no longer has it.
+  is_gone: Bool = false,
+
   // How many of its neighbors were decoded when it was last checked, unless a frame has come since.
   checked_with: Int? = none,
 }
@@ -57,17 +60,26 @@ pub fn PastRound.new(round: Round, take inboxes: List<Inbox>, gaps: Gaps) -> Pas
 
 pub fn PastRound.is_missing(self, sensor: SensorId) -> Bool { @missing[sensor] is not none }
 
-// Stores a frame for a missing block.
+// Stores a frame for a missing block, or the answer that it's gone.
 pub fn PastRound.receive(edit self, sensor: SensorId, message: [u8]) fails Refusal {
   edit block = @missing[sensor] else fail :wrong_round
+  if message == wire.write_gone(sensor, @round) {
+    block.is_gone = true
+    return
+  }
+
   frame = wire.read_frame(message, @round, @inboxes[sensor].remainders.size)
   @inboxes[sensor].store(frame)
   block.checked_with = none
 }
 
+fn PastRound.is_gone(self, sensor: SensorId) -> Bool {
+  @missing[sensor] is some(block) and block.is_gone
+}
+
 pub fn PastRound.progress(self, sensor: SensorId) -> Progress {
   own = @inboxes[sensor]
-  if own.held == all_layers {
+  if own.held == all_layers or @is_gone(sensor) {
     quota.settled
   } else if own.was_damaged {
     quota.damaged
@@ -78,7 +90,7 @@ pub fn PastRound.progress(self, sensor: SensorId) -> Progress {
 
 // Whether more of a block is worth asking for.
 fn PastRound.is_wanted(self, sensor: SensorId) -> Bool {
-  @is_missing(sensor) and not is_decoded(@inboxes, sensor)
+  @is_missing(sensor) and not @is_gone(sensor) and not is_decoded(@inboxes, sensor)
 }
 
 // Decodes the missing blocks that it can, and asks for those whose turn it is.
@@ -97,7 +109,7 @@ fn PastRound.decode_block(
 ) {
   block = @missing[sensor] else return
   if is_decoded(@inboxes, sensor) { return }
-  is_next = pass.is_free[sensor] and allowed.allows(@round)
+  is_next = not block.is_gone and pass.is_free[sensor] and allowed.allows(@round)
   has_layers = @inboxes[sensor].held > 0
   waits = has_layers and pass.may_wait and @expects_a_neighbor(block.gap, pass)
   if has_layers and not waits { @check(sensor, earlier, is_next) }
@@ -129,13 +141,14 @@ fn PastRound.check(edit self, sensor: SensorId, earlier: [PastRound], is_next: B
   }
 }
 
-// Reports the missing blocks that have passed, and the rest too if their backlog is ending.
+// Reports the missing blocks that have passed or are gone, and the rest too if their backlog is
+// ending.
 pub fn PastRound.settle(edit self, is_ending: Bool, edit report: Report) {
   for sensor, own in @inboxes {
     if @missing[sensor] is none { continue }
     if own.released is some(readings) {
       report.late.push(LateBlock { sensor: own.sensor, round: @round, readings })
-    } else if is_ending {
+    } else if is_ending or @is_gone(own.sensor) {
       report.lost.push(LostBlock { sensor: own.sensor, round: @round })
     } else {
       continue

@@ -133,8 +133,9 @@ fn empty_inboxes(sensors: Size, round: Round, block_size: Size) -> List<Inbox> {
   List.filled_by(sensors, sensor => Inbox.new(u32(sensor), round, block_size))
 }
 
-// Stores a frame from a sensor, for this round or for a missing block. Frames may come in any
-// order, and more than once. One that's refused changes nothing, so it's safe to carry on.
+// Stores a frame from a sensor, for this round or for a missing block, or its answer that a missing
+// block is gone. They may come in any order, and more than once. One that's refused changes
+// nothing, so it's safe to carry on.
 pub fn Receiver.receive(edit self, sensor: SensorId, message: [u8]) fails Refusal {
   claim never panics
   claim terminates

@@ -384,3 +384,80 @@ test "a second outage starts from the assignment of its own first round" {
     expect house.late == [(5, request.1)] and house.late_requests() == [request]
   }
 }
+
+// Sensor 5 is out of range in rounds 2 to 4, and restarts just before round 4.
+fn Greenhouse.after_a_restart(options: Options = Options { backlog: 8 }) -> Greenhouse {
+  var house = Greenhouse.new(options)
+  house.miss([5], rounds: 2)
+  house.senders[5] = Sender.new(5, backlog: 8)
+  house.miss([5])
+  house
+}
+
+const round_2_is_gone: List<u8> = [0x02, 0xf0, 0x41, 0x6e, 0x6e, 0x5b]
+
+test "blocks that a restart dropped are called gone, and the receiver moves on" {
+  var house = Greenhouse.after_a_restart(Options { backlog: 8, tries: each(1, 5) })
+  house.run_round()
+  expect house.senders[5].receive([2, 0x00]) == round_2_is_gone
+  expect house.batches == [[(5, 2, 0, 0)], [(5, 3, 0, 0)], [(5, 4, 0, 0)]]
+  expect house.lost == [(5, 2), (5, 3)] and house.late == [(5, 4)]
+  expect house.receiver.receive(5, round_2_is_gone) fails :malformed
+  house.miss([])
+}
+
+test "the answer that a block is gone is refused with any bit changed, or from another sensor" {
+  var house = Greenhouse.after_a_restart()
+  for bit in 0..48 {
+    var changed = copy round_2_is_gone
+    changed[bit / 8] ^= u8(1) << (bit % 8)
+    expect house.receiver.receive(5, changed) fails :malformed
+  }
+
+  expect house.receiver.receive(6, round_2_is_gone) fails :malformed
+  house.miss([5])
+}
+
+test "a block that came on time, or is still to come, can't be called gone" {
+  var house = Greenhouse.new()
+  house.miss([6])
+  var ahead = Sender.new(5, backlog: 8)
+  _ = ahead.send(9, [0])
+  answer = ahead.receive([each(2, 3, 4), 0x00]) else panic("a request has an answer")
+  expect house.receiver.receive(5, answer) fails :malformed
+}
+
+test "a block that passes is late and not lost, even if it's called gone in that round" {
+  var house = Greenhouse.new()
+  house.miss([5])
+  messages = [house.first_frames[5], round_2_is_gone]
+  house.out_of_range = [5]
+  house.send()
+  for at in each([0, 1], [1, 0]) {
+    house.receiver.receive(5, messages[at])
+    house.exchange()
+  }
+
+  house.finish()
+  expect house.late == [(5, 2)] and house.lost.is_empty()
+}
+
+test "a block that's gone counts as one of the round's" {
+  var house = Greenhouse.after_a_restart(Options { backlog: 8, catch_up_blocks: 2 })
+  house.run_round()
+  expect house.lost == [(5, 2), (5, 3)] and house.late.is_empty()
+  house.run_round()
+  expect house.lost.is_empty() and house.late == [(5, 4)]
+}
+
+test "copies of the answer that a block is gone give no tries back" {
+  var house = Greenhouse.after_a_restart()
+  house.send()
+  var asked = List<Request>()
+  while house.receiver.decode() is [request] {
+    asked.push(house.read_request(request))
+    house.receiver.receive(5, round_2_is_gone)
+  }
+
+  expect asked == [(5, 2, 0, 0)] + List.filled(5, (5, 3, 0, 0))
+}
