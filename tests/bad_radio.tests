@@ -24,6 +24,16 @@ type World {
 
   // Whether the receiver's owner asks for some blocks whole, at any point in a round.
   asks_whole: Bool = false,
+  out_of_range: [Bool; sensors] = [false; sensors],
+
+  // A sensor whose answers about earlier rounds are all damaged.
+  garbling: u32? = none,
+
+  // A receiver with no backlog, which hears the same and has to treat the current round the same.
+  twin: Receiver? = none,
+
+  // This round's requests for missing blocks, as a sensor and how many rounds ago.
+  asked_late: List<(u32, Int)> = [],
   in_flight: List<Packet> = [],
   delayed: List<Packet> = [],
 }
@@ -58,6 +68,11 @@ fn World.blocks_in(edit self, weather: Weather) -> List<List<i16>> {
 }
 
 fn World.transmit(edit self, take packet: Packet) {
+  if @out_of_range.get(packet.sensor) == true { return }
+  if packet.is_frame and @garbling == packet.sensor and @age_of(packet.bytes) > 0 {
+    packet.bytes[packet.bytes.size - 1] ^= 1
+  }
+
   fate = if @rng.chance(0.5) { @rng.choice(@fates) else Fate.arrives } else { Fate.arrives }
   match fate {
     :arrives => {}
@@ -75,6 +90,8 @@ fn World.transmit(edit self, take packet: Packet) {
   @in_flight.push(packet)
 }
 
+fn World.age_of(self, bytes: [u8]) -> Int { u8.wrap(@receiver.round) -% bytes[0] }
+
 fn World.transmit_down(edit self, messages: [Message]) {
   for message in messages {
     @transmit(Packet { is_frame: false, sensor: message.sensor, bytes: message.bytes })
@@ -86,12 +103,16 @@ fn World.deliver(edit self) {
   if @rng.chance(0.3) { @in_flight.append(replace(edit @delayed, [])) }
   while not @in_flight.is_empty() {
     packet = @in_flight.swap_remove(@rng.below(@in_flight.size))
-    @hand_over(packet) catch _ { expect not @fates.is_empty() }
+    @hand_over(packet) catch _ { expect not @fates.is_empty() or @garbling == packet.sensor }
   }
 }
 
 fn World.hand_over(edit self, packet: Packet) {
   if packet.is_frame {
+    if edit @twin is some(twin) {
+      twin.receive(packet.sensor, packet.bytes) catch _ {}
+    }
+
     @receiver.receive(packet.sensor, packet.bytes)
   } else if @senders[packet.sensor].receive(packet.bytes) is some(bytes) {
     @transmit(Packet { is_frame: true, sensor: packet.sensor, bytes })
@@ -100,6 +121,7 @@ fn World.hand_over(edit self, packet: Packet) {
 
 // Sends a round's blocks, and exchanges messages until the receiver has no more requests.
 fn World.exchange(edit self, blocks: [List<i16>]) {
+  @asked_late.clear()
   for sensor, block in blocks {
     bytes = @senders[sensor].send(@receiver.round, block)
     @transmit(Packet { is_frame: true, sensor: u32(sensor), bytes })
@@ -113,6 +135,14 @@ fn World.exchange(edit self, blocks: [List<i16>]) {
 
     @deliver()
     requests = @receiver.decode()
+    current = requests.filter(request => @age_of(request.bytes) == 0)
+    if edit @twin is some(twin) { expect twin.decode() == current }
+    if current.is_empty() {
+      @asked_late.append(requests.map(request => (request.sensor, @age_of(request.bytes))))
+    } else {
+      expect requests == current
+    }
+
     if requests.is_empty() { return }
     @transmit_down(requests)
   }
@@ -121,6 +151,11 @@ fn World.exchange(edit self, blocks: [List<i16>]) {
 // Ends a round, and checks the next one's assignments.
 fn World.finish(edit self) -> Outcome {
   outcome = @receiver.finish_round()
+  if edit @twin is some(twin) {
+    plain = twin.finish_round()
+    expect outcome == Outcome { ..plain, late: outcome.late, lost: outcome.lost }
+  }
+
   var earlier = List<u32>()
   for planned in outcome.assignments {
     expect planned.neighbors.all(neighbor => earlier.has(neighbor))
@@ -291,4 +326,117 @@ test "however many were lost before, a round's notices give each sensor its assi
     world.transmit_down(outcome.notices)
     world.deliver()
   }
+}
+
+type AnySensor = Int where 0 <= it < sensors
+
+// These are small, so that a few rounds reach each limit.
+type Few = Int where 0 <= it <= 4
+data Limits { backlog: Few, catch_up_blocks: Few, patience: Few, tries: Tries }
+
+// What happens in one round.
+data Spell { weather: Weather, out_of_range: [Bool; sensors], restarts: AnySensor? }
+
+const quiet_spell = Spell { weather: :calm, out_of_range: [false; sensors], restarts: none }
+
+// The rounds' numbers go back to 0 partway through.
+const first_round: u32 = 0xffff_fffb
+
+fn World.with_backlog(seed: Int, size: BlockSize, limits: Limits) -> World {
+  Limits { backlog, catch_up_blocks, patience, tries } = limits
+  options = Options { whole_senders: 1, tries, patience, first_round, backlog, catch_up_blocks }
+  var world = World.new(seed, size, [], sensors, options)
+  world.twin = Receiver.new(sensors, size, Options { ..options, backlog: 0 })
+  world
+}
+
+// Returns a round's blocks, and its outcome.
+fn World.run_spell(edit self, spell: Spell, limits: Limits) -> (List<List<i16>>, Outcome) {
+  @out_of_range = spell.out_of_range
+  if spell.restarts is some(sensor) { @senders[sensor] = Sender.new(u32(sensor), limits.backlog) }
+  blocks = @blocks_in(spell.weather)
+  @exchange(blocks)
+  outcome = @finish()
+  for sensor, block in outcome.readings {
+    ages = @asked_late.filter(asked => asked.0 == sensor).map(asked => asked.1)
+    expect ages.reversed().is_sorted() and Set.of(ages).size <= limits.catch_up_blocks
+    expect ages.is_empty() or block is not none
+  }
+
+  (blocks, outcome)
+}
+
+// Returns a block's round, counted from the first, and its sensor.
+fn place_of(round: u32, sensor: u32) -> (Int, Int) { (Int(round -% first_round), Int(sensor)) }
+
+test "on a bad radio, each block is exact or lost, just once, before its backlog ends" (
+  seed: Int,
+  size: SmallBlock,
+  limits: Limits,
+  spells: [Spell; 8],
+  fates: [Fate; 3],
+) {
+  set_time_limit(120s)
+  var world = World.with_backlog(seed, size, limits), owed = Map<(Int, Int), List<i16>>()
+  world.fates = copy fates[..]
+  for round, spell in [quiet_spell] + spells[..] {
+    (blocks, outcome) = world.run_spell(spell, limits)
+    for sensor, block in outcome.readings {
+      if block is none {
+        owed[(round, sensor)] = blocks[sensor]
+      } else {
+        expect block == blocks[sensor]
+      }
+    }
+
+    late = outcome.late.map(block => place_of(block.round, block.sensor))
+    lost = outcome.lost.map(block => place_of(block.round, block.sensor))
+    expect late.is_sorted() and lost.is_sorted()
+    for i, place in late { expect owed.swap_remove(place) == outcome.late[i].readings }
+    for place in lost { expect owed.swap_remove(place) is not none }
+    expect owed.all((place, _) => place.0 + limits.backlog > round)
+  }
+}
+
+test "on a sound radio, the oldest blocks come first, whatever another sensor answers" (
+  seed: Int,
+  size: SmallBlock,
+  limits: Limits,
+  spells: [Spell; 8],
+  garbling: AnySensor?,
+) {
+  set_time_limit(120s)
+  var world = World.with_backlog(seed, size, limits)
+  world.garbling = garbling.map(sensor => u32(sensor))
+
+  // Each sensor's missing rounds, and the round in which it last started.
+  var missing = List.filled(sensors, List<Int>()), started = [0; sensors]
+  for round, spell in [quiet_spell] + spells[..] {
+    if spell.restarts is some(sensor) { started[sensor] = round }
+    (_, outcome) = world.run_spell(spell, limits)
+    for sensor in 0..sensors {
+      expect (outcome.readings[sensor] is none) == spell.out_of_range[sensor]
+      if garbling == sensor { continue }
+      if spell.out_of_range[sensor] { missing[sensor].push(round) }
+      turns = if spell.out_of_range[sensor] { 0 } else { limits.catch_up_blocks }
+      var late = List<Int>(), lost = List<Int>()
+      for turn, missed in missing[sensor] {
+        if turn < turns and missed >= started[sensor] {
+          late.push(missed)
+        } else if turn < turns or missed + limits.backlog == round {
+          lost.push(missed)
+        }
+      }
+
+      missing[sensor].retain(missed => not late.has(missed) and not lost.has(missed))
+      expect late
+        == rounds_of(sensor, outcome.late.map(block => place_of(block.round, block.sensor)))
+      expect lost
+        == rounds_of(sensor, outcome.lost.map(block => place_of(block.round, block.sensor)))
+    }
+  }
+}
+
+fn rounds_of(sensor: Int, places: [(Int, Int)]) -> List<Int> {
+  places.filter(place => place.1 == sensor).map(place => place.0)
 }
