@@ -43,7 +43,7 @@ These cover blocks that come late as well as those that come on time.
 - A block is guessed only from decoded blocks of its own round, whether they came on time or late.
 - Layers that came in a block's own round are kept, and so is the memory of any damage. A frame for a missing block is taken and tried whenever it comes, even unasked. A frame for any other past block is refused as belonging to another round.
 - A sensor has its usual tries for missing blocks, counted apart from those for its current block. When they run out, its catching up waits for the next round. Only a useful answer about the block that it was last asked for gives them back.
-- A missing block waits for neighbors that are catching up on its round, out of the same `patience` as the current round.
+- A request for more of a missing block waits for neighbors that are catching up on its round, though the block is guessed meanwhile. Catching up has the usual `patience` in each round, counted apart from the current block's.
 - A sender whose backlog isn't 0 answers that a block is gone if it's asked for one of the 127 rounds before its latest and doesn't have it. It refuses requests for other rounds that it lacks.
 - The receiver stops asking for a block that's gone, which counts as one of the sensor's four. It refuses that answer as malformed if its checksum is wrong or the block isn't missing.
 - A round's outcome lists as late each missing block that passed in it, even one that was called gone. It lists as lost each other one that was called gone in it, or whose backlog ends with it. Both lists go by round, oldest first, and then by sensor. A block is missing until it's listed.

@@ -10,27 +10,27 @@ import ./plan { Plan }
 import ./quota { Quota }
 import ./wire { BacklogLength, Refusal, Round, SensorId }
 
-pub type Backlog {
-  length: BacklogLength,
+// The receiver's Options describes these.
+pub data Limits { length: BacklogLength, blocks: Size, tries: Size, patience: Size }
 
-  // The current round, and up to `length` of those just before it, with the oldest first.
+pub type Backlog {
+  limits: Limits,
+
+  // The current round, and up to a backlog's length of those just before it, with the oldest first.
   round: Round,
   past: List<PastRound> = [],
   gaps: Gaps,
 
-  // Each sensor starts a round with the full quota.
-  full_quota: Quota,
+  // What's left of each sensor's requests in this round.
   quotas: List<Quota>,
+
+  // The passes in this round that could ask for something, up to its patience.
+  passes: Size = 0,
 }
 
-pub fn Backlog.new(
-  length: BacklogLength,
-  sensors: Size,
-  round: Round,
-  full_quota: Quota,
-) -> Backlog {
-  quotas = List.filled(sensors, full_quota)
-  Backlog { length, round, gaps: Gaps.new(sensors), full_quota, quotas }
+pub fn Backlog.new(sensors: Size, round: Round, limits: Limits) -> Backlog {
+  quotas = List.filled(sensors, Quota.new(limits.tries, limits.blocks))
+  Backlog { limits, round, gaps: Gaps.new(sensors), quotas }
 }
 
 // Whether a message is about one of a sensor's missing blocks.
@@ -49,7 +49,9 @@ pub fn Backlog.receive(edit self, sensor: SensorId, message: [u8]) fails Refusal
 
 // Decodes the missing blocks that it can. If it may ask, it returns requests for the sensors whose
 // blocks in the current round's inboxes are released.
-pub fn Backlog.decode(edit self, inboxes: [Inbox], may_ask: Bool, may_wait: Bool) -> List<Message> {
+pub fn Backlog.decode(edit self, inboxes: [Inbox], may_ask: Bool) -> List<Message> {
+  may_wait = may_ask and @passes < @limits.patience
+  if may_wait { @passes += 1 }
   var pass = Pass {
     may_wait,
     is_free: inboxes.map(own => may_ask and own.released is not none),
@@ -68,14 +70,15 @@ pub fn Backlog.finish_round(
   plan: Plan,
   histories: [History],
 ) -> Report {
-  _ = @decode(inboxes, may_ask: false, may_wait: false)
-  @quotas.fill(@full_quota)
+  _ = @decode(inboxes, may_ask: false)
+  @quotas.fill(Quota.new(@limits.tries, @limits.blocks))
+  @passes = 0
   round = @round
   @round = round +% 1
-  if @length == 0 { return Report { lost: unreleased(inboxes) } }
+  if @limits.length == 0 { return Report { lost: unreleased(inboxes) } }
 
   var report = Report {}
-  is_full = @past.size == @length
+  is_full = @past.size == @limits.length
   for at in 0..@past.size {
     @past[at].settle(is_ending: is_full and at == 0, edit report)
   }

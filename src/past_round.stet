@@ -112,7 +112,10 @@ fn PastRound.decode_block(
   is_next = not block.is_gone and pass.is_free[sensor] and allowed.allows(@round)
   has_layers = @inboxes[sensor].held > 0
   waits = has_layers and pass.may_wait and @expects_a_neighbor(block.gap, pass)
-  if has_layers and not waits { @check(sensor, earlier, is_next) }
+
+  // Waiting only holds back a request. A guess from fewer neighbors often passes, and then those
+  // that depend on this sensor needn't wait either.
+  if has_layers { @check(sensor, earlier, is_next and not waits) }
   if not @is_wanted(sensor) { return }
 
   pass.is_free[sensor] = false
@@ -131,10 +134,10 @@ fn PastRound.expects_a_neighbor(self, gap: Gap, pass: Pass) -> Bool {
 
 // Guesses a missing block. A backlog can have very many, so one that isn't about to be asked for is
 // only checked again when it has a new frame or a newly decoded neighbor.
-fn PastRound.check(edit self, sensor: SensorId, earlier: [PastRound], is_next: Bool) {
+fn PastRound.check(edit self, sensor: SensorId, earlier: [PastRound], is_about_to_ask: Bool) {
   edit block = @missing[sensor] else return
   decoded = block.gap.neighbors.count(neighbor => is_decoded(@inboxes, neighbor.sensor))
-  if block.checked_with == decoded and not is_next { return }
+  if block.checked_with == decoded and not is_about_to_ask { return }
   block.checked_with = decoded
   if Neighborhood.new(block.gap, @inboxes, earlier).guess() is some(passed) {
     @inboxes[sensor].offer(passed)

@@ -2,7 +2,7 @@
 // requests until it has none, and then `finish_round`.
 
 import ./assignment { Assignment, is_in_dependency_order }
-import ./backlog { Backlog }
+import ./backlog { Backlog, Limits }
 import ./history { History }
 import ./inbox { Inbox }
 import ./layers { LayerCount, all_layers }
@@ -10,7 +10,6 @@ import ./messages { Message, asks_for_next_layers, count_for, has_right_size }
 import ./past_round { LateBlock, LostBlock, Report }
 import ./plan { BlockSize, Plan, Terms }
 import ./predictor { attempt, is_decoded }
-import ./quota { Quota }
 import ./wire { BacklogLength, Refusal, Round, SensorId, Span }
 
 pub data Options {
@@ -27,7 +26,8 @@ pub data Options {
   tries: Size = 5,
 
   // For how many calls of `decode` in a round a sensor waits for its neighbors to be decoded.
-  // Waiting saves bytes, and takes time.
+  // Waiting saves bytes, and takes time. The calls that catch up on missing blocks are counted
+  // apart.
   patience: Size = 32,
   first_round: Round = 0,
 
@@ -103,7 +103,7 @@ pub fn Receiver.new(
 
   Options { whole_senders, packet_overhead, tries, patience, first_round, .. } = options
   terms = Terms { block_size, whole_senders, packet_overhead }
-  full_quota = Quota.new(tries, options.catch_up_blocks)
+  limits = Limits { length: options.backlog, blocks: options.catch_up_blocks, tries, patience }
   histories = List.filled(sensors, History.new())
   sending = List.filled(sensors, LayerCount(all_layers))
   Receiver {
@@ -112,7 +112,7 @@ pub fn Receiver.new(
     tries,
     patience,
     plan: Plan.new(histories, sending, terms),
-    backlog: Backlog.new(options.backlog, sensors, first_round, full_quota),
+    backlog: Backlog.new(sensors, first_round, limits),
     passes: 0,
     inboxes: empty_inboxes(sensors, first_round, block_size),
     histories,
@@ -198,7 +198,7 @@ pub fn Receiver.decode(edit self) -> List<Message> {
   may_wait = @passes < @patience
   if may_wait { @passes += 1 }
   requests = @decode_in_order(may_wait)
-  for_missing = @backlog.decode(@inboxes, may_ask: requests.is_empty(), may_wait)
+  for_missing = @backlog.decode(@inboxes, may_ask: requests.is_empty())
   if requests.is_empty() { for_missing } else { requests }
 }
 

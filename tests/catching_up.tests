@@ -22,6 +22,7 @@ type Greenhouse {
   // What goes wrong. Nothing reaches a sensor that's out of range, or arrives from it.
   out_of_range: List<Int> = [],
   wild: List<Block> = [],
+  wild_at: List<Int> = List.filled(sensors, 9),
   loses_late_answers: Bool = false,
 
   // What the latest round took and gave.
@@ -49,7 +50,7 @@ fn Greenhouse.new(options: Options = Options { backlog: 8 }) -> Greenhouse {
 
 fn Greenhouse.readings(self, sensor: Int, round: Int) -> List<i16> {
   var readings = List.filled_by(block_size, i => i16(2000 + sensor + (round + i * i) % 97))
-  if @wild.has((sensor, round)) { readings[9] = 8500 }
+  if @wild.has((sensor, round)) { readings[@wild_at[sensor]] = 8500 }
   readings
 }
 
@@ -350,14 +351,28 @@ test "a missing block that turns out damaged is asked for whole, and the next ha
     == [(5, 2, 1, 1), (5, 2, 2, 3), (5, 2, 4, 7), (5, 2, 8, 15), (5, 2, 0, 15), (5, 3, 0, 0)]
 }
 
+// A patience of 1 is used up by the current round's requests, which doesn't count here.
 test "a block with layers in hand waits for its neighbors to catch up, if there's patience" {
-  patience = each(0, 32)
+  patience = each(0, 1, 32)
   var house = Greenhouse.new(Options { backlog: 8, patience })
   house.miss(everyone)
   house.receiver.receive(5, house.first_frames[5])
   house.run_round()
   expect house.late == blocks(everyone, [2])
   expect house.late_requests().count(request => request.0 == 5) == Int(patience == 0)
+}
+
+test "patience limits how long each round's catching up takes when every prediction fails" {
+  patience = each(3, 6)
+  var house = Greenhouse.new(Options { backlog: 8, patience, catch_up_blocks: 1 })
+  house.wild = blocks(range(1, 19), [2, 3])
+  house.wild_at = everyone
+  house.miss(everyone, rounds: 2)
+  for round in [2, 3] {
+    house.run_round()
+    expect house.late == blocks(everyone, [round])
+    expect house.batches.count(batch => batch[0].1 == round) == patience + 4
+  }
 }
 
 test "a sensor that stays out of range holds up nobody's catching up" {
