@@ -1,13 +1,16 @@
 // Senders and a receiver, joined by a simulated radio that counts its bytes and may lose messages.
 
 import random
-import remainders { Message, Options, Outcome, Receiver, Sender, SensorId }
+import remainders { Message, Options, Outcome, Receiver, Round, Sender, SensorId }
 
 pub data Traffic {
   // Each message counts with its packet overhead, whether or not it arrives.
   bytes_up: Int = 0,
   bytes_down: Int = 0,
   requests: Int = 0,
+
+  // How many of those bytes were about earlier rounds.
+  catch_up_bytes: Int = 0,
 
   // How many times the receiver had to wait for answers.
   exchanges: Int = 0,
@@ -17,7 +20,7 @@ pub type Network {
   receiver: Receiver,
   senders: List<Sender>,
   packet_overhead: Int,
-  loss: F64,
+  pub loss: F64,
   rng: random.Rng,
 
   // This is the latest round's.
@@ -32,12 +35,14 @@ pub fn Network.new(
 ) -> Network {
   Network {
     receiver: Receiver.new(sensors, block_size, options),
-    senders: List.filled_by(sensors, sensor => Sender.new(u32(sensor))),
+    senders: List.filled_by(sensors, sensor => Sender.new(u32(sensor), options.backlog)),
     packet_overhead: options.packet_overhead,
     loss,
     rng: random.new(1),
   }
 }
+
+pub fn Network.round(self) -> Round { @receiver.round }
 
 pub fn Network.run_round(edit self, blocks: [List<i16>]) -> Outcome {
   @traffic = Traffic {}
@@ -51,7 +56,13 @@ pub fn Network.run_round(edit self, blocks: [List<i16>]) -> Outcome {
     if requests.is_empty() { break }
     @traffic.exchanges += 1
     @traffic.requests += requests.size
+    before = @traffic.bytes_up + @traffic.bytes_down
     for request in requests { @transmit_down(request) }
+
+    // A batch is all for this round, or all for earlier ones.
+    if requests[0].bytes[0] != u8.wrap(@receiver.round) {
+      @traffic.catch_up_bytes += @traffic.bytes_up + @traffic.bytes_down - before
+    }
   }
 
   outcome = @receiver.finish_round()
