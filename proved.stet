@@ -1,9 +1,9 @@
 // A law about several calls is a function that makes them. Users can't import this file.
 
-import ./src/messages { Message, asks_for_next_layers, count_for }
-import ./src/receiver { Outcome, Receiver, inbox_of }
+import ./src/messages { Message, asks_for_next_layers, count_for, is_for_another_round }
+import ./src/receiver { Outcome, Receiver, backlog_of, inbox_of }
 import ./src/sender { Sender }
-import ./src/wire { SensorId }
+import ./src/wire { Round, SensorId, Span }
 
 data Unanswered {}
 
@@ -26,32 +26,117 @@ pub fn request_every_layer(edit hub: Receiver, edit node: Sender, readings: [i16
   hub.finish_round()
 }
 
-// Whatever comes over the radio, a round's requests come to an end, and no sensor gets more than 17
-// for each try. It returns them all.
-pub fn requests_come_to_an_end(edit hub: Receiver) -> List<Message> {
+// The same goes for a missing block that its sensor still keeps.
+pub fn request_every_layer_late(
+  edit hub: Receiver,
+  edit node: Sender,
+  round: Round,
+  readings: [i16],
+) -> Outcome {
+  require readings.size == hub.block_size()
+  proved require backlog_of(hub).is_missing(node.sensor, round), node.keeps(round, readings)
+
+  claim succeeds and any block in result.late {
+    block.sensor == node.sensor and block.round == round and block.readings == readings
+  }
+
+  request = wire.write_request(round, Span { start: 0, end: 16 })
+  frame = node.receive(request) else fail Unanswered {}
+  prove frame == wire.write_frame(node.sensor, round, readings, Span { start: 0, end: 16 })
+  hub.receive(node.sensor, frame)
+  prove backlog_of(hub).holds(node.sensor, round, readings)
+  prove backlog_of(hub).is_due(node.sensor, round)
+  spec current = hub.round
+  outcome = hub.finish_round()
+  prove outcome.count_of(node.sensor, round, current) == 1
+  prove every block in outcome.lost { block.sensor != node.sensor or block.round != round }
+  prove outcome.late.count(block => block.sensor == node.sensor and block.round == round) == 1
+  outcome
+}
+
+// A round's requests for its own blocks, and those for missing ones.
+pub data Requests { current: List<Message> = [], late: List<Message> = [] }
+
+// Whatever comes over the radio, a round's requests come to an end. No sensor gets more than 17 for
+// each try, for its current block and for each missing one that it may be asked for.
+pub fn requests_come_to_an_end(edit hub: Receiver) -> Requests {
+  spec limits = backlog_of(old hub).limits
+
   claim terminates
   claim never panics
   claim every sensor in 0..hub.sensor_count() {
-    count_for(sensor, result) <= 17 * (old hub).allowed_tries()
+    count_for(sensor, result.current) <= 17 * (old hub).allowed_tries()
+      and count_for(sensor, result.late) <= 17 * (old hub).allowed_tries() * limits.blocks
   }
 
-  var sent = List<Message>()
+  claim limits.length > 0 or result.late.is_empty()
+  claim backlog_of(old hub).misses_the_same(backlog_of(hub))
+
+  var sent = Requests {}
   loop {
     decreases all_requests_left(hub)
+    invariant backlog_of(old hub).misses_the_same(backlog_of(hub))
+    invariant limits.length > 0 or sent.late.is_empty()
     invariant every sensor in 0..hub.sensor_count() {
-      count_for(sensor, sent) + hub.requests_left(sensor) <= 17 * (old hub).allowed_tries()
+      count_for(sensor, sent.current) + hub.current_requests_left(sensor)
+        <= 17 * (old hub).allowed_tries()
+    }
+
+    invariant every sensor in 0..hub.sensor_count() {
+      count_for(sensor, sent.late) + backlog_of(hub).requests_left(sensor)
+        <= 17 * limits.tries * limits.blocks
     }
 
     spec before = hub
     requests = hub.decode()
     if requests.is_empty() { return sent }
-    sent.extend(requests)
+    if is_current(requests[0], hub) {
+      sent.current.extend(requests)
+    } else {
+      sent.late.extend(requests)
+    }
+
     for frame in Radio.frames_after(requests) {
       hub.receive(frame.sensor, frame.bytes) catch _ {}
     }
 
     proof fewer_are_left(before, hub, requests[0].sensor)
   }
+}
+
+fn is_current(message: Message, hub: Receiver) -> Bool {
+  claim result == not is_for_another_round(message.bytes, hub.round)
+
+  wire.age_of(message.bytes, hub.round) == 0
+}
+
+// Whatever comes over the radio, a sensor's block of the current round is accounted for exactly
+// once by the time its backlog ends, and never again until its round's number comes back. This runs
+// that round and some later ones, and returns how many times the block was returned or reported.
+pub fn account_for_a_block(edit hub: Receiver, sensor: SensorId, later_rounds: u32) -> Int {
+  require sensor < hub.sensor_count()
+
+  claim result == 1 or (result == 0 and later_rounds < backlog_of(old hub).limits.length)
+
+  round = hub.round
+  var count = 0
+  for age in 0..Int(later_rounds) + 1 {
+    invariant hub.round == round +% u32.wrap(age) and hub.sensor_count() == (old hub).sensor_count()
+    invariant backlog_of(hub).limits == backlog_of(old hub).limits
+    invariant count + Int(backlog_of(hub).is_missing(sensor, round)) == Int(age > 0) and count >= 0
+
+    for frame in Radio.frames_after([]) {
+      hub.receive(frame.sensor, frame.bytes) catch _ {}
+    }
+
+    _ = requests_come_to_an_end(edit hub)
+    outcome = hub.finish_round()
+    count += Int(age == 0 and outcome.readings[sensor] is not none)
+    count += outcome.late.count(block => block.sensor == sensor and block.round == round)
+    count += outcome.lost.count(block => block.sensor == sensor and block.round == round)
+  }
+
+  count
 }
 
 // A sensor that answers the requests of `decode` gets its block released, whatever else arrives
@@ -74,7 +159,8 @@ pub fn answer_amid_noise(edit hub: Receiver, edit node: Sender, readings: [i16])
     spec before = hub
     requests = hub.decode()
     if requests.is_empty() { break }
-    if requests.first_where(request => request.sensor == sensor) is some(request) {
+    if requests.first_where(request => request.sensor == sensor) is some(request)
+        and is_current(request, hub) {
       answer_after(edit hub, edit node, request, readings, Radio.frames_after(requests))
     }
 
@@ -179,7 +265,8 @@ pub fn request_layer_by_layer(
     // Stating this here saves the prover a long search.
     proof decoding_keeps_agreement(before, hub, requests, sensor, readings)
     if requests.is_empty() { break }
-    if requests.first_where(request => request.sensor == sensor) is some(request) {
+    if requests.first_where(request => request.sensor == sensor) is some(request)
+        and is_current(request, hub) {
       layers_heard = max(layers_heard, wire.read_request(request.bytes, hub.round).end)
       answer(edit hub, edit node, request, readings)
     }
@@ -221,7 +308,8 @@ pub fn count_extra_requests(
     requests = hub.decode()
     proof decoding_keeps_agreement(before, hub, requests, sensor, readings)
     if requests.is_empty() { return count }
-    if requests.first_where(request => request.sensor == sensor) is some(request) {
+    if requests.first_where(request => request.sensor == sensor) is some(request)
+        and is_current(request, hub) {
       if wire.read_request(request.bytes, hub.round).end > assigned { count += 1 }
       answer(edit hub, edit node, request, readings)
     }
@@ -267,6 +355,7 @@ fn answer(edit hub: Receiver, edit node: Sender, request: Message, readings: [i1
   hub.receive(node.sensor, frame)
 }
 
+// Hears everything but what might be the sensor's own frames for this round.
 fn hear_others(edit hub: Receiver, frames: [Message], sensor: SensorId) {
   require sensor < hub.sensor_count()
   claim never panics
@@ -277,7 +366,7 @@ fn hear_others(edit hub: Receiver, frames: [Message], sensor: SensorId) {
   }
 
   for frame in frames {
-    if frame.sensor != sensor {
+    if frame.sensor != sensor or not is_current(frame, hub) {
       hub.receive(frame.sensor, frame.bytes) catch _ {}
     }
   }
@@ -291,17 +380,23 @@ proof fn decoding_keeps_agreement(
   readings: [i16],
 ) {
   require sensor < before.sensor_count(), after.round == before.round
-  require before.is_pass_of_decoding(after, requests)
+  require before.is_pass_of_decoding(after, after.for_this_round(requests))
 
   claim if inbox_of(before, sensor).agrees_with(readings) {
     inbox_of(after, sensor).agrees_with(readings)
   }
 }
 
-spec fn all_requests_left(hub: Receiver) -> Int {
+spec fn all_requests_left(hub: Receiver) -> Int { requests_left_below(hub, hub.sensor_count()) }
+
+spec fn requests_left_below(hub: Receiver, end: Int) -> Int {
   claim result >= 0
 
-  range_list(0, hub.sensor_count()).sum(sensor => hub.requests_left(sensor))
+  if end <= 0 {
+    0
+  } else {
+    requests_left_below(hub, end - 1) + hub.requests_left(end - 1)
+  }
 }
 
 proof fn fewer_are_left(before: Receiver, after: Receiver, asked: Int) {
@@ -312,4 +407,15 @@ proof fn fewer_are_left(before: Receiver, after: Receiver, asked: Int) {
   }
 
   claim all_requests_left(after) < all_requests_left(before)
+
+  fewer_are_left_below(before, after, asked, after.sensor_count())
+}
+
+proof fn fewer_are_left_below(before: Receiver, after: Receiver, asked: Int, end: Int) {
+  require asked >= 0, after.requests_left(asked) < before.requests_left(asked)
+  require every sensor in 0..end { after.requests_left(sensor) <= before.requests_left(sensor) }
+
+  claim requests_left_below(after, end) + Int(asked < end) <= requests_left_below(before, end)
+
+  if end > 0 { fewer_are_left_below(before, after, asked, end - 1) }
 }

@@ -20,7 +20,9 @@ Grudging is Radio {
 test "the slowest sensor gets exactly 17 requests for each try" {
   tries = each(0, 1, 5)
   var hub = Receiver.new(1, 3, Options { tries })
-  with Radio = Grudging { tries } { expect requests_come_to_an_end(edit hub).size == 17 * tries }
+  with Radio = Grudging { tries } {
+    expect requests_come_to_an_end(edit hub).current.size == 17 * tries
+  }
 }
 
 type Silent {}
@@ -86,4 +88,33 @@ test "a sensor that answers gets its block through frames that keep spoiling it"
   with Radio = Crosstalk { layer_count: each(1..=16) } {
     expect answer_amid_noise(edit hub, edit node, far_off) == far_off
   }
+}
+
+test "the slowest sensor gets exactly 17 requests for each try of a missing block" {
+  tries = each(0, 1, 5)
+  var hub = Receiver.new(1, 3, Options { tries, backlog: 2, catch_up_blocks: 1 })
+  _ = hub.finish_round()
+  hub.receive(0, Sender.new(0).send(1, [1, 2, 3]))
+  with Radio = Grudging { tries } {
+    expect requests_come_to_an_end(edit hub).late.size == 17 * tries
+  }
+}
+
+test "every layer recovers a missing block, whatever came for it before" (junk: [u8; 5]) {
+  var hub = Receiver.new(2, 8, Options { backlog: 2 }), node = Sender.new(1, backlog: 2)
+  _ = node.send(0, far_off)
+  for round in 1..=each(1, 2) {
+    _ = hub.finish_round()
+    _ = node.send(u32(round), List.filled(8, i16(0)))
+  }
+
+  hub.receive(1, concat([[0, 0x00], junk]))
+  expect request_every_layer_late(edit hub, edit node, 0, far_off).late.map(block => block.readings)
+    == [far_off]
+}
+
+test "a block that's never heard is accounted for when its backlog ends" with Radio = Silent {} {
+  (backlog, later_rounds) = (each(0, 1, 3), each(0..6))
+  var hub = Receiver.new(2, 8, Options { backlog })
+  expect account_for_a_block(edit hub, 1, u32(later_rounds)) == Int(later_rounds >= backlog)
 }

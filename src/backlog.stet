@@ -3,10 +3,10 @@
 
 import ./gaps { Gaps }
 import ./history { History }
-import ./inbox { Inbox }
-import ./messages { Message }
-import ./past_round { LostBlock, Pass, PastRound, Report }
-import ./plan { Plan }
+import ./inbox { Inbox, are_for }
+import ./messages { Message, count_for }
+import ./past_round { LateBlock, LostBlock, Pass, PastRound, Report }
+import ./plan { BlockSize, Plan }
 import ./quota { Quota }
 import ./wire { BacklogLength, Refusal, Round, SensorId }
 
@@ -14,10 +14,11 @@ import ./wire { BacklogLength, Refusal, Round, SensorId }
 pub data Limits { length: BacklogLength, blocks: Size, tries: Size, patience: Size }
 
 pub type Backlog {
-  limits: Limits,
+  pub readonly limits: Limits,
+  pub readonly block_size: BlockSize,
 
   // The current round, and up to a backlog's length of those just before it, with the oldest first.
-  round: Round,
+  pub readonly round: Round,
   past: List<PastRound> = [],
   gaps: Gaps,
 
@@ -27,10 +28,17 @@ pub type Backlog {
   // The passes in this round that could ask for something, up to its patience.
   passes: Size = 0,
 }
+  claim @gaps.by_sensor.size == @quotas.size <= 1 << 32 and @past.size <= @limits.length
+  claim every at, kept in @past {
+    kept.round == @round -% u32(@past.size - at)
+      and kept.inboxes.size == @quotas.size
+      and kept.block_size == @block_size
+  }
+  claim every left in @quotas { left.requests_left() <= 17 * @limits.tries * @limits.blocks }
 
-pub fn Backlog.new(sensors: Size, round: Round, limits: Limits) -> Backlog {
+pub fn Backlog.new(sensors: u32, block_size: BlockSize, round: Round, limits: Limits) -> Backlog {
   quotas = List.filled(sensors, Quota.new(limits.tries, limits.blocks))
-  Backlog { limits, round, gaps: Gaps.new(sensors), quotas }
+  Backlog { limits, block_size, round, gaps: Gaps.new(sensors), quotas }
 }
 
 // Whether a message is about one of a sensor's missing blocks.
@@ -42,6 +50,12 @@ fn Backlog.position_of(self, message: [u8]) -> Int { @past.size - wire.age_of(me
 
 // Stores a message that it expects.
 pub fn Backlog.receive(edit self, sensor: SensorId, message: [u8]) fails Refusal {
+  proved require @expects(sensor, message)
+  claim never panics
+  claim if fails { identical(self, old self) }
+  claim (old self).misses_the_same(self)
+  claim every other in 0..@quotas.size { @requests_left(other) <= (old self).requests_left(other) }
+
   at = @position_of(message)
   @past[at].receive(sensor, message)
   @quotas[sensor].hear(@past[at].round, @past[at].progress(sensor))
@@ -50,6 +64,21 @@ pub fn Backlog.receive(edit self, sensor: SensorId, message: [u8]) fails Refusal
 // Decodes the missing blocks that it can. If it may ask, it returns requests for the sensors whose
 // blocks in the current round's inboxes are released.
 pub fn Backlog.decode(edit self, inboxes: [Inbox], may_ask: Bool) -> List<Message> {
+  proved require inboxes.size == @sensor_count()
+  claim never panics
+  claim (old self).misses_the_same(self)
+  claim every at, kept in old @past { kept.is_decoded_to(@past[at]) }
+  claim every sensor in 0..inboxes.size {
+    @requests_left(sensor) + count_for(sensor, result) <= (old self).requests_left(sensor)
+  }
+
+  claim every request in result {
+    may_ask
+      and request.sensor < inboxes.size
+      and inboxes[request.sensor].released is not none
+      and @is_within(request)
+  }
+
   may_wait = may_ask and @passes < @limits.patience
   if may_wait { @passes += 1 }
   var pass = Pass {
@@ -58,7 +87,16 @@ pub fn Backlog.decode(edit self, inboxes: [Inbox], may_ask: Bool) -> List<Messag
     is_expected: List.filled(inboxes.size, false),
   }
 
-  for at in 0..@past.size { @past[at].decode(@past[..at], edit @quotas, edit pass) }
+  spec start = pass
+  for at in 0..@past.size {
+    invariant @past.size == (old @past).size
+    invariant every i, kept in old @past { kept.is_decoded_to(@past[i]) }
+    invariant start.leads_to(pass, old @quotas, @quotas)
+    invariant every request in pass.requests { (old self).is_within(request) }
+
+    @past[at].decode(@past[..at], edit @quotas, edit pass)
+  }
+
   pass.requests
 }
 
@@ -70,32 +108,165 @@ pub fn Backlog.finish_round(
   plan: Plan,
   histories: [History],
 ) -> Report {
+  proved require @sensor_count() == inboxes.size == plan.assignments.size == histories.size
+  proved require are_for(inboxes, @round, @block_size)
+  claim never panics
+  claim @round == old @round +% 1 and @sensor_count() == inboxes.size
+  claim @limits == old @limits and @block_size == old @block_size
+  claim (old self).accounts_for(inboxes, result, self)
+
   _ = @decode(inboxes, may_ask: false)
   @quotas.fill(Quota.new(@limits.tries, @limits.blocks))
   @passes = 0
-  round = @round
-  @round = round +% 1
-  if @limits.length == 0 { return Report { lost: unreleased(inboxes) } }
+  if @limits.length == 0 {
+    @round = @round +% 1
+    return Report { lost: unreleased(inboxes) }
+  }
 
   var report = Report {}
   is_full = @past.size == @limits.length
+  spec decoded = self
   for at in 0..@past.size {
+    invariant @past.size == decoded.past.size
+    invariant every i in at..@past.size { identical(@past[i], decoded.past[i]) }
+    invariant every i in 0..at {
+      @past[i].round == decoded.past[i].round
+        and @past[i].block_size == @block_size
+        and @past[i].inboxes.size == inboxes.size
+        and every sensor: SensorId {
+          @past[i].is_missing(sensor)
+            == (decoded.past[i].is_missing(sensor)
+              and not decoded.past[i].is_due(sensor, is_full and i == 0))
+        }
+    }
+
+    invariant every sensor: SensorId, earlier: Round {
+      report.count_of(sensor, earlier) == Int(
+        0 <= decoded.position(earlier) < at
+          and decoded.past[decoded.position(earlier)].is_due(
+            sensor,
+            is_full and decoded.position(earlier) == 0,
+          )
+      )
+    }
+
+    invariant every block in report.late { decoded.has_passed(block) }
+    invariant every block in report.lost { decoded.may_lose(block) }
+
     @past[at].settle(is_ending: is_full and at == 0, edit report)
   }
 
   if is_full { _ = @past.remove(0) }
-  @gaps.record(round, inboxes, plan, histories)
-  @past.push(PastRound.new(round, inboxes, @gaps))
+  @gaps.record(@round, inboxes, plan, histories)
+  @past.push(PastRound.new(@round, @block_size, inboxes, @gaps))
+  @round = @round +% 1
   report
 }
 
 fn unreleased(inboxes: [Inbox]) -> List<LostBlock> {
+  proved require every sensor, own in inboxes { own.sensor == sensor }
+  claim never panics
+  claim every block in result { is_unreleased(inboxes, block.sensor, block.round) }
+  claim every sensor: SensorId, round: Round {
+    result.count(block => block.sensor == sensor and block.round == round)
+      == Int(is_unreleased(inboxes, sensor, round))
+  }
+
   var lost = List<LostBlock>()
-  for own in inboxes {
+  for at, own in inboxes {
+    invariant every block in lost { is_unreleased(inboxes, block.sensor, block.round) }
+    invariant every sensor: SensorId, round: Round {
+      lost.count(block => block.sensor == sensor and block.round == round)
+        == Int(sensor < at and is_unreleased(inboxes, sensor, round))
+    }
+
     if own.released is none {
       lost.push(LostBlock { sensor: own.sensor, round: own.round })
     }
   }
 
   lost
+}
+
+pub spec fn Backlog.sensor_count(self) -> Int { @quotas.size }
+
+pub spec fn Backlog.requests_left(self, sensor: Int) -> Int {
+  claim 0 <= result <= 17 * @limits.tries * @limits.blocks
+
+  if 0 <= sensor < @quotas.size { @quotas[sensor].requests_left() } else { 0 }
+}
+
+spec fn Backlog.position(self, round: Round) -> Int { @past.size - Int(@round -% round) }
+
+pub spec fn Backlog.is_missing(self, sensor: SensorId, round: Round) -> Bool {
+  claim if result {
+    1 <= @round -% round <= @limits.length and sensor < @sensor_count()
+  }
+
+  @past.get(@position(round)) is some(kept) and kept.is_missing(sensor)
+}
+
+pub spec fn Backlog.misses_the_same(self, after: Backlog) -> Bool {
+  after.round == @round
+    and after.limits == @limits
+    and after.block_size == @block_size
+    and after.sensor_count() == @sensor_count()
+    and every sensor: SensorId, round: Round {
+      after.is_missing(sensor, round) == @is_missing(sensor, round)
+    }
+}
+
+// Whether a request is for one of the rounds that the backlog reaches back to.
+pub spec fn Backlog.is_within(self, request: Message) -> Bool {
+  request.bytes is [tag, _] and 1 <= u8.wrap(@round) -% tag <= @limits.length
+}
+
+// Whether each block that was missing, or has just been missed, is either listed once or still
+// missing, and no other is. A late one has its checksum, and none is given up on early.
+pub spec fn Backlog.accounts_for(self, inboxes: [Inbox], report: Report, after: Backlog) -> Bool {
+  (every sensor: SensorId, round: Round {
+    report.count_of(sensor, round) + Int(after.is_missing(sensor, round))
+      == Int(@is_missing(sensor, round) or is_unreleased(inboxes, sensor, round))
+  })
+    and (every sensor: SensorId, round: Round {
+      if @is_due(sensor, round) { not after.is_missing(sensor, round) }
+    })
+    and (every block in report.late { @has_passed(block) })
+    and every block in report.lost {
+      @may_lose(block)
+        or (@limits.length == 0 and is_unreleased(inboxes, block.sensor, block.round))
+    }
+}
+
+// Whether a missing block has passed or is gone, so that it has to be listed in this round.
+pub spec fn Backlog.is_due(self, sensor: SensorId, round: Round) -> Bool {
+  @past.get(@position(round)) is some(kept) and kept.is_due(sensor, is_ending: false)
+}
+
+// Whether a missing block has passed with these readings.
+pub spec fn Backlog.holds(self, sensor: SensorId, round: Round, readings: [i16]) -> Bool {
+  @past.get(@position(round)) is some(kept)
+    and kept.is_missing(sensor)
+    and kept.inboxes[sensor].released is some(block)
+    and block == readings
+}
+
+// Whether a block has the checksum that came from its sensor, and is the one released, if any is.
+pub spec fn Backlog.has_passed(self, block: LateBlock) -> Bool {
+  @past.get(@position(block.round)) is some(kept)
+    and kept.is_missing(block.sensor)
+    and kept.inboxes[block.sensor].checksum
+      == wire.checksum(block.sensor, block.round, block.readings)
+    and (kept.inboxes[block.sensor].released is none
+      or kept.inboxes[block.sensor].released == block.readings)
+}
+
+// Whether a block hasn't passed, and either is gone or is in the last round of its backlog.
+pub spec fn Backlog.may_lose(self, block: LostBlock) -> Bool {
+  @past.get(@position(block.round)) is some(kept)
+    and kept.is_lost(block, is_ending: @round -% block.round == @limits.length)
+}
+
+pub spec fn is_unreleased(inboxes: [Inbox], sensor: SensorId, round: Round) -> Bool {
+  inboxes.get(sensor) is some(own) and own.round == round and own.released is none
 }

@@ -1,6 +1,7 @@
 // A gap is an unbroken run of rounds that a sensor missed. The receiver forgets such a sensor's
 // history, so a gap keeps what was known when it began.
 
+import ./assignment { Assignment }
 import ./history { History }
 import ./inbox { Inbox }
 import ./layers { LayerCount }
@@ -28,14 +29,40 @@ pub type Gaps {
   // all on time just before it, so none of them has an older gap.
   pub readonly order: List<SensorId> = [],
 }
+  claim every sensor in @order { sensor < @by_sensor.size }
+  claim every sensor, open in @by_sensor {
+    if open is some(gap) { gap.is_for(sensor, @by_sensor.size) }
+  }
 
 pub fn Gaps.new(sensors: Size) -> Gaps { Gaps { by_sensor: List.filled(sensors, none) } }
 
 // Ends the gaps of the sensors that were on time in a round, and begins one for each other that
 // has none. The plan and the histories are those that the round was decoded by.
 pub fn Gaps.record(edit self, round: Round, inboxes: [Inbox], plan: Plan, histories: [History]) {
+  proved require @by_sensor.size == inboxes.size == plan.assignments.size == histories.size
+  claim never panics
+  claim @by_sensor.size == inboxes.size
+  claim every sensor, own in inboxes { (@by_sensor[sensor] is none) == (own.released is not none) }
+
+  // A gap keeps the layers that were assigned in its first round.
+  claim every planned in plan.assignments { @follows(planned, old self, inboxes) }
+
   @order.retain(sensor => not is_decoded(inboxes, sensor))
   for at, planned in plan.assignments {
+    invariant @by_sensor.size == inboxes.size
+    invariant every sensor in @order { sensor < @by_sensor.size }
+    invariant every sensor, open in @by_sensor {
+      if open is some(gap) { gap.is_for(sensor, @by_sensor.size) }
+    }
+
+    invariant every j in 0..at { @follows(plan.assignments[j], old self, inboxes) }
+    invariant every j in at..plan.assignments.size {
+      identical(
+        @by_sensor[plan.assignments[j].sensor],
+        (old @by_sensor)[plan.assignments[j].sensor],
+      )
+    }
+
     sensor = planned.sensor
     if is_decoded(inboxes, sensor) {
       @by_sensor[sensor] = none
@@ -54,4 +81,20 @@ pub fn Gaps.record(edit self, round: Round, inboxes: [Inbox], plan: Plan, histor
 
 fn remember(sensor: SensorId, histories: [History]) -> Remembered {
   Remembered { sensor, readings: histories[sensor].readings }
+}
+
+// Whether a gap is this sensor's, in a greenhouse that has all of its neighbors.
+pub spec fn Gap.is_for(self, sensor: Int, sensors: Int) -> Bool {
+  @own.sensor == sensor and every neighbor in @neighbors { neighbor.sensor < sensors }
+}
+
+// Whether a sensor has no gap if it was on time, and otherwise the one that it had, or else a new
+// one with its assignment's layers.
+pub spec fn Gaps.follows(self, planned: Assignment, before: Gaps, inboxes: [Inbox]) -> Bool {
+  sensor = planned.sensor
+  if sensor >= min(min(@by_sensor.size, before.by_sensor.size), inboxes.size) { return false }
+  gap = @by_sensor[sensor] else return inboxes[sensor].released is not none
+  inboxes[sensor].released is none
+    and gap.layers
+      == if before.by_sensor[sensor] is some(open) { open.layers } else { planned.layers }
 }

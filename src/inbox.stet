@@ -137,3 +137,21 @@ pub spec fn Inbox.agrees_with(self, block: [i16]) -> Bool {
     })
     and (@held < all_layers or (@released is some(kept) and kept == block))
 }
+
+// Decoding changes nothing that was received, and no block that was already released.
+pub spec fn keeps_what_passed(before: [Inbox], after: [Inbox]) -> Bool {
+  after.size == before.size and every sensor, own in before {
+    after[sensor].checksum == own.checksum
+      and after[sensor].held == own.held
+      and after[sensor].was_damaged == own.was_damaged
+      and identical(after[sensor].remainders, own.remainders)
+      and (own.released is none or identical(after[sensor].released, own.released))
+  }
+}
+
+// Whether these are the inboxes of one round, in the order of their sensors.
+pub spec fn are_for(inboxes: [Inbox], round: Round, block_size: Int) -> Bool {
+  every sensor, own in inboxes {
+    own.sensor == sensor and own.round == round and own.remainders.size == block_size
+  }
+}

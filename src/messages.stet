@@ -1,7 +1,7 @@
 // What the receiver transmits, and what its requests have to be like.
 
 import ./inbox { Inbox }
-import ./wire { SensorId }
+import ./wire { Round, SensorId }
 
 // Bytes to transmit to one sensor.
 pub data Message { sensor: SensorId, bytes: List<u8> }
@@ -29,4 +29,9 @@ pub spec fn has_right_size(request: Message, own: Inbox, assigned: Int) -> Bool 
   beyond = own.held - assigned
   last = if beyond < 0 { assigned - 1 } else { min(own.held + beyond, 15) }
   own.was_damaged or (request.bytes is [_, halves] and Int(halves) % 16 == last)
+}
+
+// Whether a message names a round other than this one.
+pub spec fn is_for_another_round(bytes: [u8], round: Round) -> Bool {
+  bytes.size > 0 and bytes[0] != u8.wrap(round)
 }

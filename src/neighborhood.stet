@@ -7,33 +7,79 @@ import ./inbox { Inbox }
 import ./layers { LayerCount }
 import ./past_round { PastRound }
 import ./predictor { Predictor, attempt, is_decoded }
+import ./wire { SensorId }
 
 // Here the missing block's sensor is number 0, and its neighbors follow.
 pub type Neighborhood { inboxes: List<Inbox>, histories: List<History>, predictor: Predictor }
+  claim @predictor.fits_in(0, @histories, @inboxes)
 
 // The inboxes are those of the block's own round, and `earlier` has the rounds just before it.
 pub fn Neighborhood.new(gap: Gap, inboxes: [Inbox], earlier: [PastRound]) -> Neighborhood {
+  proved require gap.own.sensor < inboxes.size, gap.is_for(gap.own.sensor, inboxes.size)
+  proved require every other in inboxes { other.remainders.size == inboxes[0].remainders.size >= 1 }
+  proved require every past in earlier { past.inboxes.size == inboxes.size }
+  claim never panics
+  claim result.is_around(gap, inboxes)
+
   own = inboxes[gap.own.sensor]
-  members = [gap.own] + gap.neighbors.filter(neighbor => is_decoded(inboxes, neighbor.sensor))
+  decoded = gap.neighbors.filter(neighbor => is_decoded(inboxes, neighbor.sensor))
 
-  // What was known before a gap soon goes stale, so learn from the gap's own rounds too. Histories
-  // only line up if a round is in all of them or in none.
+  // What was known before a gap soon goes stale, so learn from the gap's own rounds too.
   in_gap = earlier.last_items(own.round -% gap.first_round)
-  var complete = List.filled_by(in_gap.size, at => at)
-  complete.retain(at => members.all(member => is_decoded(in_gap[at].inboxes, member.sensor)))
+  complete = complete_rounds(gap.own, decoded, in_gap)
   latest = complete.last_items(history.memory.ceil_div(own.remainders.size))
-  histories = members.map(member => history_of(member, in_gap, latest))
 
-  neighbors = List.filled_by(members.size - 1, i => u32(i + 1))
-  Neighborhood {
-    inboxes: members.map(member => inboxes[member.sensor]),
-    histories,
-    predictor: predictor.fit(0, neighbors, histories).predictor,
+  var gathered: List<Inbox> = [own]
+  var histories: List<History> = [history_of(gap.own, in_gap, latest)]
+  var numbers = List<SensorId>()
+  for at, neighbor in decoded {
+    invariant gathered.size == at + 1 and histories.size == at + 1 and numbers.size == at
+    invariant identical(gathered[0], own)
+    invariant every i in 0..at {
+      numbers[i] == i + 1 and identical(gathered[i + 1], inboxes[decoded[i].sensor])
+    }
+
+    invariant every other in gathered { other.remainders.size == own.remainders.size }
+
+    numbers.push(u32(gathered.size))
+    gathered.push(inboxes[neighbor.sensor])
+    histories.push(history_of(neighbor, in_gap, latest))
   }
+
+  fit = predictor.fit(0, numbers, histories)
+  Neighborhood { inboxes: gathered, histories, predictor: fit.predictor }
+}
+
+// Returns the positions of the rounds in which all of these sensors are decoded. Their histories
+// only line up if a round is in all of them or in none.
+fn complete_rounds(own: Remembered, neighbors: [Remembered], rounds: [PastRound]) -> List<Int> {
+  proved require every past in rounds {
+    own.sensor < past.inboxes.size
+      and every neighbor in neighbors { neighbor.sensor < past.inboxes.size }
+  }
+
+  claim never panics
+  claim every at in result { 0 <= at < rounds.size }
+
+  var positions = List<Int>()
+  for at, past in rounds {
+    if is_decoded(past.inboxes, own.sensor)
+        and neighbors.all(neighbor => is_decoded(past.inboxes, neighbor.sensor)) {
+      positions.push(at)
+    }
+  }
+
+  positions
 }
 
 // Returns a sensor's history, with its blocks of the rounds at these positions added.
 fn history_of(member: Remembered, rounds: [PastRound], positions: [Int]) -> History {
+  proved require every at in positions {
+    0 <= at < rounds.size and member.sensor < rounds[at].inboxes.size
+  }
+
+  claim never panics
+
   var readings = copy member.readings
   for at in positions {
     if rounds[at].inboxes[member.sensor].released is some(block) { readings.extend(block) }
@@ -46,7 +92,34 @@ fn history_of(member: Remembered, rounds: [PastRound], positions: [Int]) -> Hist
 
 // Returns the missing block, if one of its guesses passes the checksum.
 pub fn Neighborhood.guess(take self) -> List<i16>? {
+  claim never panics
+  claim result is not none or not (old self).all_but_one_predict()
+  claim if result is some(guess) { (old self).passes(guess) }
+
   held = try LayerCount.of(@inboxes[0].held)
   attempt(0, held, @predictor, @histories, edit @inboxes)
   @inboxes[0].released
+}
+
+// Whether it has just a gap's sensor and its decoded neighbors, with their blocks from one round.
+pub spec fn Neighborhood.is_around(self, gap: Gap, round: [Inbox]) -> Bool {
+  gap.own.sensor < round.size
+    and gap.is_for(gap.own.sensor, round.size)
+    and identical(@inboxes[0], round[gap.own.sensor])
+    and (every i in 1..@inboxes.size {
+      any neighbor in gap.neighbors { identical(@inboxes[i], round[neighbor.sensor]) }
+    })
+    and every neighbor in gap.neighbors {
+      round[neighbor.sensor].released is none
+        or any i in @predictor.neighbors { identical(@inboxes[i], round[neighbor.sensor]) }
+    }
+}
+
+pub spec fn Neighborhood.all_but_one_predict(self) -> Bool {
+  @predictor.all_but_one_predict(0, @histories, @inboxes)
+}
+
+pub spec fn Neighborhood.passes(self, guess: [i16]) -> Bool {
+  own = @inboxes[0]
+  guess.size == own.remainders.size and own.checksum == wire.checksum(own.sensor, own.round, guess)
 }

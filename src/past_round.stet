@@ -1,10 +1,11 @@
 // One finished round, whose missing blocks can still be recovered.
 
 import ./gaps { Gap, Gaps }
-import ./inbox { Inbox }
+import ./inbox { Inbox, are_for, keeps_what_passed }
 import ./layers { all_layers }
-import ./messages { Message }
+import ./messages { Message, asks_for_next_layers, count_for, has_right_size }
 import ./neighborhood { Neighborhood }
+import ./plan { BlockSize }
 import ./predictor { is_decoded }
 import ./quota { Progress, Quota }
 import ./wire { Refusal, Round, SensorId }
@@ -42,6 +43,7 @@ data Missing {
 
 pub type PastRound {
   pub readonly round: Round,
+  pub readonly block_size: BlockSize,
 
   // These have an item for each sensor. A block is missing until it's reported, even once it has
   // passed.
@@ -51,30 +53,67 @@ pub type PastRound {
   // The sensors that missed this round, in the order of decoding.
   order: List<SensorId>,
 }
+  claim @missing.size == @inboxes.size <= 1 << 32 and are_for(@inboxes, @round, @block_size)
+  claim every sensor in @order { sensor < @inboxes.size }
+  claim every sensor, item in @missing {
+    if item is some(block) { block.gap.is_for(sensor, @inboxes.size) }
+  }
 
 // The gaps have to include this round.
-pub fn PastRound.new(round: Round, take inboxes: List<Inbox>, gaps: Gaps) -> PastRound {
+pub fn PastRound.new(
+  round: Round,
+  block_size: BlockSize,
+  take inboxes: List<Inbox>,
+  gaps: Gaps,
+) -> PastRound {
+  proved require gaps.by_sensor.size == inboxes.size <= 1 << 32, are_for(inboxes, round, block_size)
+  claim never panics
+  claim result.round == round
+    and result.block_size == block_size
+    and identical(result.inboxes, old inboxes)
+  claim every sensor: SensorId {
+    result.is_missing(sensor)
+      == (sensor < gaps.by_sensor.size and gaps.by_sensor[sensor] is not none)
+  }
+
   missing = gaps.by_sensor.map(open => open.map(gap => Missing { gap }))
-  PastRound { round, inboxes, missing, order: gaps.order }
+  PastRound { round, block_size, inboxes, missing, order: gaps.order }
 }
 
-pub fn PastRound.is_missing(self, sensor: SensorId) -> Bool { @missing[sensor] is not none }
+pub fn PastRound.is_missing(self, sensor: SensorId) -> Bool {
+  @missing.get(sensor) is some(some(_))
+}
 
 // Stores a frame for a missing block, or the answer that it's gone.
 pub fn PastRound.receive(edit self, sensor: SensorId, message: [u8]) fails Refusal {
+  proved require sensor < @inboxes.size
+  claim never panics
+  claim if fails { identical(self, old self) }
+  claim (old self).misses_the_same(self)
+
+  // It touches only its own sensor's block, and a checksum comes only from a frame.
+  claim every other in 0..@inboxes.size {
+    other == sensor
+      or (identical(@inboxes[other], (old @inboxes)[other])
+        and identical(@missing[other], (old @missing)[other]))
+  }
+
+  claim @inboxes[sensor].checksum == (old @inboxes)[sensor].checksum
+    or @inboxes[sensor].checksum == message.le32(2)
+
   edit block = @missing[sensor] else fail :wrong_round
   if message == wire.write_gone(sensor, @round) {
     block.is_gone = true
     return
   }
 
-  frame = wire.read_frame(message, @round, @inboxes[sensor].remainders.size)
+  frame = wire.read_frame(message, @round, @block_size)
   @inboxes[sensor].store(frame)
   block.checked_with = none
 }
 
-fn PastRound.is_gone(self, sensor: SensorId) -> Bool {
-  @missing[sensor] is some(block) and block.is_gone
+pub fn PastRound.is_gone(self, sensor: SensorId) -> Bool {
+  @missing.get(sensor) is some(some(block)) and block.is_gone
 }
 
 pub fn PastRound.progress(self, sensor: SensorId) -> Progress {
@@ -95,7 +134,21 @@ fn PastRound.is_wanted(self, sensor: SensorId) -> Bool {
 
 // Decodes the missing blocks that it can, and asks for those whose turn it is.
 pub fn PastRound.decode(edit self, earlier: [PastRound], edit quotas: [Quota], edit pass: Pass) {
+  proved require quotas.size == @inboxes.size, @can_use(earlier, pass)
+  claim never panics
+  claim (old self).is_decoded_to(self)
+  claim (old pass).leads_to(pass, old quotas, quotas)
+  claim every request in pass.requests {
+    (old pass.requests).has(request) or (request.bytes is [tag, _] and tag == u8.wrap(@round))
+  }
+
   for sensor in copy @order {
+    invariant (old self).is_decoded_to(self)
+    invariant (old pass).leads_to(pass, old quotas, quotas)
+    invariant every request in pass.requests {
+      (old pass.requests).has(request) or (request.bytes is [tag, _] and tag == u8.wrap(@round))
+    }
+
     @decode_block(sensor, earlier, edit quotas[sensor], edit pass)
   }
 }
@@ -107,6 +160,26 @@ fn PastRound.decode_block(
   edit allowed: Quota,
   edit pass: Pass,
 ) {
+  proved require sensor < @inboxes.size, @can_use(earlier, pass)
+  claim never panics
+  claim (old self).is_decoded_to(self)
+  claim pass.is_free.size == @inboxes.size and pass.is_expected.size == @inboxes.size
+  claim every i, is_free in pass.is_free {
+    if is_free { (old pass.is_free)[i] }
+  }
+
+  claim (pass.requests == old pass.requests and identical(allowed, old allowed))
+    or (pass.requests.last() is some(request)
+      and pass.requests == old pass.requests + [request]
+      and (old pass.is_free)[sensor]
+      and allowed.requests_left() < (old allowed).requests_left()
+      and @is_next_request(sensor, request))
+
+  // One wild neighbor never costs a sensor a request, if its other decoded neighbors predict it.
+  claim if pass.requests.size > old pass.requests.size and @inboxes[sensor].held > 0 {
+    last Neighborhood.guess(around) returned none and (old self).is_guessed_from(sensor, around)
+  }
+
   block = @missing[sensor] else return
   if is_decoded(@inboxes, sensor) { return }
   is_next = not block.is_gone and pass.is_free[sensor] and allowed.allows(@round)
@@ -135,6 +208,15 @@ fn PastRound.expects_a_neighbor(self, gap: Gap, pass: Pass) -> Bool {
 // Guesses a missing block. A backlog can have very many, so one that isn't about to be asked for is
 // only checked again when it has a new frame or a newly decoded neighbor.
 fn PastRound.check(edit self, sensor: SensorId, earlier: [PastRound], is_about_to_ask: Bool) {
+  proved require sensor < @inboxes.size,
+    every past in earlier { past.inboxes.size == @inboxes.size }
+  proved require not is_decoded(@inboxes, sensor)
+  claim never panics
+  claim (old self).is_decoded_to(self)
+  claim if is_about_to_ask and @is_missing(sensor) and not is_decoded(@inboxes, sensor) {
+    last Neighborhood.guess(around) returned none and (old self).is_guessed_from(sensor, around)
+  }
+
   edit block = @missing[sensor] else return
   decoded = block.gap.neighbors.count(neighbor => is_decoded(@inboxes, neighbor.sensor))
   if block.checked_with == decoded and not is_about_to_ask { return }
@@ -147,7 +229,15 @@ fn PastRound.check(edit self, sensor: SensorId, earlier: [PastRound], is_about_t
 // Reports the missing blocks that have passed or are gone, and the rest too if their backlog is
 // ending.
 pub fn PastRound.settle(edit self, is_ending: Bool, edit report: Report) {
+  claim never panics
+  claim @round == old @round
+    and @block_size == old @block_size
+    and identical(@inboxes, old @inboxes)
+  claim (old self).is_settled_up_to(@inboxes.size, is_ending, self, old report, report)
+
   for sensor, own in @inboxes {
+    invariant (old self).is_settled_up_to(sensor, is_ending, self, old report, report)
+
     if @missing[sensor] is none { continue }
     if own.released is some(readings) {
       report.late.push(LateBlock { sensor: own.sensor, round: @round, readings })
@@ -159,4 +249,104 @@ pub fn PastRound.settle(edit self, is_ending: Bool, edit report: Report) {
 
     @missing[sensor] = none
   }
+}
+
+// How many times a block is listed.
+pub spec fn Report.count_of(self, sensor: SensorId, round: Round) -> Int {
+  @late.count(block => block.sensor == sensor and block.round == round)
+    + @lost.count(block => block.sensor == sensor and block.round == round)
+}
+
+// Whether the sensors before `end` have had their blocks reported: just those that are due, each
+// once and in the right list.
+pub spec fn PastRound.is_settled_up_to(
+  self,
+  end: Int,
+  is_ending: Bool,
+  after: PastRound,
+  was: Report,
+  report: Report,
+) -> Bool {
+  (every sensor: SensorId {
+    after.is_missing(sensor)
+      == (@is_missing(sensor) and not (sensor < end and @is_due(sensor, is_ending)))
+  })
+    and (every sensor: SensorId, round: Round {
+      report.count_of(sensor, round)
+        == was.count_of(sensor, round)
+          + Int(round == @round and sensor < end and @is_due(sensor, is_ending))
+    })
+    and (every block in report.late { was.late.has(block) or @has_passed(block) })
+    and every block in report.lost { was.lost.has(block) or @is_lost(block, is_ending) }
+}
+
+pub spec fn PastRound.is_due(self, sensor: SensorId, is_ending: Bool) -> Bool {
+  @is_missing(sensor) and (@inboxes[sensor].released is not none or @is_gone(sensor) or is_ending)
+}
+
+pub spec fn PastRound.has_passed(self, block: LateBlock) -> Bool {
+  block.round == @round
+    and @is_missing(block.sensor)
+    and @inboxes[block.sensor].released == block.readings
+}
+
+pub spec fn PastRound.is_lost(self, block: LostBlock, is_ending: Bool) -> Bool {
+  block.round == @round
+    and @is_missing(block.sensor)
+    and @inboxes[block.sensor].released is none
+    and (is_ending or @is_gone(block.sensor))
+}
+
+pub spec fn PastRound.misses_the_same(self, after: PastRound) -> Bool {
+  after.round == @round
+    and after.block_size == @block_size
+    and after.inboxes.size == @inboxes.size
+    and every sensor: SensorId { after.assigned(sensor) == @assigned(sensor) }
+}
+
+// How many layers a block counts as assigned, or none if it isn't missing.
+pub spec fn PastRound.assigned(self, sensor: SensorId) -> Int? {
+  if @missing.get(sensor) is some(some(block)) { block.gap.layers } else { none }
+}
+
+// Decoding may release blocks, and changes nothing else that matters.
+pub spec fn PastRound.is_decoded_to(self, after: PastRound) -> Bool {
+  @misses_the_same(after)
+    and keeps_what_passed(@inboxes, after.inboxes)
+    and every sensor: SensorId { after.is_gone(sensor) == @is_gone(sensor) }
+}
+
+pub spec fn PastRound.can_use(self, earlier: [PastRound], pass: Pass) -> Bool {
+  pass.is_free.size == @inboxes.size
+    and pass.is_expected.size == @inboxes.size
+    and every past in earlier { past.inboxes.size == @inboxes.size }
+}
+
+// Whether a request is for a block that's missing and not gone, by the current round's rules.
+spec fn PastRound.is_next_request(self, sensor: SensorId, request: Message) -> Bool {
+  request.sensor == sensor
+    and not @is_gone(sensor)
+    and @assigned(sensor) is some(assigned)
+    and asks_for_next_layers(request, @inboxes[sensor])
+    and has_right_size(request, @inboxes[sensor], assigned)
+}
+
+spec fn PastRound.is_guessed_from(self, sensor: SensorId, around: Neighborhood) -> Bool {
+  @missing.get(sensor) is some(some(block)) and around.is_around(block.gap, @inboxes)
+}
+
+// Only a sensor that was free is asked, and each request comes out of its quota.
+pub spec fn Pass.leads_to(self, after: Pass, had: [Quota], quotas: [Quota]) -> Bool {
+  after.is_free.size == @is_free.size == had.size == quotas.size
+    and after.is_expected.size == @is_expected.size
+    and (every sensor, is_free in after.is_free {
+      if is_free { @is_free[sensor] }
+    })
+    and (every request in after.requests {
+      @requests.has(request) or (request.sensor < @is_free.size and @is_free[request.sensor])
+    })
+    and every sensor in 0..quotas.size {
+      quotas[sensor].requests_left() + count_for(sensor, after.requests)
+        <= had[sensor].requests_left() + count_for(sensor, @requests)
+    }
 }

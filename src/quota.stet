@@ -19,8 +19,11 @@ pub type Quota {
   round: Round = 0,
   progress: Progress = settled,
 }
+  claim @tries_left <= @tries
 
 pub fn Quota.new(tries: Size, blocks: Size) -> Quota {
+  claim result.requests_left() == 17 * tries * blocks
+
   Quota { tries, tries_left: tries, blocks_left: blocks }
 }
 
@@ -35,7 +38,8 @@ pub fn Quota.is_answered(self) -> Bool { @tries_left == @tries }
 
 // Counts a request for the block of this round.
 pub fn Quota.ask(edit self, round: Round, progress: Progress) {
-  require @allows(round)
+  proved require @allows(round), progress < settled
+  claim @requests_left() < (old self).requests_left()
 
   if not @is_asking_for(round) {
     @blocks_left -= 1
@@ -47,5 +51,21 @@ pub fn Quota.ask(edit self, round: Round, progress: Progress) {
 
 // Gives the tries back, if the block that was asked for has got further.
 pub fn Quota.hear(edit self, round: Round, progress: Progress) {
+  claim @requests_left() <= (old self).requests_left()
+
   if @round == round and progress > @progress { (@progress, @tries_left) = (progress, @tries) }
+}
+
+// The most requests that it can still allow: the rest of its tries, and a new set for each step
+// that a block may yet take.
+pub spec fn Quota.requests_left(self) -> Int {
+  claim result >= 0
+
+  for_this_block = if @progress == settled {
+    0
+  } else {
+    @tries_left + (damaged - @progress) * @tries
+  }
+
+  for_this_block + 17 * @tries * @blocks_left
 }

@@ -4,9 +4,9 @@
 import ./assignment { Assignment, is_in_dependency_order }
 import ./backlog { Backlog, Limits }
 import ./history { History }
-import ./inbox { Inbox }
+import ./inbox { Inbox, keeps_what_passed }
 import ./layers { LayerCount, all_layers }
-import ./messages { Message, asks_for_next_layers, count_for, has_right_size }
+import ./messages { Message, asks_for_next_layers, count_for, has_right_size, is_for_another_round }
 import ./past_round { LateBlock, LostBlock, Report }
 import ./plan { BlockSize, Plan, Terms }
 import ./predictor { attempt, is_decoded }
@@ -86,6 +86,8 @@ pub type Receiver {
   claim @histories.size == @inboxes.size and @plan.assignments.size == @inboxes.size
   claim @unanswered.size == @inboxes.size and @sending.size == @inboxes.size
   claim @is_unconfirmed.size == @inboxes.size and @was_asked_whole.size == @inboxes.size
+  claim @backlog.sensor_count() == @inboxes.size and @backlog.round == @round
+  claim @backlog.block_size == @terms.block_size and @backlog.limits.tries == @tries
   claim every count in @unanswered { count <= @tries }
   claim every sensor, own in @inboxes {
     own.sensor == sensor and own.round == @round and own.remainders.size == @terms.block_size
@@ -100,6 +102,9 @@ pub fn Receiver.new(
   claim never panics
   claim result.allowed_tries() == options.tries
   claim every sensor in 0..sensors { result.is_unheard(sensor) }
+  claim backlog_of(result).limits.length == options.backlog
+  claim backlog_of(result).limits.blocks == options.catch_up_blocks
+  claim every sensor: SensorId, round: Round { not backlog_of(result).is_missing(sensor, round) }
 
   Options { whole_senders, packet_overhead, tries, patience, first_round, .. } = options
   terms = Terms { block_size, whole_senders, packet_overhead }
@@ -112,7 +117,7 @@ pub fn Receiver.new(
     tries,
     patience,
     plan: Plan.new(histories, sending, terms),
-    backlog: Backlog.new(sensors, first_round, limits),
+    backlog: Backlog.new(sensors, block_size, first_round, limits),
     passes: 0,
     inboxes: empty_inboxes(sensors, first_round, block_size),
     histories,
@@ -140,7 +145,20 @@ pub fn Receiver.receive(edit self, sensor: SensorId, message: [u8]) fails Refusa
   claim never panics
   claim terminates
   claim if fails { identical(self, old self) }
-  claim every other in 0..@inboxes.size { @requests_left(other) <= (old self).requests_left(other) }
+  claim every other in 0..@inboxes.size {
+    @current_requests_left(other) <= (old self).current_requests_left(other)
+      and @backlog.requests_left(other) <= (old @backlog).requests_left(other)
+  }
+
+  // A message about another round changes nothing but the backlog, and no block leaves that
+  // unlisted.
+  claim if is_for_another_round(message, @round) {
+    identical(self, Receiver { ..old self, backlog: @backlog })
+  } else {
+    identical(@backlog, old @backlog)
+  }
+
+  claim (old @backlog).misses_the_same(@backlog)
 
   // A frame touches only its own sensor's block, and a checksum comes only from a frame.
   claim every other in 0..@inboxes.size {
@@ -190,10 +208,27 @@ pub fn Receiver.decode(edit self) -> List<Message> {
   // Each request uses up one of its sensor's, and no frame gives any back.
   claim every request in result { request.sensor < @inboxes.size }
   claim every sensor in 0..@inboxes.size {
-    @requests_left(sensor) == (old self).requests_left(sensor) - count_for(sensor, result)
+    @current_requests_left(sensor)
+      == (old self).current_requests_left(sensor) - count_for(sensor, @for_this_round(result))
   }
 
-  claim (old self).is_pass_of_decoding(self, result) and @have_right_sizes(result)
+  claim every sensor in 0..@inboxes.size {
+    @backlog.requests_left(sensor)
+        + (if @catches_up(result) { count_for(sensor, result) } else { 0 })
+      <= (old @backlog).requests_left(sensor)
+  }
+
+  claim (old self).is_pass_of_decoding(self, @for_this_round(result))
+  claim @have_right_sizes(@for_this_round(result))
+
+  // The current round comes first, for the whole batch and for each sensor.
+  claim if @catches_up(result) {
+    every request in result {
+      @backlog.is_within(request) and @inboxes[request.sensor].released is not none
+    }
+  }
+
+  claim (old @backlog).misses_the_same(@backlog)
 
   may_wait = @passes < @patience
   if may_wait { @passes += 1 }
@@ -205,6 +240,7 @@ pub fn Receiver.decode(edit self) -> List<Message> {
 fn Receiver.decode_in_order(edit self, may_wait: Bool) -> List<Message> {
   claim never panics
   claim (old self).is_pass_of_decoding(self, result) and @have_right_sizes(result)
+  claim identical(@backlog, old @backlog)
 
   // One wild neighbor never costs a sensor a request, if its other decoded neighbors predict it.
   claim before Receiver.request(hub, sensor, _) {
@@ -295,6 +331,26 @@ pub fn Receiver.finish_round(edit self) -> Outcome {
     own.released is none or result.readings[sensor] == own.released
   }
 
+  // Every block is returned on time, listed once or still missing.
+  claim every sensor: SensorId, round: Round {
+    result.count_of(sensor, round, old @round) + Int(@backlog.is_missing(sensor, round)) == Int(
+      (old @backlog).is_missing(sensor, round) or (round == old @round and sensor < @inboxes.size)
+    )
+  }
+
+  // A late block has its checksum too, and none is lost that has passed or could still be asked
+  // for.
+  claim every block in result.late { (old @backlog).has_passed(block) }
+  claim every block in result.lost {
+    (old @backlog).may_lose(block) or (@backlog.limits.length == 0 and block.round == old @round)
+  }
+
+  claim every sensor: SensorId, round: Round {
+    if (old @backlog).is_due(sensor, round) { not @backlog.is_missing(sensor, round) }
+  }
+
+  claim @round == old @round +% 1 and @backlog.limits == old @backlog.limits
+
   // The next round starts afresh.
   claim @tries == old @tries and every sensor in 0..@inboxes.size { @is_unheard(sensor) }
 
@@ -329,7 +385,8 @@ pub fn Receiver.finish_round(edit self) -> Outcome {
     }
   }
 
-  outcome = Outcome { readings, assignments: @plan.assignments, notices: @notices(), late, lost }
+  notices = notices_for(@plan, @inboxes, @sending, @is_unconfirmed)
+  outcome = Outcome { readings, assignments: @plan.assignments, notices, late, lost }
   for notice in outcome.notices { @is_unconfirmed[notice.sensor] = true }
   @round = @round +% 1
   @inboxes = empty_inboxes(@inboxes.size, @round, @terms.block_size)
@@ -354,33 +411,53 @@ fn learn(readings: [List<i16>?], edit histories: [History]) {
 }
 
 // A sensor that wasn't heard in this round gets no notice, since it's probably not listening.
-fn Receiver.notices(self) -> List<Message> {
-  claim every notice in result { notice.sensor < @inboxes.size }
+fn notices_for(
+  plan: Plan,
+  inboxes: [Inbox],
+  sending: [LayerCount],
+  is_unconfirmed: [Bool],
+) -> List<Message> {
+  proved require plan.assignments.size == inboxes.size == sending.size == is_unconfirmed.size
+  claim never panics
+  claim every notice in result { notice.sensor < plan.assignments.size }
 
-  @plan.assignments.filter_map(planned => {
+  plan.assignments.filter_map(planned => {
     sensor = planned.sensor
-    is_following = @sending[sensor] == planned.layers and not @is_unconfirmed[sensor]
-    if @inboxes[sensor].checksum is none or is_following { return none }
+    is_following = sending[sensor] == planned.layers and not is_unconfirmed[sensor]
+    if inboxes[sensor].checksum is none or is_following { return none }
     some(Message { sensor, bytes: wire.write_notice(planned.layers) })
   })
 }
 
-// Decoding changes nothing that was received, and no block that was already released.
-spec fn keeps_what_passed(before: [Inbox], after: [Inbox]) -> Bool {
-  after.size == before.size and every sensor, own in before {
-    after[sensor].checksum == own.checksum
-      and after[sensor].held == own.held
-      and after[sensor].was_damaged == own.was_damaged
-      and identical(after[sensor].remainders, own.remainders)
-      and (own.released is none or identical(after[sensor].released, own.released))
-  }
-}
-
 pub spec fn Receiver.allowed_tries(self) -> Int { @tries }
 
-// The most requests that a sensor can still get in this round: the rest of its tries, and a new set
-// for each layer that may yet arrive.
+// How many times the outcome of the round `current` returns a block or reports it lost.
+pub spec fn Outcome.count_of(self, sensor: SensorId, round: Round, current: Round) -> Int {
+  Int(round == current and @readings.get(sensor) is some(some(_)))
+    + Report { late: @late, lost: @lost }.count_of(sensor, round)
+}
+
+// Whether a batch of requests is for missing blocks.
+pub spec fn Receiver.catches_up(self, requests: [Message]) -> Bool {
+  requests.size > 0 and is_for_another_round(requests[0].bytes, @round)
+}
+
+pub spec fn Receiver.for_this_round(self, requests: [Message]) -> [Message] {
+  if @catches_up(requests) { [] } else { requests }
+}
+
+// The most requests that a sensor can still get in this round.
 pub spec fn Receiver.requests_left(self, sensor: Int) -> Int {
+  opaque
+
+  claim result >= 0
+
+  @current_requests_left(sensor) + @backlog.requests_left(sensor)
+}
+
+// Those for its current block are the rest of its tries, and a new set for each layer that may yet
+// arrive.
+pub spec fn Receiver.current_requests_left(self, sensor: Int) -> Int {
   if not (0 <= sensor < @inboxes.size) { return 0 }
   layers_to_come = if @inboxes[sensor].was_damaged { 0 } else { all_layers - @inboxes[sensor].held }
   @tries - @unanswered[sensor] + layers_to_come * @tries
@@ -392,6 +469,8 @@ pub spec fn inbox_of(receiver: Receiver, sensor: Int) -> Inbox {
 
   receiver.inboxes[sensor]
 }
+
+pub spec fn backlog_of(receiver: Receiver) -> Backlog { receiver.backlog }
 
 pub spec fn Receiver.tries_left(self, sensor: Int) -> Int {
   require 0 <= sensor < @inboxes.size

@@ -16,6 +16,12 @@ pub type Sender {
   // The blocks that it has of the `backlog` rounds before the latest.
   earlier: List<Block>,
 }
+  claim every block in @earlier {
+    @latest is some(latest) and 1 <= latest.round -% block.round <= @backlog
+  }
+  claim every i, block in @earlier {
+    every j in 0..i { @earlier[j].round != block.round }
+  }
 
 // A new sender sends whole readings, until the receiver gives it an assignment. It keeps its
 // blocks for `backlog` rounds before its latest, so that the receiver can catch up on them.
@@ -28,6 +34,13 @@ pub fn Sender.new(sensor: SensorId, backlog: BacklogLength = 0) -> Sender {
 pub fn Sender.send(edit self, round: Round, take readings: List<i16>) -> List<u8> {
   claim never panics
   claim @holds(round, old readings) and @layers == old @layers
+
+  // It keeps an earlier block for just as long as its backlog.
+  claim every other: Round, block: [i16] {
+    @keeps(other, block)
+      == (1 <= round -% other <= @backlog
+        and ((old self).holds(other, block) or (old self).keeps(other, block)))
+  }
 
   frame = wire.write_frame(@sensor, round, readings, Span { start: 0, end: @layers })
   if @latest.take() is some(previous) { @earlier.push(previous) }
@@ -70,4 +83,9 @@ fn Sender.block_of(self, round: Round) -> read Block? {
 
 pub spec fn Sender.holds(self, round: Round, readings: [i16]) -> Bool {
   @latest is some(block) and block.round == round and block.readings == readings
+}
+
+// Whether it has this block from a round before its latest.
+pub spec fn Sender.keeps(self, round: Round, readings: [i16]) -> Bool {
+  any block in @earlier { block.round == round and block.readings == readings }
 }
