@@ -79,6 +79,8 @@ pub fn Backlog.decode(edit self, inboxes: [Inbox], may_ask: Bool) -> List<Messag
       and @is_within(request)
   }
 
+  claim if may_ask and result.is_empty() { @is_caught_up(inboxes) }
+
   may_wait = may_ask and @passes < @limits.patience
   if may_wait { @passes += 1 }
   var pass = Pass {
@@ -92,6 +94,14 @@ pub fn Backlog.decode(edit self, inboxes: [Inbox], may_ask: Bool) -> List<Messag
     invariant @past.size == (old @past).size
     invariant every i, kept in old @past { kept.is_decoded_to(@past[i]) }
     invariant start.leads_to(pass, old @quotas, @quotas)
+    invariant if pass.requests.is_empty() {
+      pass.is_quiet() and every sensor: SensorId {
+        if start.may_ask(sensor, old @quotas) {
+          pass.may_ask(sensor, @quotas) and every i in 0..at { not @past[i].is_wanted(sensor) }
+        }
+      }
+    }
+
     invariant every request in pass.requests { (old self).is_within(request) }
 
     @past[at].decode(@past[..at], edit @quotas, edit pass)
@@ -214,6 +224,18 @@ pub spec fn Backlog.misses_the_same(self, after: Backlog) -> Bool {
     and every sensor: SensorId, round: Round {
       after.is_missing(sensor, round) == @is_missing(sensor, round)
     }
+}
+
+// Whether each sensor whose current block is released has either used up its own quota, or has no
+// missing block that's neither passed nor gone.
+pub spec fn Backlog.is_caught_up(self, inboxes: [Inbox]) -> Bool {
+  inboxes.size == @quotas.size and every sensor: SensorId {
+    if sensor < inboxes.size
+        and inboxes[sensor].released is not none
+        and @quotas[sensor].has_room() {
+      every kept in @past { not kept.is_wanted(sensor) }
+    }
+  }
 }
 
 // Whether a request is for one of the rounds that the backlog reaches back to.

@@ -30,6 +30,9 @@ pub type Gaps {
   pub readonly order: List<SensorId> = [],
 }
   claim every sensor in @order { sensor < @by_sensor.size }
+  claim every sensor: SensorId {
+    if @by_sensor.get(sensor) is some(some(_)) { @order.has(sensor) }
+  }
   claim every sensor, open in @by_sensor {
     if open is some(gap) { gap.is_for(sensor, @by_sensor.size) }
   }
@@ -51,6 +54,12 @@ pub fn Gaps.record(edit self, round: Round, inboxes: [Inbox], plan: Plan, histor
   for at, planned in plan.assignments {
     invariant @by_sensor.size == inboxes.size
     invariant every sensor in @order { sensor < @by_sensor.size }
+    invariant every sensor: SensorId {
+      if @by_sensor.get(sensor) is some(some(_)) and not is_decoded(inboxes, sensor) {
+        @order.has(sensor)
+      }
+    }
+
     invariant every sensor, open in @by_sensor {
       if open is some(gap) { gap.is_for(sensor, @by_sensor.size) }
     }
@@ -77,6 +86,8 @@ pub fn Gaps.record(edit self, round: Round, inboxes: [Inbox], plan: Plan, histor
       @order.push(sensor)
     }
   }
+
+  prove every sensor, own in inboxes { (@by_sensor[sensor] is none) == (own.released is not none) }
 }
 
 fn remember(sensor: SensorId, histories: [History]) -> Remembered {

@@ -55,6 +55,9 @@ pub type PastRound {
 }
   claim @missing.size == @inboxes.size <= 1 << 32 and are_for(@inboxes, @round, @block_size)
   claim every sensor in @order { sensor < @inboxes.size }
+  claim every sensor: SensorId {
+    if @missing.get(sensor) is some(some(_)) { @order.has(sensor) }
+  }
   claim every sensor, item in @missing {
     if item is some(block) { block.gap.is_for(sensor, @inboxes.size) }
   }
@@ -128,7 +131,7 @@ pub fn PastRound.progress(self, sensor: SensorId) -> Progress {
 }
 
 // Whether more of a block is worth asking for.
-fn PastRound.is_wanted(self, sensor: SensorId) -> Bool {
+pub fn PastRound.is_wanted(self, sensor: SensorId) -> Bool {
   @is_missing(sensor) and not @is_gone(sensor) and not is_decoded(@inboxes, sensor)
 }
 
@@ -142,7 +145,24 @@ pub fn PastRound.decode(edit self, earlier: [PastRound], edit quotas: [Quota], e
     (old pass.requests).has(request) or (request.bytes is [tag, _] and tag == u8.wrap(@round))
   }
 
-  for sensor in copy @order {
+  claim if pass.requests.is_empty() and (old pass).is_quiet() {
+    pass.is_quiet() and every sensor: SensorId {
+      if (old pass).may_ask(sensor, old quotas) {
+        pass.may_ask(sensor, quotas) and not @is_wanted(sensor)
+      }
+    }
+  }
+
+  order = copy @order
+  for at, sensor in order {
+    invariant if pass.requests.is_empty() and (old pass).is_quiet() {
+      pass.is_quiet() and every other: SensorId {
+        if (old pass).may_ask(other, old quotas) {
+          pass.may_ask(other, quotas) and not (order[..at].has(other) and @is_wanted(other))
+        }
+      }
+    }
+
     invariant (old self).is_decoded_to(self)
     invariant (old pass).leads_to(pass, old quotas, quotas)
     invariant every request in pass.requests {
@@ -174,6 +194,15 @@ fn PastRound.decode_block(
       and (old pass.is_free)[sensor]
       and allowed.requests_left() < (old allowed).requests_left()
       and @is_next_request(sensor, request))
+
+  // Nobody waits unless someone has been asked.
+  claim every i, is_free in old pass.is_free { i == sensor or pass.is_free[i] == is_free }
+  claim if pass.requests.is_empty() and (old pass).is_quiet() {
+    pass.is_quiet()
+      and if (old pass.is_free)[sensor] and allowed.has_room() {
+        pass.is_free[sensor] and not @is_wanted(sensor)
+      }
+  }
 
   // One wild neighbor never costs a sensor a request, if its other decoded neighbors predict it.
   claim if pass.requests.size > old pass.requests.size and @inboxes[sensor].held > 0 {
@@ -339,6 +368,8 @@ spec fn PastRound.is_guessed_from(self, sensor: SensorId, around: Neighborhood) 
 pub spec fn Pass.leads_to(self, after: Pass, had: [Quota], quotas: [Quota]) -> Bool {
   after.is_free.size == @is_free.size == had.size == quotas.size
     and after.is_expected.size == @is_expected.size
+    and after.requests.size >= @requests.size
+    and (not after.requests.is_empty() or identical(quotas, had))
     and (every sensor, is_free in after.is_free {
       if is_free { @is_free[sensor] }
     })
@@ -349,4 +380,12 @@ pub spec fn Pass.leads_to(self, after: Pass, had: [Quota], quotas: [Quota]) -> B
       quotas[sensor].requests_left() + count_for(sensor, after.requests)
         <= had[sensor].requests_left() + count_for(sensor, @requests)
     }
+}
+
+pub spec fn Pass.is_quiet(self) -> Bool {
+  every flag in @is_expected { not flag }
+}
+
+pub spec fn Pass.may_ask(self, sensor: SensorId, quotas: [Quota]) -> Bool {
+  @is_free.get(sensor) == true and quotas.get(sensor) is some(allowed) and allowed.has_room()
 }

@@ -69,3 +69,6 @@ pub spec fn Quota.requests_left(self) -> Int {
 
   for_this_block + 17 * @tries * @blocks_left
 }
+
+// Whether it allows a request for any block.
+pub spec fn Quota.has_room(self) -> Bool { @tries_left > 0 and @blocks_left > 0 }

@@ -228,6 +228,8 @@ pub fn Receiver.decode(edit self) -> List<Message> {
     }
   }
 
+  // Only a sensor's own quota stops its catching up, so a dead or faulty one can't stop another's.
+  claim if result.is_empty() { @backlog.is_caught_up(@inboxes) }
   claim (old @backlog).misses_the_same(@backlog)
 
   may_wait = @passes < @patience
