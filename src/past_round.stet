@@ -6,7 +6,7 @@ import ./layers { all_layers }
 import ./messages { Message, asks_for_next_layers, count_for, has_right_size }
 import ./neighborhood { Neighborhood }
 import ./plan { BlockSize }
-import ./predictor { is_decoded }
+import ./predictor { Predictor, is_decoded }
 import ./quota { Progress, Quota }
 import ./wire { Refusal, Round, SensorId }
 
@@ -242,6 +242,8 @@ fn PastRound.check(edit self, sensor: SensorId, earlier: [PastRound], is_about_t
   proved require not is_decoded(@inboxes, sensor)
   claim never panics
   claim (old self).is_decoded_to(self)
+  claim Predictor.rebuild.calls.size <= 9
+  claim before Neighborhood.guess(around) { (old self).is_guessed_from(sensor, around) }
   claim if is_about_to_ask and @is_missing(sensor) and not is_decoded(@inboxes, sensor) {
     last Neighborhood.guess(around) returned none and (old self).is_guessed_from(sensor, around)
   }
