@@ -1,5 +1,5 @@
 # remainders
-Slepian-Wolf coding for sensors that read nearly the same thing but can't hear one another. A few send whole readings, and the rest send only their lowest bits and a checksum. The receiver learns which neighbors predict each sensor, decodes them in dependency order, and asks for more layers of bits when a check fails: first one, and then two, four and eight. Before it asks, it tries leaving out each neighbor in turn, so that sound sensors don't pay for one neighbor's wild reading. Layer n is bit n of every reading in a block.
+Slepian-Wolf coding for sensors that read nearly the same thing but can't hear one another. A few send whole readings, and the rest send only their lowest bits and a checksum. The receiver learns which neighbors predict each sensor, decodes them in dependency order, and asks for more layers of bits when a check fails: first one, and then two, four and eight. Before it asks, it tries leaving out each neighbor in turn, so that sound sensors don't pay for one neighbor's wild reading. Layer n is bit n of every reading in a block. With a backlog, it also catches up on the blocks that an outage missed.
 
 Readings are `i16`s. The package only takes and returns bytes, so the radio and the clock are yours.
 
@@ -54,17 +54,52 @@ fn main() {
 20 blocks from 520 bytes
 ```
 
-An outcome has each sensor's `readings`, or none if its checksum never passed, the next round's `assignments`, and `notices` for the sensors whose number of layers has to change. `receiver.request_whole(sensor)` asks for every layer of a block at once.
+An outcome has each sensor's `readings`, or none if its checksum never passed, the next round's `assignments`, and `notices` for the sensors whose number of layers has to change. Its `late` and `lost` account for the blocks that weren't on time. `receiver.request_whole(sensor)` asks for every layer of the current block at once.
 
 | Option | Default | What it sets |
 |-|-|-|
 | `whole_senders` | 3 | How many sensors send whole readings. One always does, and so does any that nothing predicts |
 | `packet_overhead` | 16 | The bytes that your radio adds to a message, which decide when a spare layer is cheaper than a request |
-| `tries` | 5 | How many requests in a row a sensor may leave without a useful answer, in one round |
-| `patience` | 32 | For how many calls of `decode` a sensor waits for its neighbors. Less takes less time and more bytes |
+| `tries` | 5 | How many requests in a row a sensor may leave without a useful answer, in one round. Those for missing blocks are counted apart |
+| `patience` | 32 | For how many calls of `decode` a sensor waits for its neighbors. Less takes less time and more bytes. The calls that catch up are counted apart |
 | `first_round` | 0 | The number of the first round |
+| `backlog` | 0 | For how many rounds after its own a block can be recovered, up to 127 |
+| `catch_up_blocks` | 4 | How many different missing blocks a sensor may be asked for in a round |
 
 Your link has to say which sensor a frame came from, and carry a whole block, which is 134 bytes for 64 readings. Both ends have to agree on the round's number. src/wire.stet describes the bytes.
+
+## Catching up after an outage
+Give both ends a backlog, as in `Options { backlog: 8 }` and `Sender.new(sensor, backlog: 8)`. The loop above stays the same. A block that isn't released in its own round is *missing*, and can be recovered in that many rounds after it. Once the current round needs nothing more, `decode` asks each sensor whose current block is released for its missing ones, oldest first. They travel as remainders too. A sender that no longer has one, as after a restart, answers that it's gone.
+
+Each block is accounted for exactly once, in one of three parts of an outcome:
+
+| Part | What it has |
+|-|-|
+| `readings` | The blocks that were on time |
+| `late` | The `sensor`, `round` and `readings` of each missing block that passed in this round |
+| `lost` | The `sensor` and `round` of each hole that will never fill, since the block is gone or its backlog has ended. With no backlog, that's in its own round |
+
+Both lists go by round, oldest first, and then by sensor.
+
+### After the gateway reboots
+A new receiver knows only of the rounds that it has finished. So start it at the oldest round that your log hasn't fully accounted for, and finish each round up to the present without hearing or asking anything:
+
+```stet
+// `now` is the round that the sensors will send next.
+fn after_reboot(oldest_unlogged: u32, now: u32) -> Receiver {
+  options = Options { whole_senders: 2, backlog: 8, first_round: oldest_unlogged }
+  var receiver = Receiver.new(sensors: 20, block_size: 64, options)
+  while receiver.round != now {
+    for block in receiver.finish_round().lost {
+      Console.print("sensor {block.sensor}'s block of round {block.round} is lost")
+    }
+  }
+
+  receiver
+}
+```
+
+Then carry on as usual. It takes every block of those rounds as missing, so ignore any that it lists as late or lost and that your log already has. It hasn't learned anything yet, so it asks for them whole.
 
 ## The demo, and what it costs
 `stet run demo/main.stet` runs a simulated greenhouse of 300 sensors over a lossy radio. `stet build bench/main.stet -o tmp/bench && tmp/bench 500 64 300` measures 500 sensors with blocks of 64, over 300 rounds. These are its radio bytes for a block, counting both directions and 16 bytes on each message:
@@ -86,6 +121,17 @@ A fourth argument, as in `tmp/bench 500 64 300 2`, puts one wild reading of 85 d
 
 So wild readings still take most of the saving. Their own sensor is asked for nearly every layer, and is harder to predict until they've left its latest 512 readings. When every block has one, sensors are assigned enough layers for it. If that starts without warning, its first round costs 309 bytes a block.
 
+### What a backlog costs
+`stet build bench/outages.stet -o tmp/outages && tmp/outages 500 64 8` gives the same 500 sensors ten outages, each of eight rounds with nobody heard. **A late block of 64 then costs 73 radio bytes** on average, where asking for it whole costs 168. Catching up takes two rounds of about 24 exchanges, each some 70 ms on one core. That needs a receiver that has had time to learn. If the outage follows its first two rounds a late block costs 75, and if it follows just one, 106.
+
+| Memory for | Each sensor | 500 sensors with blocks of 64 |
+|-|-|-|
+| A sender's backlog | 2 bytes for each reading, in each round | 1 KB in each sensor for 8 rounds, and 16 KB for 127 |
+| The receiver's backlog, outage or not | 4 bytes for each reading and about 100 more, in each round | 1.4 MB for 8 rounds, and 22 MB for 127 |
+| Each unbroken run of rounds that a sensor missed | Up to about 10 KB, for what it and its neighbors last read | 5 MB when nobody is heard |
+
+A run's memory is freed when the run is over and its blocks are all accounted for. So a sensor that misses every other round, and never catches up, has one for every two rounds of the backlog.
+
 ## How many guesses a block gets
 A block that's released before its last layer is a guess that passed. A checksum has 32 bits, so about one wrong guess in four billion does. It detects accidents, and is no defense against forgery.
 
@@ -99,20 +145,34 @@ A check makes up to 9 guesses: one from all the decoded neighbors, and one witho
 
 A block that's waiting for an answer is checked again as its neighbors are decoded, which can make 37 different guesses from the same layers. Each further number of layers adds 9, and there are 15 at most. The table supposes that no frame is damaged, and that no sensor sends a second block. Otherwise there's no fixed limit, since each frame from the sensor or a neighbor can bring 9 more.
 
+A missing block gets more guesses after its own round. It's checked when a frame comes for it, when a neighbor's block of its round is decoded, and before each request for more of it. In the benchmark's outage a late block got 1.5 different guesses on average, and at most 15. With the default options, and a sensor that sends its assigned layers, these are the most that a backlog can add:
+
+| While it catches up | Further guesses | With its own round's 64, a wrong block passes at most once in about |
+|-|-:|-:|
+| Its answers come on time | 162 | 19 million |
+| Messages are lost, with a backlog of 8 | 666 | 5 million |
+| Messages are lost, with a backlog of 127 | 6,021 | 700,000 |
+
+Each round of backlog adds 45, for its five tries. A frame that's repeated can add 9, and with damaged ones there's again no fixed limit.
+
 ## What's proved
 proved.stet has the laws that take several calls. The proofs rely on the claims of Stet's library, such as its CRC and its sort, and suppose that memory doesn't run out.
 
-- A sensor is never predicted from one that hasn't been decoded yet.
+- A sensor is never predicted from one that hasn't been decoded yet. A missing block is guessed only from decoded blocks of its own round.
 - Each sensor gets one assignment, after those of its neighbors, so assignments never form a loop.
 - A sensor whose block wasn't released is assigned whole readings, and is nobody's neighbor.
-- A block is released only if it has the checksum that was received for it, and that checksum is the CRC-32C of the sensor's number, the round's and every reading. The same readings never have the same checksum for another sensor or another round, and nor does a guess with just one wrong reading.
-- If `request_whole` and its answer both arrive intact, finishing the round then gives the exact readings, whatever was lost, damaged or guessed before.
-- If `tries` is at least 1, and a sensor answers each request of `decode` intact before the next call, its block is released. That holds whatever else arrives or is lost, so a dead or faulty sensor can't cost another its block.
-- If those answers and its first frame are all that arrive from that sensor, and that frame was either lost or intact and on time, the block has the checksum of the true readings. If all 16 layers got through, it's exactly those readings.
-- Unless its block was damaged, `decode` asks a sensor for the rest of its assignment, or else for one more layer than are held beyond it, up to the last. So if its first frame and its answers are all that arrive from it, each intact and before the next call, it's asked at most four times for layers beyond its assignment, whatever anyone reads.
-- If a sensor has two or more decoded neighbors, it isn't asked for more while leaving one of them out gives a guess that passes. That the rest then make a good guess is only tested.
-- A check makes at most 9 guesses. The totals for a round are worked out from that by hand.
-- Whatever comes over the radio, a round's requests come to an end. `decode` asks a sensor at most 17 times for each of its `tries`.
+- Whatever comes over the radio, by the time its backlog ends each block is returned on time, returned late or reported lost, exactly once. A missing block is listed in the round in which it passes or is taken as gone. It's reported lost only if it hasn't passed, and is gone or at the end of its backlog.
+- A block is released, on time or late, only if it has the checksum that was received for it, and that checksum is the CRC-32C of the sensor's number, the round's and every reading. The same readings never have the same checksum for another sensor or another round, and nor does a guess with just one wrong reading.
+- If `request_whole` and its answer both arrive intact, finishing the round then gives the exact readings, whatever was lost, damaged or guessed before. So does a request for every layer of a missing block, if its sender still keeps it.
+- A sender keeps a block for just as many rounds as its backlog.
+- If `tries` is at least 1, and a sensor answers each request of `decode` for the current round intact before the next call, its block is released on time. That holds whatever else arrives or is lost, so a dead or faulty sensor can't cost another its block.
+- If those answers and its first frame are all that arrive from that sensor about that round, and that frame was either lost or intact and on time, the block has the checksum of the true readings. If all 16 layers got through, it's exactly those readings.
+- Unless its block was damaged, `decode` asks a sensor for the rest of its assignment, or else for one more layer than are held beyond it, up to the last. So if its first frame and its answers are all that arrive from it about the current round, each intact and before the next call, it's asked at most four times for layers beyond its assignment, whatever anyone reads. Requests for a missing block have the same sizes.
+- If a sensor has two or more decoded neighbors, it isn't asked for more while leaving one of them out gives a guess that passes, for a missing block too. That the rest then make a good guess is only tested.
+- A check makes at most 9 guesses. The totals for a round and for a backlog are worked out from that by hand.
+- Whatever comes over the radio, a round's requests come to an end. `decode` asks a sensor at most 17 times for each of its `tries` for its current block, and at most `catch_up_blocks` times that for missing ones. With no backlog, it asks only for current blocks.
+- A batch with a request for the current round has none for missing blocks, and a sensor is asked for those only once its current block is released. A message about another round changes nothing in the current one.
+- When `decode` has no more requests, each sensor whose current block is released has either used up its own tries or blocks, or has nothing left to ask for. So a dead or faulty sensor can't stop another's catching up.
 - k layers rebuild a reading whose prediction is off by less than 2^(k-1). That's proved of one reading, and guessing a whole block that way is only tested.
 - Nothing that comes over the radio can crash or hang `receive` at either end, `decode` or `finish_round`, with any options and any number of sensors. A message that's refused changes nothing.
 - Only a notice changes how many layers a sensor sends. A notice is one byte with no checksum, so noise can pass for one, which costs bytes until the receiver sends another.
@@ -120,5 +180,9 @@ proved.stet has the laws that take several calls. The proofs rely on the claims 
 ## What's only tested
 - That the block is the right one when a sensor's own messages are damaged, delayed, repeated or misdirected, or its answers are lost. The tests' bad radio has up to 300 sensors, and blocks of up to 600 readings.
 - That notices give each sensor its assignment, and that lost ones are sent again.
+- That a late block that was guessed is the right one, and that a sensor that answers gets its missing blocks back.
+- That missing blocks are asked for one at a time, oldest first, at most `catch_up_blocks` in a round and from the right assignment, and that the lists are in order.
+- That a block is called gone, and taken as gone, only when it should be.
+- That each round's requests, readings, assignments and notices are those of a receiver with no backlog that hears the same.
 - That `patience` limits the waiting.
 - That the neighbors, weights, layers and whole senders are good choices. A bad one costs bytes and time, and its guess still has to pass the checksum.
