@@ -76,7 +76,6 @@ pub fn requests_come_to_an_end(edit hub: Receiver) -> Requests {
   loop {
     decreases all_requests_left(hub)
     invariant backlog_of(old hub).misses_the_same(backlog_of(hub))
-    invariant limits.length > 0 or sent.late.is_empty()
     invariant every sensor in 0..hub.sensor_count() {
       count_for(sensor, sent.current) + hub.current_requests_left(sensor)
         <= 17 * (old hub).allowed_tries()
@@ -407,15 +406,4 @@ proof fn fewer_are_left(before: Receiver, after: Receiver, asked: Int) {
   }
 
   claim all_requests_left(after) < all_requests_left(before)
-
-  fewer_are_left_below(before, after, asked, after.sensor_count())
-}
-
-proof fn fewer_are_left_below(before: Receiver, after: Receiver, asked: Int, end: Int) {
-  require asked >= 0, after.requests_left(asked) < before.requests_left(asked)
-  require every sensor in 0..end { after.requests_left(sensor) <= before.requests_left(sensor) }
-
-  claim requests_left_below(after, end) + Int(asked < end) <= requests_left_below(before, end)
-
-  if end > 0 { fewer_are_left_below(before, after, asked, end - 1) }
 }

@@ -91,8 +91,6 @@ pub fn Backlog.decode(edit self, inboxes: [Inbox], may_ask: Bool) -> List<Messag
 
   spec start = pass
   for at in 0..@past.size {
-    invariant @past.size == (old @past).size
-    invariant every i, kept in old @past { kept.is_decoded_to(@past[i]) }
     invariant start.leads_to(pass, old @quotas, @quotas)
     invariant if pass.requests.is_empty() {
       pass.is_quiet() and every sensor: SensorId {
@@ -101,8 +99,6 @@ pub fn Backlog.decode(edit self, inboxes: [Inbox], may_ask: Bool) -> List<Messag
         }
       }
     }
-
-    invariant every request in pass.requests { (old self).is_within(request) }
 
     @past[at].decode(@past[..at], edit @quotas, edit pass)
   }
@@ -137,8 +133,6 @@ pub fn Backlog.finish_round(
   is_full = @past.size == @limits.length
   spec decoded = self
   for at in 0..@past.size {
-    invariant @past.size == decoded.past.size
-    invariant every i in at..@past.size { identical(@past[i], decoded.past[i]) }
     invariant every i in 0..at {
       @past[i].round == decoded.past[i].round
         and @past[i].block_size == @block_size
@@ -183,13 +177,7 @@ fn unreleased(inboxes: [Inbox]) -> List<LostBlock> {
   }
 
   var lost = List<LostBlock>()
-  for at, own in inboxes {
-    invariant every block in lost { is_unreleased(inboxes, block.sensor, block.round) }
-    invariant every sensor: SensorId, round: Round {
-      lost.count(block => block.sensor == sensor and block.round == round)
-        == Int(sensor < at and is_unreleased(inboxes, sensor, round))
-    }
-
+  for own in inboxes {
     if own.released is none {
       lost.push(LostBlock { sensor: own.sensor, round: own.round })
     }

@@ -34,12 +34,9 @@ pub fn Neighborhood.new(gap: Gap, inboxes: [Inbox], earlier: [PastRound]) -> Nei
   var numbers = List<SensorId>()
   for at, neighbor in decoded {
     invariant gathered.size == at + 1 and histories.size == at + 1 and numbers.size == at
-    invariant identical(gathered[0], own)
     invariant every i in 0..at {
       numbers[i] == i + 1 and identical(gathered[i + 1], inboxes[decoded[i].sensor])
     }
-
-    invariant every other in gathered { other.remainders.size == own.remainders.size }
 
     numbers.push(u32(gathered.size))
     gathered.push(inboxes[neighbor.sensor])

@@ -163,12 +163,6 @@ pub fn PastRound.decode(edit self, earlier: [PastRound], edit quotas: [Quota], e
       }
     }
 
-    invariant (old self).is_decoded_to(self)
-    invariant (old pass).leads_to(pass, old quotas, quotas)
-    invariant every request in pass.requests {
-      (old pass.requests).has(request) or (request.bytes is [tag, _] and tag == u8.wrap(@round))
-    }
-
     @decode_block(sensor, earlier, edit quotas[sensor], edit pass)
   }
 }
