@@ -1,7 +1,7 @@
 # Notes
 
 ## Open questions
-None.
+- **Is the limit of 85 bytes for a late block meant for a receiver that has only just started?** It's taken to mean one that has learned from at least two rounds. After a single round its predictors are still poor, and a late block costs 106.
 
 ## Rules that always hold
 These cover blocks that come late as well as those that come on time.
@@ -35,10 +35,8 @@ These cover blocks that come late as well as those that come on time.
 - A round's number goes back to 0 after 2^32 - 1.
 
 ### Catching up
-- Each end has a backlog of 0 to 127 rounds, which is 0 by default. A sender keeps its blocks for that many rounds before its latest, by their numbers, even if it skipped some.
-- A block that isn't released in its own round is missing, and can be recovered in that many rounds after it. With a backlog of 0, it's lost in its own round.
-- A batch with any request for the current round has none for missing blocks.
-- A sensor is asked for missing blocks only once its current block is released, one at a time, oldest first, and for at most four different ones in a round, which is an option's default.
+- A sender's backlog goes by the rounds' numbers, even if it skipped some. If it sends an earlier round again, it drops the blocks of later ones.
+- A sensor is asked for one missing block at a time.
 - Throughout an unbroken run of rounds that a sensor missed, its blocks count as assigned the layers that it was assigned in the run's first round, and have that round's neighbors. Recovering a block doesn't break the run.
 - A block is guessed only from decoded blocks of its own round, whether they came on time or late.
 - Layers that came in a block's own round are kept, and so is the memory of any damage. A frame for a missing block is taken and tried whenever it comes, even unasked. A frame for any other past block is refused as belonging to another round.
@@ -46,4 +44,4 @@ These cover blocks that come late as well as those that come on time.
 - A request for more of a missing block waits for neighbors that are catching up on its round, though the block is guessed meanwhile. Catching up has the usual `patience` in each round, counted apart from the current block's.
 - A sender whose backlog isn't 0 answers that a block is gone if it's asked for one of the 127 rounds before its latest and doesn't have it. It refuses requests for other rounds that it lacks.
 - The receiver stops asking for a block that's gone, which counts as one of the sensor's four. It refuses that answer as malformed if its checksum is wrong or the block isn't missing.
-- A round's outcome lists as late each missing block that passed in it, even one that was called gone. It lists as lost each other one that was called gone in it, or whose backlog ends with it. Both lists go by round, oldest first, and then by sensor. A block is missing until it's listed.
+- A block that passes is late and not lost, even if it's called gone in the same round. A block is missing until it's listed.

@@ -122,7 +122,7 @@ A fourth argument, as in `tmp/bench 500 64 300 2`, puts one wild reading of 85 d
 So wild readings still take most of the saving. Their own sensor is asked for nearly every layer, and is harder to predict until they've left its latest 512 readings. When every block has one, sensors are assigned enough layers for it. If that starts without warning, its first round costs 309 bytes a block.
 
 ### What a backlog costs
-`stet build bench/outages.stet -o tmp/outages && tmp/outages 500 64 8` gives the same 500 sensors ten outages, each of eight rounds with nobody heard. **A late block of 64 then costs 73 radio bytes** on average, where asking for it whole costs 168. Catching up takes two rounds of about 24 exchanges, each some 70 ms on one core. That needs a receiver that has had time to learn. If the outage follows its first two rounds a late block costs 75, and if it follows just one, 106.
+`stet build bench/outages.stet -o tmp/outages && tmp/outages 500 64 8` gives the same 500 sensors ten outages, each of eight rounds with nobody heard. **A late block of 64 then costs 73 radio bytes** on average, where asking for it whole costs 168. Catching up takes two rounds of about 24 exchanges each, and about 0.1 s of one core. That needs a receiver that has had time to learn. If the outage follows its first two rounds a late block costs 75, and if it follows just one, 106.
 
 | Memory for | Each sensor | 500 sensors with blocks of 64 |
 |-|-|-|
@@ -161,7 +161,7 @@ proved.stet has the laws that take several calls. The proofs rely on the claims 
 - A sensor is never predicted from one that hasn't been decoded yet. A missing block is guessed only from decoded blocks of its own round.
 - Each sensor gets one assignment, after those of its neighbors, so assignments never form a loop.
 - A sensor whose block wasn't released is assigned whole readings, and is nobody's neighbor.
-- Whatever comes over the radio, by the time its backlog ends each block is returned on time, returned late or reported lost, exactly once. A missing block is listed in the round in which it passes or is taken as gone. It's reported lost only if it hasn't passed, and is gone or at the end of its backlog.
+- Whatever comes over the radio, by the time its backlog ends each block is returned on time, returned late or reported lost, exactly once. `finish_round` lists each missing block that has already passed or been taken as gone. It reports one lost only if it hadn't passed, and is gone or at the end of its backlog.
 - A block is released, on time or late, only if it has the checksum that was received for it, and that checksum is the CRC-32C of the sensor's number, the round's and every reading. The same readings never have the same checksum for another sensor or another round, and nor does a guess with just one wrong reading.
 - If `request_whole` and its answer both arrive intact, finishing the round then gives the exact readings, whatever was lost, damaged or guessed before. So does a request for every layer of a missing block, if its sender still keeps it.
 - A sender keeps a block for just as many rounds as its backlog.
@@ -171,7 +171,7 @@ proved.stet has the laws that take several calls. The proofs rely on the claims 
 - If a sensor has two or more decoded neighbors, it isn't asked for more while leaving one of them out gives a guess that passes, for a missing block too. That the rest then make a good guess is only tested.
 - A check makes at most 9 guesses. The totals for a round and for a backlog are worked out from that by hand.
 - Whatever comes over the radio, a round's requests come to an end. `decode` asks a sensor at most 17 times for each of its `tries` for its current block, and at most `catch_up_blocks` times that for missing ones. With no backlog, it asks only for current blocks.
-- A batch with a request for the current round has none for missing blocks, and a sensor is asked for those only once its current block is released. A message about another round changes nothing in the current one.
+- A batch with a request for the current round has none for missing blocks, and a sensor is asked for those only once its current block is released. A message that names another round changes nothing in the current one.
 - When `decode` has no more requests, each sensor whose current block is released has either used up its own tries or blocks, or has nothing left to ask for. So a dead or faulty sensor can't stop another's catching up.
 - k layers rebuild a reading whose prediction is off by less than 2^(k-1). That's proved of one reading, and guessing a whole block that way is only tested.
 - Nothing that comes over the radio can crash or hang `receive` at either end, `decode` or `finish_round`, with any options and any number of sensors. A message that's refused changes nothing.
