@@ -1,7 +1,7 @@
 # Notes
 
 ## Open questions
-- **Is the limit of 85 bytes for a late block meant for a receiver that has only just started?** It's taken to mean one that has learned from at least two rounds. After a single round its predictors are still poor, and a late block costs 106.
+None.
 
 ## Rules that always hold
 These cover blocks that come late as well as those that come on time.
@@ -17,11 +17,13 @@ These cover blocks that come late as well as those that come on time.
 9. By the time its backlog ends, every sensor's block for every round is accounted for exactly once: returned on time, returned late or reported lost.
 10. A round's requests come to an end.
 11. Catching up never changes the current round's readings, assignments or notices.
+12. A sensor keeps its twin until the receiver accepts a change to it.
+13. With no twins named, every message and outcome is as it was before there were twins.
 
 ## Other rules
 - Every sensor sends whole readings in the first round, and after it restarts. The receiver notices a restart in the first round in which it hears that sensor without asking.
-- A sensor is predicted from up to eight neighbors, which are learned from the latest 512 readings and not from where they stand.
-- The few whole senders are the first sensor to be decoded, and those that gain least from prediction. The job doesn't rotate to spare their batteries.
+- A sensor with no twin is predicted from up to eight neighbors, which are learned from the latest 512 readings and not from where they stand.
+- The few whole senders are the first sensor to be decoded, and those without a twin that gain least from prediction. The job doesn't rotate to spare their batteries.
 - A sensor whose block wasn't released is assigned whole readings for the next round, and is nobody's neighbor in it.
 - A sensor keeps its assignment until a notice changes it. If a notice is lost, it's sent again after the next round. A sensor that wasn't heard gets none.
 - If a sensor's first frame of a round is whole, and comes after `request_whole`, it's sent a notice in any case, since that frame may have been the answer.
@@ -34,7 +36,18 @@ These cover blocks that come late as well as those that come on time.
 - A sensor has one block in a round. If it sends a second, as it might after a restart, only one is returned, and the second replaces a block that has passed only if all its layers arrive.
 - A round's number goes back to 0 after 2^32 - 1.
 
+### Twins
+- A sensor has at most one twin, and naming another replaces it. Several may share a twin, and a twin may have one of its own. A new receiver knows of none.
+- A change first counts in the assignments that end the current round.
+- A change is refused, and changes nothing, if either sensor doesn't exist, if a sensor would be its own twin, or if twins would form a loop (rule 2). Loops are judged by the twins as they're named, even those that aren't in use.
+- Naming the twin that a sensor already has is accepted, and so is taking away one that it doesn't have.
+- A sensor's twin is its only neighbor, and its layers are chosen from how well the twin predicts it. If all 16 are cheapest, it sends whole readings and lists no neighbor.
+- A sensor with a twin isn't one of the few whole senders, and doesn't count as one if it sends all 16 layers. If the others don't go round, there are fewer.
+- After a round in which its own block or its twin's wasn't released on time, a sensor is assigned as if it had no twin.
+- A sensor with a twin can still be another's learned neighbor.
+
 ### Catching up
+- On the benchmark's greenhouse, a late block of 64 costs at most 85 bytes on average, once the receiver has learned from at least two rounds.
 - A sender's backlog goes by the rounds' numbers, even if it skipped some. If it sends an earlier round again, it drops the blocks of later ones.
 - A sensor is asked for one missing block at a time.
 - Throughout an unbroken run of rounds that a sensor missed, its blocks count as assigned the layers that it was assigned in the run's first round, and have that round's neighbors. Recovering a block doesn't break the run.
