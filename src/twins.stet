@@ -1,0 +1,43 @@
+// The twins that the installer has named. A sensor is decoded after its twin, so they never form a
+// loop.
+
+import ./wire { SensorId }
+
+// Why a sensor's twin wasn't changed.
+pub type TwinRefusal = unknown_sensor | unknown_twin | own_twin | forms_loop
+
+TwinRefusal is Shown {
+  fn text(self) -> Text {
+    match self {
+      :unknown_sensor => "there's no sensor with that number"
+      :unknown_twin => "there's no sensor with the twin's number"
+      :own_twin => "a sensor can't be its own twin"
+      :forms_loop => "the twins would form a loop, so none of them could be decoded first"
+    }
+  }
+}
+
+pub type Twins { pub readonly by_sensor: List<SensorId?> }
+  claim every named in @by_sensor {
+    if named is some(twin) { twin < @by_sensor.size }
+  }
+
+pub fn Twins.new(sensors: Size) -> Twins { Twins { by_sensor: List.filled(sensors, none) } }
+
+pub fn Twins.set(edit self, sensor: SensorId, twin: SensorId?) fails TwinRefusal {
+  if sensor >= @by_sensor.size { fail :unknown_sensor }
+  if twin is some(named) {
+    if named >= @by_sensor.size { fail :unknown_twin }
+    if named == sensor { fail :own_twin }
+    if @leads_to(named, sensor) { fail :forms_loop }
+  }
+
+  @by_sensor[sensor] = twin
+}
+
+// Whether going from twin to twin gets from one sensor to another.
+fn Twins.leads_to(self, start: SensorId, goal: SensorId) -> Bool {
+  var sensor = start
+  while sensor != goal { sensor = @by_sensor[sensor] else return false }
+  true
+}
