@@ -14,6 +14,7 @@ import ./src/past_round
 import ./src/plan
 import ./src/receiver
 import ./src/sender
+import ./src/twins
 import ./src/wire
 
 pub type Sender = sender.Sender
@@ -32,3 +33,4 @@ pub type BacklogLength = wire.BacklogLength
 pub type BlockSize = plan.BlockSize
 pub type LayerCount = layers.LayerCount
 pub type Refusal = wire.Refusal
+pub type TwinRefusal = twins.TwinRefusal

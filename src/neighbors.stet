@@ -3,11 +3,14 @@
 // It grows like Prim's spanning tree: the next sensor is always the one that's most like any that
 // has already had its turn. A sensor's neighbors are the likest of those that came before it. Each
 // pair is compared once, and no table of pairs is kept.
+//
+// A sensor with a twin has only that neighbor. If its turn comes first, it lets the twin go ahead.
 
 import ./assignment { Assignment, is_in_dependency_order }
 import ./history { History }
 import ./layers { all_layers }
 import ./predictor { max_neighbors }
+import ./twins { Twins }
 import ./wire { SensorId }
 
 data Candidate { sensor: SensorId, likeness: Int }
@@ -18,8 +21,8 @@ data Waiting { sensor: SensorId, shortlist: Shortlist = [] }
 
 // Returns an assignment for each sensor, with its layers still to be chosen. A sensor with no
 // history has no neighbors, and is nobody's neighbor.
-pub fn choose(histories: [History]) -> List<Assignment> {
-  require histories.size <= 1 << 32
+pub fn choose(histories: [History], twins: Twins) -> List<Assignment> {
+  require twins.by_sensor.size == histories.size <= 1 << 32
 
   claim never panics
   claim result.size == histories.size
@@ -32,6 +35,7 @@ pub fn choose(histories: [History]) -> List<Assignment> {
 
   var order = List<Assignment>()
   var waiting = List.filled_by(histories.size, i => Waiting { sensor: u32(i) })
+  var is_placed = List.filled(histories.size, false)
   var next = 0
   while not waiting.is_empty() {
     // The order stays sound, since a sensor waits only once and lists only those that are placed.
@@ -50,12 +54,36 @@ pub fn choose(histories: [History]) -> List<Assignment> {
       every listed in later.shortlist { are_known(later.sensor, listed.sensor, histories) }
     }
 
-    Waiting { sensor, shortlist } = waiting.swap_remove(next)
-    order.push(Assignment { sensor, neighbors: shortlist.map(candidate => candidate.sensor) })
+    sensor = first_in_line(waiting[next].sensor, is_placed, twins, histories)
+    if sensor != waiting[next].sensor {
+      next = waiting.find_where(later => later.sensor == sensor) else panic("it isn't placed")
+    }
+
+    shortlist = waiting.swap_remove(next).shortlist
+    neighbors: List<SensorId> = if twins.in_use(sensor, histories) is some(twin) {
+      [twin]
+    } else {
+      shortlist.map(candidate => candidate.sensor)
+    }
+
+    order.push(Assignment { sensor, neighbors })
+    is_placed[sensor] = true
     next = if histories[sensor].is_empty() { 0 } else { offer(sensor, edit waiting, histories) }
   }
 
   order
+}
+
+// Goes from twin to twin, and returns the first sensor that has none to wait for.
+fn first_in_line(
+  start: SensorId,
+  is_placed: [Bool],
+  twins: Twins,
+  histories: [History],
+) -> SensorId {
+  var sensor = start
+  while twins.in_use(sensor, histories) is some(twin) and not is_placed[twin] { sensor = twin }
+  sensor
 }
 
 // Offers a sensor as a neighbor to all that are waiting, and returns the position of the one that

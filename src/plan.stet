@@ -5,6 +5,7 @@ import ./history { History }
 import ./layers { LayerCount, all_layers }
 import ./neighbors
 import ./predictor { Predictor }
+import ./twins { Twins }
 import ./wire { SensorId }
 
 pub type BlockSize = Size where it >= 1
@@ -33,8 +34,8 @@ pub spec fn are_below(sensors: [SensorId], count: Int) -> Bool {
 }
 
 // `sending` has the number of layers that each sensor sends now.
-pub fn Plan.new(histories: [History], sending: [LayerCount], terms: Terms) -> Plan {
-  require sending.size == histories.size <= 1 << 32
+pub fn Plan.new(histories: [History], sending: [LayerCount], terms: Terms, twins: Twins) -> Plan {
+  require sending.size == histories.size <= 1 << 32, twins.by_sensor.size == histories.size
 
   claim never panics
   claim result.assignments.size == histories.size
@@ -43,7 +44,7 @@ pub fn Plan.new(histories: [History], sending: [LayerCount], terms: Terms) -> Pl
       and planned.neighbors.is_empty() == (planned.layers == all_layers)
   }
 
-  var assignments = neighbors.choose(histories), predictors = List<Predictor>()
+  var assignments = neighbors.choose(histories, twins), predictors = List<Predictor>()
   spec chosen = assignments
   for edit planned in assignments {
     fit = predictor.fit(planned.sensor, planned.neighbors, histories)

@@ -7,7 +7,8 @@ const usual = Terms { block_size: 64, whole_senders: 1, packet_overhead: 16 }
 // Returns the assignments by sensor, for sensors that have been sending whole readings.
 fn planned_for(blocks: [List<i16>], terms: Terms = usual) -> List<Assignment> {
   histories = blocks.map(block => history_of(block))
-  plan = Plan.new(histories, List.filled(blocks.size, LayerCount(16)), terms)
+  plan =
+    Plan.new(histories, List.filled(blocks.size, LayerCount(16)), terms, Twins.new(blocks.size))
   plan.assignments.sorted_by(planned => planned.sensor)
 }
 
@@ -86,6 +87,9 @@ test "the job of sending whole readings doesn't change hands over a single layer
   terms = Terms { ..usual, whole_senders: 2 }
   expect planned_for(histories.map(history => history.readings)).map(planned => planned.layers)
     == [16, 5, 6]
-  expect whole_senders_in(Plan.new(histories, [16, 5, 6], terms).assignments).sorted() == [0, 2]
-  expect whole_senders_in(Plan.new(histories, [16, 16, 6], terms).assignments).sorted() == [0, 1]
+  expect whole_senders_in(Plan.new(histories, [16, 5, 6], terms, Twins.new(3)).assignments).sorted()
+    == [0, 2]
+  expect whole_senders_in(Plan.new(histories, [16, 16, 6], terms, Twins.new(3)).assignments)
+      .sorted()
+    == [0, 1]
 }

@@ -10,6 +10,7 @@ import ./messages { Message, asks_for_next_layers, count_for, has_right_size, is
 import ./past_round { LateBlock, LostBlock, Report }
 import ./plan { BlockSize, Plan, Terms }
 import ./predictor { attempt, is_decoded }
+import ./twins { TwinRefusal, Twins }
 import ./wire { BacklogLength, Refusal, Round, SensorId, Span }
 
 pub data Options {
@@ -63,6 +64,9 @@ pub type Receiver {
   plan: Plan,
   backlog: Backlog,
 
+  // These are as they've been named. The plan has those that count in this round.
+  twins: Twins,
+
   // The calls of `decode` in this round, up to its patience.
   passes: Size,
 
@@ -86,6 +90,7 @@ pub type Receiver {
   claim @histories.size == @inboxes.size and @plan.assignments.size == @inboxes.size
   claim @unanswered.size == @inboxes.size and @sending.size == @inboxes.size
   claim @is_unconfirmed.size == @inboxes.size and @was_asked_whole.size == @inboxes.size
+  claim @twins.by_sensor.size == @inboxes.size
   claim @backlog.sensor_count() == @inboxes.size and @backlog.round == @round
   claim @backlog.block_size == @terms.block_size and @backlog.limits.tries == @tries
   claim every count in @unanswered { count <= @tries }
@@ -111,13 +116,15 @@ pub fn Receiver.new(
   limits = Limits { length: options.backlog, blocks: options.catch_up_blocks, tries, patience }
   histories = List.filled(sensors, History.new())
   sending = List.filled(sensors, LayerCount(all_layers))
+  twins = Twins.new(sensors)
   Receiver {
     round: first_round,
     terms,
     tries,
     patience,
-    plan: Plan.new(histories, sending, terms),
+    plan: Plan.new(histories, sending, terms, twins),
     backlog: Backlog.new(sensors, block_size, first_round, limits),
+    twins,
     passes: 0,
     inboxes: empty_inboxes(sensors, first_round, block_size),
     histories,
@@ -131,6 +138,12 @@ pub fn Receiver.new(
 pub fn Receiver.sensor_count(self) -> Size { @inboxes.size }
 
 pub fn Receiver.block_size(self) -> BlockSize { @terms.block_size }
+
+// Names the sensor that another is to be predicted from, or with none, takes its twin away. That
+// first counts in the assignments that end this round. A change that's refused changes nothing.
+pub fn Receiver.set_twin(edit self, sensor: SensorId, twin: SensorId?) fails TwinRefusal {
+  @twins.set(sensor, twin)
+}
 
 fn empty_inboxes(sensors: Size, round: Round, block_size: Size) -> List<Inbox> {
   require sensors <= 1 << 32
@@ -378,7 +391,7 @@ pub fn Receiver.finish_round(edit self) -> Outcome {
   Report { late, lost } = @backlog.finish_round(@inboxes, @plan, @histories)
   readings = @inboxes.map(finished => finished.released)
   learn(readings, edit @histories)
-  @plan = Plan.new(@histories, @sending, @terms)
+  @plan = Plan.new(@histories, @sending, @terms, @twins)
   prove every planned in @plan.assignments {
     if planned.layers != all_layers {
       planned.neighbors.size > 0

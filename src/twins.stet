@@ -1,6 +1,7 @@
 // The twins that the installer has named. A sensor is decoded after its twin, so they never form a
 // loop.
 
+import ./history { History }
 import ./wire { SensorId }
 
 // Why a sensor's twin wasn't changed.
@@ -40,4 +41,11 @@ fn Twins.leads_to(self, start: SensorId, goal: SensorId) -> Bool {
   var sensor = start
   while sensor != goal { sensor = @by_sensor[sensor] else return false }
   true
+}
+
+// Returns the twin that a sensor is to be predicted from. A sensor whose latest block wasn't
+// released on time has no history, and its twin counts only if both have one.
+pub fn Twins.in_use(self, sensor: SensorId, histories: [History]) -> SensorId? {
+  twin = try @by_sensor[sensor]
+  if histories[sensor].is_empty() or histories[twin].is_empty() { none } else { twin }
 }
