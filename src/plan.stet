@@ -55,7 +55,8 @@ pub fn Plan.new(histories: [History], sending: [LayerCount], terms: Terms, twins
     predictors.push(fit.predictor)
   }
 
-  for at in hardest_to_predict(assignments, histories, sending).first_items(terms.whole_senders) {
+  candidates = hardest_to_predict(assignments, histories, sending, twins)
+  for at in candidates.first_items(terms.whole_senders) {
     invariant differ_only_in_layers(chosen, assignments)
 
     assignments[at].layers = all_layers
@@ -105,21 +106,26 @@ fn cheapest_layers(misses: [i16], sending: LayerCount, terms: Terms) -> LayerCou
   best
 }
 
-// Returns the positions of the sensors that are working, starting with those that lose least by
-// sending whole readings. One that does so already has a head start, so that the job doesn't change
-// hands over a single layer.
+// Returns the positions of the sensors that are working and have no twin in use, starting with
+// those that lose least by sending whole readings. One that does so already has a head start, so
+// that the job doesn't change hands over a single layer.
 fn hardest_to_predict(
   assignments: [Assignment],
   histories: [History],
   sending: [LayerCount],
+  twins: Twins,
 ) -> List<Int> {
-  proved require sending.size == histories.size,
+  proved require sending.size == histories.size == twins.by_sensor.size,
     every planned in assignments { planned.sensor < histories.size }
   claim never panics
   claim every at in result { 0 <= at < assignments.size }
 
   var positions = List.filled_by(assignments.size, at => at)
-  positions.retain(at => not histories[assignments[at].sensor].is_empty())
+  positions.retain(at => {
+    sensor = assignments[at].sensor
+    not histories[sensor].is_empty() and twins.in_use(sensor, histories) is none
+  })
+
   positions.sort_by_int(at => {
     saved = all_layers - assignments[at].layers
     if sending[assignments[at].sensor] == all_layers or saved == 0 { saved } else { saved + 2 }

@@ -5,10 +5,15 @@ import ./samples { history_of, wander, with_noise }
 const usual = Terms { block_size: 64, whole_senders: 1, packet_overhead: 16 }
 
 // Returns the assignments by sensor, for sensors that have been sending whole readings.
-fn planned_for(blocks: [List<i16>], terms: Terms = usual) -> List<Assignment> {
+fn planned_for(
+  blocks: [List<i16>],
+  terms: Terms = usual,
+  pairs: [(SensorId, SensorId)] = [],
+) -> List<Assignment> {
+  var twins = Twins.new(blocks.size)
+  for (sensor, twin) in pairs { twins.set(sensor, twin) }
   histories = blocks.map(block => history_of(block))
-  plan =
-    Plan.new(histories, List.filled(blocks.size, LayerCount(16)), terms, Twins.new(blocks.size))
+  plan = Plan.new(histories, List.filled(blocks.size, LayerCount(16)), terms, twins)
   plan.assignments.sorted_by(planned => planned.sensor)
 }
 
@@ -92,4 +97,30 @@ test "the job of sending whole readings doesn't change hands over a single layer
   expect whole_senders_in(Plan.new(histories, [16, 16, 6], terms, Twins.new(3)).assignments)
       .sorted()
     == [0, 1]
+}
+
+test "a sensor's layers follow its twin, even if another would predict it better" {
+  air = wander(1)
+  blocks = [air, air, with_noise(air, 2, 10)]
+  expect planned_for(blocks)[1].layers == 1
+  expect planned_for(blocks, usual, [(1, 2)])[1]
+    == Assignment { sensor: 1, neighbors: [2], layers: 5 }
+}
+
+test "a sensor that its twin can't predict sends whole readings, and isn't one of the few" {
+  var rng = random.new(1)
+  noise = List.filled_by(256, _ => i16.wrap(rng.next()))
+  air = wander(1)
+  blocks = [air, air, with_noise(air, 2, 10), noise]
+  assignments = planned_for(blocks, Terms { ..usual, whole_senders: 2 }, [(3, 1)])
+  expect assignments[3] == Assignment { sensor: 3, neighbors: [], layers: 16 }
+  expect whole_senders_in(assignments) == [0, 2, 3]
+}
+
+test "the few are picked from those with no twin in use, as far as they go round" {
+  air = wander(1)
+  terms = Terms { ..usual, whole_senders: 3 }
+  pairs: List<(SensorId, SensorId)> = [(0, 1), (1, 2), (3, 4)]
+  expect whole_senders_in(planned_for([air, air, air, air, air], terms, pairs)) == [2, 4]
+  expect whole_senders_in(planned_for([air, air, air, air, []], terms, pairs)) == [2, 3, 4]
 }

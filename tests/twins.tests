@@ -130,6 +130,16 @@ test "sensors can share a twin, and a twin can have its own" {
   for sensor in [3, 4, 5] { expect house.requests[sensor].is_empty() }
 }
 
+test "a whole sender that's given a twin hands its job to another" {
+  (sensor, twin) = each((u32(19), u32(0)), (0, 19), (0, 6))
+  var house = Greenhouse.new([(sensor, twin)])
+  house.run_through(0)
+  expect house.assignments[sensor] == Assignment { sensor, neighbors: [twin], layers: 1 }
+  expect house.assignments.count(planned => planned.layers == 16) == 2
+  house.run_through(1)
+  expect house.bytes == 840
+}
+
 test "a twin that's taken away still counts until the round ends" {
   var house = Greenhouse.new([(5, 6)], dropping: [5, 6])
   house.run_through(1)
