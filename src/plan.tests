@@ -124,3 +124,33 @@ test "the few are picked from those with no twin in use, as far as they go round
   expect whole_senders_in(planned_for([air, air, air, air, air], terms, pairs)) == [2, 4]
   expect whole_senders_in(planned_for([air, air, air, air, []], terms, pairs)) == [2, 3, 4]
 }
+
+type Noise = Int where 0 <= it <= 100
+type OneOfSix = Int where 0 <= it < 6
+
+// A sensor with no noise level wasn't released in the latest round.
+test "a twin that isn't in use changes nothing in the plan" (
+  noises: [Noise?; 6],
+  changes: [(OneOfSix, OneOfSix); 6],
+  whole_senders: OneOfSix,
+) {
+  air = wander(1, 32)
+  histories = List.filled_by(6, i => {
+    if noises[i] is some(noise) { history_of(with_noise(air, i, noise)) } else { History.new() }
+  })
+
+  var named = Twins.new(6), in_use = Twins.new(6)
+  for (sensor, twin) in changes {
+    named.set(u32(sensor), u32(twin)) catch _ {}
+  }
+
+  for sensor, chosen in named.by_sensor {
+    if chosen is some(twin) and noises[sensor] is not none and noises[twin] is not none {
+      in_use.set(u32(sensor), twin)
+    }
+  }
+
+  (sending, terms) = (List.filled(6, LayerCount(16)), Terms { ..usual, whole_senders })
+  expect Plan.new(histories, sending, terms, named).assignments
+    == Plan.new(histories, sending, terms, in_use).assignments
+}

@@ -30,7 +30,11 @@ type World {
   garbling: u32? = none,
 
   // A receiver with no backlog, which hears the same and has to treat the current round the same.
-  twin: Receiver? = none,
+  without_backlog: Receiver? = none,
+
+  // Whether the installer changes twins at any point in a round, and the ones that were accepted.
+  changes_twins: Bool = false,
+  twins: Map<u32, u32> = Map(),
 
   // This round's requests for missing blocks, as a sensor and how many rounds ago.
   asked_late: List<(u32, Int)> = [],
@@ -109,8 +113,8 @@ fn World.deliver(edit self) {
 
 fn World.hand_over(edit self, packet: Packet) {
   if packet.is_frame {
-    if edit @twin is some(twin) {
-      twin.receive(packet.sensor, packet.bytes) catch _ {}
+    if edit @without_backlog is some(other) {
+      other.receive(packet.sensor, packet.bytes) catch _ {}
     }
 
     @receiver.receive(packet.sensor, packet.bytes)
@@ -133,10 +137,11 @@ fn World.exchange(edit self, blocks: [List<i16>]) {
       @transmit_down([request])
     }
 
+    if @changes_twins { @change_a_twin() }
     @deliver()
     requests = @receiver.decode()
     current = requests.filter(request => @age_of(request.bytes) == 0)
-    if edit @twin is some(twin) { expect twin.decode() == current }
+    if edit @without_backlog is some(other) { expect other.decode() == current }
     if current.is_empty() {
       @asked_late.append(requests.map(request => (request.sensor, @age_of(request.bytes))))
     } else {
@@ -148,11 +153,20 @@ fn World.exchange(edit self, blocks: [List<i16>]) {
   }
 }
 
+// The number after the last sensor's stands for no twin.
+fn World.change_a_twin(edit self) {
+  (sensor, named) = (u32(@rng.below(@senders.size)), u32(@rng.below(@senders.size + 1)))
+  twin = if named < @senders.size { some(named) } else { none }
+  @receiver.set_twin(sensor, twin) catch :own_twin | :forms_loop { return }
+  if edit @without_backlog is some(other) { other.set_twin(sensor, twin) }
+  if twin is none { _ = @twins.swap_remove(sensor) } else { @twins[sensor] = named }
+}
+
 // Ends a round, and checks the next one's assignments.
 fn World.finish(edit self) -> Outcome {
   outcome = @receiver.finish_round()
-  if edit @twin is some(twin) {
-    plain = twin.finish_round()
+  if edit @without_backlog is some(other) {
+    plain = other.finish_round()
     expect outcome == Outcome { ..plain, late: outcome.late, lost: outcome.lost }
   }
 
@@ -163,6 +177,10 @@ fn World.finish(edit self) -> Outcome {
     expect planned.neighbors.size <= 8
     expect planned.neighbors.all(neighbor => outcome.readings[neighbor] is not none)
     expect planned.layers == 16 or outcome.readings[planned.sensor] is not none
+    if @twins.get(planned.sensor) is some(twin) and outcome.readings[twin] is not none {
+      expect planned.neighbors == [twin] or planned.layers == 16
+    }
+
     earlier.push(planned.sensor)
   }
 
@@ -185,6 +203,24 @@ fn World.run_sound_round(edit self, weather: Weather) -> Outcome {
 test "a sound radio delivers every block" (seed: Int, size: SmallBlock, rounds: [Weather; 4]) {
   var world = World.new(seed, size, [])
   for weather in rounds { _ = world.run_sound_round(weather) }
+}
+
+test "whoever the twins are, a sensor that's in range is on time" (
+  seed: Int,
+  size: SmallBlock,
+  rounds: [(Weather, [Bool; sensors]); 6],
+) {
+  var world = World.new(seed, size, [])
+  world.changes_twins = true
+  for (weather, out_of_range) in rounds {
+    for _ in 0..sensors { world.change_a_twin() }
+    world.out_of_range = out_of_range
+    blocks = world.blocks_in(weather)
+    world.exchange(blocks)
+    for sensor, block in world.finish().readings {
+      expect if out_of_range[sensor] { block is none } else { block == blocks[sensor] }
+    }
+  }
 }
 
 test "a bad radio never gives a wrong block" (
@@ -346,7 +382,7 @@ fn World.with_backlog(seed: Int, size: BlockSize, limits: Limits) -> World {
   Limits { backlog, catch_up_blocks, patience, tries } = limits
   options = Options { whole_senders: 1, tries, patience, first_round, backlog, catch_up_blocks }
   var world = World.new(seed, size, [], sensors, options)
-  world.twin = Receiver.new(sensors, size, Options { ..options, backlog: 0 })
+  world.without_backlog = Receiver.new(sensors, size, Options { ..options, backlog: 0 })
   world
 }
 
@@ -377,10 +413,28 @@ test "on a bad radio, each block is exact or lost, just once, before its backlog
   fates: [Fate; 3],
 ) {
   set_time_limit(120s)
-  var world = World.with_backlog(seed, size, limits), owed = Map<(Int, Int), List<i16>>()
+  var world = World.with_backlog(seed, size, limits)
   world.fates = copy fates[..]
+  world.account_for_each_block(spells, limits)
+}
+
+test "that holds while twins come and go, and each counts until it's changed" (
+  seed: Int,
+  size: SmallBlock,
+  limits: Limits,
+  spells: [Spell; 8],
+  fates: [Fate; 3],
+) {
+  set_time_limit(120s)
+  var world = World.with_backlog(seed, size, limits)
+  (world.fates, world.changes_twins) = (copy fates[..], true)
+  world.account_for_each_block(spells, limits)
+}
+
+fn World.account_for_each_block(edit self, spells: [Spell], limits: Limits) {
+  var owed = Map<(Int, Int), List<i16>>()
   for round, spell in [quiet_spell] + spells[..] {
-    (blocks, outcome) = world.run_spell(spell, limits)
+    (blocks, outcome) = @run_spell(spell, limits)
     for sensor, block in outcome.readings {
       if block is none {
         owed[(round, sensor)] = blocks[sensor]
