@@ -33,6 +33,10 @@ pub fn choose(histories: [History], twins: Twins) -> List<Assignment> {
     planned.layers == all_layers and planned.neighbors.size <= max_neighbors
   }
 
+  claim every planned in result {
+    if twins.in_use(planned.sensor, histories) is some(twin) { planned.neighbors == [twin] }
+  }
+
   var order = List<Assignment>()
   var waiting = List.filled_by(histories.size, i => Waiting { sensor: u32(i) })
   var is_placed = List.filled(histories.size, false)
@@ -52,6 +56,14 @@ pub fn choose(histories: [History], twins: Twins) -> List<Assignment> {
 
     invariant every later in waiting {
       every listed in later.shortlist { are_known(later.sensor, listed.sensor, histories) }
+    }
+
+    // A twin is either placed or waiting.
+    invariant is_placed.size == histories.size and every other: SensorId {
+      if other < histories.size {
+        is_placed[other] == has_sensor(order, other)
+          and (is_placed[other] or any later in waiting { later.sensor == other })
+      }
     }
 
     sensor = first_in_line(waiting[next].sensor, is_placed, twins, histories)
@@ -81,8 +93,20 @@ fn first_in_line(
   twins: Twins,
   histories: [History],
 ) -> SensorId {
+  proved require start < is_placed.size == histories.size, twins.by_sensor.size == histories.size
+  proved require not is_placed[start]
+  claim never panics
+  claim terminates
+  claim result < is_placed.size and not is_placed[result]
+  claim if twins.in_use(result, histories) is some(twin) { is_placed[twin] }
+
   var sensor = start
-  while twins.in_use(sensor, histories) is some(twin) and not is_placed[twin] { sensor = twin }
+  while twins.in_use(sensor, histories) is some(twin) and not is_placed[twin] {
+    decreases twins.rank(sensor)
+
+    sensor = twin
+  }
+
   sensor
 }
 

@@ -44,6 +44,14 @@ pub fn Plan.new(histories: [History], sending: [LayerCount], terms: Terms, twins
       and planned.neighbors.is_empty() == (planned.layers == all_layers)
   }
 
+  // A sensor with a twin has the layers that are cheapest with it, so it's never one of the few.
+  claim every planned in result.assignments {
+    if twins.in_use(planned.sensor, histories) is some(twin) {
+      planned.layers == layers_with(twin, planned.sensor, histories, sending, terms)
+        and (planned.layers == all_layers or planned.neighbors == [twin])
+    }
+  }
+
   var assignments = neighbors.choose(histories, twins), predictors = List<Predictor>()
   spec chosen = assignments
   for edit planned in assignments {
@@ -118,13 +126,17 @@ fn hardest_to_predict(
   proved require sending.size == histories.size == twins.by_sensor.size,
     every planned in assignments { planned.sensor < histories.size }
   claim never panics
-  claim every at in result { 0 <= at < assignments.size }
+  claim every at in result {
+    0 <= at < assignments.size and twins.in_use(assignments[at].sensor, histories) is none
+  }
 
-  var positions = List.filled_by(assignments.size, at => at)
-  positions.retain(at => {
-    sensor = assignments[at].sensor
-    not histories[sensor].is_empty() and twins.in_use(sensor, histories) is none
-  })
+  var positions = List<Int>()
+  for at, planned in assignments {
+    sensor = planned.sensor
+    if not histories[sensor].is_empty() and twins.in_use(sensor, histories) is none {
+      positions.push(at)
+    }
+  }
 
   positions.sort_by_int(at => {
     saved = all_layers - assignments[at].layers
@@ -141,4 +153,17 @@ spec fn differ_only_in_layers(before: [Assignment], after: [Assignment]) -> Bool
       and identical(planned.neighbors, before[i].neighbors)
       and (planned.layers == all_layers or not planned.neighbors.is_empty())
   }
+}
+
+// The number of layers that's cheapest for a sensor whose only neighbor is this one.
+spec fn layers_with(
+  twin: SensorId,
+  sensor: SensorId,
+  histories: [History],
+  sending: [LayerCount],
+  terms: Terms,
+) -> Int {
+  require sensor < sending.size == histories.size, twin < histories.size
+
+  cheapest_layers(predictor.fit(sensor, [twin], histories).misses, sending[sensor], terms)
 }

@@ -98,6 +98,9 @@ pub type Receiver {
     own.sensor == sensor and own.round == @round and own.remainders.size == @terms.block_size
   }
 
+  // A sensor keeps its twin until a change to it is accepted.
+  claim every pub method except [set_twin] { identical(@twins, old @twins) }
+
 // Makes a receiver for sensors that each send `block_size` readings in a round.
 pub fn Receiver.new(
   sensors: u32,
@@ -107,6 +110,7 @@ pub fn Receiver.new(
   claim never panics
   claim result.allowed_tries() == options.tries
   claim every sensor in 0..sensors { result.is_unheard(sensor) }
+  claim every sensor in 0..sensors { result.twin_of(sensor) is none }
   claim backlog_of(result).limits.length == options.backlog
   claim backlog_of(result).limits.blocks == options.catch_up_blocks
   claim every sensor: SensorId, round: Round { not backlog_of(result).is_missing(sensor, round) }
@@ -142,6 +146,17 @@ pub fn Receiver.block_size(self) -> BlockSize { @terms.block_size }
 // Names the sensor that another is to be predicted from, or with none, takes its twin away. That
 // first counts in the assignments that end this round. A change that's refused changes nothing.
 pub fn Receiver.set_twin(edit self, sensor: SensorId, twin: SensorId?) fails TwinRefusal {
+  claim never panics
+  claim terminates
+  claim succeeds == (old @twins).allows(sensor, twin)
+  claim if fails { identical(self, old self) }
+
+  // It changes that sensor's twin alone, and nothing in the current round.
+  claim identical(self, Receiver { ..old self, twins: @twins })
+  claim every other in 0..@inboxes.size {
+    @twin_of(other) == if succeeds and other == sensor { twin } else { (old self).twin_of(other) }
+  }
+
   @twins.set(sensor, twin)
 }
 
@@ -386,6 +401,17 @@ pub fn Receiver.finish_round(edit self) -> Outcome {
     every neighbor in planned.neighbors { result.readings[neighbor] is not none }
   }
 
+  // A sensor whose twin was on time lists just that twin, unless it sends whole readings.
+  claim every planned in result.assignments {
+    if @twin_of(planned.sensor) is some(twin) and result.readings[twin] is not none {
+      if planned.layers == all_layers {
+        planned.neighbors.is_empty()
+      } else {
+        planned.neighbors == [twin]
+      }
+    }
+  }
+
   // Nothing more will arrive, so nobody waits.
   _ = @decode_in_order(may_wait: false)
   Report { late, lost } = @backlog.finish_round(@inboxes, @plan, @histories)
@@ -413,7 +439,13 @@ pub fn Receiver.finish_round(edit self) -> Outcome {
 
 fn learn(readings: [List<i16>?], edit histories: [History]) {
   require histories.size == readings.size
-  claim every sensor, block in readings { block is not none or histories[sensor].is_empty() }
+  claim every sensor, block in readings {
+    if block is some(decoded) {
+      decoded.is_empty() or not histories[sensor].is_empty()
+    } else {
+      histories[sensor].is_empty()
+    }
+  }
 
   for sensor, block in readings {
     // A history with a gap wouldn't line up with its neighbors'.
@@ -443,6 +475,8 @@ fn notices_for(
     some(Message { sensor, bytes: wire.write_notice(planned.layers) })
   })
 }
+
+pub spec fn Receiver.twin_of(self, sensor: Int) -> SensorId? { try @twins.by_sensor.get(sensor) }
 
 pub spec fn Receiver.allowed_tries(self) -> Int { @tries }
 

@@ -18,14 +18,33 @@ TwinRefusal is Shown {
   }
 }
 
-pub type Twins { pub readonly by_sensor: List<SensorId?> }
-  claim every named in @by_sensor {
-    if named is some(twin) { twin < @by_sensor.size }
+// Each sensor ranks above its twin, which shows that there's no loop.
+spec data Ranks { by_sensor: [Int] }
+
+pub type Twins { pub readonly by_sensor: List<SensorId?>, ranks: ProofOnly<Ranks> }
+  claim @ranks.by_sensor.size == @by_sensor.size and every rank in @ranks.by_sensor { rank >= 0 }
+  claim every sensor, named in @by_sensor {
+    if named is some(twin) {
+      twin < @by_sensor.size and @ranks.by_sensor[twin] < @ranks.by_sensor[sensor]
+    }
   }
 
-pub fn Twins.new(sensors: Size) -> Twins { Twins { by_sensor: List.filled(sensors, none) } }
+pub fn Twins.new(sensors: Size) -> Twins {
+  claim result.by_sensor.size == sensors and every named in result.by_sensor { named is none }
+
+  by_sensor: List<SensorId?> = List.filled(sensors, none)
+  Twins { by_sensor, ranks: proof_only(Ranks { by_sensor: by_sensor.map(_ => 0) }) }
+}
 
 pub fn Twins.set(edit self, sensor: SensorId, twin: SensorId?) fails TwinRefusal {
+  claim never panics
+  claim terminates
+  claim succeeds == (old self).allows(sensor, twin)
+  claim if fails { identical(self, old self) }
+  claim @by_sensor.size == old @by_sensor.size and every other, named in @by_sensor {
+    named == if succeeds and other == sensor { twin } else { (old @by_sensor)[other] }
+  }
+
   if sensor >= @by_sensor.size { fail :unknown_sensor }
   if twin is some(named) {
     if named >= @by_sensor.size { fail :unknown_twin }
@@ -33,19 +52,60 @@ pub fn Twins.set(edit self, sensor: SensorId, twin: SensorId?) fails TwinRefusal
     if @leads_to(named, sensor) { fail :forms_loop }
   }
 
+  @ranks = proof_only(@ranks_after(sensor, twin))
   @by_sensor[sensor] = twin
 }
 
 // Whether going from twin to twin gets from one sensor to another.
 fn Twins.leads_to(self, start: SensorId, goal: SensorId) -> Bool {
+  proved require start < @by_sensor.size
+  claim result == @depends_on(start, goal)
+
   var sensor = start
-  while sensor != goal { sensor = @by_sensor[sensor] else return false }
+  while sensor != goal {
+    decreases @rank(sensor)
+    invariant sensor < @by_sensor.size and @depends_on(sensor, goal) == @depends_on(start, goal)
+
+    sensor = @by_sensor[sensor] else return false
+  }
+
   true
 }
 
 // Returns the twin that a sensor is to be predicted from. A sensor whose latest block wasn't
 // released on time has no history, and its twin counts only if both have one.
 pub fn Twins.in_use(self, sensor: SensorId, histories: [History]) -> SensorId? {
+  proved require sensor < @by_sensor.size == histories.size
+
   twin = try @by_sensor[sensor]
   if histories[sensor].is_empty() or histories[twin].is_empty() { none } else { twin }
+}
+
+pub spec fn Twins.rank(self, sensor: Int) -> Int {
+  claim result >= 0
+
+  @ranks.by_sensor.get(sensor) else 0
+}
+
+// Whether a sensor is the other, or its twin depends on the other.
+pub spec fn Twins.depends_on(self, sensor: Int, other: Int) -> Bool {
+  decreases @rank(sensor)
+
+  sensor == other or (@by_sensor.get(sensor) is some(some(twin)) and @depends_on(twin, other))
+}
+
+// Whether the sensors exist, and the change wouldn't make one depend on itself.
+pub spec fn Twins.allows(self, sensor: SensorId, twin: SensorId?) -> Bool {
+  sensor < @by_sensor.size
+    and if twin is some(named) { named < @by_sensor.size and not @depends_on(named, sensor) }
+}
+
+// A sensor and all that depend on it are lifted above its new twin.
+spec fn Twins.ranks_after(self, sensor: SensorId, twin: SensorId?) -> Ranks {
+  lift = if twin is some(named) { @rank(named) + 1 } else { 0 }
+  Ranks {
+    by_sensor: range_list(0, @by_sensor.size).map(other => {
+      @rank(other) + if @depends_on(other, sensor) { lift } else { 0 }
+    }),
+  }
 }
