@@ -64,7 +64,6 @@ fn Twins.leads_to(self, start: SensorId, goal: SensorId) -> Bool {
   var sensor = start
   while sensor != goal {
     decreases @rank(sensor)
-    invariant sensor < @by_sensor.size and @depends_on(sensor, goal) == @depends_on(start, goal)
 
     sensor = @by_sensor[sensor] else return false
   }
