@@ -1,4 +1,5 @@
 // The README's greenhouse, with twins and a door that opens.
+import random
 import remainders { Assignment, BacklogLength, Message, Options, Receiver, Sender, SensorId }
 
 const sensors = 20
@@ -17,6 +18,12 @@ type Greenhouse {
 
   // These read 500 less in the second half of round 2.
   dropping: List<Int>,
+
+  // This one reads 85 degrees once, in round 2.
+  wild: Int? = none,
+
+  // Whether the air is still, so that each sensor reads only its own noise of up to 1.
+  is_night: Bool = false,
 
   // Nothing reaches this sensor in round 2, or arrives from it.
   silent: Int? = none,
@@ -41,9 +48,12 @@ fn Greenhouse.new(
 }
 
 fn Greenhouse.readings(self, sensor: Int, round: Int) -> List<i16> {
+  var rng = random.stream(round, sensor)
   List.filled_by(block_size, i => {
+    if round == 2 and i == 9 and @wild == sensor { return i16(8500) }
+    swing = if @is_night { rng.between(-1, 1) } else { (round + i * i) % 97 }
     drop = if round == 2 and i >= 32 and @dropping.has(sensor) { 500 } else { 0 }
-    i16(2000 + sensor + (round + i * i) % 97 - drop)
+    i16(2000 + sensor + swing - drop)
   })
 }
 
@@ -122,6 +132,28 @@ test "a sensor whose twin drops alone is asked four times, and is on time" {
   var house = Greenhouse.new([(5, 6)], dropping: [6])
   house.run_through(2)
   expect house.requests[5] == four_requests
+}
+
+test "a twin's wild reading costs four requests, and layers until it's forgotten" {
+  var house = Greenhouse.new([(5, 6)])
+  house.wild = 6
+  house.run_through(2)
+  expect house.requests[5] == four_requests
+  for round in 3..=10 {
+    expect house.assignments[5] == Assignment { sensor: 5, neighbors: [6], layers: 8 }
+    house.run_through(round)
+    expect house.requests[5].is_empty()
+  }
+
+  expect house.assignments[5].layers == 1
+}
+
+// See the open question in NOTES.md.
+test "a twin that has shown only noise doesn't predict the first drop" {
+  var house = Greenhouse.new([(5, 6)], dropping: [5, 6])
+  house.is_night = true
+  house.run_through(2)
+  expect house.requests[5].size == 3
 }
 
 test "sensors can share a twin, and a twin can have its own" {
