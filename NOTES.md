@@ -1,7 +1,7 @@
 # Notes
 
 ## Open questions
-None.
+- **Should a sensor be taken to follow its twin one for one, before the readings show that it does?** The ticket names the neighbor and leaves the predictor as it is, so the twin's weight is still learned. After a night in which each probe read only its own noise, that weight is near 0, and the first open door costs the sensor three requests, as it does with no twin. A second guess, with a weight of 1, should mend that, and would be one more chance for a wrong block to pass.
 
 ## Rules that always hold
 These cover blocks that come late as well as those that come on time.
@@ -23,7 +23,7 @@ These cover blocks that come late as well as those that come on time.
 ## Other rules
 - Every sensor sends whole readings in the first round, and after it restarts. The receiver notices a restart in the first round in which it hears that sensor without asking.
 - A sensor with no twin is predicted from up to eight neighbors, which are learned from the latest 512 readings and not from where they stand.
-- The few whole senders are the first sensor to be decoded, and those without a twin that gain least from prediction. The job doesn't rotate to spare their batteries.
+- The few whole senders are the first sensor to be decoded, and those with no twin in use that gain least from prediction. The job doesn't rotate to spare their batteries.
 - A sensor whose block wasn't released is assigned whole readings for the next round, and is nobody's neighbor in it.
 - A sensor keeps its assignment until a notice changes it. If a notice is lost, it's sent again after the next round. A sensor that wasn't heard gets none.
 - If a sensor's first frame of a round is whole, and comes after `request_whole`, it's sent a notice in any case, since that frame may have been the answer.
@@ -37,14 +37,10 @@ These cover blocks that come late as well as those that come on time.
 - A round's number goes back to 0 after 2^32 - 1.
 
 ### Twins
-- A sensor has at most one twin, and naming another replaces it. Several may share a twin, and a twin may have one of its own. A new receiver knows of none.
-- A change first counts in the assignments that end the current round.
-- A change is refused, and changes nothing, if either sensor doesn't exist, if a sensor would be its own twin, or if twins would form a loop (rule 2). Loops are judged by the twins as they're named, even those that aren't in use.
+- Loops are judged by the twins as they're named, even those that aren't in use.
 - Naming the twin that a sensor already has is accepted, and so is taking away one that it doesn't have.
-- A sensor's twin is its only neighbor, and its layers are chosen from how well the twin predicts it. If all 16 are cheapest, it sends whole readings and lists no neighbor.
-- A sensor with a twin isn't one of the few whole senders, and doesn't count as one if it sends all 16 layers. If the others don't go round, there are fewer.
-- After a round in which its own block or its twin's wasn't released on time, a sensor is assigned as if it had no twin.
 - A sensor with a twin can still be another's learned neighbor.
+- A twin that would have been decoded after its sensor is moved ahead of it, which can change other sensors' neighbors.
 
 ### Catching up
 - On the benchmark's greenhouse, a late block of 64 costs at most 85 bytes on average, once the receiver has learned from at least two rounds.

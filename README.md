@@ -1,5 +1,5 @@
 # remainders
-Slepian-Wolf coding for sensors that read nearly the same thing but can't hear one another. A few send whole readings, and the rest send only their lowest bits and a checksum. The receiver learns which neighbors predict each sensor, decodes them in dependency order, and asks for more layers of bits when a check fails: first one, and then two, four and eight. Before it asks, it tries leaving out each neighbor in turn, so that sound sensors don't pay for one neighbor's wild reading. Layer n is bit n of every reading in a block. With a backlog, it also catches up on the blocks that an outage missed.
+Slepian-Wolf coding for sensors that read nearly the same thing but can't hear one another. A few send whole readings, and the rest send only their lowest bits and a checksum. The receiver learns which neighbors predict each sensor, decodes them in dependency order, and asks for more layers of bits when a check fails: first one, and then two, four and eight. Before it asks, it tries leaving out each neighbor in turn, so that sound sensors don't pay for one neighbor's wild reading. Layer n is bit n of every reading in a block. With a backlog, it also catches up on the blocks that an outage missed. If you know which probes go together, you can name one as another's twin.
 
 Readings are `i16`s. The package only takes and returns bytes, so the radio and the clock are yours.
 
@@ -58,7 +58,7 @@ An outcome has each sensor's `readings`, or none if its checksum never passed, t
 
 | Option | Default | What it sets |
 |-|-|-|
-| `whole_senders` | 3 | How many sensors send whole readings. One always does, and so does any that nothing predicts |
+| `whole_senders` | 3 | How many sensors send whole readings. One always does, and so does any that nothing predicts. Those with a twin aren't picked or counted |
 | `packet_overhead` | 16 | The bytes that your radio adds to a message, which decide when a spare layer is cheaper than a request |
 | `tries` | 5 | How many requests in a row a sensor may leave without a useful answer, in one round. Those for missing blocks are counted apart |
 | `patience` | 32 | For how many calls of `decode` a sensor waits for its neighbors. Less takes less time and more bytes. The calls that catch up are counted apart |
@@ -67,6 +67,45 @@ An outcome has each sensor's `readings`, or none if its checksum never passed, t
 | `catch_up_blocks` | 4 | How many different missing blocks a sensor may be asked for in a round |
 
 Your link has to say which sensor a frame came from, and carry a whole block, which is 134 bytes for 64 readings. Both ends have to agree on the round's number. src/wire.stet describes the bytes.
+
+## Naming a twin
+Two probes by a door both drop five degrees when it opens, and the receiver may have learned nothing of that. Name one as the other's *twin*, and the other is predicted from it alone:
+
+```stet
+fn pair_door_probes(edit receiver: Receiver) {
+  // Sensor 5 is predicted from sensor 6. Name a pair one way only, since one has to be decoded first.
+  receiver.set_twin(5, 6) catch e { Log.line("sensor 5's twin is unchanged: {e}") }
+}
+
+fn unpair_door_probes(edit receiver: Receiver) {
+  receiver.set_twin(5, none) catch e { Log.line("sensor 5's twin is unchanged: {e}") }
+}
+```
+
+If both drop in the first example's greenhouse, sensor 5 then gets no request, where it would get four. Sensor 6 still pays for the surprise.
+
+You can call `set_twin` at any time. A change first counts in the assignments that end the current round, and lasts until the next. A sensor has at most one twin, so naming another replaces it. Several sensors may share a twin, and a twin may have one of its own.
+
+- The sensor's assignment lists its twin as its only neighbor, with as many layers as are cheapest. If that's all 16, it sends whole readings and lists no neighbor.
+- It isn't picked as one of the `whole_senders`, even if the other sensors don't go round.
+- After a round in which its block or its twin's wasn't released on time, it's assigned as if it had no twin.
+- Its missing blocks are guessed from the twin, if the first round of that unbroken run listed it.
+
+A change that's refused changes nothing, and fails with a `TwinRefusal`:
+
+| Reason | When |
+|-|-|
+| `unknown_sensor` | The sensor doesn't exist, even if it's to have no twin |
+| `unknown_twin` | The twin doesn't exist |
+| `own_twin` | They're the same sensor |
+| `forms_loop` | Going from the twin to its twin, and so on, leads back to the sensor. To turn a pair around, take the old twin away first |
+
+### What a twin costs
+**If only the twin reads wildly, its sensor pays too,** since it has no other neighbor to fall back on. It's asked up to four times, for up to all 16 layers, and its block is still returned on time. It's then assigned more layers until the wild reading has left the twin's latest 512. In the first example's greenhouse, one reading of 85 degrees at the twin takes its sensor's block from 30 radio bytes to 294, and the next eight to 86 each, plus two notices. With no twin, it stays at 30. A round in which the twin is silent can cost the four requests too.
+
+One neighbor also predicts less well than eight. Giving every second sensor in the benchmark below the next one as its twin takes the average block from 57 bytes to 62. So name only the pairs that the receiver can't find by itself.
+
+How far a sensor follows its twin is still learned. If the two have moved together, or not at all, their first drop is predicted. If each has shown only its own noise, it isn't: with noise of up to 1, the sensor is still asked three times.
 
 ## Catching up after an outage
 Give both ends a backlog, as in `Options { backlog: 8 }` and `Sender.new(sensor, backlog: 8)`. The loop above stays the same. A block that isn't released in its own round is *missing*, and can be recovered in that many rounds after it. Once the current round needs nothing more, `decode` asks each sensor whose current block is released for its missing ones, oldest first. They travel as remainders too. A sender that no longer has one, as after a restart, answers that it's gone.
@@ -99,7 +138,7 @@ fn after_reboot(oldest_unlogged: u32, now: u32) -> Receiver {
 }
 ```
 
-Then carry on as usual. It takes every block of those rounds as missing, so ignore any that it lists as late or lost and that your log already has. It hasn't learned anything yet, so it asks for them whole.
+Then carry on as usual. It takes every block of those rounds as missing, so ignore any that it lists as late or lost and that your log already has. It hasn't learned anything yet, so it asks for them whole. It knows of no twins either, so name those again.
 
 ## The demo, and what it costs
 `stet run demo/main.stet` runs a simulated greenhouse of 300 sensors over a lossy radio. `stet build bench/main.stet -o tmp/bench && tmp/bench 500 64 300` measures 500 sensors with blocks of 64, over 300 rounds. These are its radio bytes for a block, counting both directions and 16 bytes on each message:
@@ -161,6 +200,8 @@ proved.stet has the laws that take several calls. The proofs rely on the claims 
 - A sensor is never predicted from one that hasn't been decoded yet. A missing block is guessed only from decoded blocks of its own round.
 - Each sensor gets one assignment, after those of its neighbors, so assignments never form a loop.
 - A sensor whose block wasn't released is assigned whole readings, and is nobody's neighbor.
+- A new receiver knows of no twins, and a sensor keeps its twin until `set_twin` accepts a change to it. A change is refused just when a sensor doesn't exist or it would make a loop, and then nothing changes. One that's accepted changes nothing else, so the current round is decoded as it was planned.
+- A sensor whose twin was on time lists only that twin, or else sends whole readings and lists nobody. If both were on time, its layers are those that the planner finds cheapest with that twin, so it's never picked as a whole sender.
 - Whatever comes over the radio, by the time its backlog ends each block is returned on time, returned late or reported lost, exactly once. `finish_round` lists each missing block that has already passed or been taken as gone. It reports one lost only if it hadn't passed, and is gone or at the end of its backlog.
 - A block is released, on time or late, only if it has the checksum that was received for it, and that checksum is the CRC-32C of the sensor's number, the round's and every reading. The same readings never have the same checksum for another sensor or another round, and nor does a guess with just one wrong reading.
 - If `request_whole` and its answer both arrive intact, finishing the round then gives the exact readings, whatever was lost, damaged or guessed before. So does a request for every layer of a missing block, if its sender still keeps it.
@@ -184,5 +225,7 @@ proved.stet has the laws that take several calls. The proofs rely on the claims 
 - That missing blocks are asked for one at a time, oldest first, at most `catch_up_blocks` in a round and from the right assignment, and that the lists are in order.
 - That a block is called gone, and taken as gone, only when it should be.
 - That each round's requests, readings, assignments and notices are those of a receiver with no backlog that hears the same.
+- That a twin that isn't in use changes no assignment, that the whole senders are made up from the other sensors, and that a missing block is guessed from the twin.
+- That with no twins named, messages and outcomes are as they were before there were twins.
 - That `patience` limits the waiting.
 - That the neighbors, weights, layers and whole senders are good choices. A bad one costs bytes and time, and its guess still has to pass the checksum.
