@@ -84,7 +84,7 @@ fn unpair_door_probes(edit receiver: Receiver) {
 
 If both drop in the first example's greenhouse, sensor 5 then gets no request, where it would get four. Sensor 6 still pays for the surprise.
 
-You can call `set_twin` at any time. A change first counts in the assignments that end the current round, and lasts until the next. A sensor has at most one twin, so naming another replaces it. Several sensors may share a twin, and a twin may have one of its own.
+You can call `set_twin` at any time. A change first counts in the assignments that end the current round, and lasts until it's changed again. A sensor has at most one twin, so naming another replaces it. Several sensors may share a twin, and a twin may have one of its own.
 
 - The sensor's assignment lists its twin as its only neighbor, with as many layers as are cheapest. If that's all 16, it sends whole readings and lists no neighbor.
 - It isn't picked as one of the `whole_senders`, even if the other sensors don't go round.
@@ -200,7 +200,7 @@ proved.stet has the laws that take several calls. The proofs rely on the claims 
 - A sensor is never predicted from one that hasn't been decoded yet. A missing block is guessed only from decoded blocks of its own round.
 - Each sensor gets one assignment, after those of its neighbors, so assignments never form a loop.
 - A sensor whose block wasn't released is assigned whole readings, and is nobody's neighbor.
-- A new receiver knows of no twins, and a sensor keeps its twin until `set_twin` accepts a change to it. A change is refused just when a sensor doesn't exist or it would make a loop, and then nothing changes. One that's accepted changes nothing else, so the current round is decoded as it was planned.
+- A new receiver knows of no twins, and a sensor keeps its twin until `set_twin` accepts a change to it. A change is refused just when a sensor doesn't exist or it would make a loop, and then nothing changes. One that's accepted changes nothing else, not even the current round's assignments.
 - A sensor whose twin was on time lists only that twin, or else sends whole readings and lists nobody. If both were on time, its layers are those that the planner finds cheapest with that twin, so it's never picked as a whole sender.
 - Whatever comes over the radio, by the time its backlog ends each block is returned on time, returned late or reported lost, exactly once. `finish_round` lists each missing block that has already passed or been taken as gone. It reports one lost only if it hadn't passed, and is gone or at the end of its backlog.
 - A block is released, on time or late, only if it has the checksum that was received for it, and that checksum is the CRC-32C of the sensor's number, the round's and every reading. The same readings never have the same checksum for another sensor or another round, and nor does a guess with just one wrong reading.
