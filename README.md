@@ -197,26 +197,42 @@ Each round of backlog adds 45, for its five tries. A frame that's repeated can a
 ## What's proved
 proved.stet has the laws that take several calls. The proofs rely on the claims of Stet's library, such as its CRC and its sort, and suppose that memory doesn't run out.
 
+### Neighbors and twins
 - A sensor is never predicted from one that hasn't been decoded yet. A missing block is guessed only from decoded blocks of its own round.
 - Each sensor gets one assignment, after those of its neighbors, so assignments never form a loop.
-- A sensor whose block wasn't released is assigned whole readings, and is nobody's neighbor.
-- A new receiver knows of no twins, and a sensor keeps its twin until `set_twin` accepts a change to it. A change is refused just when a sensor doesn't exist or it would make a loop, and then nothing changes. One that's accepted changes nothing else, not even the current round's assignments.
-- A sensor whose twin was on time lists only that twin, or else sends whole readings and lists nobody. If both were on time, its layers are those that the planner finds cheapest with that twin, so it's never picked as a whole sender.
-- Whatever comes over the radio, by the time its backlog ends each block is returned on time, returned late or reported lost, exactly once. `finish_round` lists each missing block that has already passed or been taken as gone. It reports one lost only if it hadn't passed, and is gone or at the end of its backlog.
-- A block is released, on time or late, only if it has the checksum that was received for it, and that checksum is the CRC-32C of the sensor's number, the round's and every reading. The same readings never have the same checksum for another sensor or another round, and nor does a guess with just one wrong reading.
-- If `request_whole` and its answer both arrive intact, finishing the round then gives the exact readings, whatever was lost, damaged or guessed before. So does a request for every layer of a missing block, if its sender still keeps it.
-- A sender keeps a block for just as many rounds as its backlog.
-- If `tries` is at least 1, and a sensor answers each request of `decode` for the current round intact before the next call, its block is released on time. That holds whatever else arrives or is lost, so a dead or faulty sensor can't cost another its block.
-- If those answers and its first frame are all that arrive from that sensor about that round, and that frame was either lost or intact and on time, the block has the checksum of the true readings. If all 16 layers got through, it's exactly those readings.
-- Unless its block was damaged, `decode` asks a sensor for the rest of its assignment, or else for one more layer than are held beyond it, up to the last. So if its first frame and its answers are all that arrive from it about the current round, each intact and before the next call, it's asked at most four times for layers beyond its assignment, whatever anyone reads. Requests for a missing block have the same sizes.
-- If a sensor has two or more decoded neighbors, it isn't asked for more while leaving one of them out gives a guess that passes, for a missing block too. That the rest then make a good guess is only tested.
-- A check makes at most 9 guesses. The totals for a round and for a backlog are worked out from that by hand.
-- Whatever comes over the radio, a round's requests come to an end. `decode` asks a sensor at most 17 times for each of its `tries` for its current block, and at most `catch_up_blocks` times that for missing ones. With no backlog, it asks only for current blocks.
-- A batch with a request for the current round has none for missing blocks, and a sensor is asked for those only once its current block is released. A message that names another round changes nothing in the current one.
-- When `decode` has no more requests, each sensor whose current block is released has either used up its own tries or blocks, or has nothing left to ask for. So a dead or faulty sensor can't stop another's catching up.
+- A sensor whose block wasn't released on time is assigned whole readings, and is nobody's neighbor.
+- A new receiver knows of no twins, and a sensor keeps its twin until `set_twin` accepts a change to it. A change that's accepted affects nothing else, not even the current round's assignments.
+- `set_twin` refuses just when a sensor doesn't exist or the change would make a loop, and then nothing changes.
+- A sensor whose twin was on time lists only that twin, or else sends whole readings and lists nobody. If both were on time, it gets the layers that the planner finds cheapest with that twin, so it isn't picked as one of the `whole_senders`.
+- A sensor with two or more decoded neighbors isn't asked for more if leaving one of them out gives a guess that passes. That holds for a missing block too.
+
+That the neighbors in a guess are the ones that the assignment lists, such as a twin, is only tested. So is how good the guess is.
+
+### Right readings
+- A block is released, on time or late, only if it has the checksum that was received for it. That's the CRC-32C of the sensor's number, the round's and every reading.
+- The checksum always differs if just the sensor is wrong, or just the round, or just one reading.
+- If `request_whole` and its answer both arrive intact, finishing the round then gives the exact readings, whatever was lost, damaged or guessed before. So does a request for every layer of a missing block that its sender still keeps, though only `decode` makes those.
+- If `tries` is at least 1, a sensor's block is released on time as long as it answers each request for it intact, before the next call of `decode`. That holds whatever else arrives or is lost, so a dead or faulty sensor can't cost another its current block.
+- Suppose too that the sensor's first frame was either lost, or intact and on time, and that nothing else came from it about that round. Then the block has the checksum of the true readings. If all 16 layers got through, it's exactly those readings.
 - k layers rebuild a reading whose prediction is off by less than 2^(k-1). That's proved of one reading, and guessing a whole block that way is only tested.
+- A check makes at most 9 guesses. The totals for a round and for a backlog are worked out from that by hand.
+
+### Requests and the radio
+- A request is for the rest of the sensor's assignment, or else for one more layer than are held beyond it, up to the last. That holds for a missing block too. A damaged block is asked for whole.
+- A sensor is asked at most four times for layers of its current block beyond its assignment, whatever anyone reads. That supposes that its first frame and its answers each arrive intact before the next call of `decode`, and that nothing else comes from it about that round.
+- Whatever comes over the radio, a round's requests come to an end. A sensor gets at most 17 × `tries` for its current block, and at most `catch_up_blocks` times that for missing ones. With no backlog, it's asked only for its current block.
 - Nothing that comes over the radio can crash or hang `receive` at either end, `decode` or `finish_round`, with any options and any number of sensors. A message that's refused changes nothing.
+- A message that names another round changes nothing in the current one. It names its round modulo 256, so a frame that's 256 rounds old counts as a damaged one for this round.
 - Only a notice changes how many layers a sensor sends. A notice is one byte with no checksum, so noise can pass for one, which costs bytes until the receiver sends another.
+
+### Catching up
+- Whatever comes over the radio, by the time its backlog ends each block is returned on time, returned late or reported lost, exactly once.
+- `finish_round` lists each missing block that has already passed or been taken as gone. It reports one lost only if no guess has passed, and it's gone or at the end of its backlog. It isn't proved that every useful guess was made first.
+- A sender keeps a block for just as many rounds as its backlog.
+- A batch with a request for the current round has none for missing blocks. A sensor is asked for those only once its current block is released.
+- `decode` doesn't run out of requests while such a sensor has a missing block to ask for, a try left, and room to start on another block.
+
+**That a dead or faulty sensor can't stop another's catching up is only tested.** So is that a sensor gets all of its `tries` and `catch_up_blocks` in each round, and finishes the last block that it starts. And so is that `Sender.new` keeps the backlog that you give it.
 
 ## What's only tested
 - That the block is the right one when a sensor's own messages are damaged, delayed, repeated or misdirected, or its answers are lost. The tests' bad radio has up to 300 sensors, and blocks of up to 600 readings.
