@@ -1,5 +1,5 @@
 // The README's greenhouse, with sensors that go out of range.
-import remainders { BacklogLength, Message, Options, Outcome, Receiver, Round, Sender }
+import remainders { BacklogLength, Message, Options, Outcome, Receiver, Round, Sender, SensorId }
 
 const sensors = 20
 const block_size = 64
@@ -19,8 +19,11 @@ type Greenhouse {
   first_round: Round,
   round: Int = 0,
 
-  // What goes wrong. Nothing reaches a sensor that's out of range, or arrives from it.
+  // What goes wrong. Nothing reaches a sensor that's out of range, or arrives from it. A deaf
+  // one is still heard. A block that drops reads 500 less in its second half.
   out_of_range: List<Int> = [],
+  deaf: List<Int> = [],
+  dropping: List<Block> = [],
   wild: List<Block> = [],
   wild_at: List<Int> = List.filled(sensors, 9),
   loses_late_answers: Bool = false,
@@ -28,31 +31,41 @@ type Greenhouse {
   // What the latest round took and gave.
   first_frames: List<List<u8>> = [],
   batches: List<List<Request>> = [],
-  bytes: Int = 0,
+  bytes_by_sensor: List<Int> = [],
   late: List<Block> = [],
   lost: List<Block> = [],
 }
 
 // Runs two ordinary rounds, after which sensors 0 and 19 send whole readings and the rest one
-// layer.
-fn Greenhouse.new(options: Options = Options { backlog: 8 }) -> Greenhouse {
+// layer. Each pair is a sensor and its twin.
+fn Greenhouse.new(
+  options: Options = Options { backlog: 8 },
+  twins: [(SensorId, SensorId)] = [],
+) -> Greenhouse {
   var house = Greenhouse {
     receiver: Receiver.new(sensors, block_size, Options { ..options, whole_senders: 2 }),
     senders: List.filled_by(sensors, sensor => Sender.new(u32(sensor), options.backlog)),
     first_round: options.first_round,
   }
 
+  for (sensor, twin) in twins { house.receiver.set_twin(sensor, twin) }
   house.miss([], rounds: 2)
   expect house.senders.map(sender => Int(sender.layers)) == [16] + List.filled(18, 1) + [16]
-  expect house.bytes == 840
+  expect house.bytes() == 840
   house
 }
 
 fn Greenhouse.readings(self, sensor: Int, round: Int) -> List<i16> {
   var readings = List.filled_by(block_size, i => i16(2000 + sensor + (round + i * i) % 97))
   if @wild.has((sensor, round)) { readings[@wild_at[sensor]] = 8500 }
+  if @dropping.has((sensor, round)) {
+    for edit reading in readings[32..] { reading -= 500 }
+  }
+
   readings
 }
+
+fn Greenhouse.bytes(self) -> Int { @bytes_by_sensor.sum() }
 
 // Runs rounds in which these sensors are out of range, and nothing is late or lost.
 fn Greenhouse.miss(edit self, out_of_range: [Int], rounds: Int = 1) {
@@ -72,12 +85,12 @@ fn Greenhouse.run_round(edit self) {
 }
 
 fn Greenhouse.send(edit self) {
-  (@first_frames, @batches, @bytes) = ([], [], 0)
+  (@first_frames, @batches, @bytes_by_sensor) = ([], [], [])
   for sensor in 0..sensors {
     readings = @readings(sensor, @round)
     frame = @senders[sensor].send(@first_round +% u32(@round), readings)
     @first_frames.push(frame)
-    @bytes += frame.size + packet_overhead
+    @bytes_by_sensor.push(frame.size + packet_overhead)
     if not @out_of_range.has(sensor) { @receiver.receive(u32(sensor), frame) }
   }
 }
@@ -100,10 +113,10 @@ fn Greenhouse.read_request(self, message: Message) -> Request {
 }
 
 fn Greenhouse.transmit(edit self, message: Message) {
-  @bytes += message.bytes.size + packet_overhead
-  if @out_of_range.has(message.sensor) { return }
+  @bytes_by_sensor[message.sensor] += message.bytes.size + packet_overhead
+  if @out_of_range.has(message.sensor) or @deaf.has(message.sensor) { return }
   answer = @senders[message.sensor].receive(message.bytes) else return
-  @bytes += answer.size + packet_overhead
+  @bytes_by_sensor[message.sensor] += answer.size + packet_overhead
   if @loses_late_answers and @read_request(message).1 != @round { return }
   @receiver.receive(message.sensor, answer)
 }
@@ -114,14 +127,19 @@ fn Greenhouse.late_requests(self) -> List<Request> {
   requests.sorted_by(request => (request.1, request.0))
 }
 
-// Ends a round. Each sensor that's in range has to be on time, and every block has to be exact.
+// Returns the latest round's requests to one sensor, in the order that they were made.
+fn Greenhouse.requests_to(self, sensor: Int) -> List<Request> {
+  @batches.flat_map(batch => batch).filter(request => request.0 == sensor)
+}
+
+// Ends a round. Each sensor that can answer has to be on time, and every block has to be exact.
 fn Greenhouse.finish(edit self) {
   outcome = @receiver.finish_round()
   for sensor, block in outcome.readings {
     expect if @out_of_range.has(sensor) {
       block is none
     } else {
-      block == @readings(sensor, @round)
+      block == @readings(sensor, @round) or (block is none and @deaf.has(sensor))
     }
   }
 
@@ -153,7 +171,7 @@ test "with no backlog, a block is lost in its own round, and nothing more is sen
   frame = house.first_frames[5]
   expect house.receiver.receive(5, frame) fails :wrong_round
   house.miss([])
-  expect house.batches == [[(5, 3, 1, 15)]] and house.bytes == 996
+  expect house.batches == [[(5, 3, 1, 15)]] and house.bytes() == 996
 }
 
 test "a block is lost in the last round of its backlog, whatever its length" {
@@ -234,9 +252,9 @@ test "a missed block is asked for after the current one, and travels as a remain
   house.miss([5])
   house.run_round()
   expect house.batches == [[(5, 3, 1, 15)], [(5, 2, 0, 0)]]
-  expect house.late == [(5, 2)] and house.lost.is_empty() and house.bytes == 1044
+  expect house.late == [(5, 2)] and house.lost.is_empty() and house.bytes() == 1044
   house.miss([])
-  expect house.bytes == 840
+  expect house.bytes() == 840
 }
 
 test "after everyone's outage, four rounds are caught up on at a time" {
@@ -245,7 +263,7 @@ test "after everyone's outage, four rounds are caught up on at a time" {
   for (rounds, bytes) in [(range(2, 6), 3648 + 4 * 1200), (range(6, 8), 840 + 2 * 1200)] {
     house.run_round()
     expect house.late == blocks(everyone, rounds) and house.lost.is_empty()
-    expect house.late_requests() == as_assigned(house.late) and house.bytes == bytes
+    expect house.late_requests() == as_assigned(house.late) and house.bytes() == bytes
   }
 
   house.miss([])
@@ -383,6 +401,27 @@ test "a sensor that stays out of range holds up nobody's catching up" {
   house.run_round()
   expect house.late == blocks(everyone.filter(sensor => sensor != dead), [2, 3, 4])
   expect house.late_requests() == as_assigned(house.late)
+}
+
+test "a block waits for a neighbor whose outage started later" {
+  var house = Greenhouse.new(twins: [(5, 6)])
+  house.dropping = [(5, 3), (6, 3)]
+  house.miss([5])
+  house.miss([5, 6])
+  house.run_round()
+  expect house.requests_to(5) == [(5, 4, 1, 15), (5, 2, 0, 0), (5, 3, 0, 0)]
+  expect house.late == [(5, 2), (5, 3), (6, 3)] and house.bytes_by_sensor[5] == 282
+}
+
+test "a block is guessed from neighbors whose outages started later, even in its last round" {
+  var house = Greenhouse.new(Options { backlog: 1 }, twins: [(4, 5), (5, 6)])
+  rounds: List<(List<Int>, List<Int>)> = [([4], []), ([4, 5], []), ([6], [4, 5]), ([4, 5], [])]
+  for (out_of_range, deaf) in rounds {
+    (house.out_of_range, house.deaf) = (out_of_range, deaf)
+    house.run_round()
+  }
+
+  expect house.late == [(4, 4), (5, 4), (6, 4)] and house.lost.is_empty()
 }
 
 test "a second outage starts from the assignment of its own first round" {
