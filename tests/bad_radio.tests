@@ -26,6 +26,9 @@ type World {
   asks_whole: Bool = false,
   out_of_range: [Bool; sensors] = [false; sensors],
 
+  // These are heard, but nothing reaches them.
+  deaf: [Bool; sensors] = [false; sensors],
+
   // A sensor whose answers about earlier rounds are all damaged.
   garbling: u32? = none,
 
@@ -36,8 +39,11 @@ type World {
   changes_twins: Bool = false,
   twins: Map<u32, u32> = Map(),
 
-  // This round's requests for missing blocks, as a sensor and how many rounds ago.
-  asked_late: List<(u32, Int)> = [],
+  // Each block's neighbors, by its round and sensor. A run of misses has those of its first round.
+  neighbors: Map<(u32, u32), List<u32>> = Map(),
+
+  // This round's batches of requests for missing blocks.
+  late_batches: List<List<Message>> = [],
   in_flight: List<Packet> = [],
   delayed: List<Packet> = [],
 }
@@ -73,6 +79,7 @@ fn World.blocks_in(edit self, weather: Weather) -> List<List<i16>> {
 
 fn World.transmit(edit self, take packet: Packet) {
   if @out_of_range.get(packet.sensor) == true { return }
+  if not packet.is_frame and @deaf.get(packet.sensor) == true { return }
   if packet.is_frame and @garbling == packet.sensor and @age_of(packet.bytes) > 0 {
     packet.bytes[packet.bytes.size - 1] ^= 1
   }
@@ -125,7 +132,7 @@ fn World.hand_over(edit self, packet: Packet) {
 
 // Sends a round's blocks, and exchanges messages until the receiver has no more requests.
 fn World.exchange(edit self, blocks: [List<i16>]) {
-  @asked_late.clear()
+  @late_batches.clear()
   for sensor, block in blocks {
     bytes = @senders[sensor].send(@receiver.round, block)
     @transmit(Packet { is_frame: true, sensor: u32(sensor), bytes })
@@ -142,13 +149,8 @@ fn World.exchange(edit self, blocks: [List<i16>]) {
     requests = @receiver.decode()
     current = requests.filter(request => @age_of(request.bytes) == 0)
     if edit @without_backlog is some(other) { expect other.decode() == current }
-    if current.is_empty() {
-      @asked_late.append(requests.map(request => (request.sensor, @age_of(request.bytes))))
-    } else {
-      expect requests == current
-    }
-
     if requests.is_empty() { return }
+    if current.is_empty() { @late_batches.push(requests) } else { expect requests == current }
     @transmit_down(requests)
   }
 }
@@ -157,13 +159,18 @@ fn World.exchange(edit self, blocks: [List<i16>]) {
 fn World.change_a_twin(edit self) {
   (sensor, named) = (u32(@rng.below(@senders.size)), u32(@rng.below(@senders.size + 1)))
   twin = if named < @senders.size { some(named) } else { none }
+  @name_twin(sensor, twin)
+}
+
+fn World.name_twin(edit self, sensor: u32, twin: u32?) {
   @receiver.set_twin(sensor, twin) catch :own_twin | :forms_loop { return }
   if edit @without_backlog is some(other) { other.set_twin(sensor, twin) }
-  if twin is none { _ = @twins.swap_remove(sensor) } else { @twins[sensor] = named }
+  if twin is some(named) { @twins[sensor] = named } else { _ = @twins.swap_remove(sensor) }
 }
 
 // Ends a round, and checks the next one's assignments.
 fn World.finish(edit self) -> Outcome {
+  round = @receiver.round
   outcome = @receiver.finish_round()
   if edit @without_backlog is some(other) {
     plain = other.finish_round()
@@ -181,6 +188,9 @@ fn World.finish(edit self) -> Outcome {
       expect planned.neighbors == [twin] or planned.layers == 16
     }
 
+    was_missed = outcome.readings[planned.sensor] is none
+    neighbors = if was_missed { @neighbors_of(round, planned.sensor) } else { planned.neighbors }
+    @neighbors[(round +% 1, planned.sensor)] = neighbors
     earlier.push(planned.sensor)
   }
 
@@ -188,6 +198,10 @@ fn World.finish(edit self) -> Outcome {
   @transmit_down(outcome.notices)
   @deliver()
   outcome
+}
+
+fn World.neighbors_of(self, round: u32, sensor: u32) -> List<u32> {
+  @neighbors.get((round, sensor)) else []
 }
 
 // Runs a round in which every block has to arrive, and every assignment.
@@ -394,7 +408,8 @@ fn World.run_spell(edit self, spell: Spell, limits: Limits) -> (List<List<i16>>,
   @exchange(blocks)
   outcome = @finish()
   for sensor, block in outcome.readings {
-    ages = @asked_late.filter(asked => asked.0 == sensor).map(asked => asked.1)
+    asked = @late_batches.flat_map(batch => batch).filter(request => request.sensor == sensor)
+    ages = asked.map(request => @age_of(request.bytes))
     expect ages.reversed().is_sorted() and Set.of(ages).size <= limits.catch_up_blocks
     expect ages.is_empty() or block is not none
   }
@@ -493,4 +508,78 @@ test "on a sound radio, the oldest blocks come first, whatever another sensor an
 
 fn rounds_of(sensor: Int, places: [(Int, Int)]) -> List<Int> {
   places.filter(place => place.1 == sensor).map(place => place.0)
+}
+
+// Links fail and mend one at a time, so that outages overlap without starting together.
+fn World.change_links(edit self, deaf_share: F64) {
+  for sensor in 0..sensors {
+    if @rng.chance(0.5) { continue }
+    is_faulty = not (@out_of_range[sensor] or @deaf[sensor]) or @rng.chance(0.3)
+    @deaf[sensor] = is_faulty and @rng.chance(deaf_share)
+    @out_of_range[sensor] = is_faulty and not @deaf[sensor]
+  }
+}
+
+test "a sensor isn't asked for more of a block while a neighbor is asked for that round's" (
+  seed: Int,
+  size: SmallBlock,
+  changes_twins: Bool,
+  rounds: [Weather; 12],
+) {
+  set_time_limit(120s)
+  var world =
+    World.new(seed, size, [], sensors, Options { whole_senders: 1, backlog: 4, patience: 999 })
+  world.changes_twins = changes_twins
+  _ = world.run_sound_round(:calm)
+  for weather in rounds {
+    world.change_links(deaf_share: 0.0)
+    world.exchange(world.blocks_in(weather))
+    for batch in world.late_batches {
+      asked = batch.map(request => (u32(request.bytes[0]), request.sensor))
+      for i, (round, sensor) in asked {
+        is_for_more = batch[i].bytes[1] / 16 > 0
+        neighbors = world.neighbors_of(round, sensor)
+        expect not (is_for_more and neighbors.any(neighbor => asked.has((round, neighbor))))
+      }
+    }
+
+    _ = world.finish()
+  }
+}
+
+// Here each sensor predicts any other from one layer. With twins, each depends on the one before.
+test "a block that was heard is never lost once a neighbor's is decoded" (
+  seed: Int,
+  size: SmallBlock,
+  patience: Few,
+  has_twins: Bool,
+) {
+  set_time_limit(120s)
+  limits = Limits { backlog: each(1, 2), catch_up_blocks: 4, patience, tries: 2 }
+  var world = World.with_backlog(seed, size, limits)
+  if has_twins {
+    for sensor in 1..sensors { world.name_twin(u32(sensor), u32(sensor - 1)) }
+  }
+
+  // These have each block's round and sensor.
+  var heard = Set<(u32, u32)>(), decoded = Set<(u32, u32)>()
+  for _ in 0..200 {
+    round = world.receiver.round
+    air = world.blocks_in(:calm)[0]
+    world.exchange(List.filled_by(sensors, sensor => air.map(level => level + i16(10 * sensor))))
+    outcome = world.finish()
+    for sensor, block in outcome.readings {
+      if not world.out_of_range[sensor] { heard.add((round, u32(sensor))) }
+      if block is not none { decoded.add((round, u32(sensor))) }
+    }
+
+    for block in outcome.late { decoded.add((block.round, block.sensor)) }
+    for block in outcome.lost {
+      neighbors = world.neighbors_of(block.round, block.sensor)
+      expect not heard.has((block.round, block.sensor))
+        or neighbors.all(neighbor => not decoded.has((block.round, neighbor)))
+    }
+
+    world.change_links(deaf_share: 0.5)
+  }
 }
