@@ -26,7 +26,7 @@ pub type Gaps {
   pub readonly by_sensor: List<Frozen<Gap>?>,
 
   // The sensors that have one, each after those of its neighbors that do. A gap's neighbors were
-  // all on time just before it, so none of them has an older gap.
+  // all on time just before it, so none of them has an older gap, and the newest gaps go first.
   pub readonly order: List<SensorId> = [],
 }
   claim every sensor in @order { sensor < @by_sensor.size }
@@ -51,6 +51,7 @@ pub fn Gaps.record(edit self, round: Round, inboxes: [Inbox], plan: Plan, histor
   claim every planned in plan.assignments { @follows(planned, old self, inboxes) }
 
   @order.retain(sensor => not is_decoded(inboxes, sensor))
+  var begun = 0
   for at, planned in plan.assignments {
     invariant @by_sensor.size == inboxes.size
     invariant every sensor in @order { sensor < @by_sensor.size }
@@ -83,7 +84,8 @@ pub fn Gaps.record(edit self, round: Round, inboxes: [Inbox], plan: Plan, histor
         neighbors: plan.predictors[at].neighbors.map(neighbor => remember(neighbor, histories)),
       })
 
-      @order.push(sensor)
+      @order.insert(begun, sensor)
+      begun += 1
     }
   }
 
