@@ -424,6 +424,19 @@ test "a block is guessed from neighbors whose outages started later, even in its
   expect house.late == [(4, 4), (5, 4), (6, 4)] and house.lost.is_empty()
 }
 
+// Sensor 5's own drop misleads the guess at its next block, until round 2 has left the backlog.
+test "a block is guessed once more before it's lost" {
+  var house = Greenhouse.new(Options { backlog: 3, catch_up_blocks: 1 }, twins: [(5, 6)])
+  house.dropping = [(5, 2)]
+  rounds: List<(List<Int>, List<Int>)> = [([5], []), ([6], [5]), ([6], []), ([5], []), ([5], [])]
+  for (out_of_range, deaf) in rounds {
+    (house.out_of_range, house.deaf) = (out_of_range, deaf)
+    house.run_round()
+  }
+
+  expect house.late == [(5, 3), (6, 4)] and house.lost.is_empty()
+}
+
 test "a second outage starts from the assignment of its own first round" {
   var house = Greenhouse.new(Options { backlog: 8, catch_up_blocks: 1 })
   house.miss([5], rounds: 2)
