@@ -547,37 +547,48 @@ test "a sensor isn't asked for more of a block while a neighbor is asked for tha
   }
 }
 
-// Here each sensor predicts any other from one layer. With twins, each depends on the one before.
-test "a block that was heard is never lost once a neighbor's is decoded" (
+// Here each sensor predicts any other from one layer, except for some blocks that are sent out of
+// range. With twins, each sensor depends on the one before.
+test "a block that was heard is never lost once neighbors that predict it are decoded" (
   seed: Int,
   size: SmallBlock,
   patience: Few,
   has_twins: Bool,
 ) {
   set_time_limit(120s)
-  limits = Limits { backlog: each(1, 2), catch_up_blocks: 4, patience, tries: 2 }
+  limits = Limits { backlog: each(1, 2), catch_up_blocks: each(1, 4), patience, tries: 2 }
   var world = World.with_backlog(seed, size, limits)
   if has_twins {
     for sensor in 1..sensors { world.name_twin(u32(sensor), u32(sensor - 1)) }
   }
 
   // These have each block's round and sensor.
-  var heard = Set<(u32, u32)>(), decoded = Set<(u32, u32)>()
+  var heard = Set<(u32, u32)>(), decoded = Set<(u32, u32)>(), surprising = Set<(u32, u32)>()
   for _ in 0..200 {
     round = world.receiver.round
     air = world.blocks_in(:calm)[0]
-    world.exchange(List.filled_by(sensors, sensor => air.map(level => level + i16(10 * sensor))))
+    var blocks = List.filled_by(sensors, sensor => air.map(level => level + i16(10 * sensor)))
+    for sensor in 0..sensors {
+      if not world.out_of_range[sensor] {
+        heard.add((round, u32(sensor)))
+      } else if world.rng.chance(0.5) {
+        surprising.add((round, u32(sensor)))
+        blocks[sensor][size - 1] += 500
+      }
+    }
+
+    world.exchange(blocks)
     outcome = world.finish()
     for sensor, block in outcome.readings {
-      if not world.out_of_range[sensor] { heard.add((round, u32(sensor))) }
       if block is not none { decoded.add((round, u32(sensor))) }
     }
 
     for block in outcome.late { decoded.add((block.round, block.sensor)) }
     for block in outcome.lost {
       neighbors = world.neighbors_of(block.round, block.sensor)
-      expect not heard.has((block.round, block.sensor))
-        or neighbors.all(neighbor => not decoded.has((block.round, neighbor)))
+      known = neighbors.map(neighbor => (block.round, neighbor)).filter(other => decoded.has(other))
+      is_predicted = not known.is_empty() and not known.any(other => surprising.has(other))
+      expect not (is_predicted and heard.has((block.round, block.sensor)))
     }
 
     world.change_links(deaf_share: 0.5)
