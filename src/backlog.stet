@@ -63,7 +63,12 @@ pub fn Backlog.receive(edit self, sensor: SensorId, message: [u8]) fails Refusal
 
 // Decodes the missing blocks that it can. If it may ask, it returns requests for the sensors whose
 // blocks in the current round's inboxes are released.
-pub fn Backlog.decode(edit self, inboxes: [Inbox], may_ask: Bool) -> List<Message> {
+pub fn Backlog.decode(
+  edit self,
+  inboxes: [Inbox],
+  may_ask: Bool,
+  is_last: Bool = false,
+) -> List<Message> {
   proved require inboxes.size == @sensor_count()
   claim never panics
   claim (old self).misses_the_same(self)
@@ -85,6 +90,7 @@ pub fn Backlog.decode(edit self, inboxes: [Inbox], may_ask: Bool) -> List<Messag
   if may_wait { @passes += 1 }
   var pass = Pass {
     may_wait,
+    is_last,
     is_free: inboxes.map(own => may_ask and own.released is not none),
     is_expected: List.filled(inboxes.size, false),
   }
@@ -121,7 +127,7 @@ pub fn Backlog.finish_round(
   claim @limits == old @limits and @block_size == old @block_size
   claim (old self).accounts_for(inboxes, result, self)
 
-  _ = @decode(inboxes, may_ask: false)
+  _ = @decode(inboxes, may_ask: false, is_last: true)
   @quotas.fill(Quota.new(@limits.tries, @limits.blocks))
   @passes = 0
   if @limits.length == 0 {

@@ -23,6 +23,9 @@ pub data Report { late: List<LateBlock> = [], lost: List<LostBlock> = [] }
 pub data Pass {
   may_wait: Bool,
 
+  // Whether the current round is ending, so that blocks are about to be reported lost.
+  is_last: Bool,
+
   // Whether each sensor may be asked, and has no older block that's still wanted.
   is_free: List<Bool>,
 
@@ -209,9 +212,15 @@ fn PastRound.decode_block(
   has_layers = @inboxes[sensor].held > 0
   waits = has_layers and pass.may_wait and @expects_a_neighbor(block.gap, pass)
 
+  // Only the oldest round's backlog can be ending.
+  may_be_lost = pass.is_last and (block.is_gone or earlier.is_empty())
+
   // Waiting only holds back a request. A guess from fewer neighbors often passes, and then those
   // that depend on this sensor needn't wait either.
-  if has_layers { @check(sensor, earlier, is_next and not waits) }
+  if has_layers {
+    @check(sensor, earlier, is_forced: may_be_lost or (is_next and not waits))
+  }
+
   if not @is_wanted(sensor) { return }
 
   pass.is_free[sensor] = false
@@ -228,9 +237,10 @@ fn PastRound.expects_a_neighbor(self, gap: Gap, pass: Pass) -> Bool {
   gap.neighbors.any(neighbor => pass.is_expected[neighbor.sensor] and @is_wanted(neighbor.sensor))
 }
 
-// Guesses a missing block. A backlog can have very many, so one that isn't about to be asked for is
-// only checked again when it has a new frame or a newly decoded neighbor.
-fn PastRound.check(edit self, sensor: SensorId, earlier: [PastRound], is_about_to_ask: Bool) {
+// Guesses a missing block. A backlog can have very many, so unless the check is forced, one is only
+// checked again when it has a new frame or a newly decoded neighbor. That can skip a guess that
+// would pass, since the earlier rounds that it learns from change too.
+fn PastRound.check(edit self, sensor: SensorId, earlier: [PastRound], is_forced: Bool) {
   proved require sensor < @inboxes.size,
     every past in earlier { past.inboxes.size == @inboxes.size }
   proved require not is_decoded(@inboxes, sensor)
@@ -238,13 +248,13 @@ fn PastRound.check(edit self, sensor: SensorId, earlier: [PastRound], is_about_t
   claim (old self).is_decoded_to(self)
   claim Predictor.rebuild.calls.size <= 9
   claim before Neighborhood.guess(around) { (old self).is_guessed_from(sensor, around) }
-  claim if is_about_to_ask and @is_missing(sensor) and not is_decoded(@inboxes, sensor) {
+  claim if is_forced and @is_missing(sensor) and not is_decoded(@inboxes, sensor) {
     last Neighborhood.guess(around) returned none and (old self).is_guessed_from(sensor, around)
   }
 
   edit block = @missing[sensor] else return
   decoded = block.gap.neighbors.count(neighbor => is_decoded(@inboxes, neighbor.sensor))
-  if block.checked_with == decoded and not is_about_to_ask { return }
+  if block.checked_with == decoded and not is_forced { return }
   block.checked_with = decoded
   if Neighborhood.new(block.gap, @inboxes, earlier).guess() is some(passed) {
     @inboxes[sensor].offer(passed)
