@@ -32,6 +32,7 @@ type Greenhouse {
   first_frames: List<List<u8>> = [],
   batches: List<List<Request>> = [],
   bytes_by_sensor: List<Int> = [],
+  missed: List<Int> = [],
   late: List<Block> = [],
   lost: List<Block> = [],
 }
@@ -143,6 +144,7 @@ fn Greenhouse.finish(edit self) {
     }
   }
 
+  @missed = everyone.filter(sensor => outcome.readings[sensor] is none)
   @late = outcome.late.map(block => (Int(block.sensor), Int(block.round -% @first_round)))
   @lost = outcome.lost.map(block => (Int(block.sensor), Int(block.round -% @first_round)))
   for i, (sensor, round) in @late { expect outcome.late[i].readings == @readings(sensor, round) }
@@ -172,6 +174,32 @@ test "with no backlog, a block is lost in its own round, and nothing more is sen
   expect house.receiver.receive(5, frame) fails :wrong_round
   house.miss([])
   expect house.batches == [[(5, 3, 1, 15)]] and house.bytes() == 996
+}
+
+test "a sensor that can't hear misses only the block whose frame is lost" {
+  backlog: BacklogLength = each(0, 8)
+  var house = Greenhouse.new(Options { backlog })
+  house.miss([], rounds: 8)
+  house.deaf = [5]
+  for round in 10..=109 {
+    house.out_of_range = if round == 10 { [5] } else { [] }
+    house.run_round()
+    expect house.missed == house.out_of_range and house.late.is_empty()
+    expect house.lost == if round == 10 + backlog { blocks([5], [10]) } else { [] }
+    if round == 11 {
+      expect house.requests_to(5) == List.filled(5, (5, 11, 1, 15))
+    }
+  }
+}
+
+test "a sensor that can't hear misses only the block whose layers are too few" {
+  var house = Greenhouse.new(Options {})
+  house.miss([], rounds: 8)
+  (house.deaf, house.dropping) = ([5], [(5, 12)])
+  for round in 10..=19 {
+    house.run_round()
+    expect house.lost == if round == 12 { blocks([5], [12]) } else { [] }
+  }
 }
 
 test "a block is lost in the last round of its backlog, whatever its length" {
