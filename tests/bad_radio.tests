@@ -547,16 +547,19 @@ test "a sensor isn't asked for more of a block while a neighbor is asked for tha
   }
 }
 
+type ShortBacklog = Int where 0 <= it <= 2
+
 // Here each sensor predicts any other from one layer, except for some blocks that are sent out of
 // range. With twins, each sensor depends on the one before.
-test "a block that was heard is never lost once neighbors that predict it are decoded" (
+test "a block that's heard is neither missed nor lost while decoded neighbors predict it" (
   seed: Int,
   size: SmallBlock,
+  backlog: ShortBacklog,
   patience: Few,
   has_twins: Bool,
 ) {
   set_time_limit(120s)
-  limits = Limits { backlog: each(1, 2), catch_up_blocks: each(1, 4), patience, tries: 2 }
+  limits = Limits { backlog, catch_up_blocks: each(1, 4), patience, tries: 2 }
   var world = World.with_backlog(seed, size, limits)
   if has_twins {
     for sensor in 1..sensors { world.name_twin(u32(sensor), u32(sensor - 1)) }
@@ -579,16 +582,18 @@ test "a block that was heard is never lost once neighbors that predict it are de
 
     world.exchange(blocks)
     outcome = world.finish()
+    var given_up = outcome.lost.map(block => (block.round, block.sensor))
     for sensor, block in outcome.readings {
-      if block is not none { decoded.add((round, u32(sensor))) }
+      place = (round, u32(sensor))
+      if block is none { given_up.push(place) } else { decoded.add(place) }
     }
 
     for block in outcome.late { decoded.add((block.round, block.sensor)) }
-    for block in outcome.lost {
-      neighbors = world.neighbors_of(block.round, block.sensor)
-      known = neighbors.map(neighbor => (block.round, neighbor)).filter(other => decoded.has(other))
+    for (its_round, sensor) in given_up {
+      neighbors = world.neighbors_of(its_round, sensor)
+      known = neighbors.map(neighbor => (its_round, neighbor)).filter(other => decoded.has(other))
       is_predicted = not known.is_empty() and not known.any(other => surprising.has(other))
-      expect not (is_predicted and heard.has((block.round, block.sensor)))
+      expect not (is_predicted and heard.has((its_round, sensor)))
     }
 
     world.change_links(deaf_share: 0.5)
