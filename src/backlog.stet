@@ -2,11 +2,10 @@
 // receiver's current round, so it can't change what that returns.
 
 import ./gaps { Gaps }
-import ./history { History }
 import ./inbox { Inbox, are_for }
 import ./messages { Message, count_for }
 import ./past_round { LateBlock, LostBlock, Pass, PastRound, Report }
-import ./plan { BlockSize, Plan }
+import ./plan { BlockSize }
 import ./quota { Quota }
 import ./wire { BacklogLength, Refusal, Round, SensorId }
 
@@ -20,7 +19,6 @@ pub type Backlog {
   // The current round, and up to a backlog's length of those just before it, with the oldest first.
   pub readonly round: Round,
   past: List<PastRound> = [],
-  gaps: Gaps,
 
   // What's left of each sensor's requests in this round.
   quotas: List<Quota>,
@@ -28,7 +26,7 @@ pub type Backlog {
   // The passes in this round that could ask for something, up to its patience.
   passes: Size = 0,
 }
-  claim @gaps.by_sensor.size == @quotas.size <= 1 << 32 and @past.size <= @limits.length
+  claim @quotas.size <= 1 << 32 and @past.size <= @limits.length
   claim every at, kept in @past {
     kept.round == @round -% u32(@past.size - at)
       and kept.inboxes.size == @quotas.size
@@ -38,7 +36,7 @@ pub type Backlog {
 
 pub fn Backlog.new(sensors: u32, block_size: BlockSize, round: Round, limits: Limits) -> Backlog {
   quotas = List.filled(sensors, Quota.new(limits.tries, limits.blocks))
-  Backlog { limits, block_size, round, gaps: Gaps.new(sensors), quotas }
+  Backlog { limits, block_size, round, quotas }
 }
 
 // Whether a message is about one of a sensor's missing blocks.
@@ -112,15 +110,10 @@ pub fn Backlog.decode(
   pass.requests
 }
 
-// Adds the current round, and reports each missing block that has passed or never will. The plan
-// and the histories are those that the round was decoded by.
-pub fn Backlog.finish_round(
-  edit self,
-  inboxes: [Inbox],
-  plan: Plan,
-  histories: [History],
-) -> Report {
-  proved require @sensor_count() == inboxes.size == plan.assignments.size == histories.size
+// Adds the current round, and reports each missing block that has passed or never will. The gaps
+// have to include this round.
+pub fn Backlog.finish_round(edit self, inboxes: [Inbox], gaps: Gaps) -> Report {
+  proved require @sensor_count() == inboxes.size, gaps.are_those_of(inboxes)
   proved require are_for(inboxes, @round, @block_size)
   claim never panics
   claim @round == old @round +% 1 and @sensor_count() == inboxes.size
@@ -167,8 +160,7 @@ pub fn Backlog.finish_round(
   }
 
   if is_full { _ = @past.remove(0) }
-  @gaps.record(@round, inboxes, plan, histories)
-  @past.push(PastRound.new(@round, @block_size, inboxes, @gaps))
+  @past.push(PastRound.new(@round, @block_size, inboxes, gaps))
   @round = @round +% 1
   report
 }

@@ -44,8 +44,7 @@ pub fn Gaps.new(sensors: Size) -> Gaps { Gaps { by_sensor: List.filled(sensors, 
 pub fn Gaps.record(edit self, round: Round, inboxes: [Inbox], plan: Plan, histories: [History]) {
   proved require @by_sensor.size == inboxes.size == plan.assignments.size == histories.size
   claim never panics
-  claim @by_sensor.size == inboxes.size
-  claim every sensor, own in inboxes { (@by_sensor[sensor] is none) == (own.released is not none) }
+  claim @are_those_of(inboxes)
 
   // A gap keeps the layers that were assigned in its first round.
   claim every planned in plan.assignments { @follows(planned, old self, inboxes) }
@@ -94,6 +93,12 @@ pub fn Gaps.record(edit self, round: Round, inboxes: [Inbox], plan: Plan, histor
 
 fn remember(sensor: SensorId, histories: [History]) -> Remembered {
   Remembered { sensor, readings: histories[sensor].readings }
+}
+
+// Whether just the sensors that missed this round have a gap.
+pub spec fn Gaps.are_those_of(self, inboxes: [Inbox]) -> Bool {
+  @by_sensor.size == inboxes.size
+    and every sensor, own in inboxes { (@by_sensor[sensor] is none) == (own.released is not none) }
 }
 
 // Whether a gap is this sensor's, in a greenhouse that has all of its neighbors.

@@ -1,5 +1,5 @@
-// Sets up a missing block's guesses, as if its sensor and its decoded neighbors were a small
-// greenhouse of their own. They're then made just as in the current round.
+// Sets up the guesses for a block in a gap, as if its sensor and its decoded neighbors were a small
+// greenhouse of their own. They're then made just as for any other block.
 
 import ./gaps { Gap, Remembered }
 import ./history { History }
@@ -9,7 +9,7 @@ import ./past_round { PastRound }
 import ./predictor { Predictor, attempt, is_decoded }
 import ./wire { SensorId }
 
-// Here the missing block's sensor is number 0, and its neighbors follow.
+// Here the block's sensor is number 0, and its neighbors follow.
 pub type Neighborhood { inboxes: List<Inbox>, histories: List<History>, predictor: Predictor }
   claim @predictor.fits_in(0, @histories, @inboxes)
 
@@ -87,7 +87,7 @@ fn history_of(member: Remembered, rounds: [PastRound], positions: [Int]) -> Hist
   result
 }
 
-// Returns the missing block, if one of its guesses passes the checksum.
+// Returns the block, if one of its guesses passes the checksum.
 pub fn Neighborhood.guess(take self) -> List<i16>? {
   claim never panics
   claim result is not none or not (old self).all_but_one_predict()

@@ -3,10 +3,12 @@
 
 import ./assignment { Assignment, is_in_dependency_order }
 import ./backlog { Backlog, Limits }
+import ./gaps { Gaps }
 import ./history { History }
 import ./inbox { Inbox, keeps_what_passed }
 import ./layers { LayerCount, all_layers }
 import ./messages { Message, asks_for_next_layers, count_for, has_right_size, is_for_another_round }
+import ./neighborhood { Neighborhood }
 import ./past_round { LateBlock, LostBlock, Report }
 import ./plan { BlockSize, Plan, Terms }
 import ./predictor { attempt, is_decoded }
@@ -62,6 +64,7 @@ pub type Receiver {
   tries: Size,
   patience: Size,
   plan: Plan,
+  gaps: Gaps,
   backlog: Backlog,
 
   // These are as they've been named. The plan has those that count in this round.
@@ -90,7 +93,7 @@ pub type Receiver {
   claim @histories.size == @inboxes.size and @plan.assignments.size == @inboxes.size
   claim @unanswered.size == @inboxes.size and @sending.size == @inboxes.size
   claim @is_unconfirmed.size == @inboxes.size and @was_asked_whole.size == @inboxes.size
-  claim @twins.by_sensor.size == @inboxes.size
+  claim @twins.by_sensor.size == @inboxes.size and @gaps.by_sensor.size == @inboxes.size
   claim @backlog.sensor_count() == @inboxes.size and @backlog.round == @round
   claim @backlog.block_size == @terms.block_size and @backlog.limits.tries == @tries
   claim every count in @unanswered { count <= @tries }
@@ -127,6 +130,7 @@ pub fn Receiver.new(
     tries,
     patience,
     plan: Plan.new(histories, sending, terms, twins),
+    gaps: Gaps.new(sensors),
     backlog: Backlog.new(sensors, block_size, first_round, limits),
     twins,
     passes: 0,
@@ -332,6 +336,23 @@ fn Receiver.decode_in_order(edit self, may_wait: Bool) -> List<Message> {
   requests
 }
 
+// A sensor that missed the last round has no neighbors in the plan, but may never hear that it's
+// to send whole readings. So its block is guessed from its gap's neighbors. That learns nothing
+// from the backlog, which mustn't change what's on time.
+fn Receiver.decode_in_gaps(edit self) {
+  claim never panics
+  claim keeps_what_passed(old @inboxes, @inboxes)
+  claim identical(self, Receiver { ..old self, inboxes: @inboxes })
+
+  for sensor in @gaps.order {
+    gap = @gaps.by_sensor[sensor] else continue
+    if is_decoded(@inboxes, sensor) or @inboxes[sensor].held == 0 { continue }
+    if Neighborhood.new(gap, @inboxes, earlier: []).guess() is some(passed) {
+      @inboxes[sensor].offer(passed)
+    }
+  }
+}
+
 // Returns a request for every layer of a sensor's block. The answer gives its exact readings, with
 // no guessing, even if the block has been decoded already.
 pub fn Receiver.request_whole(edit self, sensor: SensorId) -> Message {
@@ -414,7 +435,9 @@ pub fn Receiver.finish_round(edit self) -> Outcome {
 
   // Nothing more will arrive, so nobody waits.
   _ = @decode_in_order(may_wait: false)
-  Report { late, lost } = @backlog.finish_round(@inboxes, @plan, @histories)
+  @decode_in_gaps()
+  @gaps.record(@round, @inboxes, @plan, @histories)
+  Report { late, lost } = @backlog.finish_round(@inboxes, @gaps)
   readings = @inboxes.map(finished => finished.released)
   learn(readings, edit @histories)
   @plan = Plan.new(@histories, @sending, @terms, @twins)
