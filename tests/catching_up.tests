@@ -42,10 +42,12 @@ type Greenhouse {
 fn Greenhouse.new(
   options: Options = Options { backlog: 8 },
   twins: [(SensorId, SensorId)] = [],
+  senders_keep: BacklogLength? = none,
 ) -> Greenhouse {
+  kept = senders_keep else options.backlog
   var house = Greenhouse {
     receiver: Receiver.new(sensors, block_size, Options { ..options, whole_senders: 2 }),
-    senders: List.filled_by(sensors, sensor => Sender.new(u32(sensor), options.backlog)),
+    senders: List.filled_by(sensors, sensor => Sender.new(u32(sensor), kept)),
     first_round: options.first_round,
   }
 
@@ -537,12 +539,45 @@ test "a block that passes is late and not lost, even if it's called gone in that
   expect house.late == [(5, 2)] and house.lost.is_empty()
 }
 
-test "a block that's gone counts as one of the round's" {
-  var house = Greenhouse.after_a_restart(Options { backlog: 8, catch_up_blocks: 2 })
+test "a block that's gone doesn't count as one of the round's" {
+  var house = Greenhouse.after_a_restart(Options { backlog: 8, catch_up_blocks: each(1, 2) })
   house.run_round()
-  expect house.lost == [(5, 2), (5, 3)] and house.late.is_empty()
+  expect house.lost == [(5, 2), (5, 3)] and house.late == [(5, 4)]
+  house.miss([])
+}
+
+test "a receiver with a longer backlog than its senders recovers all that they keep" {
+  var house = Greenhouse.new(Options { backlog: 127 }, senders_keep: 8)
+  house.miss([5], rounds: 40)
   house.run_round()
-  expect house.lost.is_empty() and house.late == [(5, 4)]
+  expect house.lost == blocks([5], range(2, 34)) and house.late == blocks([5], range(34, 38))
+  house.run_round()
+  expect house.lost.is_empty() and house.late == blocks([5], range(38, 42))
+}
+
+test "a block that's called gone makes room for just one more, even if it has since passed" {
+  var house = Greenhouse.new(Options { backlog: 8, catch_up_blocks: 1 })
+  house.miss([5])
+  frame = house.first_frames[5]
+  house.miss([5], rounds: 3)
+  house.send()
+  house.transmit(house.receiver.decode()[0])
+  expect house.receiver.decode().map(request => house.read_request(request)) == [(5, 2, 0, 0)]
+  house.receiver.receive(5, frame)
+  expect house.receiver.decode().is_empty()
+
+  for _ in 0..2 { house.receiver.receive(5, round_2_is_gone) }
+  house.exchange()
+  house.finish()
+  expect house.late == [(5, 2), (5, 3)] and house.lost.is_empty()
+}
+
+test "a block that's called gone unasked makes no room" {
+  var house = Greenhouse.new(Options { backlog: 8, catch_up_blocks: 1 })
+  house.miss([5], rounds: 3)
+  house.receiver.receive(5, round_2_is_gone)
+  house.run_round()
+  expect house.lost == [(5, 2)] and house.late == [(5, 3)]
 }
 
 test "copies of the answer that a block is gone give no tries back" {
