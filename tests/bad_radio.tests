@@ -42,8 +42,10 @@ type World {
   // Each block's neighbors, by its round and sensor. A run of misses has those of its first round.
   neighbors: Map<(u32, u32), List<u32>> = Map(),
 
-  // This round's batches of requests for missing blocks.
+  // This round's batches of requests for missing blocks, and the blocks that were taken as gone in
+  // it, as a sensor and how many rounds ago.
   late_batches: List<List<Message>> = [],
+  gone: List<(u32, Int)> = [],
   in_flight: List<Packet> = [],
   delayed: List<Packet> = [],
 }
@@ -125,6 +127,7 @@ fn World.hand_over(edit self, packet: Packet) {
     }
 
     @receiver.receive(packet.sensor, packet.bytes)
+    if packet.bytes[1] == 0xf0 { @gone.push((packet.sensor, @age_of(packet.bytes))) }
   } else if @senders[packet.sensor].receive(packet.bytes) is some(bytes) {
     @transmit(Packet { is_frame: true, sensor: packet.sensor, bytes })
   }
@@ -172,6 +175,7 @@ fn World.name_twin(edit self, sensor: u32, twin: u32?) {
 fn World.finish(edit self) -> Outcome {
   round = @receiver.round
   outcome = @receiver.finish_round()
+  @gone.clear()
   if edit @without_backlog is some(other) {
     plain = other.finish_round()
     expect outcome == Outcome { ..plain, late: outcome.late, lost: outcome.lost }
@@ -382,7 +386,19 @@ type AnySensor = Int where 0 <= it < sensors
 
 // These are small, so that a few rounds reach each limit.
 type Few = Int where 0 <= it <= 4
-data Limits { backlog: Few, catch_up_blocks: Few, patience: Few, tries: Tries }
+type AtLeastOne = Few where it >= 1
+
+data Limits {
+  backlog: Few,
+  catch_up_blocks: Few,
+  patience: Few,
+  tries: Tries,
+
+  // The senders' backlog, if it isn't the receiver's.
+  other_backlog: AtLeastOne? = none,
+}
+
+fn Limits.senders_keep(self) -> Few { @other_backlog else @backlog }
 
 // What happens in one round.
 data Spell { weather: Weather, out_of_range: [Bool; sensors], restarts: AnySensor? }
@@ -393,9 +409,10 @@ const quiet_spell = Spell { weather: :calm, out_of_range: [false; sensors], rest
 const first_round: u32 = 0xffff_fffb
 
 fn World.with_backlog(seed: Int, size: BlockSize, limits: Limits) -> World {
-  Limits { backlog, catch_up_blocks, patience, tries } = limits
+  Limits { backlog, catch_up_blocks, patience, tries, .. } = limits
   options = Options { whole_senders: 1, tries, patience, first_round, backlog, catch_up_blocks }
   var world = World.new(seed, size, [], sensors, options)
+  for edit sender in world.senders { sender = Sender.new(sender.sensor, limits.senders_keep()) }
   world.without_backlog = Receiver.new(sensors, size, Options { ..options, backlog: 0 })
   world
 }
@@ -403,14 +420,19 @@ fn World.with_backlog(seed: Int, size: BlockSize, limits: Limits) -> World {
 // Returns a round's blocks, and its outcome.
 fn World.run_spell(edit self, spell: Spell, limits: Limits) -> (List<List<i16>>, Outcome) {
   @out_of_range = spell.out_of_range
-  if spell.restarts is some(sensor) { @senders[sensor] = Sender.new(u32(sensor), limits.backlog) }
+  if spell.restarts is some(sensor) {
+    @senders[sensor] = Sender.new(u32(sensor), limits.senders_keep())
+  }
+
   blocks = @blocks_in(spell.weather)
   @exchange(blocks)
+  (round, gone) = (@receiver.round, @gone)
   outcome = @finish()
   for sensor, block in outcome.readings {
     asked = @late_batches.flat_map(batch => batch).filter(request => request.sensor == sensor)
-    ages = asked.map(request => @age_of(request.bytes))
-    expect ages.reversed().is_sorted() and Set.of(ages).size <= limits.catch_up_blocks
+    ages = asked.map(request => Int(u8.wrap(round) -% request.bytes[0]))
+    counted = ages.filter(age => not gone.has((u32(sensor), age)))
+    expect ages.reversed().is_sorted() and Set.of(counted).size <= limits.catch_up_blocks
     expect ages.is_empty() or block is not none
   }
 
@@ -467,7 +489,7 @@ fn World.account_for_each_block(edit self, spells: [Spell], limits: Limits) {
   }
 }
 
-test "on a sound radio, the oldest blocks come first, whatever another sensor answers" (
+test "on a sound radio, the oldest blocks that are kept come first, whatever another sensor answers" (
   seed: Int,
   size: SmallBlock,
   limits: Limits,
@@ -489,10 +511,11 @@ test "on a sound radio, the oldest blocks come first, whatever another sensor an
       if spell.out_of_range[sensor] { missing[sensor].push(round) }
       turns = if spell.out_of_range[sensor] { 0 } else { limits.catch_up_blocks }
       var late = List<Int>(), lost = List<Int>()
-      for turn, missed in missing[sensor] {
-        if turn < turns and missed >= started[sensor] {
+      for missed in missing[sensor] {
+        is_asked = late.size < turns
+        if is_asked and missed >= max(started[sensor], round - limits.senders_keep()) {
           late.push(missed)
-        } else if turn < turns or missed + limits.backlog == round {
+        } else if is_asked or missed + limits.backlog == round {
           lost.push(missed)
         }
       }
