@@ -58,7 +58,8 @@ pub fn request_every_layer_late(
 pub data Requests { current: List<Message> = [], late: List<Message> = [] }
 
 // Whatever comes over the radio, a round's requests come to an end. No sensor gets more than 17 for
-// each try, for its current block and for each missing one that it may be asked for.
+// each try, for its current block, for each missing one that it may be asked for, and for each that
+// it calls gone.
 pub fn requests_come_to_an_end(edit hub: Receiver) -> Requests {
   spec limits = backlog_of(old hub).limits
 
@@ -66,7 +67,9 @@ pub fn requests_come_to_an_end(edit hub: Receiver) -> Requests {
   claim never panics
   claim every sensor in 0..hub.sensor_count() {
     count_for(sensor, result.current) <= 17 * (old hub).allowed_tries()
-      and count_for(sensor, result.late) <= 17 * (old hub).allowed_tries() * limits.blocks
+      and count_for(sensor, result.late)
+        <= 17 * (old hub).allowed_tries()
+          * (limits.blocks + backlog_of(hub).gone_count(u32(sensor)))
   }
 
   claim limits.length > 0 or result.late.is_empty()
@@ -83,7 +86,7 @@ pub fn requests_come_to_an_end(edit hub: Receiver) -> Requests {
 
     invariant every sensor in 0..hub.sensor_count() {
       count_for(sensor, sent.late) + backlog_of(hub).requests_left(sensor)
-        <= 17 * limits.tries * limits.blocks
+        <= 17 * limits.tries * (limits.blocks + limits.length)
     }
 
     spec before = hub

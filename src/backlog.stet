@@ -32,7 +32,9 @@ pub type Backlog {
       and kept.inboxes.size == @quotas.size
       and kept.block_size == @block_size
   }
-  claim every left in @quotas { left.requests_left() <= 17 * @limits.tries * @limits.blocks }
+  claim every left in @quotas {
+    left.tries == @limits.tries and left.blocks == @limits.blocks
+  }
 
 pub fn Backlog.new(sensors: u32, block_size: BlockSize, round: Round, limits: Limits) -> Backlog {
   quotas = List.filled(sensors, Quota.new(limits.tries, limits.blocks))
@@ -54,9 +56,14 @@ pub fn Backlog.receive(edit self, sensor: SensorId, message: [u8]) fails Refusal
   claim (old self).misses_the_same(self)
   claim every other in 0..@quotas.size { @requests_left(other) <= (old self).requests_left(other) }
 
-  at = @position_of(message)
-  @past[at].receive(sensor, message)
-  @quotas[sensor].hear(@past[at].round, @past[at].progress(sensor))
+  edit past = @past[@position_of(message)]
+  was_gone = past.is_gone(sensor)
+  past.receive(sensor, message)
+  if past.is_gone(sensor) and not was_gone {
+    @quotas[sensor].hear_gone(past.round)
+  } else {
+    @quotas[sensor].hear(past.round, past.progress(sensor))
+  }
 }
 
 // Decodes the missing blocks that it can. If it may ask, it returns requests for the sensors whose
@@ -186,10 +193,20 @@ fn unreleased(inboxes: [Inbox]) -> List<LostBlock> {
 
 pub spec fn Backlog.sensor_count(self) -> Int { @quotas.size }
 
+// The most requests that a sensor can still get in this round. Its quota can grow by a block for
+// each that it has yet to call gone.
 pub spec fn Backlog.requests_left(self, sensor: Int) -> Int {
-  claim 0 <= result <= 17 * @limits.tries * @limits.blocks
+  claim 0 <= result <= 17 * @limits.tries * (@limits.blocks + @limits.length)
 
-  if 0 <= sensor < @quotas.size { @quotas[sensor].requests_left() } else { 0 }
+  if not (0 <= sensor < @quotas.size) { return 0 }
+  @quotas[sensor].requests_left() + 17 * @limits.tries * (@limits.length - @gone_count(u32(sensor)))
+}
+
+// How many of its missing blocks a sensor has called gone.
+pub spec fn Backlog.gone_count(self, sensor: SensorId) -> Int {
+  claim 0 <= result <= @limits.length
+
+  @past.count(kept => kept.is_gone(sensor))
 }
 
 spec fn Backlog.position(self, round: Round) -> Int { @past.size - Int(@round -% round) }

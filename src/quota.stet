@@ -11,24 +11,28 @@ pub const damaged = all_layers
 pub const settled = damaged + 1
 
 pub type Quota {
-  tries: Size,
+  pub readonly tries: Size,
+  pub readonly blocks: Size,
   tries_left: Size,
-  blocks_left: Size,
+
+  // The rounds of the blocks that have been asked for, and haven't been called gone.
+  counted: List<Round> = [],
 
   // The block that was last asked for. It starts as settled, since there's none.
   round: Round = 0,
   progress: Progress = settled,
 }
-  claim @tries_left <= @tries
+  claim @tries_left <= @tries and @counted.size <= @blocks
+  claim @progress == settled or @counted.has(@round)
 
 pub fn Quota.new(tries: Size, blocks: Size) -> Quota {
   claim result.requests_left() == 17 * tries * blocks
 
-  Quota { tries, tries_left: tries, blocks_left: blocks }
+  Quota { tries, blocks, tries_left: tries }
 }
 
 pub fn Quota.allows(self, round: Round) -> Bool {
-  @tries_left > 0 and (@is_asking_for(round) or @blocks_left > 0)
+  @tries_left > 0 and (@is_asking_for(round) or @counted.size < @blocks)
 }
 
 fn Quota.is_asking_for(self, round: Round) -> Bool { @round == round and @progress < settled }
@@ -42,7 +46,7 @@ pub fn Quota.ask(edit self, round: Round, progress: Progress) {
   claim @requests_left() < (old self).requests_left()
 
   if not @is_asking_for(round) {
-    @blocks_left -= 1
+    @counted.push(round)
     (@round, @progress) = (round, progress)
   }
 
@@ -56,10 +60,18 @@ pub fn Quota.hear(edit self, round: Round, progress: Progress) {
   if @round == round and progress > @progress { (@progress, @tries_left) = (progress, @tries) }
 }
 
-// The most requests that it can still allow: the rest of its tries, and a new set for each step
-// that a block may yet take.
+// Makes room for another block, if this one was asked for.
+pub fn Quota.hear_gone(edit self, round: Round) {
+  claim @requests_left() <= (old self).requests_left() + 17 * @tries
+
+  @hear(round, settled)
+  if @counted.find(round) is some(at) { _ = @counted.remove(at) }
+}
+
+// The most requests that it can still allow, unless a block is called gone: the rest of its tries,
+// and a new set for each step that a block may yet take.
 pub spec fn Quota.requests_left(self) -> Int {
-  claim result >= 0
+  claim 0 <= result <= 17 * @tries * @blocks
 
   for_this_block = if @progress == settled {
     0
@@ -67,8 +79,8 @@ pub spec fn Quota.requests_left(self) -> Int {
     @tries_left + (damaged - @progress) * @tries
   }
 
-  for_this_block + 17 * @tries * @blocks_left
+  for_this_block + 17 * @tries * (@blocks - @counted.size)
 }
 
 // Whether it allows a request for any block.
-pub spec fn Quota.has_room(self) -> Bool { @tries_left > 0 and @blocks_left > 0 }
+pub spec fn Quota.has_room(self) -> Bool { @tries_left > 0 and @counted.size < @blocks }
