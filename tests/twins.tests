@@ -12,25 +12,40 @@ type Request = (Int, Int, Int)
 // What it takes to get from one layer to all of them, in round 2.
 const four_requests: List<Request> = [(2, 1, 1), (2, 2, 3), (2, 4, 7), (2, 8, 15)]
 
+// What the sensors read, apart from their calibration and the door.
+type Air =
+  // They all swing alike, by up to 96.
+  | shared
+
+  // The same, but sensor 5 swings twice as far.
+  | doubled
+
+  // The air is still, so each reads only its own random noise of up to 1.
+  | night
+
+  // Each has its own pattern of noise from 0 to 2, on a shared swing that's less than this.
+  | noisy(Int)
+
 type Greenhouse {
   receiver: Receiver,
   senders: List<Sender>,
+  air: Air = :shared,
 
-  // These read 500 less in the second half of round 2.
+  // The round in which things happen.
+  eventful: Int = 2,
+
+  // These read 500 less in the second half of that round.
   dropping: List<Int>,
 
-  // This one reads 85 degrees once, in round 2.
+  // This one reads 85 degrees once, in that round.
   wild: Int? = none,
 
-  // Whether the air is still, so that each sensor reads only its own noise of up to 1.
-  is_night: Bool = false,
-
-  // Nothing reaches this sensor in round 2, or arrives from it.
+  // Nothing reaches this sensor in that round, or arrives from it.
   silent: Int? = none,
 
   // What the latest round took and gave. Each sensor has a list of requests.
   requests: List<List<Request>> = [],
-  bytes: Int = 0,
+  bytes_by_sensor: List<Int> = [],
   late: List<(Int, Int)> = [],
   assignments: List<Assignment> = [],
 }
@@ -50,14 +65,23 @@ fn Greenhouse.new(
 fn Greenhouse.readings(self, sensor: Int, round: Int) -> List<i16> {
   var rng = random.stream(round, sensor)
   List.filled_by(block_size, i => {
-    if round == 2 and i == 9 and @wild == sensor { return i16(8500) }
-    swing = if @is_night { rng.between(-1, 1) } else { (round + i * i) % 97 }
-    drop = if round == 2 and i >= 32 and @dropping.has(sensor) { 500 } else { 0 }
+    if round == @eventful and i == 9 and @wild == sensor { return i16(8500) }
+    (phase, time) = (round + i * i, block_size * round + i)
+    swing = match @air {
+      :shared => phase % 97
+      :doubled => phase % 97 * if sensor == 5 { 2 } else { 1 }
+      :night => rng.between(-1, 1)
+      :noisy(limit) => phase % limit + (sensor + 1) * time * time % 101 % 3
+    }
+
+    drop = if round == @eventful and i >= 32 and @dropping.has(sensor) { 500 } else { 0 }
     i16(2000 + sensor + swing - drop)
   })
 }
 
-fn Greenhouse.is_silent(self, sensor: Int, round: Int) -> Bool { round == 2 and @silent == sensor }
+fn Greenhouse.is_silent(self, sensor: Int, round: Int) -> Bool {
+  round == @eventful and @silent == sensor
+}
 
 fn Greenhouse.run_through(edit self, last_round: Int) {
   while @receiver.round <= last_round {
@@ -67,29 +91,32 @@ fn Greenhouse.run_through(edit self, last_round: Int) {
 }
 
 fn Greenhouse.send(edit self) {
-  (@requests, @bytes) = (List.filled(sensors, List<Request>()), 0)
+  (@requests, @bytes_by_sensor) = (List.filled(sensors, List<Request>()), [])
   round = @receiver.round
   for sensor in 0..sensors {
     frame = @senders[sensor].send(round, @readings(sensor, round))
-    @bytes += frame.size + packet_overhead
+    @bytes_by_sensor.push(frame.size + packet_overhead)
     if not @is_silent(sensor, round) { @receiver.receive(u32(sensor), frame) }
   }
 }
 
-// Answers the requests and ends the round. Each sensor that's heard has to be on time, and every
-// block has to be exact.
-fn Greenhouse.finish(edit self) {
-  round = @receiver.round
+fn Greenhouse.exchange(edit self) {
   loop {
     batch = @receiver.decode()
     if batch.is_empty() { break }
     for message in batch {
       (tag, halves) = (Int(message.bytes[0]), Int(message.bytes[1]))
       @requests[message.sensor].push((tag, halves / 16, halves % 16))
-      @transmit(message, round)
+      @transmit(message, @receiver.round)
     }
   }
+}
 
+// Answers the requests and ends the round. Each sensor that's heard has to be on time, and every
+// block has to be exact.
+fn Greenhouse.finish(edit self) {
+  @exchange()
+  round = @receiver.round
   outcome = @receiver.finish_round()
   for sensor, block in outcome.readings {
     expect if @is_silent(sensor, round) { block is none } else { block == @readings(sensor, round) }
@@ -105,10 +132,10 @@ fn Greenhouse.finish(edit self) {
 }
 
 fn Greenhouse.transmit(edit self, message: Message, round: Int) {
-  @bytes += message.bytes.size + packet_overhead
+  @bytes_by_sensor[message.sensor] += message.bytes.size + packet_overhead
   if @is_silent(message.sensor, round) { return }
   answer = @senders[message.sensor].receive(message.bytes) else return
-  @bytes += answer.size + packet_overhead
+  @bytes_by_sensor[message.sensor] += answer.size + packet_overhead
   @receiver.receive(message.sensor, answer)
 }
 
@@ -119,7 +146,7 @@ test "a sensor that drops with its twin isn't asked for more" {
     expect house.assignments[5] == Assignment { sensor: 5, neighbors: [6], layers: 1 }
   }
 
-  expect house.bytes == 840
+  expect house.bytes_by_sensor.sum() == 840
   house.run_through(2)
   expect house.requests[5].is_empty()
 
@@ -148,12 +175,41 @@ test "a twin's wild reading costs four requests, and layers until it's forgotten
   expect house.assignments[5].layers == 1
 }
 
-// See the open question in NOTES.md.
-test "a twin that has shown only noise doesn't predict the first drop" {
+test "a twin that has shown only noise still predicts the first drop" {
   var house = Greenhouse.new([(5, 6)], dropping: [5, 6])
-  house.is_night = true
+  house.air = :night
   house.run_through(2)
-  expect house.requests[5].size == 3
+  expect house.requests[5].is_empty()
+}
+
+test "after ten rounds of noise, a drop with the twin costs what any block does" {
+  var house = Greenhouse.new([(5, 6)], dropping: [5, 6])
+  (house.air, house.eventful) = (:noisy(each(1, 11)), 10)
+  house.run_through(9)
+  expect house.assignments[5] == Assignment { sensor: 5, neighbors: [6], layers: 3 }
+  house.send()
+  house.exchange()
+  expect house.requests[5].is_empty() and house.bytes_by_sensor[5] == 46
+  house.finish()
+}
+
+test "after ten rounds of noise, a missing block that dropped with the twin takes one request" {
+  var house = Greenhouse.new([(5, 6)], dropping: [5, 6], backlog: 8)
+  (house.air, house.eventful, house.silent) = (:noisy(each(1, 11)), 10, 5)
+  house.run_through(11)
+  expect house.late == [(5, 10)]
+  expect house.requests[5].filter(asked => asked.0 == 10) == [(10, 0, 2)]
+}
+
+test "a sensor that swings twice as far as its twin is still predicted" {
+  var house = Greenhouse.new([(5, 6)])
+  house.air = :doubled
+  house.run_through(0)
+  for round in 1..=5 {
+    expect house.assignments[5].layers == 1
+    house.run_through(round)
+    expect house.requests[5].is_empty()
+  }
 }
 
 test "sensors can share a twin, and a twin can have its own" {
@@ -169,7 +225,7 @@ test "a whole sender that's given a twin hands its job to another" {
   expect house.assignments[sensor] == Assignment { sensor, neighbors: [twin], layers: 1 }
   expect house.assignments.count(planned => planned.layers == 16) == 2
   house.run_through(1)
-  expect house.bytes == 840
+  expect house.bytes_by_sensor.sum() == 840
 }
 
 test "a twin that's taken away still counts until the round ends" {
