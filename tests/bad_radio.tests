@@ -622,3 +622,42 @@ test "a block that's heard is neither missed nor lost while decoded neighbors pr
     world.change_links(deaf_share: 0.5)
   }
 }
+
+// How the receiver comes by a block.
+type Route = on_time | after_a_miss | late
+
+// The sensor is deaf whenever its block is meant to be on time, so that a request would be no help.
+test "whatever was learned, a sensor that moves just as its twin does needs no more layers" (
+  seed: Int,
+  learned: [Weather; 2],
+  difference: i16,
+  moves: [i16; 64],
+) {
+  set_time_limit(120s)
+  route = each(Route.all)
+  var world = World.new(seed, 64, [], sensors, Options { whole_senders: 1, backlog: 1 })
+  world.name_twin(1, 0)
+  for weather in learned { _ = world.run_sound_round(weather) }
+
+  // They keep their difference for a round before they move.
+  var blocks = world.blocks_in(:calm)
+  blocks[1] = blocks[0].map(reading => reading +% difference)
+  for is_missed in [false, route is :after_a_miss] {
+    world.out_of_range[1] = is_missed
+    world.exchange(blocks)
+    _ = world.finish()
+  }
+
+  (blocks[0], blocks[1]) = (copy moves[..], moves.map(reading => reading +% difference))
+  (world.deaf[1], world.out_of_range[1]) = (route is not :late, route is :late)
+  world.exchange(blocks)
+  on_time = world.finish().readings[1]
+  if route is :late {
+    world.out_of_range[1] = false
+    world.exchange(blocks)
+    expect world.late_batches.size == 1
+    expect world.finish().late.map(block => block.readings) == [blocks[1]]
+  } else {
+    expect on_time == blocks[1]
+  }
+}
