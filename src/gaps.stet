@@ -19,7 +19,8 @@ pub data Gap {
   layers: LayerCount,
   own: Remembered,
   neighbors: List<Remembered>,
-} where neighbors.size <= max_neighbors
+  has_twin: Bool,
+} where neighbors.size <= max_neighbors and (not has_twin or neighbors.size == 1)
 
 // The gaps of the sensors that missed the latest round.
 pub type Gaps {
@@ -81,6 +82,7 @@ pub fn Gaps.record(edit self, round: Round, inboxes: [Inbox], plan: Plan, histor
         layers: planned.layers,
         own: remember(sensor, histories),
         neighbors: plan.predictors[at].neighbors.map(neighbor => remember(neighbor, histories)),
+        has_twin: plan.predictors[at].has_twin,
       })
 
       @order.insert(begun, sensor)

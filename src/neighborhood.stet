@@ -43,7 +43,8 @@ pub fn Neighborhood.new(gap: Gap, inboxes: [Inbox], earlier: [PastRound]) -> Nei
     histories.push(history_of(neighbor, in_gap, latest))
   }
 
-  fit = predictor.fit(0, numbers, histories)
+  var fit = predictor.fit(0, numbers, histories)
+  if gap.has_twin and not numbers.is_empty() { fit.predictor.mark_twin() }
   Neighborhood { inboxes: gathered, histories, predictor: fit.predictor }
 }
 

@@ -55,11 +55,12 @@ pub fn Plan.new(histories: [History], sending: [LayerCount], terms: Terms, twins
   var assignments = neighbors.choose(histories, twins), predictors = List<Predictor>()
   spec chosen = assignments
   for edit planned in assignments {
-    fit = predictor.fit(planned.sensor, planned.neighbors, histories)
+    var fit = predictor.fit(planned.sensor, planned.neighbors, histories)
     if not planned.neighbors.is_empty() {
       planned.layers = cheapest_layers(fit.misses, sending[planned.sensor], terms)
     }
 
+    if twins.in_use(planned.sensor, histories) is not none { fit.predictor.mark_twin() }
     predictors.push(fit.predictor)
   }
 

@@ -19,12 +19,17 @@ const ridge = 16.0
 
 type Fixed = i32
 type Row = [F64; max_neighbors]
+type Weights = [Fixed; max_neighbors]
 
 pub type Predictor {
   pub readonly neighbors: List<SensorId>,
-  weights: [Fixed; max_neighbors],
+  weights: Weights,
   offset: Fixed,
+
+  // Whether its only neighbor is the sensor's twin.
+  pub readonly has_twin: Bool = false,
 } where neighbors.size <= max_neighbors
+  claim not @has_twin or @neighbors.size == 1
 
 // The misses are what the predictor would have been wrong by, over the history that it was fit to.
 pub data Fit { predictor: Predictor, misses: List<i16> }
@@ -37,6 +42,13 @@ pub fn fit(sensor: SensorId, neighbors: [SensorId], histories: [History]) -> Fit
   claim result.predictor.neighbors == neighbors
   claim result.misses.size <= history.memory
 
+  count = shared_count(sensor, neighbors, histories)
+  weights = least_squares(histories[sensor], neighbors, histories, count)
+  fit_offset(sensor, neighbors, weights, histories)
+}
+
+// Returns how many of their latest readings a sensor and its neighbors all have.
+fn shared_count(sensor: SensorId, neighbors: [SensorId], histories: [History]) -> Size {
   var count = histories[sensor].readings.size
   for i, neighbor in neighbors {
     invariant every j in 0..i { count <= histories[neighbors[j]].readings.size }
@@ -44,7 +56,16 @@ pub fn fit(sensor: SensorId, neighbors: [SensorId], histories: [History]) -> Fit
     count = min(count, histories[neighbor].readings.size)
   }
 
-  weights = least_squares(histories[sensor], neighbors, histories, count)
+  count
+}
+
+fn fit_offset(
+  sensor: SensorId,
+  neighbors: [SensorId],
+  weights: Weights,
+  histories: [History],
+) -> Fit {
+  count = shared_count(sensor, neighbors, histories)
   var sums = List.filled(count, Fixed(0))
   for i, neighbor in neighbors {
     add_weighted(edit sums, histories[neighbor].readings.last_items(count), weights[i])
@@ -59,6 +80,13 @@ pub fn fit(sensor: SensorId, neighbors: [SensorId], histories: [History]) -> Fit
   })
 
   Fit { predictor: Predictor { neighbors, weights, offset }, misses }
+}
+
+// Says that its only neighbor is the sensor's twin.
+pub fn Predictor.mark_twin(edit self) {
+  proved require @neighbors.size == 1
+
+  @has_twin = true
 }
 
 // Returns the best guess at the block that has these remainders.
@@ -88,7 +116,7 @@ pub fn Predictor.rebuild(self, remainders: [u16], held: LayerCount, inboxes: [In
 }
 
 // Guesses a sensor's block from those of its neighbors that are decoded, and releases it if it's
-// right.
+// right. A sensor with a twin is also guessed as following it one for one.
 pub fn attempt(
   sensor: SensorId,
   held: LayerCount,
@@ -111,7 +139,12 @@ pub fn attempt(
 
   inboxes[sensor].offer(guess)
   if is_decoded(inboxes, sensor) { return }
-  if planned.guess_without_one(sensor, held, histories, inboxes) is some(passed) {
+  if planned.has_twin {
+    // Noise drags a learned weight toward 0, and hides how far the sensor follows a large move.
+    if decoded.is_empty() { return }
+    follower = fit_offset(sensor, decoded, [to_fixed(1); max_neighbors], histories).predictor
+    inboxes[sensor].offer(follower.rebuild(inboxes[sensor].remainders, held, inboxes))
+  } else if planned.guess_without_one(sensor, held, histories, inboxes) is some(passed) {
     inboxes[sensor].offer(passed)
   }
 }
@@ -188,7 +221,7 @@ fn least_squares(
   neighbors: [SensorId],
   histories: [History],
   count: Size,
-) -> [Fixed; max_neighbors] {
+) -> Weights {
   require neighbors.size <= max_neighbors
 
   var matrix = [[0.0; max_neighbors]; max_neighbors], right = [0.0; max_neighbors]
