@@ -99,15 +99,19 @@ fn Greenhouse.send(edit self) {
 }
 
 fn Greenhouse.exchange(edit self) {
-  loop {
-    requests = @receiver.decode()
-    if requests.is_empty() { return }
-    batch = requests.map(message => @read_request(message))
-    expect batch.all(request => request.1 == @round) or batch.all(request => request.1 < @round)
-    expect Set.of(batch.map(request => request.0)).size == batch.size
-    @batches.push(batch)
-    for message in requests { @transmit(message) }
-  }
+  while @exchange_once() {}
+}
+
+// Calls `decode` once, and returns whether it had any requests.
+fn Greenhouse.exchange_once(edit self) -> Bool {
+  requests = @receiver.decode()
+  if requests.is_empty() { return false }
+  batch = requests.map(message => @read_request(message))
+  expect batch.all(request => request.1 == @round) or batch.all(request => request.1 < @round)
+  expect Set.of(batch.map(request => request.0)).size == batch.size
+  @batches.push(batch)
+  for message in requests { @transmit(message) }
+  true
 }
 
 fn Greenhouse.read_request(self, message: Message) -> Request {
@@ -408,6 +412,45 @@ test "a block with layers in hand waits for its neighbors to catch up, if there'
   house.run_round()
   expect house.late == blocks(everyone, [2])
   expect house.late_requests().count(request => request.0 == 5) == Int(patience == 0)
+}
+
+test "catching up uses none of the current round's patience" {
+  var house = Greenhouse.new(Options { backlog: 8, patience: 9 }, twins: [(5, 6)])
+  house.dropping = [(5, 6), (6, 6)]
+  house.miss([9], rounds: 4)
+  house.out_of_range = [5, 6]
+  house.send()
+  for _ in 0..9 { expect house.exchange_once() }
+  expect house.batches[5..].flat_map(batch => batch) == as_assigned(blocks([9], range(2, 6)))
+
+  (house.out_of_range, house.batches) = ([], [])
+  for sensor in [5, 6] {
+    house.receiver.receive(u32(sensor), house.first_frames[sensor])
+  }
+
+  house.exchange()
+  house.finish()
+  expect house.requests_to(5).is_empty() and house.requests_to(6).size == 4
+}
+
+test "a call that has nothing to ask uses none of the patience for catching up" {
+  var house = Greenhouse.new(Options { backlog: 8, patience: 5 }, twins: [(5, 6)])
+  house.dropping = [(5, 2), (6, 2)]
+  house.miss([5, 6])
+  house.out_of_range = [5, 6]
+  house.send()
+  for _ in 0..5 { house.exchange() }
+
+  (house.out_of_range, house.batches) = ([], [])
+  for sensor in [5, 6] {
+    request = house.receiver.request_whole(u32(sensor))
+    answer = house.senders[sensor].receive(request.bytes) else panic("a request has an answer")
+    house.receiver.receive(u32(sensor), answer)
+  }
+
+  house.exchange()
+  house.finish()
+  expect house.requests_to(5) == [(5, 2, 0, 0)] and house.late == [(5, 2), (6, 2)]
 }
 
 test "patience limits how long each round's catching up takes when every prediction fails" {
