@@ -91,6 +91,9 @@ pub fn Backlog.decode(
 
   claim if may_ask and result.is_empty() { @is_caught_up(inboxes) }
 
+  // The patience for catching up is spent only on its own requests.
+  claim if result.is_empty() { @passes == old @passes }
+
   may_wait = may_ask and @passes < @limits.patience
   if may_wait { @passes += 1 }
   var pass = Pass {

@@ -264,6 +264,9 @@ pub fn Receiver.decode(edit self) -> List<Message> {
   claim if result.is_empty() { @backlog.is_caught_up(@inboxes) }
   claim (old @backlog).misses_the_same(@backlog)
 
+  // The current round's patience is spent only on its own requests.
+  claim if @for_this_round(result).is_empty() { @passes == old @passes }
+
   may_wait = @passes < @patience
   if may_wait { @passes += 1 }
   requests = @decode_in_order(may_wait)
