@@ -23,7 +23,7 @@ pub type Backlog {
   // What's left of each sensor's requests in this round.
   quotas: List<Quota>,
 
-  // The passes in this round that could ask for something, up to its patience.
+  // The passes in this round that have asked for something, up to its patience.
   passes: Size = 0,
 }
   claim @quotas.size <= 1 << 32 and @past.size <= @limits.length
@@ -95,7 +95,6 @@ pub fn Backlog.decode(
   claim if result.is_empty() { @passes == old @passes }
 
   may_wait = may_ask and @passes < @limits.patience
-  if may_wait { @passes += 1 }
   var pass = Pass {
     may_wait,
     is_last,
@@ -117,6 +116,7 @@ pub fn Backlog.decode(
     @past[at].decode(@past[..at], edit @quotas, edit pass)
   }
 
+  if may_wait and not pass.requests.is_empty() { @passes += 1 }
   pass.requests
 }
 

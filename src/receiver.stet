@@ -30,7 +30,7 @@ pub data Options {
 
   // For how many calls of `decode` in a round a sensor waits for its neighbors to be decoded.
   // Waiting saves bytes, and takes time. The calls that catch up on missing blocks are counted
-  // apart.
+  // apart, and those that ask for nothing aren't counted.
   patience: Size = 32,
   first_round: Round = 0,
 
@@ -70,7 +70,7 @@ pub type Receiver {
   // These are as they've been named. The plan has those that count in this round.
   twins: Twins,
 
-  // The calls of `decode` in this round, up to its patience.
+  // The calls of `decode` that have asked for this round's blocks, up to its patience.
   passes: Size,
 
   // These have an item for each sensor.
@@ -268,8 +268,8 @@ pub fn Receiver.decode(edit self) -> List<Message> {
   claim if @for_this_round(result).is_empty() { @passes == old @passes }
 
   may_wait = @passes < @patience
-  if may_wait { @passes += 1 }
   requests = @decode_in_order(may_wait)
+  if may_wait and not requests.is_empty() { @passes += 1 }
   for_missing = @backlog.decode(@inboxes, may_ask: requests.is_empty())
   if requests.is_empty() { for_missing } else { requests }
 }
