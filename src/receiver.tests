@@ -1,5 +1,5 @@
 import random
-import ./samples { wander }
+import ./samples { wander, with_noise }
 import ./sender { Sender }
 
 // A receiver and its sensors, which all read the same air with different calibrations.
@@ -455,4 +455,18 @@ test "a restart is noticed only from a first frame that wasn't asked for" {
   expect rig.settle(counted: 1) == 1
   expect rig.receiver.finish_round().notices.is_empty()
   expect rig.run_round().notices == [Message { sensor: 1, bytes: [1] }]
+}
+
+test "an only neighbor is followed one for one just if it's a twin" {
+  is_twin = each(true, false)
+  var rig = Rig.new(2)
+  rig.receiver = Receiver.new(2, 32, Options { whole_senders: 1 })
+  if is_twin { rig.receiver.set_twin(1, 0) }
+  for round in 0..=10 {
+    air = List.filled(32, if round < 10 { i16(2000) } else { i16(1500) })
+    rig.send_all([with_noise(air, 2 * round, 1), with_noise(air, 2 * round + 1, 1)])
+    asked = rig.settle(counted: 1)
+    if round == 10 { expect (asked == 0) == is_twin }
+    for notice in rig.receiver.finish_round().notices { rig.deliver(notice) }
+  }
 }
