@@ -1,7 +1,7 @@
 # Notes
 
 ## Open questions
-- **Should a sensor be taken to follow its twin one for one, before the readings show that it does?** The ticket names the neighbor and leaves the predictor as it is, so the twin's weight is still learned. After a night in which each probe read only its own noise, that weight is near 0, and the first open door costs the sensor three requests, as it does with no twin. A second guess, with a weight of 1, should mend that, and would be one more chance for a wrong block to pass.
+- **Should a sensor that can't hear keep its old neighbors once its run of misses is over?** As the ticket has it, a guess that passes ends the run, and the sensor is then learned afresh from that one block. With noisy readings, the neighbors chosen from so little usually need more layers than it sends. It misses again, and the new run keeps those poor neighbors, so most of its blocks are still lost. README.md has the figure. Keeping the earlier run's neighbors and history until it's heard to follow a notice should help, and would hold that memory for longer.
 
 ## Rules that always hold
 These cover blocks that come late as well as those that come on time.
@@ -18,13 +18,16 @@ These cover blocks that come late as well as those that come on time.
 10. A round's requests come to an end.
 11. Catching up never changes the current round's readings, assignments or notices.
 12. A sensor keeps its twin until the receiver accepts a change to it.
-13. With no twins named, every message and outcome is as it was before there were twins.
+13. With no twins named, every message and outcome is as it was before there were twins, except where rule 14 or 15, or a rule below on waiting or patience, changes it.
+14. A block is never reported lost if the receiver has its checksum, and its neighbors' decoded blocks of that round predict it within the layers in hand.
+15. If a sensor answers, its gone blocks never cost it one that it still keeps.
 
 ## Other rules
 - Every sensor sends whole readings in the first round, and after it restarts. The receiver notices a restart in the first round in which it hears that sensor without asking.
 - A sensor with no twin is predicted from up to eight neighbors, which are learned from the latest 512 readings and not from where they stand.
 - The few whole senders are the first sensor to be decoded, and those with no twin in use that gain least from prediction. The job doesn't rotate to spare their batteries.
 - A sensor whose block wasn't released is assigned whole readings for the next round, and is nobody's neighbor in it.
+- The guess that ends a run of misses on time goes by what was known when the run began, and never by blocks that came late, because of rule 11.
 - A sensor keeps its assignment until a notice changes it. If a notice is lost, it's sent again after the next round. A sensor that wasn't heard gets none.
 - If a sensor's first frame of a round is whole, and comes after `request_whole`, it's sent a notice in any case, since that frame may have been the answer.
 - A sensor may be asked for more if its only decoded neighbor is wild, or if two or more are.
@@ -43,14 +46,14 @@ These cover blocks that come late as well as those that come on time.
 - A twin that would have been decoded after its sensor is moved ahead of it, which can change other sensors' neighbors.
 
 ### Catching up
-- On the benchmark's greenhouse, a late block of 64 costs at most 85 bytes on average, once the receiver has learned from at least two rounds.
+- On the benchmark's greenhouse, after eight rounds unheard and with a backlog of 8, a late block of 64 costs at most 85 bytes on average, once the receiver has learned from at least two rounds.
 - A sender's backlog goes by the rounds' numbers, even if it skipped some. If it sends an earlier round again, it drops the blocks of later ones.
 - A sensor is asked for one missing block at a time.
-- Throughout an unbroken run of rounds that a sensor missed, its blocks count as assigned the layers that it was assigned in the run's first round, and have that round's neighbors. Recovering a block doesn't break the run.
-- A block is guessed only from decoded blocks of its own round, whether they came on time or late.
+- Throughout an unbroken run of rounds that a sensor missed, its blocks count as assigned the layers that it was assigned in the run's first round, and have that round's neighbors. Recovering a block late doesn't break the run.
+- A block is guessed only from decoded blocks of its own round, whether they came on time or late. How they predict it is learned from before its run, and from the run's earlier rounds that are still in the backlog.
 - Layers that came in a block's own round are kept, and so is the memory of any damage. A frame for a missing block is taken and tried whenever it comes, even unasked. A frame for any other past block is refused as belonging to another round.
 - A sensor has its usual tries for missing blocks, counted apart from those for its current block. When they run out, its catching up waits for the next round. Only a useful answer about the block that it was last asked for gives them back.
-- A request for more of a missing block waits for neighbors that are catching up on its round, though the block is guessed meanwhile. Catching up has the usual `patience` in each round, counted apart from the current block's.
+- A request for more of a missing block waits for neighbors that are catching up on its round, whenever their outages began, though the block is guessed meanwhile. Catching up has the usual `patience` in each round, counted apart from the current block's. Calls that ask for blocks that turn out to be gone use it too.
 - A sender whose backlog isn't 0 answers that a block is gone if it's asked for one of the 127 rounds before its latest and doesn't have it. It refuses requests for other rounds that it lacks.
-- The receiver stops asking for a block that's gone, which counts as one of the sensor's four. It refuses that answer as malformed if its checksum is wrong or the block isn't missing.
+- The receiver stops asking for a block that's gone, which then no longer counts among the sensor's four, even if it passes after all. It refuses that answer as malformed if its checksum is wrong or the block isn't missing.
 - A block that passes is late and not lost, even if it's called gone in the same round. A block is missing until it's listed.

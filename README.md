@@ -61,12 +61,17 @@ An outcome has each sensor's `readings`, or none if its checksum never passed, t
 | `whole_senders` | 3 | How many sensors send whole readings. One always does, and so does any that nothing predicts. Those with a twin aren't picked or counted |
 | `packet_overhead` | 16 | The bytes that your radio adds to a message, which decide when a spare layer is cheaper than a request |
 | `tries` | 5 | How many requests in a row a sensor may leave without a useful answer, in one round. Those for missing blocks are counted apart |
-| `patience` | 32 | For how many calls of `decode` a sensor waits for its neighbors. Less takes less time and more bytes. The calls that catch up are counted apart |
+| `patience` | 32 | For how many calls of `decode` a sensor waits for its neighbors. Less takes less time and more bytes. The calls that catch up are counted apart, and those that ask for nothing aren't counted |
 | `first_round` | 0 | The number of the first round |
 | `backlog` | 0 | For how many rounds after its own a block can be recovered, up to 127 |
-| `catch_up_blocks` | 4 | How many different missing blocks a sensor may be asked for in a round |
+| `catch_up_blocks` | 4 | How many different missing blocks a sensor may be asked for in a round. One that it calls gone doesn't count |
 
 Your link has to say which sensor a frame came from, and carry a whole block, which is 134 bytes for 64 readings. Both ends have to agree on the round's number. src/wire.stet describes the bytes.
+
+## A sensor that can't hear
+A sensor that misses a round is assigned whole readings, and is asked for the rest of them if it sends fewer layers. One that can't hear never sends them. So before a round ends without its block, `finish_round` guesses it from the layers in hand, and the decoded ones among the neighbors that it had in the first round of its unbroken run of misses. If that passes, the block is on time and the run is over. It needs no backlog.
+
+**A block whose layers are too few is still missed,** and so is one whose run began with no neighbors, as it does when the receiver is new. In the first example's greenhouse, such a sensor misses only the blocks whose frames are lost or that read something unforeseen. Noisy readings fare far worse, since the receiver learns a sensor afresh after each miss and can't tell this one to send more meanwhile. In the benchmark's greenhouse below, 20 sensors that lost a frame and then heard nothing got 188 of their next 1,980 blocks through.
 
 ## Naming a twin
 Two probes by a door both drop five degrees when it opens, and the receiver may have learned nothing of that. Name one as the other's *twin*, and the other is predicted from it alone:
@@ -89,7 +94,7 @@ You can call `set_twin` at any time. A change first counts in the assignments th
 - The sensor's assignment lists its twin as its only neighbor, with as many layers as are cheapest. If that's all 16, it sends whole readings and lists no neighbor.
 - It isn't picked as one of the `whole_senders`, even if the other sensors don't go round.
 - After a round in which its block or its twin's wasn't released on time, it's assigned as if it had no twin.
-- Its missing blocks are guessed from the twin, if the first round of that unbroken run listed it.
+- Throughout an unbroken run of misses its blocks are guessed from the twin, if the run's first round listed it.
 
 A change that's refused changes nothing, and fails with a `TwinRefusal`:
 
@@ -105,10 +110,10 @@ A change that's refused changes nothing, and fails with a `TwinRefusal`:
 
 One neighbor also predicts less well than eight. Giving every second sensor in the benchmark below the next one as its twin takes the average block from 57 bytes to 62. So name only the pairs that the receiver can't find by itself.
 
-How far a sensor follows its twin is still learned. If the two have moved together, or not at all, their first drop is predicted. If each has shown only its own noise, it isn't: with noise of up to 1, the sensor is still asked three times.
+How far a sensor follows its twin is learned, and its layers are chosen by that. If that guess fails, it's also guessed as following its twin one for one, at the difference that they've lately kept. So their first drop is predicted even if each has shown only its own noise, as long as the layers in hand cover the noise of both.
 
 ## Catching up after an outage
-Give both ends a backlog, as in `Options { backlog: 8 }` and `Sender.new(sensor, backlog: 8)`. The loop above stays the same. A block that isn't released in its own round is *missing*, and can be recovered in that many rounds after it. Once the current round needs nothing more, `decode` asks each sensor whose current block is released for its missing ones, oldest first. They travel as remainders too. A sender that no longer has one, as after a restart, answers that it's gone.
+Give both ends a backlog, as in `Options { backlog: 8 }` and `Sender.new(sensor, backlog: 8)`. The loop above stays the same. A block that isn't released in its own round is *missing*, and can be recovered in that many rounds after it. Once the current round needs nothing more, `decode` asks each sensor whose current block is released for its missing ones, oldest first. They travel as remainders too. A sender that no longer has one, as after a restart, answers that it's gone. That takes an exchange and 40 bytes, but none of the round's `catch_up_blocks`, so a receiver whose backlog is longer than its senders' recovers just as much, in the same rounds.
 
 Each block is accounted for exactly once, in one of three parts of an outcome:
 
@@ -161,20 +166,20 @@ A fourth argument, as in `tmp/bench 500 64 300 2`, puts one wild reading of 85 d
 So wild readings still take most of the saving. Their own sensor is asked for nearly every layer, and is harder to predict until they've left its latest 512 readings. When every block has one, sensors are assigned enough layers for it. If that starts without warning, its first round costs 309 bytes a block.
 
 ### What a backlog costs
-`stet build bench/outages.stet -o tmp/outages && tmp/outages 500 64 8` gives the same 500 sensors ten outages, each of eight rounds with nobody heard. **A late block of 64 then costs 73 radio bytes** on average, where asking for it whole costs 168. Catching up takes two rounds of about 24 exchanges each, and about 0.1 s of one core. That needs a receiver that has had time to learn. If the outage follows its first two rounds a late block costs 75, and if it follows just one, 106.
+`stet build bench/outages.stet -o tmp/outages && tmp/outages 500 64 8` gives the same 500 sensors ten outages, each of eight rounds with nobody heard. **A late block of 64 then costs 73 radio bytes** on average, where asking for it whole costs 168. It can cost more if the outage outlasts the backlog. Catching up takes two rounds of about 24 exchanges each, and about 0.1 s of one core. That needs a receiver that has had time to learn. If the outage follows its first two rounds a late block costs 75, and if it follows just one, 106.
 
 | Memory for | Each sensor | 500 sensors with blocks of 64 |
 |-|-|-|
 | A sender's backlog | 2 bytes for each reading, in each round | 1 KB in each sensor for 8 rounds, and 16 KB for 127 |
 | The receiver's backlog, outage or not | 4 bytes for each reading and about 100 more, in each round | 1.4 MB for 8 rounds, and 22 MB for 127 |
-| Each unbroken run of rounds that a sensor missed | Up to about 10 KB, for what it and its neighbors last read | 5 MB when nobody is heard |
+| Each unbroken run of rounds that a sensor missed, even with no backlog | Up to about 10 KB, for what it and its neighbors last read | 5 MB when nobody is heard |
 
-A run's memory is freed when the run is over and its blocks are all accounted for. So a sensor that misses every other round, and never catches up, has one for every two rounds of the backlog.
+A run's memory is freed when the run is over and its blocks are all accounted for. So a sensor that misses every other round, and never catches up, has one for every two rounds of the backlog. With no backlog, it has at most one.
 
 ## How many guesses a block gets
 A block that's released before its last layer is a guess that passed. A checksum has 32 bits, so about one wrong guess in four billion does. It detects accidents, and is no defense against forgery.
 
-A check makes up to 9 guesses: one from all the decoded neighbors, and one without each of them. With the default options, these are the most different guesses that one block can get in a round:
+A check makes up to 9 guesses: one from all the decoded neighbors, and one without each of them. A sensor with a twin gets 2: the learned one, and the one that follows its twin one for one. With the default options, these are the most different guesses that one block can get in a round:
 
 | The sensor | Guesses | A wrong block passes at most once in about |
 |-|-:|-:|
@@ -182,15 +187,15 @@ A check makes up to 9 guesses: one from all the decoded neighbors, and one witho
 | Sends its assigned layers, but messages are lost or late | 64 | 67 million |
 | Sends any number of layers, and messages are lost or late | 163 | 26 million |
 
-A block that's waiting for an answer is checked again as its neighbors are decoded, which can make 37 different guesses from the same layers. Each further number of layers adds 9, and there are 15 at most. The table supposes that no frame is damaged, and that no sensor sends a second block. Otherwise there's no fixed limit, since each frame from the sensor or a neighbor can bring 9 more.
+A block that's waiting for an answer is checked again as its neighbors are decoded, which can make 37 different guesses from the same layers. Each further number of layers adds 9, and there are 15 at most. A sensor that missed the round before stays within the last row, with at most 24: one from no neighbors for each number of layers, and a check as the round ends. The table supposes that no frame is damaged, and that no sensor sends a second block. Otherwise there's no fixed limit, since each frame from the sensor or a neighbor can bring 9 more.
 
-A missing block gets more guesses after its own round. It's checked when a frame comes for it, when a neighbor's block of its round is decoded, and before each request for more of it. In the benchmark's outage a late block got 1.5 different guesses on average, and at most 15. With the default options, and a sensor that sends its assigned layers, these are the most that a backlog can add:
+A missing block gets more guesses after its own round. It's checked when a frame comes for it, when a neighbor's block of its round is decoded, before each request for more of it, and before it's reported lost. In the benchmark's outage a late block got 1.5 different guesses on average, and at most 15. With the default options, and a sensor that sends its assigned layers, these are the most that a backlog can add:
 
 | While it catches up | Further guesses | With its own round's 64, a wrong block passes at most once in about |
 |-|-:|-:|
-| Its answers come on time | 162 | 19 million |
-| Messages are lost, with a backlog of 8 | 666 | 5 million |
-| Messages are lost, with a backlog of 127 | 6,021 | 700,000 |
+| Its answers come on time | 171 | 18 million |
+| Messages are lost, with a backlog of 8 | 675 | 5 million |
+| Messages are lost, with a backlog of 127 | 6,030 | 700,000 |
 
 Each round of backlog adds 45, for its five tries. A frame that's repeated can add 9, and with damaged ones there's again no fixed limit.
 
@@ -220,14 +225,15 @@ That the neighbors in a guess are the ones that the assignment lists, such as a 
 ### Requests and the radio
 - A request is for the rest of the sensor's assignment, or else for one more layer than are held beyond it, up to the last. That holds for a missing block too. A damaged block is asked for whole.
 - A sensor is asked at most four times for layers of its current block beyond its assignment, whatever anyone reads. That supposes that its first frame and its answers each arrive intact before the next call of `decode`, and that nothing else comes from it about that round.
-- Whatever comes over the radio, a round's requests come to an end. A sensor gets at most 17 × `tries` for its current block, and at most `catch_up_blocks` times that for missing ones. With no backlog, it's asked only for its current block.
+- Whatever comes over the radio, a round's requests come to an end. A sensor gets at most 17 × `tries` for its current block. For missing ones it gets at most `catch_up_blocks` times that, plus 17 × `tries` for each that's taken as gone in that round, of which there are at most `backlog`. With no backlog, it's asked only for its current block.
+- A call of `decode` uses the current round's `patience` only if it asks for a current block, and that for catching up only if it asks for a missing one.
 - Nothing that comes over the radio can crash or hang `receive` at either end, `decode` or `finish_round`, with any options and any number of sensors. A message that's refused changes nothing.
 - A message that names another round changes nothing in the current one. It names its round modulo 256, so a frame that's 256 rounds old counts as a damaged one for this round.
 - Only a notice changes how many layers a sensor sends. A notice is one byte with no checksum, so noise can pass for one, which costs bytes until the receiver sends another.
 
 ### Catching up
 - Whatever comes over the radio, by the time its backlog ends each block is returned on time, returned late or reported lost, exactly once.
-- `finish_round` lists each missing block that has already passed or been taken as gone. It reports one lost only if no guess has passed, and it's gone or at the end of its backlog. It isn't proved that every useful guess was made first.
+- `finish_round` lists each missing block that has already passed or been taken as gone. It reports one lost only if no guess has passed, and it's gone or at the end of its backlog. That it's guessed from its decoded neighbors first is only tested.
 - A sender keeps a block for just as many rounds as its backlog.
 - A batch with a request for the current round has none for missing blocks. A sensor is asked for those only once its current block is released.
 - `decode` doesn't run out of requests while such a sensor has a missing block to ask for, a try left, and room to start on another block.
@@ -238,10 +244,12 @@ That the neighbors in a guess are the ones that the assignment lists, such as a 
 - That the block is the right one when a sensor's own messages are damaged, delayed, repeated or misdirected, or its answers are lost. The tests' bad radio has up to 300 sensors, and blocks of up to 600 readings.
 - That notices give each sensor its assignment, and that lost ones are sent again.
 - That a late block that was guessed is the right one, and that a sensor that answers gets its missing blocks back.
+- That a block that was heard is neither missed nor lost while its decoded neighbors predict it, even if its sensor can't hear, and that a missing one waits for neighbors that are catching up, whenever their outages began.
 - That missing blocks are asked for one at a time, oldest first, at most `catch_up_blocks` in a round and from the right assignment, and that the lists are in order.
+- That a sensor's gone blocks never cost it one that it still keeps.
 - That a block is called gone, and taken as gone, only when it should be.
 - That each round's requests, readings, assignments and notices are those of a receiver with no backlog that hears the same.
-- That a twin that isn't in use changes no assignment, that the whole senders are made up from the other sensors, and that a missing block is guessed from the twin.
-- That with no twins named, messages and outcomes are as they were before there were twins.
+- That a twin that isn't in use changes no assignment, that the whole senders are made up from the other sensors, that a missing block is guessed from the twin, and that a sensor that moves just as its twin does needs no more layers.
+- That twins make no difference to a receiver that has none named.
 - That `patience` limits the waiting.
 - That the neighbors, weights, layers and whole senders are good choices. A bad one costs bytes and time, and its guess still has to pass the checksum.

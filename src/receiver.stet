@@ -37,7 +37,8 @@ pub data Options {
   // For how many rounds after its own a block can be recovered. The senders need a backlog too.
   backlog: BacklogLength = 0,
 
-  // How many different missing blocks a sensor may be asked for in a round.
+  // How many different missing blocks a sensor may be asked for in a round. One that it calls gone
+  // doesn't count.
   catch_up_blocks: Size = 4,
 }
 
