@@ -161,6 +161,9 @@ pub fn answer_amid_noise(edit hub: Receiver, edit node: Sender, readings: [i16])
     spec before = hub
     requests = hub.decode()
     if requests.is_empty() { break }
+
+    // Stating this before the answers come keeps the proof quick.
+    prove hub.requests_left(requests[0].sensor) < before.requests_left(requests[0].sensor)
     if requests.first_where(request => request.sensor == sensor) is some(request)
         and is_current(request, hub) {
       answer_after(edit hub, edit node, request, readings, Radio.frames_after(requests))
@@ -267,6 +270,9 @@ pub fn request_layer_by_layer(
     // Stating this here saves the prover a long search.
     proof decoding_keeps_agreement(before, hub, requests, sensor, readings)
     if requests.is_empty() { break }
+
+    // Stating this before the answers come keeps the proof quick.
+    prove hub.requests_left(requests[0].sensor) < before.requests_left(requests[0].sensor)
     if requests.first_where(request => request.sensor == sensor) is some(request)
         and is_current(request, hub) {
       layers_heard = max(layers_heard, wire.read_request(request.bytes, hub.round).end)
