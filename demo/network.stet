@@ -21,6 +21,10 @@ pub type Network {
   senders: List<Sender>,
   packet_overhead: Int,
   pub loss: F64,
+
+  // Nothing reaches the deaf sensors, and nothing arrives from those that are unheard.
+  pub deaf: List<SensorId> = [],
+  pub unheard: List<SensorId> = [],
   rng: random.Rng,
 
   // This is the latest round's.
@@ -72,12 +76,13 @@ pub fn Network.run_round(edit self, blocks: [List<i16>]) -> Outcome {
 
 fn Network.transmit_up(edit self, sensor: SensorId, frame: [u8]) {
   @traffic.bytes_up += frame.size + @packet_overhead
-  if not @rng.chance(@loss) { @receiver.receive(sensor, frame) }
+  if @rng.chance(@loss) or @unheard.has(sensor) { return }
+  @receiver.receive(sensor, frame)
 }
 
 fn Network.transmit_down(edit self, message: Message) {
   @traffic.bytes_down += message.bytes.size + @packet_overhead
-  if @rng.chance(@loss) { return }
+  if @rng.chance(@loss) or @deaf.has(message.sensor) { return }
   if @senders[message.sensor].receive(message.bytes) is some(frame) {
     @transmit_up(message.sensor, frame)
   }

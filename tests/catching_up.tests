@@ -1,5 +1,5 @@
-// The README's greenhouse, with sensors that go out of range.
-import remainders { BacklogLength, Message, Options, Outcome, Receiver, Round, Sender, SensorId }
+// The README's greenhouse, with sensors that go out of range or can't hear.
+import remainders { Assignment, BacklogLength, Message, Options, Receiver, Round, Sender, SensorId }
 
 const sensors = 20
 const block_size = 64
@@ -13,9 +13,21 @@ type Block = (Int, Int)
 // A request's sensor and round, and the first and last layers that it asks for.
 type Request = (Int, Int, Int, Int)
 
+// What the sensors read, apart from their calibration.
+type Air =
+  // They all swing alike, by up to 96.
+  | shared
+
+  // The even sensors swing by up to 88 instead, and in round 11 none swings at all.
+  | divided
+
+  // Each adds its own noise from 0 to 2. After round 10, sensor 5 reads 1 more in each round.
+  | drifting
+
 type Greenhouse {
   receiver: Receiver,
   senders: List<Sender>,
+  air: Air,
   first_round: Round,
   round: Int = 0,
 
@@ -35,31 +47,48 @@ type Greenhouse {
   missed: List<Int> = [],
   late: List<Block> = [],
   lost: List<Block> = [],
+  assignments: List<Assignment> = [],
 }
 
-// Runs two ordinary rounds, after which sensors 0 and 19 send whole readings and the rest one
-// layer. Each pair is a sensor and its twin.
+// Runs two ordinary rounds. In shared air, sensors 0 and 19 then send whole readings and the rest
+// one layer. Each pair is a sensor and its twin.
 fn Greenhouse.new(
   options: Options = Options { backlog: 8 },
   twins: [(SensorId, SensorId)] = [],
   senders_keep: BacklogLength? = none,
+  air: Air = :shared,
 ) -> Greenhouse {
   kept = senders_keep else options.backlog
   var house = Greenhouse {
     receiver: Receiver.new(sensors, block_size, Options { ..options, whole_senders: 2 }),
     senders: List.filled_by(sensors, sensor => Sender.new(u32(sensor), kept)),
+    air,
     first_round: options.first_round,
   }
 
   for (sensor, twin) in twins { house.receiver.set_twin(sensor, twin) }
   house.miss([], rounds: 2)
-  expect house.senders.map(sender => Int(sender.layers)) == [16] + List.filled(18, 1) + [16]
-  expect house.bytes() == 840
+  if air is :shared {
+    expect house.senders.map(sender => Int(sender.layers)) == [16] + List.filled(18, 1) + [16]
+    expect house.bytes() == 840
+  }
+
   house
 }
 
 fn Greenhouse.readings(self, sensor: Int, round: Int) -> List<i16> {
-  var readings = List.filled_by(block_size, i => i16(2000 + sensor + (round + i * i) % 97))
+  var readings = List.filled_by(block_size, i => {
+    (phase, time) = (round + i * i, block_size * round + i)
+    drift = if sensor == 5 { max(round - 10, 0) } else { 0 }
+    swing = match @air {
+      :shared => phase % 97
+      :divided => if round == 11 { 0 } else if sensor % 2 == 0 { phase % 89 } else { phase % 97 }
+      :drifting => phase % 97 + (sensor + 1) * time * time % 101 % 3 + drift
+    }
+
+    i16(2000 + sensor + swing)
+  })
+
   if @wild.has((sensor, round)) { readings[@wild_at[sensor]] = 8500 }
   if @dropping.has((sensor, round)) {
     for edit reading in readings[32..] { reading -= 500 }
@@ -155,6 +184,7 @@ fn Greenhouse.finish(edit self) {
   @lost = outcome.lost.map(block => (Int(block.sensor), Int(block.round -% @first_round)))
   for i, (sensor, round) in @late { expect outcome.late[i].readings == @readings(sensor, round) }
   for notice in outcome.notices { @transmit(notice) }
+  @assignments = outcome.assignments.sorted_by(planned => planned.sensor)
   @round += 1
 }
 
@@ -206,6 +236,86 @@ test "a sensor that can't hear misses only the block whose layers are too few" {
     house.run_round()
     expect house.lost == if round == 12 { blocks([5], [12]) } else { [] }
   }
+}
+
+// Runs through round 10, in which sensor 5's frame is lost. From then on, nothing reaches it.
+fn Greenhouse.begin_a_deaf_run(edit self) {
+  @miss([], rounds: 8)
+  (@deaf, @out_of_range) = ([5], [5])
+  @run_round()
+  @out_of_range = []
+}
+
+// Runs through this round. Only the sensors that are out of range may miss any.
+fn Greenhouse.stay_on_time(edit self, last_round: Int) {
+  while @round <= last_round {
+    @run_round()
+    expect @missed == @out_of_range
+  }
+}
+
+const usual_neighbors: List<SensorId> = [0, 19, 18, 17, 16, 15, 14, 13]
+
+test "a round of still air doesn't cost a sensor that can't hear its neighbors" {
+  var house = Greenhouse.new(Options { backlog: each(0, 8) }, air: :divided)
+  house.begin_a_deaf_run()
+  house.stay_on_time(29)
+}
+
+test "a sensor that can't hear is followed as it drifts, even if a neighbor dies" {
+  var house = Greenhouse.new(Options { backlog: each(0, 8) }, air: :drifting)
+  house.begin_a_deaf_run()
+  expect house.senders[5].layers == 3
+  house.stay_on_time(14)
+  if each(false, true) { house.out_of_range = [3] }
+  house.stay_on_time(49)
+}
+
+test "a sensor is treated as after a miss until it hears again" {
+  var house = Greenhouse.new(Options {})
+  house.begin_a_deaf_run()
+  for round in 11..=14 {
+    house.stay_on_time(round)
+    expect house.requests_to(5) == List.filled(5, (5, round, 1, 15)) and house.bytes() == 947
+    expect house.assignments[5] == Assignment { sensor: 5, neighbors: [], layers: 16 }
+  }
+
+  house.deaf = []
+  house.miss([])
+  expect house.requests_to(5) == [(5, 15, 1, 15)] and house.bytes() == 996
+  expect house.assignments[5] == Assignment { sensor: 5, neighbors: usual_neighbors, layers: 1 }
+  house.miss([])
+  expect house.bytes() == 840
+}
+
+test "a sensor that hears again catches up on its run's missing blocks" {
+  var house = Greenhouse.new()
+  house.dropping = [(5, 13)]
+  house.begin_a_deaf_run()
+  for round in 11..=14 {
+    house.miss([])
+    expect house.missed == if round == 13 { range(5, 6) } else { [] }
+  }
+
+  house.deaf = []
+  house.stay_on_time(15)
+  expect house.requests_to(5)
+    == [(5, 15, 1, 15), (5, 10, 0, 0), (5, 13, 1, 1), (5, 13, 2, 3), (5, 13, 4, 7), (5, 13, 8, 15)]
+  expect house.late == [(5, 10), (5, 13)] and house.lost.is_empty()
+}
+
+test "a sensor that can't hear is guessed from its twin, and isn't used as another's" {
+  var house = Greenhouse.new(Options {}, twins: [(5, 6), (4, 5)])
+  house.dropping = [(5, 13), (6, 13)]
+  house.begin_a_deaf_run()
+  for round in 11..=15 {
+    expect house.assignments[5].neighbors.is_empty()
+    expect house.assignments[4].neighbors == usual_neighbors
+    if round == 15 { house.deaf = [] }
+    house.stay_on_time(round)
+  }
+
+  expect house.assignments[5].neighbors == [6] and house.assignments[4].neighbors == [5]
 }
 
 test "a block is lost in the last round of its backlog, whatever its length" {
