@@ -417,18 +417,25 @@ pub fn Receiver.finish_round(edit self) -> Outcome {
   claim result.assignments.size == @inboxes.size
   claim every planned in result.assignments { planned.sensor < @inboxes.size }
 
-  // A sensor whose block wasn't released is assigned whole readings, and is nobody's neighbor.
+  // A sensor is in a run of misses just if its block didn't pass before the round's last guess.
+  claim every Receiver.decode_in_order(unaided) returned _ {
+    every sensor, own in unaided.inboxes { @is_in_run(sensor) == (own.released is none) }
+  }
+
+  claim every sensor, block in result.readings { block is not none or @is_in_run(sensor) }
+
+  // Such a sensor is assigned whole readings, and is nobody's neighbor.
   claim every planned in result.assignments {
-    if result.readings[planned.sensor] is none { planned.layers == all_layers }
+    if @is_in_run(planned.sensor) { planned.layers == all_layers }
   }
 
   claim every planned in result.assignments {
-    every neighbor in planned.neighbors { result.readings[neighbor] is not none }
+    every neighbor in planned.neighbors { not @is_in_run(neighbor) }
   }
 
-  // A sensor whose twin was on time lists just that twin, unless it sends whole readings.
+  // A sensor whose twin isn't in a run lists just that twin, unless it sends whole readings.
   claim every planned in result.assignments {
-    if @twin_of(planned.sensor) is some(twin) and result.readings[twin] is not none {
+    if @twin_of(planned.sensor) is some(twin) and not @is_in_run(twin) {
       if planned.layers == all_layers {
         planned.neighbors.is_empty()
       } else {
@@ -504,6 +511,10 @@ fn notices_for(
 }
 
 pub spec fn Receiver.twin_of(self, sensor: Int) -> SensorId? { try @twins.by_sensor.get(sensor) }
+
+pub spec fn Receiver.is_in_run(self, sensor: Int) -> Bool {
+  @gaps.by_sensor.get(sensor) is some(some(_))
+}
 
 pub spec fn Receiver.allowed_tries(self) -> Int { @tries }
 

@@ -39,6 +39,9 @@ type World {
   changes_twins: Bool = false,
   twins: Map<u32, u32> = Map(),
 
+  // The sensors that have been heard in this round.
+  heard: Set<u32> = Set(),
+
   // Each block's neighbors, by its round and sensor. A run of misses has those of its first round.
   neighbors: Map<(u32, u32), List<u32>> = Map(),
 
@@ -127,6 +130,7 @@ fn World.hand_over(edit self, packet: Packet) {
     }
 
     @receiver.receive(packet.sensor, packet.bytes)
+    if @age_of(packet.bytes) == 0 { @heard.add(packet.sensor) }
     if packet.bytes[1] == 0xf0 { @gone.push((packet.sensor, @age_of(packet.bytes))) }
   } else if @senders[packet.sensor].receive(packet.bytes) is some(bytes) {
     @transmit(Packet { is_frame: true, sensor: packet.sensor, bytes })
@@ -171,30 +175,46 @@ fn World.name_twin(edit self, sensor: u32, twin: u32?) {
   if twin is some(named) { @twins[sensor] = named } else { _ = @twins.swap_remove(sensor) }
 }
 
+// Returns what the round would give if every block that `decode` has left were missed. A stranger's
+// frame takes the place of its checksum, and doesn't disturb a block that has passed.
+fn World.outcome_if_none_is_saved(self) -> Outcome {
+  var receiver = copy @receiver, stranger = Sender.new(9999)
+  _ = stranger.receive([1])
+  frame = stranger.send(receiver.round, List.filled(receiver.block_size(), i16(0)))
+  for sensor in @heard { receiver.receive(sensor, frame) }
+  receiver.finish_round()
+}
+
 // Ends a round, and checks the next one's assignments.
 fn World.finish(edit self) -> Outcome {
   round = @receiver.round
+  unsaved = @outcome_if_none_is_saved()
   outcome = @receiver.finish_round()
-  @gone.clear()
+  expect outcome.assignments == unsaved.assignments and outcome.notices == unsaved.notices
+  (@heard, @gone) = (Set(), [])
   if edit @without_backlog is some(other) {
     plain = other.finish_round()
     expect outcome == Outcome { ..plain, late: outcome.late, lost: outcome.lost }
   }
 
+  is_in_run = unsaved.readings.map(block => block is none)
   var earlier = List<u32>()
   for planned in outcome.assignments {
     expect planned.neighbors.all(neighbor => earlier.has(neighbor))
     expect planned.neighbors.is_empty() == (planned.layers == 16)
     expect planned.neighbors.size <= 8
-    expect planned.neighbors.all(neighbor => outcome.readings[neighbor] is not none)
-    expect planned.layers == 16 or outcome.readings[planned.sensor] is not none
-    if @twins.get(planned.sensor) is some(twin) and outcome.readings[twin] is not none {
+    expect planned.neighbors.all(neighbor => not is_in_run[neighbor])
+    expect planned.layers == 16 or not is_in_run[planned.sensor]
+    if @twins.get(planned.sensor) is some(twin) and not is_in_run[twin] {
       expect planned.neighbors == [twin] or planned.layers == 16
     }
 
-    was_missed = outcome.readings[planned.sensor] is none
-    neighbors = if was_missed { @neighbors_of(round, planned.sensor) } else { planned.neighbors }
-    @neighbors[(round +% 1, planned.sensor)] = neighbors
+    @neighbors[(round +% 1, planned.sensor)] = if is_in_run[planned.sensor] {
+      @neighbors_of(round, planned.sensor)
+    } else {
+      planned.neighbors
+    }
+
     earlier.push(planned.sensor)
   }
 
