@@ -123,7 +123,7 @@ pub fn Backlog.decode(
 // Adds the current round, and reports each missing block that has passed or never will. The gaps
 // have to include this round.
 pub fn Backlog.finish_round(edit self, inboxes: [Inbox], gaps: Gaps) -> Report {
-  proved require @sensor_count() == inboxes.size, gaps.are_those_of(inboxes)
+  proved require @sensor_count() == inboxes.size, gaps.cover(inboxes)
   proved require are_for(inboxes, @round, @block_size)
   claim never panics
   claim @round == old @round +% 1 and @sensor_count() == inboxes.size

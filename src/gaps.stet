@@ -1,5 +1,6 @@
-// A gap is an unbroken run of rounds that a sensor missed. The receiver forgets such a sensor's
-// history, so a gap keeps what was known when it began.
+// A gap is a sensor's run of misses. It lasts until a block passes without the guess at the round's
+// end, so it also covers the blocks that this guess saves. The receiver forgets such a sensor's
+// history, so a gap keeps what was known when it began, and what those blocks have shown since.
 
 import ./assignment { Assignment }
 import ./history { History }
@@ -9,8 +10,16 @@ import ./plan { Plan }
 import ./predictor { is_decoded, max_neighbors }
 import ./wire { Round, SensorId }
 
-// A sensor's latest readings from before a gap.
+// A sensor's latest readings from before a gap, or from one of its rounds.
 pub data Remembered { sensor: SensorId, readings: List<i16> }
+
+// A round in which a gap's block was saved. It has that block, and the neighbors' that were on
+// time.
+pub data Lesson { round: Round, blocks: List<Remembered> }
+
+pub fn Lesson.block_of(self, sensor: SensorId) -> read Remembered? {
+  @blocks.first_where(block => block.sensor == sensor)
+}
 
 pub data Gap {
   first_round: Round,
@@ -18,16 +27,20 @@ pub data Gap {
   // These are from the plan for its first round.
   layers: LayerCount,
   own: Remembered,
-  neighbors: List<Remembered>,
+  neighbors: Frozen<List<Remembered>>,
   has_twin: Bool,
+
+  // The latest, with the oldest first, and no more than fill a history. Each missing block keeps
+  // the gap as it was in its own round, so the large parts are shared.
+  lessons: List<Frozen<Lesson>> = [],
 } where neighbors.size <= max_neighbors and (not has_twin or neighbors.size == 1)
 
-// The gaps of the sensors that missed the latest round.
+// The gaps that aren't over.
 pub type Gaps {
   pub readonly by_sensor: List<Frozen<Gap>?>,
 
-  // The sensors that have one, each after those of its neighbors that do. A gap's neighbors were
-  // all on time just before it, so none of them has an older gap, and the newest gaps go first.
+  // The sensors that have one, each after those of its neighbors that do. A gap's neighbors had
+  // none just before it, so none of them has an older gap, and the newest gaps go first.
   pub readonly order: List<SensorId> = [],
 }
   claim every sensor in @order { sensor < @by_sensor.size }
@@ -40,8 +53,9 @@ pub type Gaps {
 
 pub fn Gaps.new(sensors: Size) -> Gaps { Gaps { by_sensor: List.filled(sensors, none) } }
 
-// Ends the gaps of the sensors that were on time in a round, and begins one for each other that
-// has none. The plan and the histories are those that the round was decoded by.
+// Ends the gaps of the sensors that are decoded, and begins one for each other that has none, so it
+// has to come before any block is saved. The plan and the histories are those that the round was
+// decoded by.
 pub fn Gaps.record(edit self, round: Round, inboxes: [Inbox], plan: Plan, histories: [History]) {
   proved require @by_sensor.size == inboxes.size == plan.assignments.size == histories.size
   claim never panics
@@ -77,11 +91,12 @@ pub fn Gaps.record(edit self, round: Round, inboxes: [Inbox], plan: Plan, histor
     if is_decoded(inboxes, sensor) {
       @by_sensor[sensor] = none
     } else if @by_sensor[sensor] is none {
+      neighbors = plan.predictors[at].neighbors
       @by_sensor[sensor] = Frozen.of(Gap {
         first_round: round,
         layers: planned.layers,
         own: remember(sensor, histories),
-        neighbors: plan.predictors[at].neighbors.map(neighbor => remember(neighbor, histories)),
+        neighbors: Frozen.of(neighbors.map(neighbor => remember(neighbor, histories))),
         has_twin: plan.predictors[at].has_twin,
       })
 
@@ -97,7 +112,40 @@ fn remember(sensor: SensorId, histories: [History]) -> Remembered {
   Remembered { sensor, readings: histories[sensor].readings }
 }
 
-// Whether just the sensors that missed this round have a gap.
+// Learns from the blocks that have been saved in a round.
+pub fn Gaps.learn(edit self, inboxes: [Inbox]) {
+  proved require @by_sensor.size == inboxes.size
+  proved require every own in inboxes { own.remainders.size >= 1 }
+  claim never panics
+  claim @by_sensor.size == inboxes.size
+    and every sensor, open in @by_sensor { open?.layers == (old @by_sensor)[sensor]?.layers }
+
+  for sensor, own in inboxes {
+    if own.released is not none and @by_sensor[sensor] is some(gap) {
+      @by_sensor[sensor] = Frozen.of(gap.with_lesson(inboxes))
+    }
+  }
+}
+
+fn Gap.with_lesson(self, inboxes: [Inbox]) -> Gap {
+  own = inboxes[@own.sensor]
+  members = [@own.sensor] + @neighbors.map(neighbor => neighbor.sensor)
+  blocks = members.filter_map(sensor => {
+    block = try inboxes[sensor].released
+    some(Remembered { sensor, readings: block.last_items(history.memory) })
+  })
+
+  kept = @lessons.last_items(history.memory.ceil_div(own.remainders.size) - 1)
+  Gap { ..self, lessons: kept + [Frozen.of(Lesson { round: own.round, blocks })] }
+}
+
+// Whether each sensor that isn't decoded has a gap.
+pub spec fn Gaps.cover(self, inboxes: [Inbox]) -> Bool {
+  @by_sensor.size == inboxes.size
+    and every sensor, own in inboxes { own.released is not none or @by_sensor[sensor] is not none }
+}
+
+// Whether just the sensors that aren't decoded have a gap.
 pub spec fn Gaps.are_those_of(self, inboxes: [Inbox]) -> Bool {
   @by_sensor.size == inboxes.size
     and every sensor, own in inboxes { (@by_sensor[sensor] is none) == (own.released is not none) }
@@ -108,7 +156,7 @@ pub spec fn Gap.is_for(self, sensor: Int, sensors: Int) -> Bool {
   @own.sensor == sensor and every neighbor in @neighbors { neighbor.sensor < sensors }
 }
 
-// Whether a sensor has no gap if it was on time, and otherwise the one that it had, or else a new
+// Whether a sensor has no gap if it's decoded, and otherwise the one that it had, or else a new
 // one with its assignment's layers.
 pub spec fn Gaps.follows(self, planned: Assignment, before: Gaps, inboxes: [Inbox]) -> Bool {
   sensor = planned.sensor

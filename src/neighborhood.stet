@@ -1,7 +1,7 @@
 // Sets up the guesses for a block in a gap, as if its sensor and its decoded neighbors were a small
 // greenhouse of their own. They're then made just as for any other block.
 
-import ./gaps { Gap, Remembered }
+import ./gaps { Gap, Lesson, Remembered }
 import ./history { History }
 import ./inbox { Inbox }
 import ./layers { LayerCount }
@@ -29,8 +29,14 @@ pub fn Neighborhood.new(gap: Gap, inboxes: [Inbox], earlier: [PastRound]) -> Nei
   complete = complete_rounds(gap.own, decoded, in_gap)
   latest = complete.last_items(history.memory.ceil_div(own.remainders.size))
 
+  // Lessons stand in for the rounds that those don't reach back to.
+  lessons = gap.lessons.filter(lesson => {
+    own.round -% lesson.round > in_gap.size
+      and decoded.all(neighbor => lesson.block_of(neighbor.sensor) is not none)
+  })
+
   var gathered: List<Inbox> = [own]
-  var histories: List<History> = [history_of(gap.own, in_gap, latest)]
+  var histories: List<History> = [history_of(gap.own, lessons, in_gap, latest)]
   var numbers = List<SensorId>()
   for at, neighbor in decoded {
     invariant gathered.size == at + 1 and histories.size == at + 1 and numbers.size == at
@@ -40,7 +46,7 @@ pub fn Neighborhood.new(gap: Gap, inboxes: [Inbox], earlier: [PastRound]) -> Nei
 
     numbers.push(u32(gathered.size))
     gathered.push(inboxes[neighbor.sensor])
-    histories.push(history_of(neighbor, in_gap, latest))
+    histories.push(history_of(neighbor, lessons, in_gap, latest))
   }
 
   var fit = predictor.fit(0, numbers, histories)
@@ -70,15 +76,26 @@ fn complete_rounds(own: Remembered, neighbors: [Remembered], rounds: [PastRound]
   positions
 }
 
-// Returns a sensor's history, with its blocks of the rounds at these positions added.
-fn history_of(member: Remembered, rounds: [PastRound], positions: [Int]) -> History {
+// Returns a sensor's history, with its blocks of these lessons added, and then those of the rounds
+// at these positions.
+fn history_of(
+  member: Remembered,
+  lessons: [Frozen<Lesson>],
+  rounds: [PastRound],
+  positions: [Int],
+) -> History {
   proved require every at in positions {
     0 <= at < rounds.size and member.sensor < rounds[at].inboxes.size
   }
 
   claim never panics
 
-  var readings = copy member.readings
+  var learned = List<i16>()
+  for lesson in lessons {
+    if lesson.block_of(member.sensor) is some(block) { learned.extend(block.readings) }
+  }
+
+  var readings = joined(member.readings, learned)
   for at in positions {
     if rounds[at].inboxes[member.sensor].released is some(block) { readings.extend(block) }
   }
@@ -86,6 +103,13 @@ fn history_of(member: Remembered, rounds: [PastRound], positions: [Int]) -> Hist
   var result = History.new()
   result.record(readings)
   result
+}
+
+// A gap may have begun long before its lessons, and all the drift in between would look like one
+// huge swing. So the older readings are moved to meet the newer ones.
+fn joined(older: [i16], newer: [i16]) -> List<i16> {
+  step = if older.last() is some(end) and newer.first() is some(start) { start -% end } else { 0 }
+  older.map(reading => reading +% step) + newer
 }
 
 // Returns the block, if one of its guesses passes the checksum.

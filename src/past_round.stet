@@ -53,7 +53,7 @@ pub type PastRound {
   pub readonly inboxes: List<Inbox>,
   missing: List<Missing?>,
 
-  // The sensors that missed this round, in the order of decoding.
+  // The sensors that had a gap in this round, in the order of decoding.
   order: List<SensorId>,
 }
   claim @missing.size == @inboxes.size <= 1 << 32 and are_for(@inboxes, @round, @block_size)
@@ -79,10 +79,14 @@ pub fn PastRound.new(
     and identical(result.inboxes, old inboxes)
   claim every sensor: SensorId {
     result.is_missing(sensor)
-      == (sensor < gaps.by_sensor.size and gaps.by_sensor[sensor] is not none)
+      == (gaps.by_sensor.get(sensor) is some(some(_)) and result.inboxes[sensor].released is none)
   }
 
-  missing = gaps.by_sensor.map(open => open.map(gap => Missing { gap }))
+  missing = List.filled_by(inboxes.size, sensor => {
+    gap = try gaps.by_sensor[sensor]
+    if inboxes[sensor].released is none { some(Missing { gap }) } else { none }
+  })
+
   PastRound { round, block_size, inboxes, missing, order: gaps.order }
 }
 

@@ -340,9 +340,9 @@ fn Receiver.decode_in_order(edit self, may_wait: Bool) -> List<Message> {
   requests
 }
 
-// A sensor that missed the last round has no neighbors in the plan, but may never hear that it's
-// to send whole readings. So its block is guessed from its gap's neighbors. That learns nothing
-// from the backlog, which mustn't change what's on time.
+// A sensor in a gap has no neighbors in the plan, but may never hear that it's to send whole
+// readings. So its block is guessed from its gap's neighbors. That learns nothing from the backlog,
+// which mustn't change what's on time.
 fn Receiver.decode_in_gaps(edit self) {
   claim never panics
   claim keeps_what_passed(old @inboxes, @inboxes)
@@ -351,6 +351,9 @@ fn Receiver.decode_in_gaps(edit self) {
   for sensor in @gaps.order {
     gap = @gaps.by_sensor[sensor] else continue
     if is_decoded(@inboxes, sensor) or @inboxes[sensor].held == 0 { continue }
+
+    // In its first round, the plan has made these guesses already.
+    if gap.first_round == @round { continue }
     if Neighborhood.new(gap, @inboxes, earlier: []).guess() is some(passed) {
       @inboxes[sensor].offer(passed)
     }
@@ -446,11 +449,8 @@ pub fn Receiver.finish_round(edit self) -> Outcome {
 
   // Nothing more will arrive, so nobody waits.
   _ = @decode_in_order(may_wait: false)
-  @decode_in_gaps()
   @gaps.record(@round, @inboxes, @plan, @histories)
-  Report { late, lost } = @backlog.finish_round(@inboxes, @gaps)
-  readings = @inboxes.map(finished => finished.released)
-  learn(readings, edit @histories)
+  learn(@inboxes.map(own => own.released), edit @histories)
   @plan = Plan.new(@histories, @sending, @terms, @twins)
   prove every planned in @plan.assignments {
     if planned.layers != all_layers {
@@ -461,6 +461,12 @@ pub fn Receiver.finish_round(edit self) -> Outcome {
   }
 
   notices = notices_for(@plan, @inboxes, @sending, @is_unconfirmed)
+
+  // The next round is planned by now, so a block that's saved can't change it.
+  @decode_in_gaps()
+  @gaps.learn(@inboxes)
+  Report { late, lost } = @backlog.finish_round(@inboxes, @gaps)
+  readings = @inboxes.map(finished => finished.released)
   outcome = Outcome { readings, assignments: @plan.assignments, notices, late, lost }
   for notice in outcome.notices { @is_unconfirmed[notice.sensor] = true }
   @round = @round +% 1

@@ -71,8 +71,8 @@ fn Twins.leads_to(self, start: SensorId, goal: SensorId) -> Bool {
   true
 }
 
-// Returns the twin that a sensor is to be predicted from. A sensor whose latest block wasn't
-// released on time has no history, and its twin counts only if both have one.
+// Returns the twin that a sensor is to be predicted from. A sensor in a run of misses has no
+// history, and its twin counts only if both have one.
 pub fn Twins.in_use(self, sensor: SensorId, histories: [History]) -> SensorId? {
   proved require sensor < @by_sensor.size == histories.size
 

@@ -271,6 +271,16 @@ test "a sensor that can't hear is followed as it drifts, even if a neighbor dies
   house.stay_on_time(49)
 }
 
+test "a long drift doesn't mislead the guesses that follow a neighbor's miss" {
+  var house = Greenhouse.new(Options {}, air: :drifting)
+  house.begin_a_deaf_run()
+  house.stay_on_time(240)
+  house.out_of_range = [3]
+  house.stay_on_time(241)
+  house.out_of_range = []
+  house.stay_on_time(255)
+}
+
 test "a sensor is treated as after a miss until it hears again" {
   var house = Greenhouse.new(Options {})
   house.begin_a_deaf_run()
@@ -302,6 +312,16 @@ test "a sensor that hears again catches up on its run's missing blocks" {
   expect house.requests_to(5)
     == [(5, 15, 1, 15), (5, 10, 0, 0), (5, 13, 1, 1), (5, 13, 2, 3), (5, 13, 4, 7), (5, 13, 8, 15)]
   expect house.late == [(5, 10), (5, 13)] and house.lost.is_empty()
+}
+
+test "a missing block is guessed by what its run has taught, even beyond the backlog" {
+  var house = Greenhouse.new(Options { backlog: each(1, 8) }, air: :drifting)
+  house.begin_a_deaf_run()
+  house.stay_on_time(39)
+  house.miss([5])
+  house.deaf = []
+  house.stay_on_time(41)
+  expect house.late == [(5, 40)] and house.late_requests() == [(5, 40, 0, 2)]
 }
 
 test "a sensor that can't hear is guessed from its twin, and isn't used as another's" {
