@@ -21,6 +21,12 @@ pub fn Lesson.block_of(self, sensor: SensorId) -> read Remembered? {
   @blocks.first_where(block => block.sensor == sensor)
 }
 
+pub fn Lesson.has(self, sensor: SensorId) -> Bool { @block_of(sensor) is not none }
+
+pub fn Lesson.has_all(self, members: [Remembered]) -> Bool {
+  members.all(member => @has(member.sensor))
+}
+
 pub data Gap {
   first_round: Round,
 
@@ -34,6 +40,11 @@ pub data Gap {
   // the gap as it was in its own round, so the large parts are shared.
   lessons: List<Frozen<Lesson>> = [],
 } where neighbors.size <= max_neighbors and (not has_twin or neighbors.size == 1)
+
+// Returns the latest lesson that has any of these neighbors.
+pub fn Gap.latest_lesson_with(self, neighbors: [Remembered]) -> read Frozen<Lesson>? {
+  @lessons.last_where(lesson => neighbors.any(neighbor => lesson.has(neighbor.sensor)))
+}
 
 // The gaps that aren't over.
 pub type Gaps {

@@ -6,12 +6,25 @@ import ./history { History }
 import ./inbox { Inbox }
 import ./layers { LayerCount }
 import ./past_round { PastRound }
-import ./predictor { Predictor, attempt, is_decoded }
+import ./predictor { Predictor, attempt, is_decoded, max_neighbors }
 import ./wire { SensorId }
 
 // Here the block's sensor is number 0, and its neighbors follow.
-pub type Neighborhood { inboxes: List<Inbox>, histories: List<History>, predictor: Predictor }
+pub type Neighborhood {
+  inboxes: List<Inbox>,
+  histories: List<History>,
+  predictor: Predictor,
+
+  // If some neighbors are back from an absence, this one goes by the rest. The sensor may have
+  // drifted since all of them were last heard together.
+  from_steady: Predictor?,
+}
   claim @predictor.fits_in(0, @histories, @inboxes)
+  claim if @from_steady is some(steady) {
+    every neighbor in steady.neighbors {
+      neighbor < @inboxes.size and is_decoded(@inboxes, neighbor)
+    }
+  }
 
 // The inboxes are those of the block's own round, and `earlier` has the rounds just before it.
 pub fn Neighborhood.new(gap: Gap, inboxes: [Inbox], earlier: [PastRound]) -> Neighborhood {
@@ -23,35 +36,68 @@ pub fn Neighborhood.new(gap: Gap, inboxes: [Inbox], earlier: [PastRound]) -> Nei
 
   own = inboxes[gap.own.sensor]
   decoded = gap.neighbors.filter(neighbor => is_decoded(inboxes, neighbor.sensor))
-
-  // What was known before a gap soon goes stale, so learn from the gap's own rounds too.
-  in_gap = earlier.last_items(own.round -% gap.first_round)
-  complete = complete_rounds(gap.own, decoded, in_gap)
-  latest = complete.last_items(history.memory.ceil_div(own.remainders.size))
-
-  // Lessons stand in for the rounds that those don't reach back to.
-  lessons = gap.lessons.filter(lesson => {
-    own.round -% lesson.round > in_gap.size
-      and decoded.all(neighbor => lesson.block_of(neighbor.sensor) is not none)
-  })
-
   var gathered: List<Inbox> = [own]
-  var histories: List<History> = [history_of(gap.own, lessons, in_gap, latest)]
   var numbers = List<SensorId>()
   for at, neighbor in decoded {
-    invariant gathered.size == at + 1 and histories.size == at + 1 and numbers.size == at
+    invariant gathered.size == at + 1 and numbers.size == at
     invariant every i in 0..at {
       numbers[i] == i + 1 and identical(gathered[i + 1], inboxes[decoded[i].sensor])
     }
 
     numbers.push(u32(gathered.size))
     gathered.push(inboxes[neighbor.sensor])
+  }
+
+  histories = histories_of(gap, decoded, lined_up: decoded, own, earlier)
+  var fit = predictor.fit(0, numbers, histories)
+  if gap.has_twin and not numbers.is_empty() { fit.predictor.mark_twin() }
+
+  var from_steady: Predictor? = none
+  if gap.latest_lesson_with(decoded) is some(lesson) and not lesson.has_all(decoded) {
+    steady = decoded.filter(neighbor => lesson.has(neighbor.sensor))
+    fresher = histories_of(gap, decoded, lined_up: steady, own, earlier)
+    theirs = numbers.filter(number => lesson.has(gathered[number].sensor))
+    from_steady = predictor.fit(0, theirs, fresher).predictor
+  }
+
+  Neighborhood { inboxes: gathered, histories, predictor: fit.predictor, from_steady }
+}
+
+// Returns the histories of a gap's sensor and of these neighbors, from before the block in `own`.
+// Only those of `lined_up` can be compared with the sensor's.
+fn histories_of(
+  gap: Gap,
+  neighbors: [Remembered],
+  lined_up: [Remembered],
+  own: Inbox,
+  earlier: [PastRound],
+) -> List<History> {
+  proved require own.remainders.size >= 1
+  proved require every past in earlier {
+    gap.own.sensor < past.inboxes.size
+      and (every neighbor in neighbors { neighbor.sensor < past.inboxes.size })
+      and every neighbor in lined_up { neighbor.sensor < past.inboxes.size }
+  }
+
+  claim never panics
+  claim result.size == neighbors.size + 1
+
+  // What was known before a gap soon goes stale, so learn from the gap's own rounds too.
+  in_gap = earlier.last_items(own.round -% gap.first_round)
+  complete = complete_rounds(gap.own, lined_up, in_gap)
+  latest = complete.last_items(history.memory.ceil_div(own.remainders.size))
+
+  // Lessons stand in for the rounds that those don't reach back to.
+  lessons = gap.lessons.filter(lesson => {
+    own.round -% lesson.round > in_gap.size and lesson.has_all(lined_up)
+  })
+
+  var histories: List<History> = [history_of(gap.own, lessons, in_gap, latest)]
+  for neighbor in neighbors {
     histories.push(history_of(neighbor, lessons, in_gap, latest))
   }
 
-  var fit = predictor.fit(0, numbers, histories)
-  if gap.has_twin and not numbers.is_empty() { fit.predictor.mark_twin() }
-  Neighborhood { inboxes: gathered, histories, predictor: fit.predictor }
+  histories
 }
 
 // Returns the positions of the rounds in which all of these sensors are decoded. Their histories
@@ -119,6 +165,16 @@ pub fn Neighborhood.guess(take self) -> List<i16>? {
   claim if result is some(guess) { (old self).passes(guess) }
 
   held = try LayerCount.of(@inboxes[0].held)
+  if @from_steady is some(steady) {
+    guess = steady.rebuild(@inboxes[0].remainders, held, @inboxes)
+    if @inboxes[0].passes(guess) { return guess }
+
+    // With eight neighbors, that guess stands in for the one from all of them, to keep to nine.
+    if @predictor.neighbors.size == max_neighbors {
+      return @predictor.guess_without_one(0, held, @histories, @inboxes)
+    }
+  }
+
   attempt(0, held, @predictor, @histories, edit @inboxes)
   @inboxes[0].released
 }

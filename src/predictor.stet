@@ -128,7 +128,7 @@ pub fn attempt(
   claim is_decoded(inboxes, sensor) or not planned.all_but_one_predict(sensor, histories, inboxes)
 
   // Each guess is another chance for a wrong block to pass.
-  claim Predictor.rebuild.calls.size <= 9
+  claim Predictor.rebuild.calls.size <= planned.neighbors.size + 1 <= 9
 
   decoded = planned.decoded_neighbors(inboxes)
   guess = if decoded == planned.neighbors {
@@ -168,7 +168,7 @@ pub fn Predictor.guess_without_one(
     inboxes[sensor].passes(guess) and guess.size == inboxes[sensor].remainders.size
   }
 
-  claim Predictor.rebuild.calls.size <= max_neighbors
+  claim Predictor.rebuild.calls.size <= @neighbors.size
 
   own = inboxes[sensor]
   for suspect in @neighbors {

@@ -1,6 +1,6 @@
 // The package as a user sees it, on a radio that does its worst.
 import random
-import remainders { BlockSize, Message, Options, Outcome, Receiver, Sender }
+import remainders { Assignment, BlockSize, Message, Options, Outcome, Receiver, Sender }
 
 const sensors = 5
 
@@ -80,6 +80,12 @@ fn World.blocks_in(edit self, weather: Weather) -> List<List<i16>> {
       :chaotic => i16.wrap(rng.next())
     }
   }))
+}
+
+// Returns blocks that differ only by their sensors' calibrations.
+fn World.level_blocks(edit self) -> List<List<i16>> {
+  air = @blocks_in(:calm)[0]
+  List.filled_by(@senders.size, sensor => air.map(level => level + i16(10 * sensor)))
 }
 
 fn World.transmit(edit self, take packet: Packet) {
@@ -612,8 +618,7 @@ test "a block that's heard is neither missed nor lost while decoded neighbors pr
   var heard = Set<(u32, u32)>(), decoded = Set<(u32, u32)>(), surprising = Set<(u32, u32)>()
   for _ in 0..200 {
     round = world.receiver.round
-    air = world.blocks_in(:calm)[0]
-    var blocks = List.filled_by(sensors, sensor => air.map(level => level + i16(10 * sensor)))
+    var blocks = world.level_blocks()
     for sensor in 0..sensors {
       if not world.out_of_range[sensor] {
         heard.add((round, u32(sensor)))
@@ -640,6 +645,65 @@ test "a block that's heard is neither missed nor lost while decoded neighbors pr
     }
 
     world.change_links(deaf_share: 0.5)
+  }
+}
+
+// These are long enough for a predictor's offset to catch up with a step.
+type SettlingBlock = SmallBlock where it >= 16
+
+// Each sensor predicts any other exactly, but the deaf one drifts a step in each round, and its
+// layers cover only a few steps. The others go out of range for spells of any length.
+test "a sensor that can't hear is followed as it drifts, however its neighbors come and go" (
+  seed: Int,
+  size: SettlingBlock,
+  backlog: ShortBacklog,
+) {
+  set_time_limit(120s)
+  limits = Limits { backlog, catch_up_blocks: 4, patience: 4, tries: 1 }
+  var world = World.with_backlog(seed, size, limits)
+  world.exchange(world.level_blocks())
+  Assignment { sensor: deaf, neighbors, .. } = world.finish().assignments[sensors - 1]
+  _ = world.senders[deaf].receive([4])
+  world.deaf[deaf] = true
+
+  // The latest round in which each sensor and the deaf one were both on time.
+  var together = [0; sensors]
+  for round in 1..=60 {
+    for edit is_out in world.out_of_range { is_out = is_out != world.rng.chance(0.15) }
+    world.out_of_range[deaf] = round == 1 or world.rng.chance(0.1)
+    var blocks = world.level_blocks()
+    for edit reading in blocks[deaf] { reading += i16(round) }
+    world.exchange(blocks)
+    on_time = neighbors.filter(neighbor => not world.out_of_range[neighbor])
+    if world.finish().readings[deaf] is some(block) {
+      expect block == blocks[deaf]
+      for neighbor in on_time { together[neighbor] = round }
+    } else {
+      expect world.out_of_range[deaf] or on_time.all(neighbor => round - together[neighbor] > 5)
+    }
+  }
+}
+
+// The third sensor reads the sum of the others, so each needs both of the rest. One of those is out
+// of range in round 3, when nothing moves. The other blocks end just as still, so no offset is off.
+test "a neighbor that comes back counts at once, if the others can't do without it" {
+  var world = World.new(1, 64, [], 3), deaf = u32(0)
+  for round in 0..=5 {
+    var blocks = List.filled_by(2, _ => world.blocks_in(:calm)[0])
+    still_from = if round == 3 { 0 } else { 32 }
+    for edit block in blocks { block[still_from..].fill(500) }
+
+    blocks.push(List.filled_by(64, i => blocks[0][i] + blocks[1][i]))
+    world.out_of_range[deaf] = round == 2
+    world.out_of_range[(deaf + 1) % 3] = round == 3
+    world.exchange(blocks)
+    outcome = world.finish()
+    expect round == 2 or outcome.readings[deaf] == blocks[deaf]
+    if round == 1 {
+      deaf = outcome.assignments[2].sensor
+      expect world.senders[deaf].layers <= 2
+      world.deaf[deaf] = true
+    }
   }
 }
 

@@ -240,7 +240,7 @@ test "a sensor that can't hear misses only the block whose layers are too few" {
 
 // Runs through round 10, in which sensor 5's frame is lost. From then on, nothing reaches it.
 fn Greenhouse.begin_a_deaf_run(edit self) {
-  @miss([], rounds: 8)
+  @miss([], rounds: 10 - @round)
   (@deaf, @out_of_range) = ([5], [5])
   @run_round()
   @out_of_range = []
@@ -250,7 +250,7 @@ fn Greenhouse.begin_a_deaf_run(edit self) {
 fn Greenhouse.stay_on_time(edit self, last_round: Int) {
   while @round <= last_round {
     @run_round()
-    expect @missed == @out_of_range
+    expect @missed == @out_of_range.sorted()
   }
 }
 
@@ -269,6 +269,22 @@ test "a sensor that can't hear is followed as it drifts, even if a neighbor dies
   house.stay_on_time(14)
   if each(false, true) { house.out_of_range = [3] }
   house.stay_on_time(49)
+}
+
+test "neighbors that come back don't cost a sensor that has drifted meanwhile" {
+  var house = Greenhouse.new(Options { backlog: each(0, 8) }, air: :drifting)
+  house.miss([], rounds: 8)
+  neighbors = house.assignments[5].neighbors.map(neighbor => Int(neighbor))
+  house.begin_a_deaf_run()
+  house.stay_on_time(14)
+  house.out_of_range = neighbors.first_items(each(1, 2, 4))
+  house.stay_on_time(34)
+  house.out_of_range = []
+  house.stay_on_time(49)
+
+  // They're learned again, and can stand in for the others.
+  house.out_of_range = neighbors.last_items(4)
+  house.stay_on_time(54)
 }
 
 test "a long drift doesn't mislead the guesses that follow a neighbor's miss" {
