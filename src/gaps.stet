@@ -13,8 +13,7 @@ import ./wire { Round, SensorId }
 // A sensor's latest readings from before a gap, or from one of its rounds.
 pub data Remembered { sensor: SensorId, readings: List<i16> }
 
-// A round in which a gap's block was saved. It has that block, and the neighbors' that were on
-// time.
+// A round in which a gap's block was saved, with that block and those of its decoded neighbors.
 pub data Lesson { round: Round, blocks: List<Remembered> }
 
 pub fn Lesson.block_of(self, sensor: SensorId) -> read Remembered? {

@@ -1,5 +1,6 @@
 // Sets up the guesses for a block in a gap, as if its sensor and its decoded neighbors were a small
-// greenhouse of their own. They're then made just as for any other block.
+// greenhouse of their own. They're then made as for any other block, but for one that's added when
+// neighbors come back.
 
 import ./gaps { Gap, Lesson, Remembered }
 import ./history { History }
@@ -22,7 +23,7 @@ pub type Neighborhood {
   claim @predictor.fits_in(0, @histories, @inboxes)
   claim if @from_steady is some(steady) {
     every neighbor in steady.neighbors {
-      neighbor < @inboxes.size and is_decoded(@inboxes, neighbor)
+      neighbor < @inboxes.size and @inboxes[neighbor].released is not none
     }
   }
 
