@@ -1,7 +1,7 @@
 # Notes
 
 ## Open questions
-- **Should a sensor that can't hear keep its old neighbors once its run of misses is over?** As the ticket has it, a guess that passes ends the run, and the sensor is then learned afresh from that one block. With noisy readings, the neighbors chosen from so little usually need more layers than it sends. It misses again, and the new run keeps those poor neighbors, so most of its blocks are still lost. README.md has the figure. Keeping the earlier run's neighbors and history until it's heard to follow a notice should help, and would hold that memory for longer.
+- **Should a run of misses remember more than its latest 512 readings?** It learns over the same span as any sensor does, so a long still spell wipes out which neighbors matter. With blocks of 64, if half of the sensors swing differently from the rest, one that can't hear comes through seven still rounds. After eight it's missed, and can't be asked for the layers that would teach the receiver again. Keeping the run's first weights for a further guess should help, but a check would then make more than 9 guesses.
 
 ## Rules that always hold
 These cover blocks that come late as well as those that come on time.
@@ -18,16 +18,16 @@ These cover blocks that come late as well as those that come on time.
 10. A round's requests come to an end.
 11. Catching up never changes the current round's readings, assignments or notices.
 12. A sensor keeps its twin until the receiver accepts a change to it.
-13. With no twins named, every message and outcome is as it was before there were twins, except where rule 14 or 15, or a rule below on waiting or patience, changes it.
+13. With no twins named, every message and outcome is as it was before there were twins, except where rule 14, 15 or 16, or a rule below on runs of misses, waiting or patience, changes it.
 14. A block is never reported lost if the receiver has its checksum, and its neighbors' decoded blocks of that round predict it within the layers in hand.
 15. If a sensor answers, its gone blocks never cost it one that it still keeps.
+16. A block that's saved by the guess at the round's end leaves the next assignments and notices just as they'd be if it had been missed.
+17. What's on time never depends on the backlog.
 
 ## Other rules
 - Every sensor sends whole readings in the first round, and after it restarts. The receiver notices a restart in the first round in which it hears that sensor without asking.
 - A sensor with no twin is predicted from up to eight neighbors, which are learned from the latest 512 readings and not from where they stand.
 - The few whole senders are the first sensor to be decoded, and those with no twin in use that gain least from prediction. The job doesn't rotate to spare their batteries.
-- A sensor whose block wasn't released is assigned whole readings for the next round, and is nobody's neighbor in it.
-- The guess that ends a run of misses on time goes by what was known when the run began, and never by blocks that came late, because of rule 11.
 - A sensor keeps its assignment until a notice changes it. If a notice is lost, it's sent again after the next round. A sensor that wasn't heard gets none.
 - If a sensor's first frame of a round is whole, and comes after `request_whole`, it's sent a notice in any case, since that frame may have been the answer.
 - A sensor may be asked for more if its only decoded neighbor is wild, or if two or more are.
@@ -39,6 +39,12 @@ These cover blocks that come late as well as those that come on time.
 - A sensor has one block in a round. If it sends a second, as it might after a restart, only one is returned, and the second replaces a block that has passed only if all its layers arrive.
 - A round's number goes back to 0 after 2^32 - 1.
 
+### Runs of misses
+- The guess that saves a block goes by what was known when the run began and by the run's saved blocks, and never by blocks that came late, because of rule 17.
+- A guess learns only from the rounds that all of its neighbors were decoded in. One that's itself saved counts as decoded.
+- A block that passes from no neighbors at all, as readings near 0 can, ends the run like any other that passes without the last guess.
+- When a run ends, its sensor is learned afresh from that round's block.
+
 ### Twins
 - Loops are judged by the twins as they're named, even those that aren't in use.
 - Naming the twin that a sensor already has is accepted, and so is taking away one that it doesn't have.
@@ -49,8 +55,8 @@ These cover blocks that come late as well as those that come on time.
 - On the benchmark's greenhouse, after eight rounds unheard and with a backlog of 8, a late block of 64 costs at most 85 bytes on average, once the receiver has learned from at least two rounds.
 - A sender's backlog goes by the rounds' numbers, even if it skipped some. If it sends an earlier round again, it drops the blocks of later ones.
 - A sensor is asked for one missing block at a time.
-- Throughout an unbroken run of rounds that a sensor missed, its blocks count as assigned the layers that it was assigned in the run's first round, and have that round's neighbors. Recovering a block late doesn't break the run.
-- A block is guessed only from decoded blocks of its own round, whether they came on time or late. How they predict it is learned from before its run, and from the run's earlier rounds that are still in the backlog.
+- Throughout a run of misses, a sensor's missing blocks count as assigned the layers that it was assigned in the run's first round, and have that round's neighbors. Neither saving a block nor recovering one late ends the run.
+- A block is guessed only from decoded blocks of its own round, whether they came on time or late. How they predict it is learned from before its run, from the run's earlier saved blocks, and from its other earlier rounds that are still in the backlog.
 - Layers that came in a block's own round are kept, and so is the memory of any damage. A frame for a missing block is taken and tried whenever it comes, even unasked. A frame for any other past block is refused as belonging to another round.
 - A sensor has its usual tries for missing blocks, counted apart from those for its current block. When they run out, its catching up waits for the next round. Only a useful answer about the block that it was last asked for gives them back.
 - A request for more of a missing block waits for neighbors that are catching up on its round, whenever their outages began, though the block is guessed meanwhile. Catching up has the usual `patience` in each round, counted apart from the current block's. Calls that ask for blocks that turn out to be gone use it too.

@@ -69,9 +69,13 @@ An outcome has each sensor's `readings`, or none if its checksum never passed, t
 Your link has to say which sensor a frame came from, and carry a whole block, which is 134 bytes for 64 readings. Both ends have to agree on the round's number. src/wire.stet describes the bytes.
 
 ## A sensor that can't hear
-A sensor that misses a round is assigned whole readings, and is asked for the rest of them if it sends fewer layers. One that can't hear never sends them. So before a round ends without its block, `finish_round` guesses it from the layers in hand, and the decoded ones among the neighbors that it had in the first round of its unbroken run of misses. If that passes, the block is on time and the run is over. It needs no backlog.
+A sensor that misses a round begins a *run of misses*. Throughout it, the sensor is assigned whole readings, is asked for the rest of them if it sends fewer layers, and is nobody's neighbor, even as a twin. One that can't hear never sends the rest. So before a round ends without its block, `finish_round` guesses it from the layers in hand, and the decoded ones among the neighbors that it had in the run's first round. If that passes, the block is *saved*, and is on time. It needs no backlog.
 
-**A block whose layers are too few is still missed,** and so is one whose run began with no neighbors, as it does when the receiver is new. In the first example's greenhouse, such a sensor misses only the blocks whose frames are lost or that read something unforeseen. Noisy readings fare far worse, since the receiver learns a sensor afresh after each miss and can't tell this one to send more meanwhile. In the benchmark's greenhouse below, 20 sensors that lost a frame and then heard nothing got 188 of their next 1,980 blocks through.
+A saved block doesn't end the run, and leaves the next assignments and notices as they'd be if it had been missed. The receiver learns from it how those neighbors predict the sensor, so it follows one that drifts, even while some of them are dead or away. The run ends when a current block passes without that last guess, as when the sensor hears again. Until then, the five requests and the notice that it doesn't hear cost 107 bytes a round.
+
+**A block whose layers are too few is still missed,** and so is one whose run began with no neighbors, as it does when the receiver is new. In the first example's greenhouse, such a sensor misses only the blocks whose frames are lost or that read something unforeseen. In the benchmark's greenhouse below, 20 sensors that lost a frame and then heard nothing got 1,809 of their next 1,980 blocks through, with a backlog or without. Two of them had 126 of the 171 misses. `stet build bench/deaf.stet -o tmp/deaf && tmp/deaf 500 64` counts the blocks.
+
+Only saved blocks teach it anything, and only their latest 512 readings. So a sensor can be missed from then on if it drifts beyond its layers while its blocks are missed, or if the air is still for that long and its neighbors then move unalike.
 
 ## Naming a twin
 Two probes by a door both drop five degrees when it opens, and the receiver may have learned nothing of that. Name one as the other's *twin*, and the other is predicted from it alone:
@@ -93,8 +97,8 @@ You can call `set_twin` at any time. A change first counts in the assignments th
 
 - The sensor's assignment lists its twin as its only neighbor, with as many layers as are cheapest. If that's all 16, it sends whole readings and lists no neighbor.
 - It isn't picked as one of the `whole_senders`, even if the other sensors don't go round.
-- After a round in which its block or its twin's wasn't released on time, it's assigned as if it had no twin.
-- Throughout an unbroken run of misses its blocks are guessed from the twin, if the run's first round listed it.
+- While it or its twin is in a run of misses, it's assigned as if it had no twin.
+- Throughout a run of misses its blocks are guessed from the twin, if the run's first round listed it.
 
 A change that's refused changes nothing, and fails with a `TwinRefusal`:
 
@@ -172,14 +176,15 @@ So wild readings still take most of the saving. Their own sensor is asked for ne
 |-|-|-|
 | A sender's backlog | 2 bytes for each reading, in each round | 1 KB in each sensor for 8 rounds, and 16 KB for 127 |
 | The receiver's backlog, outage or not | 4 bytes for each reading and about 100 more, in each round | 1.4 MB for 8 rounds, and 22 MB for 127 |
-| Each unbroken run of rounds that a sensor missed, even with no backlog | Up to about 10 KB, for what it and its neighbors last read | 5 MB when nobody is heard |
+| Each run of misses, even with no backlog | Up to about 10 KB, for what it and its neighbors last read | 5 MB when nobody is heard |
+| What a run learns from its saved blocks | Up to about 12 KB more, however long it lasts. Blocks of 16 take twice that, and smaller ones more | 0.25 MB for 20 sensors that can't hear, and 6 MB for all |
 
-A run's memory is freed when the run is over and its blocks are all accounted for. So a sensor that misses every other round, and never catches up, has one for every two rounds of the backlog. With no backlog, it has at most one.
+A run's memory is freed when the run is over and its blocks are all accounted for. So a sensor that begins a new run every other round, and never catches up, has one for every two rounds of the backlog. With no backlog, it has at most one. A missing block also keeps what its run had learned by then, which adds up to about 2 KB for each round of the backlog in a run that has both saved blocks and missing ones.
 
 ## How many guesses a block gets
 A block that's released before its last layer is a guess that passed. A checksum has 32 bits, so about one wrong guess in four billion does. It detects accidents, and is no defense against forgery.
 
-A check makes up to 9 guesses: one from all the decoded neighbors, and one without each of them. A sensor with a twin gets 2: the learned one, and the one that follows its twin one for one. With the default options, these are the most different guesses that one block can get in a round:
+A check makes up to 9 guesses: one from all the decoded neighbors, and one without each of them. A sensor with a twin gets 2: the learned one, and the one that follows its twin one for one. In a run of misses, when some neighbors are back from an absence, a guess from the rest comes first. With eight decoded neighbors it replaces the one from all of them, so there are still at most 9. With the default options, these are the most different guesses that one block can get in a round:
 
 | The sensor | Guesses | A wrong block passes at most once in about |
 |-|-:|-:|
@@ -187,7 +192,7 @@ A check makes up to 9 guesses: one from all the decoded neighbors, and one witho
 | Sends its assigned layers, but messages are lost or late | 64 | 67 million |
 | Sends any number of layers, and messages are lost or late | 163 | 26 million |
 
-A block that's waiting for an answer is checked again as its neighbors are decoded, which can make 37 different guesses from the same layers. Each further number of layers adds 9, and there are 15 at most. A sensor that missed the round before stays within the last row, with at most 24: one from no neighbors for each number of layers, and a check as the round ends. The table supposes that no frame is damaged, and that no sensor sends a second block. Otherwise there's no fixed limit, since each frame from the sensor or a neighbor can bring 9 more.
+A block that's waiting for an answer is checked again as its neighbors are decoded, which can make 37 different guesses from the same layers. Each further number of layers adds 9, and there are 15 at most. A sensor in a run of misses stays within the last row, with at most 24: one from no neighbors for each number of layers, and a check as the round ends. The table supposes that no frame is damaged, and that no sensor sends a second block. Otherwise there's no fixed limit, since each frame from the sensor or a neighbor can bring 9 more.
 
 A missing block gets more guesses after its own round. It's checked when a frame comes for it, when a neighbor's block of its round is decoded, before each request for more of it, and before it's reported lost. In the benchmark's outage a late block got 1.5 different guesses on average, and at most 15. With the default options, and a sensor that sends its assigned layers, these are the most that a backlog can add:
 
@@ -205,10 +210,10 @@ proved.stet has the laws that take several calls. The proofs rely on the claims 
 ### Neighbors and twins
 - A sensor is never predicted from one that hasn't been decoded yet. A missing block is guessed only from decoded blocks of its own round.
 - Each sensor gets one assignment, after those of its neighbors, so assignments never form a loop.
-- A sensor whose block wasn't released on time is assigned whole readings, and is nobody's neighbor.
+- After a round, a sensor is in a run of misses just if its block was missed or saved. It's then assigned whole readings, and is nobody's neighbor.
 - A new receiver knows of no twins, and a sensor keeps its twin until `set_twin` accepts a change to it. A change that's accepted affects nothing else, not even the current round's assignments.
 - `set_twin` refuses just when a sensor doesn't exist or the change would make a loop, and then nothing changes.
-- A sensor whose twin was on time lists only that twin, or else sends whole readings and lists nobody. If both were on time, it gets the layers that the planner finds cheapest with that twin, so it isn't picked as one of the `whole_senders`.
+- A sensor whose twin isn't in a run of misses lists only that twin, or else sends whole readings and lists nobody. If neither is in one, it gets the layers that the planner finds cheapest with that twin, so it isn't picked as one of the `whole_senders`.
 - A sensor with two or more decoded neighbors isn't asked for more if leaving one of them out gives a guess that passes. That holds for a missing block too.
 
 That the neighbors in a guess are the ones that the assignment lists, such as a twin, is only tested. So is how good the guess is.
@@ -244,6 +249,7 @@ That the neighbors in a guess are the ones that the assignment lists, such as a 
 - That the block is the right one when a sensor's own messages are damaged, delayed, repeated or misdirected, or its answers are lost. The tests' bad radio has up to 300 sensors, and blocks of up to 600 readings.
 - That notices give each sensor its assignment, and that lost ones are sent again.
 - That a late block that was guessed is the right one, and that a sensor that answers gets its missing blocks back.
+- That a saved block leaves every assignment and notice as it would be after a miss, and that a sensor that can't hear is followed as it drifts, while its neighbors come and go.
 - That a block that was heard is neither missed nor lost while its decoded neighbors predict it, even if its sensor can't hear, and that a missing one waits for neighbors that are catching up, whenever their outages began.
 - That missing blocks are asked for one at a time, oldest first, at most `catch_up_blocks` in a round and from the right assignment, and that the lists are in order.
 - That a sensor's gone blocks never cost it one that it still keeps.
