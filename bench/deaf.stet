@@ -2,7 +2,7 @@
 // then hear nothing. It fails if a backlog changes which those are.
 
 import remainders { BacklogLength, BlockSize, Options }
-import ../demo/greenhouse { Greenhouse }
+import ../demo/climate { Climate }
 import ../demo/network { Network }
 
 const rounds_before = 20
@@ -10,18 +10,18 @@ const rounds_after = 99
 
 // Returns whether each deaf sensor's block was on time, in each round after its frame was lost.
 fn on_time(sensors: u32, block_size: BlockSize, backlog: BacklogLength) -> List<Bool> {
-  var house = Greenhouse.new(sensors, seed: 1)
+  var climate = Climate.new(sensors, seed: 1)
   var radio = Network.new(sensors, block_size, loss: 0.0, Options { backlog })
-  for _ in 0..rounds_before { _ = radio.run_round(house.next_blocks(block_size)) }
+  for _ in 0..rounds_before { _ = radio.run_round(climate.next_blocks(block_size)) }
 
   for sensor in 5..Int(sensors) by 25 { radio.deaf.push(u32(sensor)) }
   radio.unheard = radio.deaf
-  _ = radio.run_round(house.next_blocks(block_size))
+  _ = radio.run_round(climate.next_blocks(block_size))
   radio.unheard = []
 
   var were_on_time = List<Bool>()
   for _ in 0..rounds_after {
-    blocks = house.next_blocks(block_size)
+    blocks = climate.next_blocks(block_size)
     readings = radio.run_round(blocks).readings
     for sensor, block in readings {
       if block is not none and block != blocks[sensor] { panic("a block came out wrong") }

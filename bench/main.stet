@@ -2,7 +2,7 @@
 
 import random
 import remainders { BlockSize, Options }
-import ../demo/greenhouse { Greenhouse }
+import ../demo/climate { Climate }
 import ../demo/network { Network }
 
 // What a cheap probe reports now and then, which is 85 degrees.
@@ -20,11 +20,11 @@ fn delta_coded_size(block: [i16]) -> Int {
 }
 
 fn measure(sensors: u32, block_size: BlockSize, rounds: Int, wild_percent: Int) {
-  var house = Greenhouse.new(sensors, seed: 1), radio = Network.new(sensors, block_size, loss: 0.0)
+  var climate = Climate.new(sensors, seed: 1), radio = Network.new(sensors, block_size, loss: 0.0)
   var rng = random.new(2)
   var elapsed = 0s, bytes = 0, delta_bytes = 0, exchanges = 0
   for _ in 0..rounds {
-    var blocks = house.next_blocks(block_size)
+    var blocks = climate.next_blocks(block_size)
     for edit block in blocks {
       if rng.below(100) < wild_percent { block[rng.below(block_size)] = wild_reading }
     }

@@ -2,7 +2,7 @@
 // nobody is heard.
 
 import remainders { BacklogLength, BlockSize, Options }
-import ../demo/greenhouse { Greenhouse }
+import ../demo/climate { Climate }
 import ../demo/network { Network }
 import ../demo/outage { Recovery, recover_from_outage }
 
@@ -10,12 +10,12 @@ const outages = 10
 const rounds_between = 20
 
 fn measure(sensors: u32, block_size: BlockSize, length: BacklogLength) {
-  var house = Greenhouse.new(sensors, seed: 1)
+  var climate = Climate.new(sensors, seed: 1)
   var radio = Network.new(sensors, block_size, loss: 0.0, Options { backlog: length })
   var recoveries = List<Recovery>()
   for _ in 0..outages {
-    for _ in 0..rounds_between { _ = radio.run_round(house.next_blocks(block_size)) }
-    recoveries.push(recover_from_outage(edit house, edit radio, block_size, length))
+    for _ in 0..rounds_between { _ = radio.run_round(climate.next_blocks(block_size)) }
+    recoveries.push(recover_from_outage(edit climate, edit radio, block_size, length))
   }
 
   rounds = recoveries.sum(recovery => recovery.rounds)

@@ -1,7 +1,7 @@
 // Runs a greenhouse over a radio that loses 2% of its messages, and prints what each round cost.
 
 import remainders { Options }
-import ./greenhouse { Greenhouse }
+import ./climate { Climate }
 import ./network { Network }
 
 const sensors = 300
@@ -13,14 +13,14 @@ fn print_row(cells: [Text]) {
 }
 
 fn main() {
-  var house = Greenhouse.new(sensors, seed: 1), radio = Network.new(sensors, block_size, loss: 0.02)
+  var climate = Climate.new(sensors, seed: 1), radio = Network.new(sensors, block_size, loss: 0.02)
   raw_bytes = sensors * (2 * block_size + Int(Options {}.packet_overhead))
   Console.print(
     "{sensors} sensors send {block_size} readings a round, which is {raw_bytes} bytes raw."
   )
   print_row(["round", "exact", "requests", "bytes up", "bytes down", "of raw"])
   for round in 0..rounds {
-    blocks = house.next_blocks(block_size)
+    blocks = climate.next_blocks(block_size)
     outcome = radio.run_round(blocks)
     var exact = 0
     for sensor, block in blocks { exact += Int(outcome.readings[sensor] == block) }

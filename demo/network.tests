@@ -1,10 +1,10 @@
-import ./greenhouse { Greenhouse }
+import ./climate { Climate }
 
 test "a greenhouse's readings arrive exactly, in under half of their raw bytes" {
-  var house = Greenhouse.new(60, seed: 1), radio = Network.new(60, 64, loss: each(0.0, 0.05))
+  var climate = Climate.new(60, seed: 1), radio = Network.new(60, 64, loss: each(0.0, 0.05))
   var spent = 0
   for round in 0..8 {
-    blocks = house.next_blocks(64)
+    blocks = climate.next_blocks(64)
     expect radio.run_round(blocks).readings == blocks.map(block => some(block))
     if round >= 4 { spent += radio.traffic.bytes_up + radio.traffic.bytes_down }
   }
@@ -14,10 +14,10 @@ test "a greenhouse's readings arrive exactly, in under half of their raw bytes" 
 
 // Returns the radio bytes of four rounds, once the receiver has learned.
 fn bytes_for(block_size: Size) -> Int {
-  var house = Greenhouse.new(30, seed: 1), radio = Network.new(30, block_size, loss: 0.0)
+  var climate = Climate.new(30, seed: 1), radio = Network.new(30, block_size, loss: 0.0)
   var spent = 0
   for round in 0..7 {
-    _ = radio.run_round(house.next_blocks(block_size))
+    _ = radio.run_round(climate.next_blocks(block_size))
     if round >= 3 { spent += radio.traffic.bytes_up + radio.traffic.bytes_down }
   }
 

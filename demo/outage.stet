@@ -1,6 +1,6 @@
 // An outage in which nobody is heard, and the catching up that follows it.
 
-import ./greenhouse { Greenhouse }
+import ./climate { Climate }
 import ./network { Network }
 
 // What it took to recover an outage's blocks.
@@ -8,20 +8,20 @@ pub data Recovery { rounds: Int = 0, exchanges: Int = 0, bytes: Int = 0, blocks:
 
 // The radio has to have a backlog of at least `rounds`, and lose nothing otherwise.
 pub fn recover_from_outage(
-  edit house: Greenhouse,
+  edit climate: Climate,
   edit radio: Network,
   block_size: Size,
   rounds: Size,
 ) -> Recovery {
   first = radio.round()
-  missed = List.filled_by(rounds, _ => house.next_blocks(block_size))
+  missed = List.filled_by(rounds, _ => climate.next_blocks(block_size))
   radio.loss = 1.0
   for blocks in missed { _ = radio.run_round(blocks) }
 
   radio.loss = 0.0
   var recovery = Recovery {}
   while recovery.blocks < missed.sum(blocks => blocks.size) {
-    outcome = radio.run_round(house.next_blocks(block_size))
+    outcome = radio.run_round(climate.next_blocks(block_size))
     if outcome.late.is_empty() or not outcome.lost.is_empty() { panic("a block wasn't recovered") }
     for block in outcome.late {
       if block.readings != missed[block.round -% first][block.sensor] {

@@ -1,4 +1,5 @@
-// A made-up greenhouse, whose sensors stand in a grid and read hundredths of a degree every 10 s.
+// The climate of a made-up greenhouse, whose sensors stand in a grid and read hundredths of a
+// degree every 10 s.
 //
 // All of them feel the day and the clouds, though some are more shaded than others. Vents cool the
 // air around them as they open and close. Each sensor also has its own calibration and noise.
@@ -16,7 +17,7 @@ data Site { calibration: F64, sunlight: F64, noise: F64, drafts: List<Draft> }
 data Draft { vent: Int, share: F64 }
 data Vent { x: F64, y: F64, is_open: Bool = false, cooling: F64 = 0.0 }
 
-pub type Greenhouse {
+pub type Climate {
   rng: random.Rng,
   sites: List<Site>,
   vents: List<Vent>,
@@ -24,7 +25,7 @@ pub type Greenhouse {
   time: Int = 0,
 }
 
-pub fn Greenhouse.new(sensors: Size, seed: Int) -> Greenhouse {
+pub fn Climate.new(sensors: Size, seed: Int) -> Climate {
   var rng = random.new(seed)
   rows = sensors.ceil_div(columns)
   vents = List.filled_by(sensors.ceil_div(sensors_per_vent), _ => {
@@ -38,7 +39,7 @@ pub fn Greenhouse.new(sensors: Size, seed: Int) -> Greenhouse {
     drafts: drafts_at(F64(i % columns), F64(i / columns), vents),
   })
 
-  Greenhouse { rng, sites, vents }
+  Climate { rng, sites, vents }
 }
 
 fn drafts_at(x: F64, y: F64, vents: [Vent]) -> List<Draft> {
@@ -52,7 +53,7 @@ fn drafts_at(x: F64, y: F64, vents: [Vent]) -> List<Draft> {
 }
 
 // Returns each sensor's next block of readings.
-pub fn Greenhouse.next_blocks(edit self, block_size: Size) -> List<List<i16>> {
+pub fn Climate.next_blocks(edit self, block_size: Size) -> List<List<i16>> {
   var blocks = List.filled(@sites.size, List<i16>())
   for _ in 0..block_size {
     sun = @advance()
@@ -68,7 +69,7 @@ pub fn Greenhouse.next_blocks(edit self, block_size: Size) -> List<List<i16>> {
 }
 
 // Moves on by one reading, and returns the warmth of the sun.
-fn Greenhouse.advance(edit self) -> F64 {
+fn Climate.advance(edit self) -> F64 {
   @time += 1
   @clouds = 0.995 * @clouds + 12.0 * @rng.normal()
   for edit vent in @vents {
