@@ -1,199 +1,10 @@
 // The README's greenhouse, with sensors that go out of range or can't hear.
-import remainders { Assignment, BacklogLength, Message, Options, Receiver, Round, Sender, SensorId }
-
-const sensors = 20
-const block_size = 64
-const packet_overhead = 16
-
-const everyone = range(0, sensors)
-
-// A block's sensor and round. Here rounds are counted from the greenhouse's first.
-type Block = (Int, Int)
-
-// A request's sensor and round, and the first and last layers that it asks for.
-type Request = (Int, Int, Int, Int)
-
-// What the sensors read, apart from their calibration.
-type Air =
-  // They all swing alike, by up to 96.
-  | shared
-
-  // The even sensors swing by up to 88 instead, and in round 11 none swings at all.
-  | divided
-
-  // Each adds its own noise from 0 to 2. After round 10, sensor 5 reads 1 more in each round.
-  | drifting
-
-type Greenhouse {
-  receiver: Receiver,
-  senders: List<Sender>,
-  air: Air,
-  first_round: Round,
-  round: Int = 0,
-
-  // What goes wrong. Nothing reaches a sensor that's out of range, or arrives from it. A deaf
-  // one is still heard. A block that drops reads 500 less in its second half.
-  out_of_range: List<Int> = [],
-  deaf: List<Int> = [],
-  dropping: List<Block> = [],
-  wild: List<Block> = [],
-  wild_at: List<Int> = List.filled(sensors, 9),
-  loses_late_answers: Bool = false,
-
-  // What the latest round took and gave.
-  first_frames: List<List<u8>> = [],
-  batches: List<List<Request>> = [],
-  bytes_by_sensor: List<Int> = [],
-  missed: List<Int> = [],
-  late: List<Block> = [],
-  lost: List<Block> = [],
-  assignments: List<Assignment> = [],
+import remainders { Assignment, BacklogLength, Options, Receiver, Sender, SensorId }
+import ./support/greenhouse {
+  Block, Greenhouse, Request, block_size, blocks, everyone, range, sensors,
 }
 
-// Runs two ordinary rounds. In shared air, sensors 0 and 19 then send whole readings and the rest
-// one layer. Each pair is a sensor and its twin.
-fn Greenhouse.new(
-  options: Options = Options { backlog: 8 },
-  twins: [(SensorId, SensorId)] = [],
-  senders_keep: BacklogLength? = none,
-  air: Air = :shared,
-) -> Greenhouse {
-  kept = senders_keep else options.backlog
-  var house = Greenhouse {
-    receiver: Receiver.new(sensors, block_size, Options { ..options, whole_senders: 2 }),
-    senders: List.filled_by(sensors, sensor => Sender.new(u32(sensor), kept)),
-    air,
-    first_round: options.first_round,
-  }
-
-  for (sensor, twin) in twins { house.receiver.set_twin(sensor, twin) }
-  house.miss([], rounds: 2)
-  if air is :shared {
-    expect house.senders.map(sender => Int(sender.layers)) == [16] + List.filled(18, 1) + [16]
-    expect house.bytes() == 840
-  }
-
-  house
-}
-
-fn Greenhouse.readings(self, sensor: Int, round: Int) -> List<i16> {
-  var readings = List.filled_by(block_size, i => {
-    (phase, time) = (round + i * i, block_size * round + i)
-    drift = if sensor == 5 { max(round - 10, 0) } else { 0 }
-    swing = match @air {
-      :shared => phase % 97
-      :divided => if round == 11 { 0 } else if sensor % 2 == 0 { phase % 89 } else { phase % 97 }
-      :drifting => phase % 97 + (sensor + 1) * time * time % 101 % 3 + drift
-    }
-
-    i16(2000 + sensor + swing)
-  })
-
-  if @wild.has((sensor, round)) { readings[@wild_at[sensor]] = 8500 }
-  if @dropping.has((sensor, round)) {
-    for edit reading in readings[32..] { reading -= 500 }
-  }
-
-  readings
-}
-
-fn Greenhouse.bytes(self) -> Int { @bytes_by_sensor.sum() }
-
-// Runs rounds in which these sensors are out of range, and nothing is late or lost.
-fn Greenhouse.miss(edit self, out_of_range: [Int], rounds: Int = 1) {
-  @out_of_range = out_of_range
-  for _ in 0..rounds {
-    @run_round()
-    expect @late.is_empty() and @lost.is_empty()
-  }
-
-  @out_of_range = []
-}
-
-fn Greenhouse.run_round(edit self) {
-  @send()
-  @exchange()
-  @finish()
-}
-
-fn Greenhouse.send(edit self) {
-  (@first_frames, @batches, @bytes_by_sensor) = ([], [], [])
-  for sensor in 0..sensors {
-    readings = @readings(sensor, @round)
-    frame = @senders[sensor].send(@first_round +% u32(@round), readings)
-    @first_frames.push(frame)
-    @bytes_by_sensor.push(frame.size + packet_overhead)
-    if not @out_of_range.has(sensor) { @receiver.receive(u32(sensor), frame) }
-  }
-}
-
-fn Greenhouse.exchange(edit self) {
-  while @exchange_once() {}
-}
-
-// Calls `decode` once, and returns whether it had any requests.
-fn Greenhouse.exchange_once(edit self) -> Bool {
-  requests = @receiver.decode()
-  if requests.is_empty() { return false }
-  batch = requests.map(message => @read_request(message))
-  expect batch.all(request => request.1 == @round) or batch.all(request => request.1 < @round)
-  expect Set.of(batch.map(request => request.0)).size == batch.size
-  @batches.push(batch)
-  for message in requests { @transmit(message) }
-  true
-}
-
-fn Greenhouse.read_request(self, message: Message) -> Request {
-  round = Int(message.bytes[0] -% u8.wrap(@first_round))
-  (Int(message.sensor), round, Int(message.bytes[1]) / 16, Int(message.bytes[1]) % 16)
-}
-
-fn Greenhouse.transmit(edit self, message: Message) {
-  @bytes_by_sensor[message.sensor] += message.bytes.size + packet_overhead
-  if @out_of_range.has(message.sensor) or @deaf.has(message.sensor) { return }
-  answer = @senders[message.sensor].receive(message.bytes) else return
-  @bytes_by_sensor[message.sensor] += answer.size + packet_overhead
-  if @loses_late_answers and @read_request(message).1 != @round { return }
-  @receiver.receive(message.sensor, answer)
-}
-
-// Returns the latest round's requests for missing blocks, by round and then by sensor.
-fn Greenhouse.late_requests(self) -> List<Request> {
-  requests = @batches.flat_map(batch => batch).filter(request => request.1 != @round - 1)
-  requests.sorted_by(request => (request.1, request.0))
-}
-
-// Returns the latest round's requests to one sensor, in the order that they were made.
-fn Greenhouse.requests_to(self, sensor: Int) -> List<Request> {
-  @batches.flat_map(batch => batch).filter(request => request.0 == sensor)
-}
-
-// Ends a round. Each sensor that can answer has to be on time, and every block has to be exact.
-fn Greenhouse.finish(edit self) {
-  outcome = @receiver.finish_round()
-  for sensor, block in outcome.readings {
-    expect if @out_of_range.has(sensor) {
-      block is none
-    } else {
-      block == @readings(sensor, @round) or (block is none and @deaf.has(sensor))
-    }
-  }
-
-  @missed = everyone.filter(sensor => outcome.readings[sensor] is none)
-  @late = outcome.late.map(block => (Int(block.sensor), Int(block.round -% @first_round)))
-  @lost = outcome.lost.map(block => (Int(block.sensor), Int(block.round -% @first_round)))
-  for i, (sensor, round) in @late { expect outcome.late[i].readings == @readings(sensor, round) }
-  for notice in outcome.notices { @transmit(notice) }
-  @assignments = outcome.assignments.sorted_by(planned => planned.sensor)
-  @round += 1
-}
-
-fn range(start: Int, end: Int) -> List<Int> { List.filled_by(end - start, i => start + i) }
-
-// Returns these sensors' blocks of these rounds, in the order of an outcome's lists.
-fn blocks(of_sensors: [Int], rounds: [Int]) -> List<Block> {
-  rounds.flat_map(round => of_sensors.map(sensor => (sensor, round)))
-}
+const backlog_of_8 = Options { backlog: 8 }
 
 // One request for each block, for the layers that its sensor was first assigned.
 fn as_assigned(missing: [Block]) -> List<Request> {
@@ -201,7 +12,7 @@ fn as_assigned(missing: [Block]) -> List<Request> {
 }
 
 test "with no backlog, a block is lost in its own round, and nothing more is sent" {
-  var house = Greenhouse.new(Options {})
+  var house = Greenhouse.settled()
   house.out_of_range = [5]
   house.run_round()
   expect house.late.is_empty() and house.lost == [(5, 2)]
@@ -214,7 +25,7 @@ test "with no backlog, a block is lost in its own round, and nothing more is sen
 
 test "a sensor that can't hear misses only the block whose frame is lost" {
   backlog: BacklogLength = each(0, 8)
-  var house = Greenhouse.new(Options { backlog })
+  var house = Greenhouse.settled(Options { backlog })
   house.miss([], rounds: 8)
   house.deaf = [5]
   for round in 10..=109 {
@@ -229,9 +40,10 @@ test "a sensor that can't hear misses only the block whose frame is lost" {
 }
 
 test "a sensor that can't hear misses only the block whose layers are too few" {
-  var house = Greenhouse.new(Options {})
+  var house = Greenhouse.settled()
   house.miss([], rounds: 8)
-  (house.deaf, house.dropping) = ([5], [(5, 12)])
+  house.deaf = [5]
+  house.make_drop([(5, 12)])
   for round in 10..=19 {
     house.run_round()
     expect house.lost == if round == 12 { blocks([5], [12]) } else { [] }
@@ -246,24 +58,17 @@ fn Greenhouse.begin_a_deaf_run(edit self) {
   @out_of_range = []
 }
 
-// Runs through this round. Only the sensors that are out of range may miss any.
-fn Greenhouse.stay_on_time(edit self, last_round: Int) {
-  while @round <= last_round {
-    @run_round()
-    expect @missed == @out_of_range.sorted()
-  }
-}
-
 const usual_neighbors: List<SensorId> = [0, 19, 18, 17, 16, 15, 14, 13]
 
 test "a round of still air doesn't cost a sensor that can't hear its neighbors" {
-  var house = Greenhouse.new(Options { backlog: each(0, 8) }, air: :divided)
+  var house = Greenhouse.settled(Options { backlog: each(0, 8) }, air: :divided)
+  house.make_still([11])
   house.begin_a_deaf_run()
   house.stay_on_time(29)
 }
 
 test "a sensor that can't hear is followed as it drifts, even if a neighbor dies" {
-  var house = Greenhouse.new(Options { backlog: each(0, 8) }, air: :drifting)
+  var house = Greenhouse.settled(Options { backlog: each(0, 8) }, air: :drifting)
   house.begin_a_deaf_run()
   expect house.senders[5].layers == 3
   house.stay_on_time(14)
@@ -272,7 +77,7 @@ test "a sensor that can't hear is followed as it drifts, even if a neighbor dies
 }
 
 test "neighbors that come back don't cost a sensor that has drifted meanwhile" {
-  var house = Greenhouse.new(Options { backlog: each(0, 8) }, air: :drifting)
+  var house = Greenhouse.settled(Options { backlog: each(0, 8) }, air: :drifting)
   house.miss([], rounds: 8)
   neighbors = house.assignments[5].neighbors.map(neighbor => Int(neighbor))
   house.begin_a_deaf_run()
@@ -288,7 +93,7 @@ test "neighbors that come back don't cost a sensor that has drifted meanwhile" {
 }
 
 test "a long drift doesn't mislead the guesses that follow a neighbor's miss" {
-  var house = Greenhouse.new(Options {}, air: :drifting)
+  var house = Greenhouse.settled(air: :drifting)
   house.begin_a_deaf_run()
   house.stay_on_time(240)
   house.out_of_range = [3]
@@ -298,7 +103,7 @@ test "a long drift doesn't mislead the guesses that follow a neighbor's miss" {
 }
 
 test "a sensor is treated as after a miss until it hears again" {
-  var house = Greenhouse.new(Options {})
+  var house = Greenhouse.settled()
   house.begin_a_deaf_run()
   for round in 11..=14 {
     house.stay_on_time(round)
@@ -315,8 +120,8 @@ test "a sensor is treated as after a miss until it hears again" {
 }
 
 test "a sensor that hears again catches up on its run's missing blocks" {
-  var house = Greenhouse.new()
-  house.dropping = [(5, 13)]
+  var house = Greenhouse.settled(backlog_of_8)
+  house.make_drop([(5, 13)])
   house.begin_a_deaf_run()
   for round in 11..=14 {
     house.miss([])
@@ -331,7 +136,7 @@ test "a sensor that hears again catches up on its run's missing blocks" {
 }
 
 test "a missing block is guessed by what its run has taught, even beyond the backlog" {
-  var house = Greenhouse.new(Options { backlog: each(1, 8) }, air: :drifting)
+  var house = Greenhouse.settled(Options { backlog: each(1, 8) }, air: :drifting)
   house.begin_a_deaf_run()
   house.stay_on_time(39)
   house.miss([5])
@@ -341,8 +146,8 @@ test "a missing block is guessed by what its run has taught, even beyond the bac
 }
 
 test "a sensor that can't hear is guessed from its twin, and isn't used as another's" {
-  var house = Greenhouse.new(Options {}, twins: [(5, 6), (4, 5)])
-  house.dropping = [(5, 13), (6, 13)]
+  var house = Greenhouse.settled(twins: [(5, 6), (4, 5)])
+  house.make_drop([(5, 13), (6, 13)])
   house.begin_a_deaf_run()
   for round in 11..=15 {
     expect house.assignments[5].neighbors.is_empty()
@@ -356,7 +161,7 @@ test "a sensor that can't hear is guessed from its twin, and isn't used as anoth
 
 test "a block is lost in the last round of its backlog, whatever its length" {
   backlog: BacklogLength = each(1, 2, 127)
-  var house = Greenhouse.new(Options { backlog, first_round: 0xffff_fffc })
+  var house = Greenhouse.settled(Options { backlog, first_round: 0xffff_fffc })
   house.miss([7, 5], rounds: backlog)
   house.out_of_range = [5, 7]
   house.run_round()
@@ -364,7 +169,7 @@ test "a block is lost in the last round of its backlog, whatever its length" {
 }
 
 test "a whole frame for a missing block is taken until its backlog ends" {
-  var house = Greenhouse.new()
+  var house = Greenhouse.settled(backlog_of_8)
   house.miss([0, 19])
   frames = house.first_frames
   house.miss([0, 19], rounds: 7)
@@ -378,7 +183,7 @@ test "a whole frame for a missing block is taken until its backlog ends" {
 }
 
 test "a frame for a block that came on time is refused, even if its round has missing ones" {
-  var house = Greenhouse.new()
+  var house = Greenhouse.settled(backlog_of_8)
   house.miss([5])
   frames = house.first_frames
   expect house.receiver.receive(6, frames[6]) fails :wrong_round
@@ -387,7 +192,7 @@ test "a frame for a block that came on time is refused, even if its round has mi
 }
 
 test "a frame that comes a round late is guessed unasked, and listed once" {
-  var house = Greenhouse.new()
+  var house = Greenhouse.settled(backlog_of_8)
   house.miss([5])
   frame = house.first_frames[5]
   house.out_of_range = [5]
@@ -407,7 +212,7 @@ test "a frame that comes a round late is guessed unasked, and listed once" {
 }
 
 test "a block is guessed from neighbors that come late, in that round or in an earlier one" {
-  var house = Greenhouse.new()
+  var house = Greenhouse.settled(backlog_of_8)
   house.miss(everyone)
   frames = house.first_frames
   house.out_of_range = everyone
@@ -428,7 +233,7 @@ test "a block is guessed from neighbors that come late, in that round or in an e
 }
 
 test "a missed block is asked for after the current one, and travels as a remainder" {
-  var house = Greenhouse.new()
+  var house = Greenhouse.settled(backlog_of_8)
   house.miss([5])
   house.run_round()
   expect house.batches == [[(5, 3, 1, 15)], [(5, 2, 0, 0)]]
@@ -438,7 +243,7 @@ test "a missed block is asked for after the current one, and travels as a remain
 }
 
 test "after everyone's outage, four rounds are caught up on at a time" {
-  var house = Greenhouse.new(Options { backlog: 8, first_round: each(0, 0xffff_fffc) })
+  var house = Greenhouse.settled(Options { backlog: 8, first_round: each(0, 0xffff_fffc) })
   house.miss(everyone, rounds: 6)
   for (rounds, bytes) in [(range(2, 6), 3648 + 4 * 1200), (range(6, 8), 840 + 2 * 1200)] {
     house.run_round()
@@ -450,7 +255,7 @@ test "after everyone's outage, four rounds are caught up on at a time" {
 }
 
 test "an outage that outlasts the backlog loses its oldest blocks" {
-  var house = Greenhouse.new()
+  var house = Greenhouse.settled(backlog_of_8)
   house.miss([5], rounds: 8)
   house.out_of_range = [5]
   for round in 2..=4 {
@@ -468,8 +273,8 @@ test "an outage that outlasts the backlog loses its oldest blocks" {
 }
 
 test "a missed block with a wild reading is asked for layers that double" {
-  var house = Greenhouse.new()
-  house.wild = [(5, 2)]
+  var house = Greenhouse.settled(backlog_of_8)
+  house.make_wild(5, 2)
   house.miss([5])
   house.run_round()
   expect house.late_requests()
@@ -478,8 +283,8 @@ test "a missed block with a wild reading is asked for layers that double" {
 }
 
 test "a neighbor's wild reading in a missed round costs no request, then or in the next" {
-  var house = Greenhouse.new()
-  house.wild = [(0, 2)]
+  var house = Greenhouse.settled(backlog_of_8)
+  house.make_wild(0, 2)
   rounds = each(1, 3)
   house.miss(everyone, rounds)
   house.run_round()
@@ -488,7 +293,7 @@ test "a neighbor's wild reading in a missed round costs no request, then or in t
 }
 
 test "when its tries for missing blocks run out, a sensor's catching up waits for the next round" {
-  var house = Greenhouse.new()
+  var house = Greenhouse.settled(backlog_of_8)
   house.miss([5], rounds: 2)
   house.loses_late_answers = true
   house.miss([])
@@ -500,7 +305,7 @@ test "when its tries for missing blocks run out, a sensor's catching up waits fo
 }
 
 test "a new receiver catches up on the rounds that the gateway was down for" {
-  var house = Greenhouse.new()
+  var house = Greenhouse.settled(backlog_of_8)
   house.miss(everyone, rounds: 2)
   options = Options { whole_senders: 2, backlog: 8, first_round: 2 }
   house.receiver = Receiver.new(sensors, block_size, options)
@@ -516,7 +321,7 @@ test "a new receiver catches up on the rounds that the gateway was down for" {
 
 test "as many blocks are asked for in a round as the option says, even with one try" {
   catch_up_blocks = each(0, 1, 6)
-  var house = Greenhouse.new(Options { backlog: 8, catch_up_blocks, tries: each(1, 5) })
+  var house = Greenhouse.settled(Options { backlog: 8, catch_up_blocks, tries: each(1, 5) })
   house.miss([5], rounds: 7)
   house.run_round()
   expect house.late == blocks([5], range(2, 2 + catch_up_blocks))
@@ -524,8 +329,8 @@ test "as many blocks are asked for in a round as the option says, even with one 
 }
 
 test "layers that came in a block's own round are kept" {
-  var house = Greenhouse.new()
-  house.wild = [(5, 2)]
+  var house = Greenhouse.settled(backlog_of_8)
+  house.make_wild(5, 2)
   house.send()
   for _ in 0..2 { house.transmit(house.receiver.decode()[0]) }
   house.out_of_range = [5]
@@ -537,7 +342,7 @@ test "layers that came in a block's own round are kept" {
 }
 
 test "a missing block that turns out damaged is asked for whole, and the next has its tries" {
-  var house = Greenhouse.new(Options { backlog: 8, tries: each(1, 5) })
+  var house = Greenhouse.settled(Options { backlog: 8, tries: each(1, 5) })
   house.miss([5])
   var frame = copy house.first_frames[5]
   frame[6] ^= 1
@@ -552,7 +357,7 @@ test "a missing block that turns out damaged is asked for whole, and the next ha
 // A patience of 1 is used up by the current round's requests, which doesn't count here.
 test "a block with layers in hand waits for its neighbors to catch up, if there's patience" {
   patience = each(0, 1, 32)
-  var house = Greenhouse.new(Options { backlog: 8, patience })
+  var house = Greenhouse.settled(Options { backlog: 8, patience })
   house.miss(everyone)
   house.receiver.receive(5, house.first_frames[5])
   house.run_round()
@@ -561,8 +366,8 @@ test "a block with layers in hand waits for its neighbors to catch up, if there'
 }
 
 test "catching up uses none of the current round's patience" {
-  var house = Greenhouse.new(Options { backlog: 8, patience: 9 }, twins: [(5, 6)])
-  house.dropping = [(5, 6), (6, 6)]
+  var house = Greenhouse.settled(Options { backlog: 8, patience: 9 }, twins: [(5, 6)])
+  house.make_drop([(5, 6), (6, 6)])
   house.miss([9], rounds: 4)
   house.out_of_range = [5, 6]
   house.send()
@@ -580,8 +385,8 @@ test "catching up uses none of the current round's patience" {
 }
 
 test "a call that has nothing to ask uses none of the patience for catching up" {
-  var house = Greenhouse.new(Options { backlog: 8, patience: 5 }, twins: [(5, 6)])
-  house.dropping = [(5, 2), (6, 2)]
+  var house = Greenhouse.settled(Options { backlog: 8, patience: 5 }, twins: [(5, 6)])
+  house.make_drop([(5, 2), (6, 2)])
   house.miss([5, 6])
   house.out_of_range = [5, 6]
   house.send()
@@ -601,9 +406,8 @@ test "a call that has nothing to ask uses none of the patience for catching up" 
 
 test "patience limits how long each round's catching up takes when every prediction fails" {
   patience = each(3, 6)
-  var house = Greenhouse.new(Options { backlog: 8, patience, catch_up_blocks: 1 })
-  house.wild = blocks(range(1, 19), [2, 3])
-  house.wild_at = everyone
+  var house = Greenhouse.settled(Options { backlog: 8, patience, catch_up_blocks: 1 })
+  for (sensor, round) in blocks(range(1, 19), [2, 3]) { house.make_wild(sensor, round, at: sensor) }
   house.miss(everyone, rounds: 2)
   for round in [2, 3] {
     house.run_round()
@@ -614,7 +418,7 @@ test "patience limits how long each round's catching up takes when every predict
 
 test "a sensor that stays out of range holds up nobody's catching up" {
   dead = each(0, 5, 18, 19)
-  var house = Greenhouse.new()
+  var house = Greenhouse.settled(backlog_of_8)
   house.miss(everyone, rounds: 3)
   house.out_of_range = [dead]
   house.run_round()
@@ -623,8 +427,8 @@ test "a sensor that stays out of range holds up nobody's catching up" {
 }
 
 test "a block waits for a neighbor whose outage started later" {
-  var house = Greenhouse.new(twins: [(5, 6)])
-  house.dropping = [(5, 3), (6, 3)]
+  var house = Greenhouse.settled(backlog_of_8, twins: [(5, 6)])
+  house.make_drop([(5, 3), (6, 3)])
   house.miss([5])
   house.miss([5, 6])
   house.run_round()
@@ -633,7 +437,7 @@ test "a block waits for a neighbor whose outage started later" {
 }
 
 test "a block is guessed from neighbors whose outages started later, even in its last round" {
-  var house = Greenhouse.new(Options { backlog: 1 }, twins: [(4, 5), (5, 6)])
+  var house = Greenhouse.settled(Options { backlog: 1 }, twins: [(4, 5), (5, 6)])
   rounds: List<(List<Int>, List<Int>)> = [([4], []), ([4, 5], []), ([6], [4, 5]), ([4, 5], [])]
   for (out_of_range, deaf) in rounds {
     (house.out_of_range, house.deaf) = (out_of_range, deaf)
@@ -645,8 +449,8 @@ test "a block is guessed from neighbors whose outages started later, even in its
 
 // Sensor 5's own drop misleads the guess at its next block, until round 2 has left the backlog.
 test "a block is guessed once more before it's lost" {
-  var house = Greenhouse.new(Options { backlog: 3, catch_up_blocks: 1 }, twins: [(5, 6)])
-  house.dropping = [(5, 2)]
+  var house = Greenhouse.settled(Options { backlog: 3, catch_up_blocks: 1 }, twins: [(5, 6)])
+  house.make_drop([(5, 2)])
   rounds: List<(List<Int>, List<Int>)> = [([5], []), ([6], [5]), ([6], []), ([5], []), ([5], [])]
   for (out_of_range, deaf) in rounds {
     (house.out_of_range, house.deaf) = (out_of_range, deaf)
@@ -657,9 +461,9 @@ test "a block is guessed once more before it's lost" {
 }
 
 test "a second outage starts from the assignment of its own first round" {
-  var house = Greenhouse.new(Options { backlog: 8, catch_up_blocks: 1 })
+  var house = Greenhouse.settled(Options { backlog: 8, catch_up_blocks: 1 })
   house.miss([5], rounds: 2)
-  house.wild = [(5, 4)]
+  house.make_wild(5, 4)
   house.run_round()
   assigned = Int(house.senders[5].layers)
   expect assigned > 1
@@ -672,8 +476,8 @@ test "a second outage starts from the assignment of its own first round" {
 }
 
 // Sensor 5 is out of range in rounds 2 to 4, and restarts just before round 4.
-fn Greenhouse.after_a_restart(options: Options = Options { backlog: 8 }) -> Greenhouse {
-  var house = Greenhouse.new(options)
+fn Greenhouse.after_a_restart(options: Options = backlog_of_8) -> Greenhouse {
+  var house = Greenhouse.settled(options)
   house.miss([5], rounds: 2)
   house.senders[5] = Sender.new(5, backlog: 8)
   house.miss([5])
@@ -705,7 +509,7 @@ test "the answer that a block is gone is refused with any bit changed, or from a
 }
 
 test "a block that came on time, or is still to come, can't be called gone" {
-  var house = Greenhouse.new()
+  var house = Greenhouse.settled(backlog_of_8)
   house.miss([6])
   var ahead = Sender.new(5, backlog: 8)
   _ = ahead.send(9, [0])
@@ -714,7 +518,7 @@ test "a block that came on time, or is still to come, can't be called gone" {
 }
 
 test "a block that passes is late and not lost, even if it's called gone in that round" {
-  var house = Greenhouse.new()
+  var house = Greenhouse.settled(backlog_of_8)
   house.miss([5])
   messages = [house.first_frames[5], round_2_is_gone]
   house.out_of_range = [5]
@@ -736,7 +540,7 @@ test "a block that's gone doesn't count as one of the round's" {
 }
 
 test "a receiver with a longer backlog than its senders recovers all that they keep" {
-  var house = Greenhouse.new(Options { backlog: 127 }, senders_keep: 8)
+  var house = Greenhouse.settled(Options { backlog: 127 }, senders_keep: 8)
   house.miss([5], rounds: 40)
   house.run_round()
   expect house.lost == blocks([5], range(2, 34)) and house.late == blocks([5], range(34, 38))
@@ -745,7 +549,7 @@ test "a receiver with a longer backlog than its senders recovers all that they k
 }
 
 test "a block that's called gone makes room for just one more, even if it has since passed" {
-  var house = Greenhouse.new(Options { backlog: 8, catch_up_blocks: 1 })
+  var house = Greenhouse.settled(Options { backlog: 8, catch_up_blocks: 1 })
   house.miss([5])
   frame = house.first_frames[5]
   house.miss([5], rounds: 3)
@@ -762,7 +566,7 @@ test "a block that's called gone makes room for just one more, even if it has si
 }
 
 test "a block that's called gone unasked makes no room" {
-  var house = Greenhouse.new(Options { backlog: 8, catch_up_blocks: 1 })
+  var house = Greenhouse.settled(Options { backlog: 8, catch_up_blocks: 1 })
   house.miss([5], rounds: 3)
   house.receiver.receive(5, round_2_is_gone)
   house.run_round()

@@ -1,0 +1,232 @@
+// The greenhouse of README.md's example, for tests that script what happens in each round.
+import remainders { Assignment, BacklogLength, Message, Options, Receiver, Round, Sender, SensorId }
+
+pub const sensors = 20
+pub const block_size = 64
+const packet_overhead = 16
+
+pub const everyone = range(0, sensors)
+
+// A block's sensor and round. Here rounds are counted from the greenhouse's first.
+pub type Block = (Int, Int)
+
+// A request's sensor and round, and the first and last layers that it asks for.
+pub type Request = (Int, Int, Int, Int)
+
+// What the sensors read, apart from their calibration.
+pub type Air =
+  // They all swing alike, by up to 96.
+  | shared
+
+  // The even sensors swing by up to 88 instead.
+  | divided
+
+  // Each adds its own noise from 0 to 2. After round 10, sensor 5 reads 1 more in each round.
+  | drifting
+
+pub data Greenhouse {
+  receiver: Receiver,
+  senders: List<Sender>,
+  first_round: Round,
+  round: Int = 0,
+
+  // A block follows the air, unless a test has scripted its readings.
+  air: Air,
+  scripted: Map<Block, List<i16>> = Map(),
+
+  // Nothing reaches a sensor that's out of range, or arrives from it. A deaf one is still heard.
+  out_of_range: List<Int> = [],
+  deaf: List<Int> = [],
+  loses_late_answers: Bool = false,
+
+  // What the latest round took and gave. The assignments go by sensor.
+  first_frames: List<List<u8>> = [],
+  batches: List<List<Request>> = [],
+  bytes_by_sensor: List<Int> = [],
+  missed: List<Int> = [],
+  late: List<Block> = [],
+  lost: List<Block> = [],
+  assignments: List<Assignment> = [],
+}
+
+// Each pair is a sensor and its twin. The senders have the receiver's backlog, unless they're given
+// their own.
+pub fn Greenhouse.new(
+  options: Options = Options {},
+  twins: [(SensorId, SensorId)] = [],
+  senders_keep: BacklogLength? = none,
+  air: Air = :shared,
+) -> Greenhouse {
+  var receiver = Receiver.new(sensors, block_size, Options { ..options, whole_senders: 2 })
+  for (sensor, twin) in twins { receiver.set_twin(sensor, twin) }
+  kept = senders_keep else options.backlog
+  senders = List.filled_by(sensors, sensor => Sender.new(u32(sensor), kept))
+  Greenhouse { receiver, senders, first_round: options.first_round, air }
+}
+
+// Returns a greenhouse that has run two ordinary rounds. In shared air, sensors 0 and 19 then send
+// whole readings and the rest one layer.
+pub fn Greenhouse.settled(
+  options: Options = Options {},
+  twins: [(SensorId, SensorId)] = [],
+  senders_keep: BacklogLength? = none,
+  air: Air = :shared,
+) -> Greenhouse {
+  var house = Greenhouse.new(options, twins, senders_keep, air)
+  house.miss([], rounds: 2)
+  if air is :shared {
+    expect house.senders.map(sender => Int(sender.layers)) == [16] + List.filled(18, 1) + [16]
+    expect house.bytes() == 840
+  }
+
+  house
+}
+
+pub fn Greenhouse.readings(self, sensor: Int, round: Int) -> List<i16> {
+  if @scripted.get((sensor, round)) is some(readings) { return readings }
+  List.filled_by(block_size, i => {
+    (phase, time) = (round + i * i, block_size * round + i)
+    noise = (sensor + 1) * time * time % 101 % 3
+    swing = match @air {
+      :shared => phase % 97
+      :divided => phase % if sensor % 2 == 0 { 89 } else { 97 }
+      :drifting => phase % 97 + noise + if sensor == 5 { max(round - 10, 0) } else { 0 }
+    }
+
+    i16(2000 + sensor + swing)
+  })
+}
+
+// Returns a block's readings, for a test to change before they're sent.
+pub fn Greenhouse.script(edit self, sensor: Int, round: Int) -> edit List<i16> {
+  readings = @readings(sensor, round)
+  @scripted.get_or_insert((sensor, round), readings)
+}
+
+// These blocks read 500 less in their second halves, as when a door opens.
+pub fn Greenhouse.make_drop(edit self, dropping: [Block]) {
+  for (sensor, round) in dropping {
+    for edit reading in @script(sensor, round)[32..] { reading -= 500 }
+  }
+}
+
+// A block has one reading of 85 degrees.
+pub fn Greenhouse.make_wild(edit self, sensor: Int, round: Int, at: Int = 9) {
+  @script(sensor, round)[at] = 8500
+}
+
+// In these rounds, each sensor reads only its calibration.
+pub fn Greenhouse.make_still(edit self, rounds: [Int]) {
+  for (sensor, round) in blocks(everyone, rounds) {
+    @script(sensor, round).fill(i16(2000 + sensor))
+  }
+}
+
+// Runs rounds in which these sensors are out of range, and nothing is late or lost.
+pub fn Greenhouse.miss(edit self, out_of_range: [Int], rounds: Int = 1) {
+  @out_of_range = out_of_range
+  for _ in 0..rounds {
+    @run_round()
+    expect @late.is_empty() and @lost.is_empty()
+  }
+
+  @out_of_range = []
+}
+
+// Runs through this round. Only the sensors that are out of range may miss any.
+pub fn Greenhouse.stay_on_time(edit self, last_round: Int) {
+  while @round <= last_round {
+    @run_round()
+    expect @missed == @out_of_range.sorted()
+  }
+}
+
+pub fn Greenhouse.run_round(edit self) {
+  @send()
+  @exchange()
+  @finish()
+}
+
+pub fn Greenhouse.send(edit self) {
+  (@first_frames, @batches, @bytes_by_sensor) = ([], [], [])
+  for sensor in 0..sensors {
+    readings = @readings(sensor, @round)
+    frame = @senders[sensor].send(@first_round +% u32(@round), readings)
+    @first_frames.push(frame)
+    @bytes_by_sensor.push(frame.size + packet_overhead)
+    if not @out_of_range.has(sensor) { @receiver.receive(u32(sensor), frame) }
+  }
+}
+
+pub fn Greenhouse.exchange(edit self) {
+  while @exchange_once() {}
+}
+
+// Calls `decode` once, and returns whether it had any requests.
+pub fn Greenhouse.exchange_once(edit self) -> Bool {
+  requests = @receiver.decode()
+  if requests.is_empty() { return false }
+  batch = requests.map(message => @read_request(message))
+  expect batch.all(request => request.1 == @round) or batch.all(request => request.1 < @round)
+  expect Set.of(batch.map(request => request.0)).size == batch.size
+  @batches.push(batch)
+  for message in requests { @transmit(message) }
+  true
+}
+
+pub fn Greenhouse.read_request(self, message: Message) -> Request {
+  round = Int(message.bytes[0] -% u8.wrap(@first_round))
+  (Int(message.sensor), round, Int(message.bytes[1]) / 16, Int(message.bytes[1]) % 16)
+}
+
+pub fn Greenhouse.transmit(edit self, message: Message) {
+  @bytes_by_sensor[message.sensor] += message.bytes.size + packet_overhead
+  if @out_of_range.has(message.sensor) or @deaf.has(message.sensor) { return }
+  answer = @senders[message.sensor].receive(message.bytes) else return
+  @bytes_by_sensor[message.sensor] += answer.size + packet_overhead
+  if @loses_late_answers and @read_request(message).1 != @round { return }
+  @receiver.receive(message.sensor, answer)
+}
+
+// Ends a round. Each sensor that can answer has to be on time, and every block has to be exact.
+pub fn Greenhouse.finish(edit self) {
+  outcome = @receiver.finish_round()
+  for sensor, block in outcome.readings {
+    expect if @out_of_range.has(sensor) {
+      block is none
+    } else {
+      block == @readings(sensor, @round) or (block is none and @deaf.has(sensor))
+    }
+  }
+
+  @missed = everyone.filter(sensor => outcome.readings[sensor] is none)
+  @late = outcome.late.map(block => (Int(block.sensor), Int(block.round -% @first_round)))
+  @lost = outcome.lost.map(block => (Int(block.sensor), Int(block.round -% @first_round)))
+  for i, (sensor, round) in @late { expect outcome.late[i].readings == @readings(sensor, round) }
+  for notice in outcome.notices { @transmit(notice) }
+  @assignments = outcome.assignments.sorted_by(planned => planned.sensor)
+  @round += 1
+}
+
+// Returns the latest round's radio bytes.
+pub fn Greenhouse.bytes(self) -> Int { @bytes_by_sensor.sum() }
+
+// Returns the latest round's requests, in the order that they were made.
+pub fn Greenhouse.requests(self) -> List<Request> { @batches.flat_map(batch => batch) }
+
+pub fn Greenhouse.requests_to(self, sensor: Int) -> List<Request> {
+  @requests().filter(request => request.0 == sensor)
+}
+
+// Returns the latest round's requests for missing blocks, by round and then by sensor.
+pub fn Greenhouse.late_requests(self) -> List<Request> {
+  requests = @requests().filter(request => request.1 != @round - 1)
+  requests.sorted_by(request => (request.1, request.0))
+}
+
+pub fn range(start: Int, end: Int) -> List<Int> { List.filled_by(end - start, i => start + i) }
+
+// Returns these sensors' blocks of these rounds, in the order of an outcome's lists.
+pub fn blocks(of_sensors: [Int], rounds: [Int]) -> List<Block> {
+  rounds.flat_map(round => of_sensors.map(sensor => (sensor, round)))
+}
