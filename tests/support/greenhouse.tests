@@ -1,4 +1,5 @@
 // The greenhouse of README.md's example, for tests that script what happens in each round.
+import random
 import remainders { Assignment, BacklogLength, Message, Options, Receiver, Round, Sender, SensorId }
 
 pub const sensors = 20
@@ -21,7 +22,16 @@ pub type Air =
   // The even sensors swing by up to 88 instead.
   | divided
 
-  // Each adds its own noise from 0 to 2. After round 10, sensor 5 reads 1 more in each round.
+  // Sensor 5 swings twice as far as the rest.
+  | doubled
+
+  // The air is still, so each reads only its own random noise of up to 1.
+  | night
+
+  // Each has its own pattern of noise from 0 to 2, on a shared swing that's less than this.
+  | noisy(Int)
+
+  // Each has that noise on the usual swing. After round 10, sensor 5 reads 1 more in each round.
   | drifting
 
 pub data Greenhouse {
@@ -84,12 +94,16 @@ pub fn Greenhouse.settled(
 
 pub fn Greenhouse.readings(self, sensor: Int, round: Int) -> List<i16> {
   if @scripted.get((sensor, round)) is some(readings) { return readings }
+  var rng = random.stream(round, sensor)
   List.filled_by(block_size, i => {
     (phase, time) = (round + i * i, block_size * round + i)
     noise = (sensor + 1) * time * time % 101 % 3
     swing = match @air {
       :shared => phase % 97
       :divided => phase % if sensor % 2 == 0 { 89 } else { 97 }
+      :doubled => phase % 97 * if sensor == 5 { 2 } else { 1 }
+      :night => rng.between(-1, 1)
+      :noisy(limit) => phase % limit + noise
       :drifting => phase % 97 + noise + if sensor == 5 { max(round - 10, 0) } else { 0 }
     }
 
@@ -139,6 +153,14 @@ pub fn Greenhouse.stay_on_time(edit self, last_round: Int) {
     @run_round()
     expect @missed == @out_of_range.sorted()
   }
+}
+
+// Runs through this round, and has the sensor out of range in just that one.
+pub fn Greenhouse.miss_round(edit self, sensor: Int, round: Int) {
+  @stay_on_time(round - 1)
+  @out_of_range = [sensor]
+  @run_round()
+  @out_of_range = []
 }
 
 pub fn Greenhouse.run_round(edit self) {
@@ -222,6 +244,11 @@ pub fn Greenhouse.requests_to(self, sensor: Int) -> List<Request> {
 pub fn Greenhouse.late_requests(self) -> List<Request> {
   requests = @requests().filter(request => request.1 != @round - 1)
   requests.sorted_by(request => (request.1, request.0))
+}
+
+// What it takes to get a block from one layer to all of them.
+pub fn four_requests(sensor: Int, round: Int) -> List<Request> {
+  [(sensor, round, 1, 1), (sensor, round, 2, 3), (sensor, round, 4, 7), (sensor, round, 8, 15)]
 }
 
 pub fn range(start: Int, end: Int) -> List<Int> { List.filled_by(end - start, i => start + i) }
