@@ -47,6 +47,9 @@ pub data Greenhouse {
   // Nothing reaches a sensor that's out of range, or arrives from it. A deaf one is still heard.
   out_of_range: List<Int> = [],
   deaf: List<Int> = [],
+
+  // The next answer to this request is lost, or every answer about a missing block is.
+  loses_answer_to: Request? = none,
   loses_late_answers: Bool = false,
 
   // What the latest round took and gave. The assignments go by sensor.
@@ -204,10 +207,18 @@ pub fn Greenhouse.read_request(self, message: Message) -> Request {
 pub fn Greenhouse.transmit(edit self, message: Message) {
   @bytes_by_sensor[message.sensor] += message.bytes.size + packet_overhead
   if @out_of_range.has(message.sensor) or @deaf.has(message.sensor) { return }
-  answer = @senders[message.sensor].receive(message.bytes) else return
+  reply = @senders[message.sensor].receive(message.bytes)
+
+  // Every request has an answer, and a notice has none.
+  expect (reply is none) == (message.bytes.size == 1)
+  answer = reply else return
   @bytes_by_sensor[message.sensor] += answer.size + packet_overhead
-  if @loses_late_answers and @read_request(message).1 != @round { return }
-  @receiver.receive(message.sensor, answer)
+  request = @read_request(message)
+  if @loses_answer_to == request {
+    @loses_answer_to = none
+  } else if request.1 == @round or not @loses_late_answers {
+    @receiver.receive(message.sensor, answer)
+  }
 }
 
 // Ends a round. Each sensor that can answer has to be on time, and every block has to be exact.
