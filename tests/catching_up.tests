@@ -168,6 +168,21 @@ test "when its tries for missing blocks run out, a sensor's catching up waits fo
   expect house.late == [(5, 2), (5, 3)] and house.lost.is_empty()
 }
 
+test "a block of the wrong size holds up its sensor's later ones until its backlog ends" {
+  var house = Greenhouse.settled(backlog_of_8)
+  house.script(5, 2).truncate(60)
+  for round in 2..=12 {
+    house.out_of_range = if round is 3 | 11 { [5] } else { [] }
+    house.run_round()
+    expect house.missed == if round == 2 { range(5, 6) } else { house.out_of_range }
+    expect house.lost == if round is 10 | 11 { blocks([5], [round - 8]) } else { [] }
+    expect house.late == if round == 12 { blocks([5], [11]) } else { [] }
+    if 4 <= round <= 10 {
+      expect house.late_requests() == List.filled(5, (5, 2, 0, 15))
+    }
+  }
+}
+
 test "a new receiver catches up on the rounds that the gateway was down for" {
   var house = Greenhouse.settled(backlog_of_8)
   house.miss(everyone, rounds: 2)

@@ -1,6 +1,6 @@
 // The README's greenhouse, with sensors that are heard but can't hear.
-import remainders { Assignment, BacklogLength, Options, SensorId }
-import ./support/greenhouse { Greenhouse, blocks, range }
+import remainders { Assignment, BacklogLength, Options, Receiver, SensorId }
+import ./support/greenhouse { Block, Greenhouse, block_size, blocks, everyone, range, sensors }
 
 // Runs through round 10, in which sensor 5's frame is lost. From then on, nothing reaches it.
 fn Greenhouse.begin_a_deaf_run(edit self) {
@@ -44,6 +44,36 @@ test "a round of still air doesn't cost a sensor that can't hear its neighbors" 
   house.make_still([11])
   house.begin_a_deaf_run()
   house.stay_on_time(29)
+}
+
+// Sensor 5's run goes through a still spell, from round 11 through this one.
+fn Greenhouse.with_still_spell(last_round: Int, backlog: BacklogLength = 0) -> Greenhouse {
+  var house = Greenhouse.settled(Options { backlog }, air: :divided)
+  house.make_still(range(11, last_round + 1))
+  house.begin_a_deaf_run()
+  house.stay_on_time(last_round)
+  house
+}
+
+test "a run remembers its neighbors through seven still rounds, but not through eight" {
+  var house = Greenhouse.with_still_spell(17)
+  house.stay_on_time(29)
+
+  house = Greenhouse.with_still_spell(18)
+  for round in 19..=29 {
+    house.run_round()
+    expect house.lost == [(5, round)]
+  }
+}
+
+test "one late block teaches a run enough for those that it missed after a still spell" {
+  var house = Greenhouse.with_still_spell(18, backlog: 8)
+  house.miss([], rounds: 6)
+  house.deaf = []
+  house.stay_on_time(25)
+  expect house.late == blocks([5], range(19, 25)) and house.lost.is_empty()
+  expect Set.of(house.requests().map(request => (request.0, request.1)))
+    == Set.of(blocks([5], [25, 19]))
 }
 
 test "a sensor that can't hear is followed as it drifts, even if a neighbor dies" {
@@ -136,4 +166,67 @@ test "a sensor that can't hear is guessed from its twin, and isn't used as anoth
   }
 
   expect house.assignments[5].neighbors == [6] and house.assignments[4].neighbors == [5]
+}
+
+test "a sensor that can't hear is guessed from a twin whose own block is saved" {
+  var house = Greenhouse.settled(twins: [(4, 5), (5, 6)])
+  house.make_drop(blocks([4, 5, 6], [14]))
+  house.miss_round(4, 10)
+  house.deaf = [4]
+  house.stay_on_time(11)
+  house.out_of_range = [5]
+  house.run_round()
+  expect house.missed == [4, 5]
+  (house.out_of_range, house.deaf) = ([], [4, 5])
+  house.stay_on_time(19)
+}
+
+test "a new receiver saves nothing, and catches up once the sensor hears again" {
+  backlog: BacklogLength = each(0, 8)
+  var house = Greenhouse.settled(Options { backlog })
+  house.stay_on_time(9)
+  options = Options { whole_senders: 2, backlog, first_round: 10 }
+  (house.receiver, house.deaf) = (Receiver.new(sensors, block_size, options), [5])
+  for round in 10..=14 {
+    house.run_round()
+    expect house.missed == [5] and house.late.is_empty()
+    expect house.lost == if backlog == 0 { blocks([5], [round]) } else { [] }
+  }
+
+  house.deaf = []
+  for (round, missing) in [(15, range(10, 14)), (16, range(14, 15))] {
+    house.stay_on_time(round)
+    expect house.late == if backlog == 0 { List<Block>() } else { blocks([5], missing) }
+    expect house.late_requests() == house.late.map(block => (5, block.1, 1, 15))
+    expect house.lost.is_empty()
+  }
+}
+
+fn Greenhouse.whole_senders(self) -> List<Int> {
+  everyone.filter(sensor => @assignments[sensor].layers == 16)
+}
+
+test "a whole sender that can't hear is stood in for only until it's heard" {
+  var house = Greenhouse.settled()
+  house.miss_round(0, 10)
+  expect house.whole_senders() == [0, 18, 19]
+  house.deaf = [0]
+  for round in 11..=14 {
+    house.stay_on_time(round)
+    expect house.whole_senders() == [0, 19] and house.batches.is_empty()
+    expect house.bytes() == if round == 11 { 977 } else { 840 }
+  }
+}
+
+test "a block of zeros passes from no neighbors, and ends its run" {
+  var house = Greenhouse.settled()
+  for sensor in everyone { house.script(sensor, 12).fill(0) }
+  house.begin_a_deaf_run()
+  house.stay_on_time(11)
+  expect house.requests_to(5) == List.filled(5, (5, 11, 1, 15))
+    and house.assignments[5].layers == 16
+  house.stay_on_time(12)
+  expect house.requests_to(5).is_empty()
+  expect house.assignments[5].layers == 1 and house.assignments[5].neighbors.size == 8
+  house.stay_on_time(15)
 }

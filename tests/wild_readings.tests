@@ -1,4 +1,4 @@
-// The README's greenhouse, in a round with wild readings.
+// The README's greenhouse, in a round with wild readings or a spoiled answer.
 import ./support/greenhouse { Greenhouse, block_size, four_requests, sensors }
 
 test "a small miss is asked for one layer, and then two" {
@@ -36,6 +36,21 @@ test "a request whose answer is lost is repeated as it was" {
   house.loses_answer_to = (5, 2, 2, 3)
   house.run_round()
   expect house.requests() == [(5, 2, 1, 1), (5, 2, 2, 3), (5, 2, 2, 3), (5, 2, 4, 7), (5, 2, 8, 15)]
+}
+
+test "a damaged answer to request_whole goes unnoticed if the block has passed" {
+  var house = Greenhouse.settled()
+  house.send()
+  expect house.receiver.decode().is_empty()
+  request = house.receiver.request_whole(5)
+  var answer = house.senders[5].receive(request.bytes) else panic("a request has an answer")
+  answer[answer.size - 1] ^= u8(1) << each(0..8)
+  expect house.receiver.receive(5, answer) succeeds
+  expect house.receiver.decode().is_empty()
+
+  // A notice would add to the bytes.
+  house.finish()
+  expect house.missed.is_empty() and house.bytes() == 840
 }
 
 test "layers that were sent unasked count as beyond the assignment" {

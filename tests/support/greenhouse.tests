@@ -221,14 +221,16 @@ pub fn Greenhouse.transmit(edit self, message: Message) {
   }
 }
 
-// Ends a round. Each sensor that can answer has to be on time, and every block has to be exact.
+// Ends a round. Every block has to be exact, and on time if its sensor can answer and it's of the
+// right size.
 pub fn Greenhouse.finish(edit self) {
   outcome = @receiver.finish_round()
   for sensor, block in outcome.readings {
-    expect if @out_of_range.has(sensor) {
+    sent = @readings(sensor, @round)
+    expect if @out_of_range.has(sensor) or sent.size != block_size {
       block is none
     } else {
-      block == @readings(sensor, @round) or (block is none and @deaf.has(sensor))
+      block == sent or (block is none and @deaf.has(sensor))
     }
   }
 
