@@ -1,0 +1,318 @@
+// The package as a user sees it, in a small world for tests that draw what happens.
+import random
+import remainders { BlockSize, Message, Options, Outcome, Receiver, Sender }
+
+pub const sensors = 5
+
+pub type SmallBlock = Int where 1 <= it <= 40
+
+// What happens to one message.
+pub type Fate = arrives | lost | doubled | delayed | flipped(u16) | misdirected | replaced(List<u8>)
+
+// What one round's readings are like.
+pub type Weather = calm | spiky | extreme | chaotic
+
+pub data Packet { is_frame: Bool, sensor: u32, bytes: List<u8> }
+
+pub data World {
+  receiver: Receiver,
+  senders: List<Sender>,
+  rng: random.Rng,
+
+  // Half of all messages meet one of these.
+  fates: List<Fate>,
+
+  // Whether the receiver's owner asks for some blocks whole, at any point in a round.
+  asks_whole: Bool = false,
+  out_of_range: [Bool; sensors] = [false; sensors],
+
+  // These are heard, but nothing reaches them.
+  deaf: [Bool; sensors] = [false; sensors],
+
+  // A sensor whose answers about earlier rounds are all damaged.
+  garbling: u32? = none,
+
+  // A receiver with no backlog, which hears the same and has to treat the current round the same.
+  without_backlog: Receiver? = none,
+
+  // Whether the installer changes twins at any point in a round, and the ones that were accepted.
+  changes_twins: Bool = false,
+  twins: Map<u32, u32> = Map(),
+
+  // The sensors that have been heard in this round.
+  heard: Set<u32> = Set(),
+
+  // Each block's neighbors, by its round and sensor. A run of misses has those of its first round.
+  neighbors: Map<(u32, u32), List<u32>> = Map(),
+
+  // This round's batches of requests for missing blocks, and the blocks that were taken as gone in
+  // it, as a sensor and how many rounds ago.
+  late_batches: List<List<Message>> = [],
+  gone: List<(u32, Int)> = [],
+  in_flight: List<Packet> = [],
+  delayed: List<Packet> = [],
+}
+
+pub fn World.new(
+  seed: Int,
+  block_size: BlockSize,
+  fates: [Fate],
+  sensor_count: u32 = sensors,
+  options: Options = Options { whole_senders: 1 },
+) -> World {
+  World {
+    receiver: Receiver.new(sensor_count, block_size, options),
+    senders: List.filled_by(sensor_count, sensor => Sender.new(u32(sensor), options.backlog)),
+    rng: random.new(seed),
+    fates,
+  }
+}
+
+pub fn World.blocks_in(edit self, weather: Weather) -> List<List<i16>> {
+  edit rng = @rng
+  air = List.filled_by(@receiver.block_size(), _ => rng.between(-100, 100))
+  List.filled_by(@senders.size, sensor => air.map(level => {
+    noise = rng.between(-2, 2)
+    match weather {
+      :calm => i16(level + 10 * sensor + noise)
+      :spiky => i16(level + 10 * sensor + if rng.chance(0.1) { 100 * noise } else { noise })
+      :extreme => if level + noise < 0 { i16(-32_768) } else { i16(32_767) }
+      :chaotic => i16.wrap(rng.next())
+    }
+  }))
+}
+
+// Returns blocks that differ only by their sensors' calibrations.
+pub fn World.level_blocks(edit self) -> List<List<i16>> {
+  air = @blocks_in(:calm)[0]
+  List.filled_by(@senders.size, sensor => air.map(level => level + i16(10 * sensor)))
+}
+
+fn World.transmit(edit self, take packet: Packet) {
+  if @out_of_range.get(packet.sensor) == true { return }
+  if not packet.is_frame and @deaf.get(packet.sensor) == true { return }
+  if packet.is_frame and @garbling == packet.sensor and @age_of(packet.bytes) > 0 {
+    packet.bytes[packet.bytes.size - 1] ^= 1
+  }
+
+  fate = if @rng.chance(0.5) { @rng.choice(@fates) else Fate.arrives } else { Fate.arrives }
+  match fate {
+    :arrives => {}
+    :lost => return
+    :doubled => @in_flight.push(packet)
+    :delayed => {
+      @delayed.push(packet)
+      return
+    }
+    :flipped(bit) => packet.bytes[Int(bit) / 8 % packet.bytes.size] ^= u8(1) << (Int(bit) % 8)
+    :misdirected => packet.sensor = (packet.sensor + 1) % sensors
+    :replaced(bytes) => packet.bytes = bytes
+  }
+
+  @in_flight.push(packet)
+}
+
+fn World.age_of(self, bytes: [u8]) -> Int { u8.wrap(@receiver.round) -% bytes[0] }
+
+pub fn World.transmit_down(edit self, messages: [Message]) {
+  for message in messages {
+    @transmit(Packet { is_frame: false, sensor: message.sensor, bytes: message.bytes })
+  }
+}
+
+// Delivers what's in flight, and the answers to it, in a random order.
+pub fn World.deliver(edit self) {
+  if @rng.chance(0.3) { @in_flight.append(replace(edit @delayed, [])) }
+  while not @in_flight.is_empty() {
+    packet = @in_flight.swap_remove(@rng.below(@in_flight.size))
+    @hand_over(packet) catch _ { expect not @fates.is_empty() or @garbling == packet.sensor }
+  }
+}
+
+fn World.hand_over(edit self, packet: Packet) {
+  if packet.is_frame {
+    if edit @without_backlog is some(other) {
+      other.receive(packet.sensor, packet.bytes) catch _ {}
+    }
+
+    @receiver.receive(packet.sensor, packet.bytes)
+    if @age_of(packet.bytes) == 0 { @heard.add(packet.sensor) }
+    if packet.bytes[1] == 0xf0 { @gone.push((packet.sensor, @age_of(packet.bytes))) }
+  } else if @senders[packet.sensor].receive(packet.bytes) is some(bytes) {
+    @transmit(Packet { is_frame: true, sensor: packet.sensor, bytes })
+  }
+}
+
+// Sends a round's blocks, and exchanges messages until the receiver has no more requests.
+pub fn World.exchange(edit self, blocks: [List<i16>]) {
+  @late_batches.clear()
+  for sensor, block in blocks {
+    bytes = @senders[sensor].send(@receiver.round, block)
+    @transmit(Packet { is_frame: true, sensor: u32(sensor), bytes })
+  }
+
+  loop {
+    if @asks_whole {
+      request = @receiver.request_whole(u32(@rng.below(@senders.size)))
+      @transmit_down([request])
+    }
+
+    if @changes_twins { @change_a_twin() }
+    @deliver()
+    requests = @receiver.decode()
+    current = requests.filter(request => @age_of(request.bytes) == 0)
+    if edit @without_backlog is some(other) { expect other.decode() == current }
+    if requests.is_empty() { return }
+    if current.is_empty() { @late_batches.push(requests) } else { expect requests == current }
+    @transmit_down(requests)
+  }
+}
+
+// The number after the last sensor's stands for no twin.
+pub fn World.change_a_twin(edit self) {
+  (sensor, named) = (u32(@rng.below(@senders.size)), u32(@rng.below(@senders.size + 1)))
+  twin = if named < @senders.size { some(named) } else { none }
+  @name_twin(sensor, twin)
+}
+
+pub fn World.name_twin(edit self, sensor: u32, twin: u32?) {
+  @receiver.set_twin(sensor, twin) catch :own_twin | :forms_loop { return }
+  if edit @without_backlog is some(other) { other.set_twin(sensor, twin) }
+  if twin is some(named) { @twins[sensor] = named } else { _ = @twins.swap_remove(sensor) }
+}
+
+// Returns what the round would give if every block that `decode` has left were missed. A stranger's
+// frame takes the place of its checksum, and doesn't disturb a block that has passed.
+fn World.outcome_if_none_is_saved(self) -> Outcome {
+  var receiver = copy @receiver, stranger = Sender.new(9999)
+  _ = stranger.receive([1])
+  frame = stranger.send(receiver.round, List.filled(receiver.block_size(), i16(0)))
+  for sensor in @heard { receiver.receive(sensor, frame) }
+  receiver.finish_round()
+}
+
+// Ends a round, and checks the next one's assignments.
+pub fn World.finish(edit self) -> Outcome {
+  round = @receiver.round
+  unsaved = @outcome_if_none_is_saved()
+  outcome = @receiver.finish_round()
+  expect outcome.assignments == unsaved.assignments and outcome.notices == unsaved.notices
+  (@heard, @gone) = (Set(), [])
+  if edit @without_backlog is some(other) {
+    plain = other.finish_round()
+    expect outcome == Outcome { ..plain, late: outcome.late, lost: outcome.lost }
+  }
+
+  is_in_run = unsaved.readings.map(block => block is none)
+  var earlier = List<u32>()
+  for planned in outcome.assignments {
+    expect planned.neighbors.all(neighbor => earlier.has(neighbor))
+    expect planned.neighbors.is_empty() == (planned.layers == 16)
+    expect planned.neighbors.size <= 8
+    expect planned.neighbors.all(neighbor => not is_in_run[neighbor])
+    expect planned.layers == 16 or not is_in_run[planned.sensor]
+    if @twins.get(planned.sensor) is some(twin) and not is_in_run[twin] {
+      expect planned.neighbors == [twin] or planned.layers == 16
+    }
+
+    @neighbors[(round +% 1, planned.sensor)] = if is_in_run[planned.sensor] {
+      @neighbors_of(round, planned.sensor)
+    } else {
+      planned.neighbors
+    }
+
+    earlier.push(planned.sensor)
+  }
+
+  expect earlier.sorted() == @senders.map(sender => sender.sensor)
+  @transmit_down(outcome.notices)
+  @deliver()
+  outcome
+}
+
+pub fn World.neighbors_of(self, round: u32, sensor: u32) -> List<u32> {
+  @neighbors.get((round, sensor)) else []
+}
+
+// Runs a round in which every block has to arrive, and every assignment.
+pub fn World.run_sound_round(edit self, weather: Weather) -> Outcome {
+  blocks = @blocks_in(weather)
+  @exchange(blocks)
+  outcome = @finish()
+  expect outcome.readings == blocks.map(block => some(block))
+  expect outcome.assignments.all(planned => @senders[planned.sensor].layers == planned.layers)
+  outcome
+}
+
+pub type AnySensor = Int where 0 <= it < sensors
+
+// A sensor is asked up to 17 times for each try, so more would only make a round long.
+pub type Tries = Int where 1 <= it <= 6
+
+// These are small, so that a few rounds reach each limit.
+pub type Few = Int where 0 <= it <= 4
+pub type AtLeastOne = Few where it >= 1
+
+pub data Limits {
+  backlog: Few,
+  catch_up_blocks: Few,
+  patience: Few,
+  tries: Tries,
+
+  // The senders' backlog, if it isn't the receiver's.
+  other_backlog: AtLeastOne? = none,
+}
+
+pub fn Limits.senders_keep(self) -> Few { @other_backlog else @backlog }
+
+// What happens in one round.
+pub data Spell { weather: Weather, out_of_range: [Bool; sensors], restarts: AnySensor? }
+
+pub const quiet_spell = Spell { weather: :calm, out_of_range: [false; sensors], restarts: none }
+
+// The rounds' numbers go back to 0 partway through.
+pub const first_round: u32 = 0xffff_fffb
+
+pub fn World.with_backlog(seed: Int, size: BlockSize, limits: Limits) -> World {
+  Limits { backlog, catch_up_blocks, patience, tries, .. } = limits
+  options = Options { whole_senders: 1, tries, patience, first_round, backlog, catch_up_blocks }
+  var world = World.new(seed, size, [], sensors, options)
+  for edit sender in world.senders { sender = Sender.new(sender.sensor, limits.senders_keep()) }
+  world.without_backlog = Receiver.new(sensors, size, Options { ..options, backlog: 0 })
+  world
+}
+
+// Returns a round's blocks, and its outcome.
+pub fn World.run_spell(edit self, spell: Spell, limits: Limits) -> (List<List<i16>>, Outcome) {
+  @out_of_range = spell.out_of_range
+  if spell.restarts is some(sensor) {
+    @senders[sensor] = Sender.new(u32(sensor), limits.senders_keep())
+  }
+
+  blocks = @blocks_in(spell.weather)
+  @exchange(blocks)
+  (round, gone) = (@receiver.round, @gone)
+  outcome = @finish()
+  for sensor, block in outcome.readings {
+    asked = @late_batches.flat_map(batch => batch).filter(request => request.sensor == sensor)
+    ages = asked.map(request => Int(u8.wrap(round) -% request.bytes[0]))
+    counted = ages.filter(age => not gone.has((u32(sensor), age)))
+    expect ages.reversed().is_sorted() and Set.of(counted).size <= limits.catch_up_blocks
+    expect ages.is_empty() or block is not none
+  }
+
+  (blocks, outcome)
+}
+
+// Returns a block's round, counted from the first, and its sensor.
+pub fn place_of(round: u32, sensor: u32) -> (Int, Int) { (Int(round -% first_round), Int(sensor)) }
+
+// Links fail and mend one at a time, so that outages overlap without starting together.
+pub fn World.change_links(edit self, deaf_share: F64) {
+  for sensor in 0..sensors {
+    if @rng.chance(0.5) { continue }
+    is_faulty = not (@out_of_range[sensor] or @deaf[sensor]) or @rng.chance(0.3)
+    @deaf[sensor] = is_faulty and @rng.chance(deaf_share)
+    @out_of_range[sensor] = is_faulty and not @deaf[sensor]
+  }
+}
