@@ -1,8 +1,7 @@
 // Drawn rounds on a radio that loses, repeats, delays and damages messages at random.
 import remainders { Options }
-import ./support/world {
-  Fate, Limits, SmallBlock, Spell, Tries, Weather, World, place_of, quiet_spell, sensors,
-}
+import ./support/radio { Fate, sensors }
+import ./support/world { Limits, SmallBlock, Spell, Tries, Weather, World, place_of, quiet_spell }
 
 test "a bad radio never gives a wrong block" (
   seed: Int,
@@ -56,14 +55,14 @@ test "a crowd with full histories gets through a spell of bad radio, with any op
   var world = World.new(seed, size, [], crowd, Options { ..options, tries })
   for _ in 0..3 { _ = world.run_sound_round(:calm) }
 
-  world.fates = copy fates[..]
+  world.radio.fates = copy fates[..]
   for weather in rounds {
     blocks = world.blocks_in(weather)
     world.exchange(blocks)
     for sensor, block in world.finish().readings { expect block is none or block == blocks[sensor] }
   }
 
-  (world.fates, world.delayed) = ([], [])
+  world.radio.mend()
   _ = world.run_sound_round(rounds[0])
 }
 
@@ -72,12 +71,12 @@ test "hundreds of sensors get through a bad radio" {
   var world = World.new(1, 64, [], 300, Options {})
   expect world.run_sound_round(:calm).assignments.any(planned => planned.neighbors.size == 8)
 
-  world.fates = [:lost, :doubled, :delayed, :flipped(70), :misdirected]
+  world.radio.fates = [:lost, :doubled, :delayed, :flipped(70), :misdirected]
   blocks = world.blocks_in(:spiky)
   world.exchange(blocks)
   for sensor, block in world.finish().readings { expect block is none or block == blocks[sensor] }
 
-  (world.fates, world.delayed) = ([], [])
+  world.radio.mend()
   _ = world.run_sound_round(:calm)
 }
 
@@ -112,7 +111,7 @@ test "on a bad radio, each block is exact or lost, just once, before its backlog
 ) {
   set_time_limit(120s)
   var world = World.with_backlog(seed, size, limits)
-  world.fates = copy fates[..]
+  world.radio.fates = copy fates[..]
   world.account_for_each_block(spells, limits)
 }
 
@@ -125,7 +124,7 @@ test "that holds while twins come and go, and each counts until it's changed" (
 ) {
   set_time_limit(120s)
   var world = World.with_backlog(seed, size, limits)
-  (world.fates, world.changes_twins) = (copy fates[..], true)
+  (world.radio.fates, world.changes_twins) = (copy fates[..], true)
   world.account_for_each_block(spells, limits)
 }
 

@@ -1,7 +1,8 @@
 // Drawn spells in which sensors are out of range or can't hear, on a radio that's otherwise sound.
 import remainders { Assignment, Options }
+import ./support/radio { sensors }
 import ./support/world {
-  AnySensor, Few, Limits, SmallBlock, Spell, Weather, World, place_of, quiet_spell, sensors,
+  AnySensor, Few, Limits, SmallBlock, Spell, Weather, World, place_of, quiet_spell,
 }
 
 test "on a sound radio, the oldest blocks that are kept come first, whatever another sensor answers" (
@@ -13,7 +14,7 @@ test "on a sound radio, the oldest blocks that are kept come first, whatever ano
 ) {
   set_time_limit(120s)
   var world = World.with_backlog(seed, size, limits)
-  world.garbling = garbling.map(sensor => u32(sensor))
+  world.radio.garbling = garbling.map(sensor => u32(sensor))
 
   // Each sensor's missing rounds, and the round in which it last started.
   var missing = List.filled(sensors, List<Int>()), started = [0; sensors]
@@ -60,7 +61,7 @@ test "a sensor isn't asked for more of a block while a neighbor is asked for tha
   world.changes_twins = changes_twins
   _ = world.run_sound_round(:calm)
   for weather in rounds {
-    world.change_links(deaf_share: 0.0)
+    world.radio.change_links(deaf_share: 0.0, edit world.rng)
     world.exchange(world.blocks_in(weather))
     for batch in world.late_batches {
       asked = batch.map(request => (u32(request.bytes[0]), request.sensor))
@@ -99,7 +100,7 @@ test "a block that's heard is neither missed nor lost while decoded neighbors pr
     round = world.receiver.round
     var blocks = world.level_blocks()
     for sensor in 0..sensors {
-      if not world.out_of_range[sensor] {
+      if not world.radio.out_of_range[sensor] {
         heard.add((round, u32(sensor)))
       } else if world.rng.chance(0.5) {
         surprising.add((round, u32(sensor)))
@@ -123,7 +124,7 @@ test "a block that's heard is neither missed nor lost while decoded neighbors pr
       expect not (is_predicted and heard.has((its_round, sensor)))
     }
 
-    world.change_links(deaf_share: 0.5)
+    world.radio.change_links(deaf_share: 0.5, edit world.rng)
   }
 }
 
@@ -143,22 +144,23 @@ test "a sensor that can't hear is followed as it drifts, however its neighbors c
   world.exchange(world.level_blocks())
   Assignment { sensor: deaf, neighbors, .. } = world.finish().assignments[sensors - 1]
   _ = world.senders[deaf].receive([4])
-  world.deaf[deaf] = true
+  world.radio.deaf[deaf] = true
 
   // The latest round in which each sensor and the deaf one were both on time.
   var together = [0; sensors]
   for round in 1..=60 {
-    for edit is_out in world.out_of_range { is_out = is_out != world.rng.chance(0.15) }
-    world.out_of_range[deaf] = round == 1 or world.rng.chance(0.1)
+    for edit is_out in world.radio.out_of_range { is_out = is_out != world.rng.chance(0.15) }
+    world.radio.out_of_range[deaf] = round == 1 or world.rng.chance(0.1)
     var blocks = world.level_blocks()
     for edit reading in blocks[deaf] { reading += i16(round) }
     world.exchange(blocks)
-    on_time = neighbors.filter(neighbor => not world.out_of_range[neighbor])
+    on_time = neighbors.filter(neighbor => not world.radio.out_of_range[neighbor])
     if world.finish().readings[deaf] is some(block) {
       expect block == blocks[deaf]
       for neighbor in on_time { together[neighbor] = round }
     } else {
-      expect world.out_of_range[deaf] or on_time.all(neighbor => round - together[neighbor] > 5)
+      expect world.radio.out_of_range[deaf]
+        or on_time.all(neighbor => round - together[neighbor] > 5)
     }
   }
 }
@@ -173,15 +175,15 @@ test "a neighbor that comes back counts at once, if the others can't do without 
     for edit block in blocks { block[still_from..].fill(500) }
 
     blocks.push(List.filled_by(64, i => blocks[0][i] + blocks[1][i]))
-    world.out_of_range[deaf] = round == 2
-    world.out_of_range[(deaf + 1) % 3] = round == 3
+    world.radio.out_of_range[deaf] = round == 2
+    world.radio.out_of_range[(deaf + 1) % 3] = round == 3
     world.exchange(blocks)
     outcome = world.finish()
     expect round == 2 or outcome.readings[deaf] == blocks[deaf]
     if round == 1 {
       deaf = outcome.assignments[2].sensor
       expect world.senders[deaf].layers <= 2
-      world.deaf[deaf] = true
+      world.radio.deaf[deaf] = true
     }
   }
 }

@@ -1,6 +1,7 @@
 // Drawn readings and twins, on a radio that loses and damages nothing at random.
 import remainders { Message, Options }
-import ./support/world { SmallBlock, Weather, World, sensors }
+import ./support/radio { sensors }
+import ./support/world { SmallBlock, Weather, World }
 
 test "a sound radio delivers every block" (seed: Int, size: SmallBlock, rounds: [Weather; 4]) {
   var world = World.new(seed, size, [])
@@ -16,7 +17,7 @@ test "whoever the twins are, a sensor that's in range is on time" (
   world.changes_twins = true
   for (weather, out_of_range) in rounds {
     for _ in 0..sensors { world.change_a_twin() }
-    world.out_of_range = out_of_range
+    world.radio.out_of_range = out_of_range
     blocks = world.blocks_in(weather)
     world.exchange(blocks)
     for sensor, block in world.finish().readings {
@@ -84,17 +85,17 @@ test "whatever was learned, a sensor that moves just as its twin does needs no m
   var blocks = world.blocks_in(:calm)
   blocks[1] = blocks[0].map(reading => reading +% difference)
   for is_missed in [false, route is :after_a_miss] {
-    world.out_of_range[1] = is_missed
+    world.radio.out_of_range[1] = is_missed
     world.exchange(blocks)
     _ = world.finish()
   }
 
   (blocks[0], blocks[1]) = (copy moves[..], moves.map(reading => reading +% difference))
-  (world.deaf[1], world.out_of_range[1]) = (route is not :late, route is :late)
+  (world.radio.deaf[1], world.radio.out_of_range[1]) = (route is not :late, route is :late)
   world.exchange(blocks)
   on_time = world.finish().readings[1]
   if route is :late {
-    world.out_of_range[1] = false
+    world.radio.out_of_range[1] = false
     world.exchange(blocks)
     expect world.late_batches.size == 1
     expect world.finish().late.map(block => block.readings) == [blocks[1]]

@@ -1,36 +1,21 @@
 // The package as a user sees it, in a small world for tests that draw what happens.
 import random
 import remainders { BlockSize, Message, Options, Outcome, Receiver, Sender }
-
-pub const sensors = 5
+import ./radio { Fate, Packet, Radio, age_of, sensors }
 
 pub type SmallBlock = Int where 1 <= it <= 40
 
-// What happens to one message.
-pub type Fate = arrives | lost | doubled | delayed | flipped(u16) | misdirected | replaced(List<u8>)
-
 // What one round's readings are like.
 pub type Weather = calm | spiky | extreme | chaotic
-
-pub data Packet { is_frame: Bool, sensor: u32, bytes: List<u8> }
 
 pub data World {
   receiver: Receiver,
   senders: List<Sender>,
   rng: random.Rng,
-
-  // Half of all messages meet one of these.
-  fates: List<Fate>,
+  radio: Radio,
 
   // Whether the receiver's owner asks for some blocks whole, at any point in a round.
   asks_whole: Bool = false,
-  out_of_range: [Bool; sensors] = [false; sensors],
-
-  // These are heard, but nothing reaches them.
-  deaf: [Bool; sensors] = [false; sensors],
-
-  // A sensor whose answers about earlier rounds are all damaged.
-  garbling: u32? = none,
 
   // A receiver with no backlog, which hears the same and has to treat the current round the same.
   without_backlog: Receiver? = none,
@@ -49,8 +34,6 @@ pub data World {
   // it, as a sensor and how many rounds ago.
   late_batches: List<List<Message>> = [],
   gone: List<(u32, Int)> = [],
-  in_flight: List<Packet> = [],
-  delayed: List<Packet> = [],
 }
 
 pub fn World.new(
@@ -64,7 +47,7 @@ pub fn World.new(
     receiver: Receiver.new(sensor_count, block_size, options),
     senders: List.filled_by(sensor_count, sensor => Sender.new(u32(sensor), options.backlog)),
     rng: random.new(seed),
-    fates,
+    radio: Radio { fates },
   }
 }
 
@@ -89,30 +72,8 @@ pub fn World.level_blocks(edit self) -> List<List<i16>> {
 }
 
 fn World.transmit(edit self, take packet: Packet) {
-  if @out_of_range.get(packet.sensor) == true { return }
-  if not packet.is_frame and @deaf.get(packet.sensor) == true { return }
-  if packet.is_frame and @garbling == packet.sensor and @age_of(packet.bytes) > 0 {
-    packet.bytes[packet.bytes.size - 1] ^= 1
-  }
-
-  fate = if @rng.chance(0.5) { @rng.choice(@fates) else Fate.arrives } else { Fate.arrives }
-  match fate {
-    :arrives => {}
-    :lost => return
-    :doubled => @in_flight.push(packet)
-    :delayed => {
-      @delayed.push(packet)
-      return
-    }
-    :flipped(bit) => packet.bytes[Int(bit) / 8 % packet.bytes.size] ^= u8(1) << (Int(bit) % 8)
-    :misdirected => packet.sensor = (packet.sensor + 1) % sensors
-    :replaced(bytes) => packet.bytes = bytes
-  }
-
-  @in_flight.push(packet)
+  @radio.transmit(packet, @receiver.round, edit @rng)
 }
-
-fn World.age_of(self, bytes: [u8]) -> Int { u8.wrap(@receiver.round) -% bytes[0] }
 
 pub fn World.transmit_down(edit self, messages: [Message]) {
   for message in messages {
@@ -122,10 +83,9 @@ pub fn World.transmit_down(edit self, messages: [Message]) {
 
 // Delivers what's in flight, and the answers to it, in a random order.
 pub fn World.deliver(edit self) {
-  if @rng.chance(0.3) { @in_flight.append(replace(edit @delayed, [])) }
-  while not @in_flight.is_empty() {
-    packet = @in_flight.swap_remove(@rng.below(@in_flight.size))
-    @hand_over(packet) catch _ { expect not @fates.is_empty() or @garbling == packet.sensor }
+  @radio.release_delayed(edit @rng)
+  while @radio.next_arrival(edit @rng) is some(packet) {
+    @hand_over(packet) catch _ { expect @radio.may_spoil(packet.sensor) }
   }
 }
 
@@ -136,8 +96,10 @@ fn World.hand_over(edit self, packet: Packet) {
     }
 
     @receiver.receive(packet.sensor, packet.bytes)
-    if @age_of(packet.bytes) == 0 { @heard.add(packet.sensor) }
-    if packet.bytes[1] == 0xf0 { @gone.push((packet.sensor, @age_of(packet.bytes))) }
+    if age_of(packet.bytes, @receiver.round) == 0 { @heard.add(packet.sensor) }
+    if packet.bytes[1] == 0xf0 {
+      @gone.push((packet.sensor, age_of(packet.bytes, @receiver.round)))
+    }
   } else if @senders[packet.sensor].receive(packet.bytes) is some(bytes) {
     @transmit(Packet { is_frame: true, sensor: packet.sensor, bytes })
   }
@@ -160,7 +122,7 @@ pub fn World.exchange(edit self, blocks: [List<i16>]) {
     if @changes_twins { @change_a_twin() }
     @deliver()
     requests = @receiver.decode()
-    current = requests.filter(request => @age_of(request.bytes) == 0)
+    current = requests.filter(request => age_of(request.bytes, @receiver.round) == 0)
     if edit @without_backlog is some(other) { expect other.decode() == current }
     if requests.is_empty() { return }
     if current.is_empty() { @late_batches.push(requests) } else { expect requests == current }
@@ -284,7 +246,7 @@ pub fn World.with_backlog(seed: Int, size: BlockSize, limits: Limits) -> World {
 
 // Returns a round's blocks, and its outcome.
 pub fn World.run_spell(edit self, spell: Spell, limits: Limits) -> (List<List<i16>>, Outcome) {
-  @out_of_range = spell.out_of_range
+  @radio.out_of_range = spell.out_of_range
   if spell.restarts is some(sensor) {
     @senders[sensor] = Sender.new(u32(sensor), limits.senders_keep())
   }
@@ -306,13 +268,3 @@ pub fn World.run_spell(edit self, spell: Spell, limits: Limits) -> (List<List<i1
 
 // Returns a block's round, counted from the first, and its sensor.
 pub fn place_of(round: u32, sensor: u32) -> (Int, Int) { (Int(round -% first_round), Int(sensor)) }
-
-// Links fail and mend one at a time, so that outages overlap without starting together.
-pub fn World.change_links(edit self, deaf_share: F64) {
-  for sensor in 0..sensors {
-    if @rng.chance(0.5) { continue }
-    is_faulty = not (@out_of_range[sensor] or @deaf[sensor]) or @rng.chance(0.3)
-    @deaf[sensor] = is_faulty and @rng.chance(deaf_share)
-    @out_of_range[sensor] = is_faulty and not @deaf[sensor]
-  }
-}
