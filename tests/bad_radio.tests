@@ -28,9 +28,9 @@ test "whatever came before, requesting every layer gives the exact readings" (
     blocks = world.blocks_in(weather)
     world.exchange(blocks)
     for sensor in 0..sensors {
-      request = world.receiver.request_whole(u32(sensor))
+      request = world.gateway.receiver.request_whole(u32(sensor))
       frame = world.senders[sensor].receive(request.bytes) else panic("a request has an answer")
-      world.receiver.receive(u32(sensor), frame)
+      world.gateway.receive(u32(sensor), frame)
     }
 
     expect world.finish().readings == blocks.map(block => some(block))
@@ -89,7 +89,7 @@ test "however many were lost before, a round's notices give each sensor its assi
   world.asks_whole = each(false, true)
   for weather in rounds {
     world.exchange(world.blocks_in(weather))
-    outcome = world.receiver.finish_round()
+    outcome = world.gateway.finish_round()
     var told = copy world.senders
     for notice in outcome.notices { _ = told[notice.sensor].receive(notice.bytes) }
     for planned in outcome.assignments {
@@ -124,7 +124,7 @@ test "that holds while twins come and go, and each counts until it's changed" (
 ) {
   set_time_limit(120s)
   var world = World.with_backlog(seed, size, limits)
-  (world.radio.fates, world.changes_twins) = (copy fates[..], true)
+  (world.radio.fates, world.installer.is_restless) = (copy fates[..], true)
   world.account_for_each_block(spells, limits)
 }
 

@@ -58,7 +58,7 @@ test "a sensor isn't asked for more of a block while a neighbor is asked for tha
   set_time_limit(120s)
   var world =
     World.new(seed, size, [], sensors, Options { whole_senders: 1, backlog: 4, patience: 999 })
-  world.changes_twins = changes_twins
+  world.installer.is_restless = changes_twins
   _ = world.run_sound_round(:calm)
   for weather in rounds {
     world.radio.change_links(deaf_share: 0.0, edit world.rng)
@@ -91,13 +91,15 @@ test "a block that's heard is neither missed nor lost while decoded neighbors pr
   limits = Limits { backlog, catch_up_blocks: each(1, 4), patience, tries: 2 }
   var world = World.with_backlog(seed, size, limits)
   if has_twins {
-    for sensor in 1..sensors { world.name_twin(u32(sensor), u32(sensor - 1)) }
+    for sensor in 1..sensors {
+      world.installer.name_twin(u32(sensor), u32(sensor - 1), edit world.gateway)
+    }
   }
 
   // These have each block's round and sensor.
   var heard = Set<(u32, u32)>(), decoded = Set<(u32, u32)>(), surprising = Set<(u32, u32)>()
   for _ in 0..200 {
-    round = world.receiver.round
+    round = world.gateway.round()
     var blocks = world.level_blocks()
     for sensor in 0..sensors {
       if not world.radio.out_of_range[sensor] {

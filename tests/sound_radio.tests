@@ -14,9 +14,12 @@ test "whoever the twins are, a sensor that's in range is on time" (
   rounds: [(Weather, [Bool; sensors]); 6],
 ) {
   var world = World.new(seed, size, [])
-  world.changes_twins = true
+  world.installer.is_restless = true
   for (weather, out_of_range) in rounds {
-    for _ in 0..sensors { world.change_a_twin() }
+    for _ in 0..sensors {
+      world.installer.change_a_twin(edit world.gateway, edit world.rng)
+    }
+
     world.radio.out_of_range = out_of_range
     blocks = world.blocks_in(weather)
     world.exchange(blocks)
@@ -38,17 +41,17 @@ test "dead and babbling sensors cost no other's readings" (
     var frames = List.filled_by(sensors, sensor => {
       Message {
         sensor: u32(sensor),
-        bytes: world.senders[sensor].send(world.receiver.round, blocks[sensor]),
+        bytes: world.senders[sensor].send(world.gateway.round(), blocks[sensor]),
       }
     })
 
     while not frames.is_empty() {
       for edit frame in frames {
         if frame.sensor == babbling { frame.bytes[frame.bytes.size - 1] ^= 1 }
-        if frame.sensor != dead { world.receiver.receive(frame.sensor, frame.bytes) }
+        if frame.sensor != dead { world.gateway.receive(frame.sensor, frame.bytes) }
       }
 
-      frames = world.receiver.decode().map(request => {
+      frames = world.gateway.decode().map(request => {
         bytes =
           world.senders[request.sensor].receive(request.bytes) else panic("a request has an answer")
         Message { sensor: request.sensor, bytes }
@@ -78,7 +81,7 @@ test "whatever was learned, a sensor that moves just as its twin does needs no m
   set_time_limit(120s)
   route = each(Route.all)
   var world = World.new(seed, 64, [], sensors, Options { whole_senders: 1, backlog: 1 })
-  world.name_twin(1, 0)
+  world.installer.name_twin(1, 0, edit world.gateway)
   for weather in learned { _ = world.run_sound_round(weather) }
 
   // They keep their difference for a round before they move.

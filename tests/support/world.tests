@@ -1,6 +1,8 @@
 // The package as a user sees it, in a small world for tests that draw what happens.
 import random
 import remainders { BlockSize, Message, Options, Outcome, Receiver, Sender }
+import ./gateway { Gateway }
+import ./installer { Installer }
 import ./radio { Fate, Packet, Radio, age_of, sensors }
 
 pub type SmallBlock = Int where 1 <= it <= 40
@@ -9,20 +11,14 @@ pub type SmallBlock = Int where 1 <= it <= 40
 pub type Weather = calm | spiky | extreme | chaotic
 
 pub data World {
-  receiver: Receiver,
+  gateway: Gateway,
   senders: List<Sender>,
   rng: random.Rng,
   radio: Radio,
+  installer: Installer = Installer {},
 
   // Whether the receiver's owner asks for some blocks whole, at any point in a round.
   asks_whole: Bool = false,
-
-  // A receiver with no backlog, which hears the same and has to treat the current round the same.
-  without_backlog: Receiver? = none,
-
-  // Whether the installer changes twins at any point in a round, and the ones that were accepted.
-  changes_twins: Bool = false,
-  twins: Map<u32, u32> = Map(),
 
   // The sensors that have been heard in this round.
   heard: Set<u32> = Set(),
@@ -44,7 +40,7 @@ pub fn World.new(
   options: Options = Options { whole_senders: 1 },
 ) -> World {
   World {
-    receiver: Receiver.new(sensor_count, block_size, options),
+    gateway: Gateway { receiver: Receiver.new(sensor_count, block_size, options) },
     senders: List.filled_by(sensor_count, sensor => Sender.new(u32(sensor), options.backlog)),
     rng: random.new(seed),
     radio: Radio { fates },
@@ -53,7 +49,7 @@ pub fn World.new(
 
 pub fn World.blocks_in(edit self, weather: Weather) -> List<List<i16>> {
   edit rng = @rng
-  air = List.filled_by(@receiver.block_size(), _ => rng.between(-100, 100))
+  air = List.filled_by(@gateway.receiver.block_size(), _ => rng.between(-100, 100))
   List.filled_by(@senders.size, sensor => air.map(level => {
     noise = rng.between(-2, 2)
     match weather {
@@ -72,7 +68,7 @@ pub fn World.level_blocks(edit self) -> List<List<i16>> {
 }
 
 fn World.transmit(edit self, take packet: Packet) {
-  @radio.transmit(packet, @receiver.round, edit @rng)
+  @radio.transmit(packet, @gateway.round(), edit @rng)
 }
 
 pub fn World.transmit_down(edit self, messages: [Message]) {
@@ -91,14 +87,10 @@ pub fn World.deliver(edit self) {
 
 fn World.hand_over(edit self, packet: Packet) {
   if packet.is_frame {
-    if edit @without_backlog is some(other) {
-      other.receive(packet.sensor, packet.bytes) catch _ {}
-    }
-
-    @receiver.receive(packet.sensor, packet.bytes)
-    if age_of(packet.bytes, @receiver.round) == 0 { @heard.add(packet.sensor) }
+    @gateway.receive(packet.sensor, packet.bytes)
+    if age_of(packet.bytes, @gateway.round()) == 0 { @heard.add(packet.sensor) }
     if packet.bytes[1] == 0xf0 {
-      @gone.push((packet.sensor, age_of(packet.bytes, @receiver.round)))
+      @gone.push((packet.sensor, age_of(packet.bytes, @gateway.round())))
     }
   } else if @senders[packet.sensor].receive(packet.bytes) is some(bytes) {
     @transmit(Packet { is_frame: true, sensor: packet.sensor, bytes })
@@ -109,44 +101,29 @@ fn World.hand_over(edit self, packet: Packet) {
 pub fn World.exchange(edit self, blocks: [List<i16>]) {
   @late_batches.clear()
   for sensor, block in blocks {
-    bytes = @senders[sensor].send(@receiver.round, block)
+    bytes = @senders[sensor].send(@gateway.round(), block)
     @transmit(Packet { is_frame: true, sensor: u32(sensor), bytes })
   }
 
   loop {
     if @asks_whole {
-      request = @receiver.request_whole(u32(@rng.below(@senders.size)))
+      request = @gateway.receiver.request_whole(u32(@rng.below(@senders.size)))
       @transmit_down([request])
     }
 
-    if @changes_twins { @change_a_twin() }
+    if @installer.is_restless { @installer.change_a_twin(edit @gateway, edit @rng) }
     @deliver()
-    requests = @receiver.decode()
-    current = requests.filter(request => age_of(request.bytes, @receiver.round) == 0)
-    if edit @without_backlog is some(other) { expect other.decode() == current }
+    requests = @gateway.decode()
     if requests.is_empty() { return }
-    if current.is_empty() { @late_batches.push(requests) } else { expect requests == current }
+    if age_of(requests[0].bytes, @gateway.round()) > 0 { @late_batches.push(requests) }
     @transmit_down(requests)
   }
-}
-
-// The number after the last sensor's stands for no twin.
-pub fn World.change_a_twin(edit self) {
-  (sensor, named) = (u32(@rng.below(@senders.size)), u32(@rng.below(@senders.size + 1)))
-  twin = if named < @senders.size { some(named) } else { none }
-  @name_twin(sensor, twin)
-}
-
-pub fn World.name_twin(edit self, sensor: u32, twin: u32?) {
-  @receiver.set_twin(sensor, twin) catch :own_twin | :forms_loop { return }
-  if edit @without_backlog is some(other) { other.set_twin(sensor, twin) }
-  if twin is some(named) { @twins[sensor] = named } else { _ = @twins.swap_remove(sensor) }
 }
 
 // Returns what the round would give if every block that `decode` has left were missed. A stranger's
 // frame takes the place of its checksum, and doesn't disturb a block that has passed.
 fn World.outcome_if_none_is_saved(self) -> Outcome {
-  var receiver = copy @receiver, stranger = Sender.new(9999)
+  var receiver = copy @gateway.receiver, stranger = Sender.new(9999)
   _ = stranger.receive([1])
   frame = stranger.send(receiver.round, List.filled(receiver.block_size(), i16(0)))
   for sensor in @heard { receiver.receive(sensor, frame) }
@@ -155,16 +132,11 @@ fn World.outcome_if_none_is_saved(self) -> Outcome {
 
 // Ends a round, and checks the next one's assignments.
 pub fn World.finish(edit self) -> Outcome {
-  round = @receiver.round
+  round = @gateway.round()
   unsaved = @outcome_if_none_is_saved()
-  outcome = @receiver.finish_round()
+  outcome = @gateway.finish_round()
   expect outcome.assignments == unsaved.assignments and outcome.notices == unsaved.notices
   (@heard, @gone) = (Set(), [])
-  if edit @without_backlog is some(other) {
-    plain = other.finish_round()
-    expect outcome == Outcome { ..plain, late: outcome.late, lost: outcome.lost }
-  }
-
   is_in_run = unsaved.readings.map(block => block is none)
   var earlier = List<u32>()
   for planned in outcome.assignments {
@@ -173,7 +145,7 @@ pub fn World.finish(edit self) -> Outcome {
     expect planned.neighbors.size <= 8
     expect planned.neighbors.all(neighbor => not is_in_run[neighbor])
     expect planned.layers == 16 or not is_in_run[planned.sensor]
-    if @twins.get(planned.sensor) is some(twin) and not is_in_run[twin] {
+    if @installer.twins.get(planned.sensor) is some(twin) and not is_in_run[twin] {
       expect planned.neighbors == [twin] or planned.layers == 16
     }
 
@@ -240,7 +212,7 @@ pub fn World.with_backlog(seed: Int, size: BlockSize, limits: Limits) -> World {
   options = Options { whole_senders: 1, tries, patience, first_round, backlog, catch_up_blocks }
   var world = World.new(seed, size, [], sensors, options)
   for edit sender in world.senders { sender = Sender.new(sender.sensor, limits.senders_keep()) }
-  world.without_backlog = Receiver.new(sensors, size, Options { ..options, backlog: 0 })
+  world.gateway.without_backlog = Receiver.new(sensors, size, Options { ..options, backlog: 0 })
   world
 }
 
@@ -253,7 +225,7 @@ pub fn World.run_spell(edit self, spell: Spell, limits: Limits) -> (List<List<i1
 
   blocks = @blocks_in(spell.weather)
   @exchange(blocks)
-  (round, gone) = (@receiver.round, @gone)
+  (round, gone) = (@gateway.round(), @gone)
   outcome = @finish()
   for sensor, block in outcome.readings {
     asked = @late_batches.flat_map(batch => batch).filter(request => request.sensor == sensor)
