@@ -63,11 +63,11 @@ test "a sensor isn't asked for more of a block while a neighbor is asked for tha
   for weather in rounds {
     world.radio.change_links(deaf_share: 0.0, edit world.rng)
     world.exchange(world.blocks_in(weather))
-    for batch in world.late_batches {
+    for batch in world.logbook.late_batches {
       asked = batch.map(request => (u32(request.bytes[0]), request.sensor))
       for i, (round, sensor) in asked {
         is_for_more = batch[i].bytes[1] / 16 > 0
-        neighbors = world.neighbors_of(round, sensor)
+        neighbors = world.logbook.neighbors_of(round, sensor)
         expect not (is_for_more and neighbors.any(neighbor => asked.has((round, neighbor))))
       }
     }
@@ -120,7 +120,7 @@ test "a block that's heard is neither missed nor lost while decoded neighbors pr
 
     for block in outcome.late { decoded.add((block.round, block.sensor)) }
     for (its_round, sensor) in given_up {
-      neighbors = world.neighbors_of(its_round, sensor)
+      neighbors = world.logbook.neighbors_of(its_round, sensor)
       known = neighbors.map(neighbor => (its_round, neighbor)).filter(other => decoded.has(other))
       is_predicted = not known.is_empty() and not known.any(other => surprising.has(other))
       expect not (is_predicted and heard.has((its_round, sensor)))

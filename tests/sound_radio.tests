@@ -100,7 +100,7 @@ test "whatever was learned, a sensor that moves just as its twin does needs no m
   if route is :late {
     world.radio.out_of_range[1] = false
     world.exchange(blocks)
-    expect world.late_batches.size == 1
+    expect world.logbook.late_batches.size == 1
     expect world.finish().late.map(block => block.readings) == [blocks[1]]
   } else {
     expect on_time == blocks[1]

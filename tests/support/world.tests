@@ -3,7 +3,9 @@ import random
 import remainders { BlockSize, Message, Options, Outcome, Receiver, Sender }
 import ./gateway { Gateway }
 import ./installer { Installer }
-import ./radio { Fate, Packet, Radio, age_of, sensors }
+import ./logbook { Logbook }
+import ./radio { Fate, Packet, Radio, sensors }
+import ./rules
 
 pub type SmallBlock = Int where 1 <= it <= 40
 
@@ -13,23 +15,13 @@ pub type Weather = calm | spiky | extreme | chaotic
 pub data World {
   gateway: Gateway,
   senders: List<Sender>,
-  rng: random.Rng,
   radio: Radio,
   installer: Installer = Installer {},
+  logbook: Logbook = Logbook {},
+  rng: random.Rng,
 
   // Whether the receiver's owner asks for some blocks whole, at any point in a round.
   asks_whole: Bool = false,
-
-  // The sensors that have been heard in this round.
-  heard: Set<u32> = Set(),
-
-  // Each block's neighbors, by its round and sensor. A run of misses has those of its first round.
-  neighbors: Map<(u32, u32), List<u32>> = Map(),
-
-  // This round's batches of requests for missing blocks, and the blocks that were taken as gone in
-  // it, as a sensor and how many rounds ago.
-  late_batches: List<List<Message>> = [],
-  gone: List<(u32, Int)> = [],
 }
 
 pub fn World.new(
@@ -42,8 +34,8 @@ pub fn World.new(
   World {
     gateway: Gateway { receiver: Receiver.new(sensor_count, block_size, options) },
     senders: List.filled_by(sensor_count, sensor => Sender.new(u32(sensor), options.backlog)),
-    rng: random.new(seed),
     radio: Radio { fates },
+    rng: random.new(seed),
   }
 }
 
@@ -88,10 +80,7 @@ pub fn World.deliver(edit self) {
 fn World.hand_over(edit self, packet: Packet) {
   if packet.is_frame {
     @gateway.receive(packet.sensor, packet.bytes)
-    if age_of(packet.bytes, @gateway.round()) == 0 { @heard.add(packet.sensor) }
-    if packet.bytes[1] == 0xf0 {
-      @gone.push((packet.sensor, age_of(packet.bytes, @gateway.round())))
-    }
+    @logbook.note_frame(packet.sensor, packet.bytes, @gateway.round())
   } else if @senders[packet.sensor].receive(packet.bytes) is some(bytes) {
     @transmit(Packet { is_frame: true, sensor: packet.sensor, bytes })
   }
@@ -99,7 +88,6 @@ fn World.hand_over(edit self, packet: Packet) {
 
 // Sends a round's blocks, and exchanges messages until the receiver has no more requests.
 pub fn World.exchange(edit self, blocks: [List<i16>]) {
-  @late_batches.clear()
   for sensor, block in blocks {
     bytes = @senders[sensor].send(@gateway.round(), block)
     @transmit(Packet { is_frame: true, sensor: u32(sensor), bytes })
@@ -115,57 +103,27 @@ pub fn World.exchange(edit self, blocks: [List<i16>]) {
     @deliver()
     requests = @gateway.decode()
     if requests.is_empty() { return }
-    if age_of(requests[0].bytes, @gateway.round()) > 0 { @late_batches.push(requests) }
+    @logbook.note_requests(requests, @gateway.round())
     @transmit_down(requests)
   }
 }
 
-// Returns what the round would give if every block that `decode` has left were missed. A stranger's
-// frame takes the place of its checksum, and doesn't disturb a block that has passed.
-fn World.outcome_if_none_is_saved(self) -> Outcome {
-  var receiver = copy @gateway.receiver, stranger = Sender.new(9999)
-  _ = stranger.receive([1])
-  frame = stranger.send(receiver.round, List.filled(receiver.block_size(), i16(0)))
-  for sensor in @heard { receiver.receive(sensor, frame) }
-  receiver.finish_round()
-}
-
-// Ends a round, and checks the next one's assignments.
+// Ends a round, checks it against the rules that hold in any world, and delivers its notices.
 pub fn World.finish(edit self) -> Outcome {
   round = @gateway.round()
-  unsaved = @outcome_if_none_is_saved()
+  unsaved = rules.outcome_if_none_is_saved(@gateway.receiver, @logbook.heard)
   outcome = @gateway.finish_round()
-  expect outcome.assignments == unsaved.assignments and outcome.notices == unsaved.notices
-  (@heard, @gone) = (Set(), [])
-  is_in_run = unsaved.readings.map(block => block is none)
-  var earlier = List<u32>()
-  for planned in outcome.assignments {
-    expect planned.neighbors.all(neighbor => earlier.has(neighbor))
-    expect planned.neighbors.is_empty() == (planned.layers == 16)
-    expect planned.neighbors.size <= 8
-    expect planned.neighbors.all(neighbor => not is_in_run[neighbor])
-    expect planned.layers == 16 or not is_in_run[planned.sensor]
-    if @installer.twins.get(planned.sensor) is some(twin) and not is_in_run[twin] {
-      expect planned.neighbors == [twin] or planned.layers == 16
-    }
+  (assignments, is_in_run) = (outcome.assignments, unsaved.readings.map(block => block is none))
+  rules.expect_saving_changes_no_plan(outcome, unsaved)
+  rules.expect_each_sensor_after_its_neighbors(assignments, @senders.map(sender => sender.sensor))
+  rules.expect_up_to_eight_neighbors_unless_whole(assignments)
+  rules.expect_sensors_in_runs_stand_alone(assignments, is_in_run)
+  rules.expect_twins_are_listed(assignments, @installer.twins, is_in_run)
 
-    @neighbors[(round +% 1, planned.sensor)] = if is_in_run[planned.sensor] {
-      @neighbors_of(round, planned.sensor)
-    } else {
-      planned.neighbors
-    }
-
-    earlier.push(planned.sensor)
-  }
-
-  expect earlier.sorted() == @senders.map(sender => sender.sensor)
+  @logbook.turn_page(round, assignments, is_in_run)
   @transmit_down(outcome.notices)
   @deliver()
   outcome
-}
-
-pub fn World.neighbors_of(self, round: u32, sensor: u32) -> List<u32> {
-  @neighbors.get((round, sensor)) else []
 }
 
 // Runs a round in which every block has to arrive, and every assignment.
@@ -225,16 +183,9 @@ pub fn World.run_spell(edit self, spell: Spell, limits: Limits) -> (List<List<i1
 
   blocks = @blocks_in(spell.weather)
   @exchange(blocks)
-  (round, gone) = (@gateway.round(), @gone)
+  (round, logbook) = (@gateway.round(), @logbook)
   outcome = @finish()
-  for sensor, block in outcome.readings {
-    asked = @late_batches.flat_map(batch => batch).filter(request => request.sensor == sensor)
-    ages = asked.map(request => Int(u8.wrap(round) -% request.bytes[0]))
-    counted = ages.filter(age => not gone.has((u32(sensor), age)))
-    expect ages.reversed().is_sorted() and Set.of(counted).size <= limits.catch_up_blocks
-    expect ages.is_empty() or block is not none
-  }
-
+  rules.expect_orderly_catching_up(outcome, logbook, round, limits.catch_up_blocks)
   (blocks, outcome)
 }
 
