@@ -4,10 +4,10 @@
 
 import ./assignment { Assignment }
 import ./history { History }
-import ./inbox { Inbox }
+import ./inbox { Inbox, is_decoded }
 import ./layers { LayerCount }
 import ./plan { Plan }
-import ./predictor { is_decoded, max_neighbors }
+import ./predictor { max_neighbors }
 import ./wire { Round, SensorId }
 
 // A sensor's latest readings from before a gap, or from one of its rounds.

@@ -111,6 +111,10 @@ pub fn Inbox.wanted(self, assigned: LayerCount) -> Span {
   Span { start: @held, end: min(@held + count, all_layers) }
 }
 
+pub fn is_decoded(inboxes: [Inbox], sensor: SensorId) -> Bool {
+  inboxes[sensor].released is not none
+}
+
 // Whether a frame has every layer of a block that belongs in this inbox, and its checksum.
 pub spec fn Inbox.is_all_of(self, frame: Frame, block: [i16]) -> Bool {
   frame.span.is_whole() and @is_part_of(frame, block)

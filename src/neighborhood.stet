@@ -4,10 +4,10 @@
 
 import ./gaps { Gap, Lesson, Remembered }
 import ./history { History }
-import ./inbox { Inbox }
+import ./inbox { Inbox, is_decoded }
 import ./layers { LayerCount }
 import ./past_round { PastRound }
-import ./predictor { Predictor, attempt, is_decoded, max_neighbors }
+import ./predictor { Predictor, attempt, max_neighbors }
 import ./wire { SensorId }
 
 // Here the block's sensor is number 0, and its neighbors follow.

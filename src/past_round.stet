@@ -1,12 +1,12 @@
 // One finished round, whose missing blocks can still be recovered.
 
 import ./gaps { Gap, Gaps }
-import ./inbox { Inbox, are_for, keeps_what_passed }
+import ./inbox { Inbox, are_for, is_decoded, keeps_what_passed }
 import ./layers { all_layers }
 import ./messages { Message, asks_for_next_layers, count_for, has_right_size }
 import ./neighborhood { Neighborhood }
 import ./plan { BlockSize }
-import ./predictor { Predictor, is_decoded }
+import ./predictor { Predictor }
 import ./quota { Progress, Quota }
 import ./wire { Refusal, Round, SensorId }
 

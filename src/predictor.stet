@@ -5,7 +5,7 @@
 // matters modulo 2^16, so they're meant to wrap around in their 32 bits.
 
 import ./history { History, tracking_shift }
-import ./inbox { Inbox }
+import ./inbox { Inbox, is_decoded }
 import ./layers { LayerCount }
 import ./wire { SensorId }
 
@@ -147,10 +147,6 @@ pub fn attempt(
   } else if planned.guess_without_one(sensor, held, histories, inboxes) is some(passed) {
     inboxes[sensor].offer(passed)
   }
-}
-
-pub fn is_decoded(inboxes: [Inbox], sensor: SensorId) -> Bool {
-  inboxes[sensor].released is not none
 }
 
 // One neighbor's wild readings spoil a guess, so this leaves out each decoded neighbor in turn,

@@ -5,13 +5,13 @@ import ./assignment { Assignment, is_in_dependency_order }
 import ./backlog { Backlog, Limits }
 import ./gaps { Gaps }
 import ./history { History }
-import ./inbox { Inbox, keeps_what_passed }
+import ./inbox { Inbox, is_decoded, keeps_what_passed }
 import ./layers { LayerCount, all_layers }
 import ./messages { Message, asks_for_next_layers, count_for, has_right_size, is_for_another_round }
 import ./neighborhood { Neighborhood }
 import ./past_round { LateBlock, LostBlock, Report }
 import ./plan { BlockSize, Plan, Terms }
-import ./predictor { attempt, is_decoded }
+import ./predictor { attempt }
 import ./twins { TwinRefusal, Twins }
 import ./wire { BacklogLength, Refusal, Round, SensorId, Span }
 
