@@ -1,7 +1,7 @@
 // Catches up on the blocks that weren't released in their own rounds. It only ever reads the
 // receiver's current round, so it can't change what that returns.
 
-import ./gaps { Gaps }
+import ./runs { Runs }
 import ./inbox { Inbox, are_for }
 import ./messages { Message, count_for }
 import ./past_round { LateBlock, LostBlock, Pass, PastRound, Report }
@@ -120,10 +120,10 @@ pub fn Backlog.decode(
   pass.requests
 }
 
-// Adds the current round, and reports each missing block that has passed or never will. The gaps
+// Adds the current round, and reports each missing block that has passed or never will. The runs
 // have to include this round.
-pub fn Backlog.finish_round(edit self, inboxes: [Inbox], gaps: Gaps) -> Report {
-  proved require @sensor_count() == inboxes.size, gaps.cover(inboxes)
+pub fn Backlog.finish_round(edit self, inboxes: [Inbox], runs: Runs) -> Report {
+  proved require @sensor_count() == inboxes.size, runs.cover(inboxes)
   proved require are_for(inboxes, @round, @block_size)
   claim never panics
   claim @round == old @round +% 1 and @sensor_count() == inboxes.size
@@ -170,7 +170,7 @@ pub fn Backlog.finish_round(edit self, inboxes: [Inbox], gaps: Gaps) -> Report {
   }
 
   if is_full { _ = @past.remove(0) }
-  @past.push(PastRound.new(@round, @block_size, inboxes, gaps))
+  @past.push(PastRound.new(@round, @block_size, inboxes, runs))
   @round = @round +% 1
   report
 }

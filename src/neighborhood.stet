@@ -1,8 +1,8 @@
-// Sets up the guesses for a block in a gap, as if its sensor and its decoded neighbors were a small
-// greenhouse of their own. They're then made as for any other block, but for one that's added when
-// neighbors come back.
+// Sets up the guesses for a block in a run of misses, as if its sensor and its decoded neighbors
+// were a small greenhouse of their own. They're then made as for any other block, but for one
+// that's added when neighbors come back.
 
-import ./gaps { Gap, Lesson, Remembered }
+import ./runs { Run, Lesson, Remembered }
 import ./history { History }
 import ./inbox { Inbox, is_decoded }
 import ./layers { LayerCount }
@@ -28,15 +28,15 @@ pub type Neighborhood {
   }
 
 // The inboxes are those of the block's own round, and `earlier` has the rounds just before it.
-pub fn Neighborhood.new(gap: Gap, inboxes: [Inbox], earlier: [PastRound]) -> Neighborhood {
-  proved require gap.own.sensor < inboxes.size, gap.is_for(gap.own.sensor, inboxes.size)
+pub fn Neighborhood.new(run: Run, inboxes: [Inbox], earlier: [PastRound]) -> Neighborhood {
+  proved require run.own.sensor < inboxes.size, run.is_for(run.own.sensor, inboxes.size)
   proved require every other in inboxes { other.remainders.size == inboxes[0].remainders.size >= 1 }
   proved require every past in earlier { past.inboxes.size == inboxes.size }
   claim never panics
-  claim result.is_around(gap, inboxes)
+  claim result.is_around(run, inboxes)
 
-  own = inboxes[gap.own.sensor]
-  decoded = gap.neighbors.filter(neighbor => is_decoded(inboxes, neighbor.sensor))
+  own = inboxes[run.own.sensor]
+  decoded = run.neighbors.filter(neighbor => is_decoded(inboxes, neighbor.sensor))
   var gathered: List<Inbox> = [own]
   var numbers = List<SensorId>()
   for at, neighbor in decoded {
@@ -49,14 +49,14 @@ pub fn Neighborhood.new(gap: Gap, inboxes: [Inbox], earlier: [PastRound]) -> Nei
     gathered.push(inboxes[neighbor.sensor])
   }
 
-  histories = histories_of(gap, decoded, lined_up: decoded, own, earlier)
+  histories = histories_of(run, decoded, lined_up: decoded, own, earlier)
   var fit = predictor.fit(0, numbers, histories)
-  if gap.has_twin and not numbers.is_empty() { fit.predictor.mark_twin() }
+  if run.has_twin and not numbers.is_empty() { fit.predictor.mark_twin() }
 
   var from_steady: Predictor? = none
-  if gap.latest_lesson_with(decoded) is some(lesson) and not lesson.has_all(decoded) {
+  if run.latest_lesson_with(decoded) is some(lesson) and not lesson.has_all(decoded) {
     steady = decoded.filter(neighbor => lesson.has(neighbor.sensor))
-    fresher = histories_of(gap, decoded, lined_up: steady, own, earlier)
+    fresher = histories_of(run, decoded, lined_up: steady, own, earlier)
     theirs = numbers.filter(number => lesson.has(gathered[number].sensor))
     from_steady = predictor.fit(0, theirs, fresher).predictor
   }
@@ -64,10 +64,10 @@ pub fn Neighborhood.new(gap: Gap, inboxes: [Inbox], earlier: [PastRound]) -> Nei
   Neighborhood { inboxes: gathered, histories, predictor: fit.predictor, from_steady }
 }
 
-// Returns the histories of a gap's sensor and of these neighbors, from before the block in `own`.
+// Returns the histories of a run's sensor and of these neighbors, from before the block in `own`.
 // Only those of `lined_up` can be compared with the sensor's.
 fn histories_of(
-  gap: Gap,
+  run: Run,
   neighbors: [Remembered],
   lined_up: [Remembered],
   own: Inbox,
@@ -75,7 +75,7 @@ fn histories_of(
 ) -> List<History> {
   proved require own.remainders.size >= 1
   proved require every past in earlier {
-    gap.own.sensor < past.inboxes.size
+    run.own.sensor < past.inboxes.size
       and (every neighbor in neighbors { neighbor.sensor < past.inboxes.size })
       and every neighbor in lined_up { neighbor.sensor < past.inboxes.size }
   }
@@ -83,19 +83,19 @@ fn histories_of(
   claim never panics
   claim result.size == neighbors.size + 1
 
-  // What was known before a gap soon goes stale, so learn from the gap's own rounds too.
-  in_gap = earlier.last_items(own.round -% gap.first_round)
-  complete = complete_rounds(gap.own, lined_up, in_gap)
+  // What was known before a run soon goes stale, so learn from the run's own rounds too.
+  in_run = earlier.last_items(own.round -% run.first_round)
+  complete = complete_rounds(run.own, lined_up, in_run)
   latest = complete.last_items(history.memory.ceil_div(own.remainders.size))
 
   // Lessons stand in for the rounds that those don't reach back to.
-  lessons = gap.lessons.filter(lesson => {
-    own.round -% lesson.round > in_gap.size and lesson.has_all(lined_up)
+  lessons = run.lessons.filter(lesson => {
+    own.round -% lesson.round > in_run.size and lesson.has_all(lined_up)
   })
 
-  var histories: List<History> = [history_of(gap.own, lessons, in_gap, latest)]
+  var histories: List<History> = [history_of(run.own, lessons, in_run, latest)]
   for neighbor in neighbors {
-    histories.push(history_of(neighbor, lessons, in_gap, latest))
+    histories.push(history_of(neighbor, lessons, in_run, latest))
   }
 
   histories
@@ -152,7 +152,7 @@ fn history_of(
   result
 }
 
-// A gap may have begun long before its lessons, and all the drift in between would look like one
+// A run may have begun long before its lessons, and all the drift in between would look like one
 // huge swing. So the older readings are moved to meet the newer ones.
 fn joined(older: [i16], newer: [i16]) -> List<i16> {
   step = if older.last() is some(end) and newer.first() is some(start) { start -% end } else { 0 }
@@ -180,15 +180,15 @@ pub fn Neighborhood.guess(take self) -> List<i16>? {
   @inboxes[0].released
 }
 
-// Whether it has just a gap's sensor and its decoded neighbors, with their blocks from one round.
-pub spec fn Neighborhood.is_around(self, gap: Gap, round: [Inbox]) -> Bool {
-  gap.own.sensor < round.size
-    and gap.is_for(gap.own.sensor, round.size)
-    and identical(@inboxes[0], round[gap.own.sensor])
+// Whether it has just a run's sensor and its decoded neighbors, with their blocks from one round.
+pub spec fn Neighborhood.is_around(self, run: Run, round: [Inbox]) -> Bool {
+  run.own.sensor < round.size
+    and run.is_for(run.own.sensor, round.size)
+    and identical(@inboxes[0], round[run.own.sensor])
     and (every i in 1..@inboxes.size {
-      any neighbor in gap.neighbors { identical(@inboxes[i], round[neighbor.sensor]) }
+      any neighbor in run.neighbors { identical(@inboxes[i], round[neighbor.sensor]) }
     })
-    and every neighbor in gap.neighbors {
+    and every neighbor in run.neighbors {
       round[neighbor.sensor].released is none
         or any i in @predictor.neighbors { identical(@inboxes[i], round[neighbor.sensor]) }
     }

@@ -1,6 +1,6 @@
 // One finished round, whose missing blocks can still be recovered.
 
-import ./gaps { Gap, Gaps }
+import ./runs { Run, Runs }
 import ./inbox { Inbox, are_for, is_decoded, keeps_what_passed }
 import ./layers { all_layers }
 import ./messages { Message, asks_for_next_layers, count_for, has_right_size }
@@ -35,7 +35,7 @@ pub data Pass {
 }
 
 data Missing {
-  gap: Frozen<Gap>,
+  run: Frozen<Run>,
 
   // Whether its sensor has answered that it no longer has it.
   is_gone: Bool = false,
@@ -53,7 +53,7 @@ pub type PastRound {
   pub readonly inboxes: List<Inbox>,
   missing: List<Missing?>,
 
-  // The sensors that had a gap in this round, in the order of decoding.
+  // The sensors that were in a run of misses in this round, in the order of decoding.
   order: List<SensorId>,
 }
   claim @missing.size == @inboxes.size <= 1 << 32 and are_for(@inboxes, @round, @block_size)
@@ -62,32 +62,32 @@ pub type PastRound {
     if @missing.get(sensor) is some(some(_)) { @order.has(sensor) }
   }
   claim every sensor, item in @missing {
-    if item is some(block) { block.gap.is_for(sensor, @inboxes.size) }
+    if item is some(block) { block.run.is_for(sensor, @inboxes.size) }
   }
 
-// The gaps have to include this round.
+// The runs have to include this round.
 pub fn PastRound.new(
   round: Round,
   block_size: BlockSize,
   take inboxes: List<Inbox>,
-  gaps: Gaps,
+  runs: Runs,
 ) -> PastRound {
-  proved require gaps.by_sensor.size == inboxes.size <= 1 << 32, are_for(inboxes, round, block_size)
+  proved require runs.by_sensor.size == inboxes.size <= 1 << 32, are_for(inboxes, round, block_size)
   claim never panics
   claim result.round == round
     and result.block_size == block_size
     and identical(result.inboxes, old inboxes)
   claim every sensor: SensorId {
     result.is_missing(sensor)
-      == (gaps.by_sensor.get(sensor) is some(some(_)) and result.inboxes[sensor].released is none)
+      == (runs.by_sensor.get(sensor) is some(some(_)) and result.inboxes[sensor].released is none)
   }
 
   missing = List.filled_by(inboxes.size, sensor => {
-    gap = try gaps.by_sensor[sensor]
-    if inboxes[sensor].released is none { some(Missing { gap }) } else { none }
+    run = try runs.by_sensor[sensor]
+    if inboxes[sensor].released is none { some(Missing { run }) } else { none }
   })
 
-  PastRound { round, block_size, inboxes, missing, order: gaps.order }
+  PastRound { round, block_size, inboxes, missing, order: runs.order }
 }
 
 pub fn PastRound.is_missing(self, sensor: SensorId) -> Bool {
@@ -214,7 +214,7 @@ fn PastRound.decode_block(
   if is_decoded(@inboxes, sensor) { return }
   is_next = not block.is_gone and pass.is_free[sensor] and allowed.allows(@round)
   has_layers = @inboxes[sensor].held > 0
-  waits = has_layers and pass.may_wait and @expects_a_neighbor(block.gap, pass)
+  waits = has_layers and pass.may_wait and @expects_a_neighbor(block.run, pass)
 
   // Only the oldest round's backlog can be ending.
   may_be_lost = pass.is_last and (block.is_gone or earlier.is_empty())
@@ -233,12 +233,12 @@ fn PastRound.decode_block(
   if waits { return }
 
   allowed.ask(@round, @progress(sensor))
-  span = @inboxes[sensor].wanted(block.gap.layers)
+  span = @inboxes[sensor].wanted(block.run.layers)
   pass.requests.push(Message { sensor, bytes: wire.write_request(@round, span) })
 }
 
-fn PastRound.expects_a_neighbor(self, gap: Gap, pass: Pass) -> Bool {
-  gap.neighbors.any(neighbor => pass.is_expected[neighbor.sensor] and @is_wanted(neighbor.sensor))
+fn PastRound.expects_a_neighbor(self, run: Run, pass: Pass) -> Bool {
+  run.neighbors.any(neighbor => pass.is_expected[neighbor.sensor] and @is_wanted(neighbor.sensor))
 }
 
 // Guesses a missing block. A backlog can have very many, so unless the check is forced, one is only
@@ -257,10 +257,10 @@ fn PastRound.check(edit self, sensor: SensorId, earlier: [PastRound], is_forced:
   }
 
   edit block = @missing[sensor] else return
-  decoded = block.gap.neighbors.count(neighbor => is_decoded(@inboxes, neighbor.sensor))
+  decoded = block.run.neighbors.count(neighbor => is_decoded(@inboxes, neighbor.sensor))
   if block.checked_with == decoded and not is_forced { return }
   block.checked_with = decoded
-  if Neighborhood.new(block.gap, @inboxes, earlier).guess() is some(passed) {
+  if Neighborhood.new(block.run, @inboxes, earlier).guess() is some(passed) {
     @inboxes[sensor].offer(passed)
   }
 }
@@ -345,7 +345,7 @@ pub spec fn PastRound.misses_the_same(self, after: PastRound) -> Bool {
 
 // How many layers a block counts as assigned, or none if it isn't missing.
 pub spec fn PastRound.assigned(self, sensor: SensorId) -> Int? {
-  if @missing.get(sensor) is some(some(block)) { block.gap.layers } else { none }
+  if @missing.get(sensor) is some(some(block)) { block.run.layers } else { none }
 }
 
 // Decoding may release blocks, and changes nothing else that matters.
@@ -371,7 +371,7 @@ spec fn PastRound.is_next_request(self, sensor: SensorId, request: Message) -> B
 }
 
 spec fn PastRound.is_guessed_from(self, sensor: SensorId, around: Neighborhood) -> Bool {
-  @missing.get(sensor) is some(some(block)) and around.is_around(block.gap, @inboxes)
+  @missing.get(sensor) is some(some(block)) and around.is_around(block.run, @inboxes)
 }
 
 // Only a sensor that was free is asked, and each request comes out of its quota.

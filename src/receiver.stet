@@ -3,7 +3,7 @@
 
 import ./assignment { Assignment, is_in_dependency_order }
 import ./backlog { Backlog, Limits }
-import ./gaps { Gaps }
+import ./runs { Runs }
 import ./history { History }
 import ./inbox { Inbox, is_decoded, keeps_what_passed }
 import ./layers { LayerCount, all_layers }
@@ -65,7 +65,7 @@ pub type Receiver {
   tries: Size,
   patience: Size,
   plan: Plan,
-  gaps: Gaps,
+  runs: Runs,
   backlog: Backlog,
 
   // These are as they've been named. The plan has those that count in this round.
@@ -94,7 +94,7 @@ pub type Receiver {
   claim @histories.size == @inboxes.size and @plan.assignments.size == @inboxes.size
   claim @unanswered.size == @inboxes.size and @sending.size == @inboxes.size
   claim @is_unconfirmed.size == @inboxes.size and @was_asked_whole.size == @inboxes.size
-  claim @twins.by_sensor.size == @inboxes.size and @gaps.by_sensor.size == @inboxes.size
+  claim @twins.by_sensor.size == @inboxes.size and @runs.by_sensor.size == @inboxes.size
   claim @backlog.sensor_count() == @inboxes.size and @backlog.round == @round
   claim @backlog.block_size == @terms.block_size and @backlog.limits.tries == @tries
   claim every count in @unanswered { count <= @tries }
@@ -131,7 +131,7 @@ pub fn Receiver.new(
     tries,
     patience,
     plan: Plan.new(histories, sending, terms, twins),
-    gaps: Gaps.new(sensors),
+    runs: Runs.new(sensors),
     backlog: Backlog.new(sensors, block_size, first_round, limits),
     twins,
     passes: 0,
@@ -340,21 +340,21 @@ fn Receiver.decode_in_order(edit self, may_wait: Bool) -> List<Message> {
   requests
 }
 
-// A sensor in a gap has no neighbors in the plan, but may never hear that it's to send whole
-// readings. So its block is guessed from its gap's neighbors. That learns nothing from the backlog,
-// which mustn't change what's on time.
-fn Receiver.decode_in_gaps(edit self) {
+// A sensor in a run of misses has no neighbors in the plan, but may never hear that it's to send
+// whole readings. So its block is guessed from its run's neighbors. That learns nothing from the
+// backlog, which mustn't change what's on time.
+fn Receiver.decode_in_runs(edit self) {
   claim never panics
   claim keeps_what_passed(old @inboxes, @inboxes)
   claim identical(self, Receiver { ..old self, inboxes: @inboxes })
 
-  for sensor in @gaps.order {
-    gap = @gaps.by_sensor[sensor] else continue
+  for sensor in @runs.order {
+    run = @runs.by_sensor[sensor] else continue
     if is_decoded(@inboxes, sensor) or @inboxes[sensor].held == 0 { continue }
 
     // In its first round, the plan has made these guesses already.
-    if gap.first_round == @round { continue }
-    if Neighborhood.new(gap, @inboxes, earlier: []).guess() is some(passed) {
+    if run.first_round == @round { continue }
+    if Neighborhood.new(run, @inboxes, earlier: []).guess() is some(passed) {
       @inboxes[sensor].offer(passed)
     }
   }
@@ -449,7 +449,7 @@ pub fn Receiver.finish_round(edit self) -> Outcome {
 
   // Nothing more will arrive, so nobody waits.
   _ = @decode_in_order(may_wait: false)
-  @gaps.record(@round, @inboxes, @plan, @histories)
+  @runs.record(@round, @inboxes, @plan, @histories)
   learn(@inboxes.map(own => own.released), edit @histories)
   @plan = Plan.new(@histories, @sending, @terms, @twins)
   prove every planned in @plan.assignments {
@@ -463,9 +463,9 @@ pub fn Receiver.finish_round(edit self) -> Outcome {
   notices = notices_for(@plan, @inboxes, @sending, @is_unconfirmed)
 
   // The next round is planned by now, so a block that's saved can't change it.
-  @decode_in_gaps()
-  @gaps.learn(@inboxes)
-  Report { late, lost } = @backlog.finish_round(@inboxes, @gaps)
+  @decode_in_runs()
+  @runs.learn(@inboxes)
+  Report { late, lost } = @backlog.finish_round(@inboxes, @runs)
   readings = @inboxes.map(finished => finished.released)
   outcome = Outcome { readings, assignments: @plan.assignments, notices, late, lost }
   for notice in outcome.notices { @is_unconfirmed[notice.sensor] = true }
@@ -519,7 +519,7 @@ fn notices_for(
 pub spec fn Receiver.twin_of(self, sensor: Int) -> SensorId? { try @twins.by_sensor.get(sensor) }
 
 pub spec fn Receiver.is_in_run(self, sensor: Int) -> Bool {
-  @gaps.by_sensor.get(sensor) is some(some(_))
+  @runs.by_sensor.get(sensor) is some(some(_))
 }
 
 pub spec fn Receiver.allowed_tries(self) -> Int { @tries }

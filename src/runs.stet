@@ -1,6 +1,7 @@
-// A gap is a sensor's run of misses. It lasts until a block passes without the guess at the round's
-// end, so it also covers the blocks that this guess saves. The receiver forgets such a sensor's
-// history, so a gap keeps what was known when it began, and what those blocks have shown since.
+// A sensor's run of misses begins when a round ends without its block. It lasts until a block
+// passes without the guess at the round's end, so it also covers the blocks that this guess saves.
+// The receiver forgets such a sensor's history, so a run keeps what was known when it began, and
+// what those blocks have shown since.
 
 import ./assignment { Assignment }
 import ./history { History }
@@ -10,10 +11,10 @@ import ./plan { Plan }
 import ./predictor { max_neighbors }
 import ./wire { Round, SensorId }
 
-// A sensor's latest readings from before a gap, or from one of its rounds.
+// A sensor's latest readings from before a run, or from one of its rounds.
 pub data Remembered { sensor: SensorId, readings: List<i16> }
 
-// A round in which a gap's block was saved, with that block and those of its decoded neighbors.
+// A round in which a run's block was saved, with that block and those of its decoded neighbors.
 pub data Lesson { round: Round, blocks: List<Remembered> }
 
 pub fn Lesson.block_of(self, sensor: SensorId) -> read Remembered? {
@@ -26,7 +27,7 @@ pub fn Lesson.has_all(self, members: [Remembered]) -> Bool {
   members.all(member => @has(member.sensor))
 }
 
-pub data Gap {
+pub data Run {
   first_round: Round,
 
   // These are from the plan for its first round.
@@ -36,21 +37,21 @@ pub data Gap {
   has_twin: Bool,
 
   // The latest, with the oldest first, and no more than fill a history. Each missing block keeps
-  // the gap as it was in its own round, so the large parts are shared.
+  // the run as it was in its own round, so the large parts are shared.
   lessons: List<Frozen<Lesson>> = [],
 } where neighbors.size <= max_neighbors and (not has_twin or neighbors.size == 1)
 
 // Returns the latest lesson that has any of these neighbors.
-pub fn Gap.latest_lesson_with(self, neighbors: [Remembered]) -> read Frozen<Lesson>? {
+pub fn Run.latest_lesson_with(self, neighbors: [Remembered]) -> read Frozen<Lesson>? {
   @lessons.last_where(lesson => neighbors.any(neighbor => lesson.has(neighbor.sensor)))
 }
 
-// The gaps that aren't over.
-pub type Gaps {
-  pub readonly by_sensor: List<Frozen<Gap>?>,
+// The runs that aren't over.
+pub type Runs {
+  pub readonly by_sensor: List<Frozen<Run>?>,
 
-  // The sensors that have one, each after those of its neighbors that do. A gap's neighbors had
-  // none just before it, so none of them has an older gap, and the newest gaps go first.
+  // The sensors that have one, each after those of its neighbors that do. A run's neighbors had
+  // none just before it, so none of them has an older run, and the newest runs go first.
   pub readonly order: List<SensorId> = [],
 }
   claim every sensor in @order { sensor < @by_sensor.size }
@@ -58,20 +59,20 @@ pub type Gaps {
     if @by_sensor.get(sensor) is some(some(_)) { @order.has(sensor) }
   }
   claim every sensor, open in @by_sensor {
-    if open is some(gap) { gap.is_for(sensor, @by_sensor.size) }
+    if open is some(run) { run.is_for(sensor, @by_sensor.size) }
   }
 
-pub fn Gaps.new(sensors: Size) -> Gaps { Gaps { by_sensor: List.filled(sensors, none) } }
+pub fn Runs.new(sensors: Size) -> Runs { Runs { by_sensor: List.filled(sensors, none) } }
 
-// Ends the gaps of the sensors that are decoded, and begins one for each other that has none, so it
+// Ends the runs of the sensors that are decoded, and begins one for each other that has none, so it
 // has to come before any block is saved. The plan and the histories are those that the round was
 // decoded by.
-pub fn Gaps.record(edit self, round: Round, inboxes: [Inbox], plan: Plan, histories: [History]) {
+pub fn Runs.record(edit self, round: Round, inboxes: [Inbox], plan: Plan, histories: [History]) {
   proved require @by_sensor.size == inboxes.size == plan.assignments.size == histories.size
   claim never panics
   claim @are_those_of(inboxes)
 
-  // A gap keeps the layers that were assigned in its first round.
+  // A run keeps the layers that were assigned in its first round.
   claim every planned in plan.assignments { @follows(planned, old self, inboxes) }
 
   @order.retain(sensor => not is_decoded(inboxes, sensor))
@@ -86,7 +87,7 @@ pub fn Gaps.record(edit self, round: Round, inboxes: [Inbox], plan: Plan, histor
     }
 
     invariant every sensor, open in @by_sensor {
-      if open is some(gap) { gap.is_for(sensor, @by_sensor.size) }
+      if open is some(run) { run.is_for(sensor, @by_sensor.size) }
     }
 
     invariant every j in 0..at { @follows(plan.assignments[j], old self, inboxes) }
@@ -102,7 +103,7 @@ pub fn Gaps.record(edit self, round: Round, inboxes: [Inbox], plan: Plan, histor
       @by_sensor[sensor] = none
     } else if @by_sensor[sensor] is none {
       neighbors = plan.predictors[at].neighbors
-      @by_sensor[sensor] = Frozen.of(Gap {
+      @by_sensor[sensor] = Frozen.of(Run {
         first_round: round,
         layers: planned.layers,
         own: remember(sensor, histories),
@@ -123,7 +124,7 @@ fn remember(sensor: SensorId, histories: [History]) -> Remembered {
 }
 
 // Learns from the blocks that have been saved in a round.
-pub fn Gaps.learn(edit self, inboxes: [Inbox]) {
+pub fn Runs.learn(edit self, inboxes: [Inbox]) {
   proved require @by_sensor.size == inboxes.size
   proved require every own in inboxes { own.remainders.size >= 1 }
   claim never panics
@@ -131,13 +132,13 @@ pub fn Gaps.learn(edit self, inboxes: [Inbox]) {
     and every sensor, open in @by_sensor { open?.layers == (old @by_sensor)[sensor]?.layers }
 
   for sensor, own in inboxes {
-    if own.released is not none and @by_sensor[sensor] is some(gap) {
-      @by_sensor[sensor] = Frozen.of(gap.with_lesson(inboxes))
+    if own.released is not none and @by_sensor[sensor] is some(run) {
+      @by_sensor[sensor] = Frozen.of(run.with_lesson(inboxes))
     }
   }
 }
 
-fn Gap.with_lesson(self, inboxes: [Inbox]) -> Gap {
+fn Run.with_lesson(self, inboxes: [Inbox]) -> Run {
   own = inboxes[@own.sensor]
   members = [@own.sensor] + @neighbors.map(neighbor => neighbor.sensor)
   blocks = members.filter_map(sensor => {
@@ -146,33 +147,33 @@ fn Gap.with_lesson(self, inboxes: [Inbox]) -> Gap {
   })
 
   kept = @lessons.last_items(history.memory.ceil_div(own.remainders.size) - 1)
-  Gap { ..self, lessons: kept + [Frozen.of(Lesson { round: own.round, blocks })] }
+  Run { ..self, lessons: kept + [Frozen.of(Lesson { round: own.round, blocks })] }
 }
 
-// Whether each sensor that isn't decoded has a gap.
-pub spec fn Gaps.cover(self, inboxes: [Inbox]) -> Bool {
+// Whether each sensor that isn't decoded has a run.
+pub spec fn Runs.cover(self, inboxes: [Inbox]) -> Bool {
   @by_sensor.size == inboxes.size
     and every sensor, own in inboxes { own.released is not none or @by_sensor[sensor] is not none }
 }
 
-// Whether just the sensors that aren't decoded have a gap.
-pub spec fn Gaps.are_those_of(self, inboxes: [Inbox]) -> Bool {
+// Whether just the sensors that aren't decoded have a run.
+pub spec fn Runs.are_those_of(self, inboxes: [Inbox]) -> Bool {
   @by_sensor.size == inboxes.size
     and every sensor, own in inboxes { (@by_sensor[sensor] is none) == (own.released is not none) }
 }
 
-// Whether a gap is this sensor's, in a greenhouse that has all of its neighbors.
-pub spec fn Gap.is_for(self, sensor: Int, sensors: Int) -> Bool {
+// Whether a run is this sensor's, in a greenhouse that has all of its neighbors.
+pub spec fn Run.is_for(self, sensor: Int, sensors: Int) -> Bool {
   @own.sensor == sensor and every neighbor in @neighbors { neighbor.sensor < sensors }
 }
 
-// Whether a sensor has no gap if it's decoded, and otherwise the one that it had, or else a new
+// Whether a sensor has no run if it's decoded, and otherwise the one that it had, or else a new
 // one with its assignment's layers.
-pub spec fn Gaps.follows(self, planned: Assignment, before: Gaps, inboxes: [Inbox]) -> Bool {
+pub spec fn Runs.follows(self, planned: Assignment, before: Runs, inboxes: [Inbox]) -> Bool {
   sensor = planned.sensor
   if sensor >= min(min(@by_sensor.size, before.by_sensor.size), inboxes.size) { return false }
-  gap = @by_sensor[sensor] else return inboxes[sensor].released is not none
+  run = @by_sensor[sensor] else return inboxes[sensor].released is not none
   inboxes[sensor].released is none
-    and gap.layers
+    and run.layers
       == if before.by_sensor[sensor] is some(open) { open.layers } else { planned.layers }
 }
