@@ -3,29 +3,24 @@
 // that's added when neighbors come back.
 
 import ./runs { Run, Lesson, Remembered }
+import ./guesses { Sources, max_guesses }
 import ./history { History }
 import ./inbox { Inbox, is_decoded }
 import ./layers { LayerCount }
 import ./past_round { PastRound }
-import ./predictor { Predictor, attempt, max_neighbors }
+import ./predictor { Predictor }
 import ./wire { SensorId }
 
 // Here the block's sensor is number 0, and its neighbors follow.
 pub type Neighborhood {
   inboxes: List<Inbox>,
   histories: List<History>,
-  predictor: Predictor,
+  sources: Sources,
 
-  // If some neighbors are back from an absence, this one goes by the rest. The sensor may have
-  // drifted since all of them were last heard together.
-  from_steady: Predictor?,
+  // These make the guesses that come before the fallback's.
+  leading: List<Predictor>,
 }
-  claim @predictor.fits_in(0, @histories, @inboxes)
-  claim if @from_steady is some(steady) {
-    every neighbor in steady.neighbors {
-      neighbor < @inboxes.size and @inboxes[neighbor].released is not none
-    }
-  }
+  claim @sources.fit_in(0, @histories, @inboxes)
 
 // The inboxes are those of the block's own round, and `earlier` has the rounds just before it.
 pub fn Neighborhood.new(run: Run, inboxes: [Inbox], earlier: [PastRound]) -> Neighborhood {
@@ -38,30 +33,21 @@ pub fn Neighborhood.new(run: Run, inboxes: [Inbox], earlier: [PastRound]) -> Nei
   own = inboxes[run.own.sensor]
   decoded = run.neighbors.filter(neighbor => is_decoded(inboxes, neighbor.sensor))
   var gathered: List<Inbox> = [own]
-  var numbers = List<SensorId>()
-  for at, neighbor in decoded {
-    invariant gathered.size == at + 1 and numbers.size == at
-    invariant every i in 0..at {
-      numbers[i] == i + 1 and identical(gathered[i + 1], inboxes[decoded[i].sensor])
-    }
+  for neighbor in decoded { gathered.push(inboxes[neighbor.sensor]) }
 
-    numbers.push(u32(gathered.size))
-    gathered.push(inboxes[neighbor.sensor])
-  }
-
+  sources = run.sources.renumbered(decoded.size)
   histories = histories_of(run, decoded, lined_up: decoded, own, earlier)
-  var fit = predictor.fit(0, numbers, histories)
-  if run.has_twin and not numbers.is_empty() { fit.predictor.mark_twin() }
-
-  var from_steady: Predictor? = none
+  var leading = List<Predictor>()
   if run.latest_lesson_with(decoded) is some(lesson) and not lesson.has_all(decoded) {
     steady = decoded.filter(neighbor => lesson.has(neighbor.sensor))
     fresher = histories_of(run, decoded, lined_up: steady, own, earlier)
-    theirs = numbers.filter(number => lesson.has(gathered[number].sensor))
-    from_steady = predictor.fit(0, theirs, fresher).predictor
+    theirs = sources.neighbors.filter(number => lesson.has(gathered[number].sensor))
+    leading.push(predictor.fit(0, theirs, fresher).predictor)
   }
 
-  Neighborhood { inboxes: gathered, histories, predictor: fit.predictor, from_steady }
+  leading.push(predictor.fit(0, sources.neighbors, histories).predictor)
+  leading.truncate(max_guesses - decoded.size)
+  Neighborhood { inboxes: gathered, histories, sources, leading }
 }
 
 // Returns the histories of a run's sensor and of these neighbors, from before the block in `own`.
@@ -160,24 +146,18 @@ fn joined(older: [i16], newer: [i16]) -> List<i16> {
 }
 
 // Returns the block, if one of its guesses passes the checksum.
-pub fn Neighborhood.guess(take self) -> List<i16>? {
+pub fn Neighborhood.guess(self) -> List<i16>? {
   claim never panics
-  claim result is not none or not (old self).all_but_one_predict()
-  claim if result is some(guess) { (old self).passes(guess) }
+  claim result is not none or not @all_but_one_predict()
+  claim if result is some(guess) { @passes(guess) }
 
   held = try LayerCount.of(@inboxes[0].held)
-  if @from_steady is some(steady) {
-    guess = steady.rebuild(@inboxes[0].remainders, held, @inboxes)
+  for fitted in @leading {
+    guess = fitted.rebuild(@inboxes[0].remainders, held, @inboxes)
     if @inboxes[0].passes(guess) { return guess }
-
-    // With eight neighbors, that guess stands in for the one from all of them, to keep to nine.
-    if @predictor.neighbors.size == max_neighbors {
-      return @predictor.guess_without_one(0, held, @histories, @inboxes)
-    }
   }
 
-  attempt(0, held, @predictor, @histories, edit @inboxes)
-  @inboxes[0].released
+  @sources.fall_back(0, held, @histories, @inboxes)
 }
 
 // Whether it has just a run's sensor and its decoded neighbors, with their blocks from one round.
@@ -190,12 +170,12 @@ pub spec fn Neighborhood.is_around(self, run: Run, round: [Inbox]) -> Bool {
     })
     and every neighbor in run.neighbors {
       round[neighbor.sensor].released is none
-        or any i in @predictor.neighbors { identical(@inboxes[i], round[neighbor.sensor]) }
+        or any i in @sources.neighbors { identical(@inboxes[i], round[neighbor.sensor]) }
     }
 }
 
 pub spec fn Neighborhood.all_but_one_predict(self) -> Bool {
-  @predictor.all_but_one_predict(0, @histories, @inboxes)
+  @sources.all_but_one_predict(0, @histories, @inboxes)
 }
 
 pub spec fn Neighborhood.passes(self, guess: [i16]) -> Bool {

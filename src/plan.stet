@@ -1,6 +1,7 @@
 // Plans a round: who sends whole readings, and how many layers the others send.
 
 import ./assignment { Assignment, is_in_dependency_order }
+import ./guesses { Sources }
 import ./history { History }
 import ./layers { LayerCount, all_layers }
 import ./neighbors
@@ -14,12 +15,15 @@ pub type BlockSize = Size where it >= 1
 pub data Terms { block_size: BlockSize, whole_senders: Size, packet_overhead: u16 }
 
 pub type Plan {
-  // These are in the order of decoding, and each has its predictor at the same position.
+  // These are in the order of decoding, and each has its sources and predictor at the same
+  // position. A whole sender lists no neighbors but may have sources, in case it sends fewer
+  // layers.
   pub readonly assignments: List<Assignment>,
+  pub readonly sources: List<Sources>,
   pub readonly predictors: List<Predictor>,
 }
   claim is_in_dependency_order(@assignments)
-  claim @predictors.size == @assignments.size
+  claim @sources.size == @assignments.size and @predictors.size == @assignments.size
   claim every planned in @assignments {
     planned.sensor < @assignments.size and are_below(planned.neighbors, @assignments.size)
   }
@@ -27,7 +31,7 @@ pub type Plan {
   claim every sensor in 0..@assignments.size {
     any planned in @assignments { planned.sensor == sensor }
   }
-  claim every fitted in @predictors { are_below(fitted.neighbors, @assignments.size) }
+  claim every chosen in @sources { are_below(chosen.neighbors, @assignments.size) }
 
 pub spec fn are_below(sensors: [SensorId], count: Int) -> Bool {
   every sensor in sensors { sensor < count }
@@ -52,15 +56,16 @@ pub fn Plan.new(histories: [History], sending: [LayerCount], terms: Terms, twins
     }
   }
 
-  var assignments = neighbors.choose(histories, twins), predictors = List<Predictor>()
+  var assignments = neighbors.choose(histories, twins)
+  var sources = List<Sources>(), predictors = List<Predictor>()
   spec chosen = assignments
   for edit planned in assignments {
-    var fit = predictor.fit(planned.sensor, planned.neighbors, histories)
+    fit = predictor.fit(planned.sensor, planned.neighbors, histories)
     if not planned.neighbors.is_empty() {
       planned.layers = cheapest_layers(fit.misses, sending[planned.sensor], terms)
     }
 
-    if twins.in_use(planned.sensor, histories) is not none { fit.predictor.mark_twin() }
+    sources.push(sources_for(planned, histories, twins))
     predictors.push(fit.predictor)
   }
 
@@ -76,7 +81,12 @@ pub fn Plan.new(histories: [History], sending: [LayerCount], terms: Terms, twins
   }
 
   proof pigeonhole_in_range(assignments, planned => Int(planned.sensor), 0, assignments.size)
-  Plan { assignments, predictors }
+  Plan { assignments, sources, predictors }
+}
+
+fn sources_for(chosen: Assignment, histories: [History], twins: Twins) -> Sources {
+  twin = twins.in_use(chosen.sensor, histories) else return Sources.learned(chosen.neighbors)
+  Sources.twin(twin)
 }
 
 // Returns the number of layers that would have cost the fewest bytes over the latest blocks. Too

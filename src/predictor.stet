@@ -5,7 +5,7 @@
 // matters modulo 2^16, so they're meant to wrap around in their 32 bits.
 
 import ./history { History, tracking_shift }
-import ./inbox { Inbox, is_decoded }
+import ./inbox { Inbox }
 import ./layers { LayerCount }
 import ./wire { SensorId }
 
@@ -21,15 +21,8 @@ type Fixed = i32
 type Row = [F64; max_neighbors]
 type Weights = [Fixed; max_neighbors]
 
-pub type Predictor {
-  pub readonly neighbors: List<SensorId>,
-  weights: Weights,
-  offset: Fixed,
-
-  // Whether its only neighbor is the sensor's twin.
-  pub readonly has_twin: Bool = false,
-} where neighbors.size <= max_neighbors
-  claim not @has_twin or @neighbors.size == 1
+pub type Predictor { pub readonly neighbors: List<SensorId>, weights: Weights, offset: Fixed }
+  where neighbors.size <= max_neighbors
 
 // The misses are what the predictor would have been wrong by, over the history that it was fit to.
 pub data Fit { predictor: Predictor, misses: List<i16> }
@@ -45,6 +38,16 @@ pub fn fit(sensor: SensorId, neighbors: [SensorId], histories: [History]) -> Fit
   count = shared_count(sensor, neighbors, histories)
   weights = least_squares(histories[sensor], neighbors, histories, count)
   fit_offset(sensor, neighbors, weights, histories)
+}
+
+// Returns a predictor that moves just as one neighbor does, at the difference that they've lately
+// kept.
+pub fn one_for_one(sensor: SensorId, neighbor: SensorId, histories: [History]) -> Predictor {
+  proved require sensor < histories.size, neighbor < histories.size
+  claim never panics
+  claim result.neighbors == [neighbor]
+
+  fit_offset(sensor, [neighbor], [to_fixed(1); max_neighbors], histories).predictor
 }
 
 // Returns how many of their latest readings a sensor and its neighbors all have.
@@ -82,13 +85,6 @@ fn fit_offset(
   Fit { predictor: Predictor { neighbors, weights, offset }, misses }
 }
 
-// Says that its only neighbor is the sensor's twin.
-pub fn Predictor.mark_twin(edit self) {
-  proved require @neighbors.size == 1
-
-  @has_twin = true
-}
-
 // Returns the best guess at the block that has these remainders.
 pub fn Predictor.rebuild(self, remainders: [u16], held: LayerCount, inboxes: [Inbox]) -> List<i16> {
   // A sensor is never predicted from one that hasn't been decoded yet.
@@ -113,87 +109,6 @@ pub fn Predictor.rebuild(self, remainders: [u16], held: LayerCount, inboxes: [In
     offset = offset +% correction(prediction, reading)
     reading
   })
-}
-
-// Guesses a sensor's block from those of its neighbors that are decoded, and releases it if it's
-// right. A sensor with a twin is also guessed as following it one for one.
-pub fn attempt(
-  sensor: SensorId,
-  held: LayerCount,
-  planned: Predictor,
-  histories: [History],
-  edit inboxes: [Inbox],
-) {
-  proved require planned.fits_in(sensor, histories, inboxes), held == inboxes[sensor].held
-  claim is_decoded(inboxes, sensor) or not planned.all_but_one_predict(sensor, histories, inboxes)
-
-  // Each guess is another chance for a wrong block to pass.
-  claim Predictor.rebuild.calls.size <= planned.neighbors.size + 1 <= 9
-
-  decoded = planned.decoded_neighbors(inboxes)
-  guess = if decoded == planned.neighbors {
-    planned.rebuild(inboxes[sensor].remainders, held, inboxes)
-  } else {
-    fit(sensor, decoded, histories).predictor.rebuild(inboxes[sensor].remainders, held, inboxes)
-  }
-
-  inboxes[sensor].offer(guess)
-  if is_decoded(inboxes, sensor) { return }
-  if planned.has_twin {
-    // Noise drags a learned weight toward 0, and hides how far the sensor follows a large move.
-    if decoded.is_empty() { return }
-    follower = fit_offset(sensor, decoded, [to_fixed(1); max_neighbors], histories).predictor
-    inboxes[sensor].offer(follower.rebuild(inboxes[sensor].remainders, held, inboxes))
-  } else if planned.guess_without_one(sensor, held, histories, inboxes) is some(passed) {
-    inboxes[sensor].offer(passed)
-  }
-}
-
-// One neighbor's wild readings spoil a guess, so this leaves out each decoded neighbor in turn,
-// unless it's the only one. It returns the first guess that passes the checksum.
-pub fn Predictor.guess_without_one(
-  self,
-  sensor: SensorId,
-  held: LayerCount,
-  histories: [History],
-  inboxes: [Inbox],
-) -> List<i16>? {
-  proved require @fits_in(sensor, histories, inboxes), held == inboxes[sensor].held
-  claim result is not none or not @all_but_one_predict(sensor, histories, inboxes)
-  claim if result is some(guess) {
-    inboxes[sensor].passes(guess) and guess.size == inboxes[sensor].remainders.size
-  }
-
-  claim Predictor.rebuild.calls.size <= @neighbors.size
-
-  own = inboxes[sensor]
-  for suspect in @neighbors {
-    others = @decoded_neighbors(inboxes, except: suspect)
-    if inboxes[suspect].released is none or others.is_empty() { continue }
-    guess = fit(sensor, others, histories).predictor.rebuild(own.remainders, held, inboxes)
-    if own.passes(guess) { return guess }
-  }
-
-  none
-}
-
-// Returns the neighbors that a guess may use now, with the likest first.
-pub fn Predictor.decoded_neighbors(
-  self,
-  inboxes: [Inbox],
-  except: SensorId? = none,
-) -> List<SensorId> {
-  proved require every neighbor in @neighbors { neighbor < inboxes.size }
-  claim result.size <= max_neighbors
-  claim every neighbor in result {
-    neighbor < inboxes.size and inboxes[neighbor].released is not none and except != neighbor
-  }
-
-  claim every neighbor in @neighbors {
-    result.has(neighbor) or inboxes[neighbor].released is none or except == neighbor
-  }
-
-  @neighbors.filter(neighbor => except != neighbor and inboxes[neighbor].released is not none)
 }
 
 fn to_fixed(reading: i16) -> Fixed { i32(reading) <<% fraction_bits }
@@ -257,49 +172,4 @@ fn solve(take matrix: [Row; max_neighbors], take right: Row) -> Row {
   }
 
   right
-}
-
-// Whether a sensor has a decoded neighbor without which the others predict it, within the layers in
-// hand.
-pub spec fn Predictor.all_but_one_predict(
-  self,
-  sensor: SensorId,
-  histories: [History],
-  inboxes: [Inbox],
-) -> Bool {
-  require @fits_in(sensor, histories, inboxes)
-
-  any wild in @neighbors {
-    inboxes[wild].released is not none and @others_predict(wild, sensor, histories, inboxes)
-  }
-}
-
-// Whether the block that's guessed from the other decoded neighbors has the sensor's checksum.
-spec fn Predictor.others_predict(
-  self,
-  wild: SensorId,
-  sensor: SensorId,
-  histories: [History],
-  inboxes: [Inbox],
-) -> Bool {
-  require @fits_in(sensor, histories, inboxes)
-
-  own = inboxes[sensor]
-  held = LayerCount.of(own.held) else return false
-  others = @decoded_neighbors(inboxes, except: wild)
-  guess = fit(sensor, others, histories).predictor.rebuild(own.remainders, held, inboxes)
-  not others.is_empty() and own.checksum == wire.checksum(own.sensor, own.round, guess)
-}
-
-// Whether a sensor and its neighbors each have a history and an inbox, and all blocks are of one
-// size.
-pub spec fn Predictor.fits_in(
-  self,
-  sensor: SensorId,
-  histories: [History],
-  inboxes: [Inbox],
-) -> Bool {
-  sensor < inboxes.size == histories.size
-    and (every neighbor in @neighbors { neighbor < inboxes.size })
-    and every own in inboxes { own.remainders.size == inboxes[sensor].remainders.size }
 }

@@ -4,6 +4,7 @@
 import ./assignment { Assignment, is_in_dependency_order }
 import ./backlog { Backlog, Limits }
 import ./runs { Runs }
+import ./guesses
 import ./history { History }
 import ./inbox { Inbox, is_decoded, keeps_what_passed }
 import ./layers { LayerCount, all_layers }
@@ -11,7 +12,6 @@ import ./messages { Message, asks_for_next_layers, count_for, has_right_size, is
 import ./neighborhood { Neighborhood }
 import ./past_round { LateBlock, LostBlock, Report }
 import ./plan { BlockSize, Plan, Terms }
-import ./predictor { attempt }
 import ./twins { TwinRefusal, Twins }
 import ./wire { BacklogLength, Refusal, Round, SensorId, Span }
 
@@ -284,7 +284,7 @@ fn Receiver.decode_in_order(edit self, may_wait: Bool) -> List<Message> {
   claim before Receiver.request(hub, sensor, _) {
     every at, planned in hub.plan.assignments {
       if planned.sensor == sensor {
-        not hub.plan.predictors[at].all_but_one_predict(sensor, hub.histories, hub.inboxes)
+        not hub.plan.sources[at].all_but_one_predict(sensor, hub.histories, hub.inboxes)
       }
     }
   }
@@ -323,7 +323,14 @@ fn Receiver.decode_in_order(edit self, may_wait: Bool) -> List<Message> {
     if LayerCount.of(@inboxes[sensor].held) is some(held) {
       waits = may_wait and planned.neighbors.any(neighbor => is_expected[neighbor])
       if not waits {
-        attempt(sensor, held, @plan.predictors[at], @histories, edit @inboxes)
+        guesses.check(
+          sensor,
+          held,
+          @plan.sources[at],
+          @plan.predictors[at],
+          @histories,
+          edit @inboxes,
+        )
       }
 
       if is_decoded(@inboxes, sensor) { continue }

@@ -4,11 +4,11 @@
 // what those blocks have shown since.
 
 import ./assignment { Assignment }
+import ./guesses { Sources }
 import ./history { History }
 import ./inbox { Inbox, is_decoded }
 import ./layers { LayerCount }
 import ./plan { Plan }
-import ./predictor { max_neighbors }
 import ./wire { Round, SensorId }
 
 // A sensor's latest readings from before a run, or from one of its rounds.
@@ -32,14 +32,14 @@ pub data Run {
 
   // These are from the plan for its first round.
   layers: LayerCount,
+  sources: Frozen<Sources>,
   own: Remembered,
   neighbors: Frozen<List<Remembered>>,
-  has_twin: Bool,
 
   // The latest, with the oldest first, and no more than fill a history. Each missing block keeps
   // the run as it was in its own round, so the large parts are shared.
   lessons: List<Frozen<Lesson>> = [],
-} where neighbors.size <= max_neighbors and (not has_twin or neighbors.size == 1)
+} where neighbors.size == sources.neighbors.size
 
 // Returns the latest lesson that has any of these neighbors.
 pub fn Run.latest_lesson_with(self, neighbors: [Remembered]) -> read Frozen<Lesson>? {
@@ -102,13 +102,13 @@ pub fn Runs.record(edit self, round: Round, inboxes: [Inbox], plan: Plan, histor
     if is_decoded(inboxes, sensor) {
       @by_sensor[sensor] = none
     } else if @by_sensor[sensor] is none {
-      neighbors = plan.predictors[at].neighbors
+      neighbors = plan.sources[at].neighbors
       @by_sensor[sensor] = Frozen.of(Run {
         first_round: round,
         layers: planned.layers,
+        sources: Frozen.of(plan.sources[at]),
         own: remember(sensor, histories),
         neighbors: Frozen.of(neighbors.map(neighbor => remember(neighbor, histories))),
-        has_twin: plan.predictors[at].has_twin,
       })
 
       @order.insert(begun, sensor)
