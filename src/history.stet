@@ -23,6 +23,13 @@ pub type History {
   scale: F64 = 0.0,
 } where readings.size <= memory
 
+// Returns how many blocks it takes to fill a history.
+pub fn blocks_to_fill(block_size: Size) -> Size {
+  require block_size >= 1
+
+  memory.ceil_div(block_size)
+}
+
 pub fn History.new() -> History { History {} }
 
 pub fn History.is_empty(self) -> Bool { @readings.is_empty() }

@@ -1,136 +1,92 @@
-// Sets up the guesses for a block in a run of misses, as if its sensor and its decoded neighbors
-// were a small greenhouse of their own. They're then made as for any other block, but for one
-// that's added when neighbors come back.
+// Guesses a block in a run of misses. The receiver's histories are no use for that, so its sensor
+// and some of its neighbors are set up as a small greenhouse, with histories of their own.
 
-import ./runs { Run, Lesson, Remembered }
 import ./guesses { Sources, max_guesses }
 import ./history { History }
 import ./inbox { Inbox, is_decoded }
 import ./layers { LayerCount }
-import ./past_round { PastRound }
-import ./predictor { Predictor }
+import ./predictor
+import ./run { Run }
 import ./wire { SensorId }
 
 // Here the block's sensor is number 0, and its neighbors follow.
-pub type Neighborhood {
-  inboxes: List<Inbox>,
-  histories: List<History>,
-  sources: Sources,
-
-  // These make the guesses that come before the fallback's.
-  leading: List<Predictor>,
-}
+pub type Neighborhood { inboxes: List<Inbox>, histories: List<History>, sources: Sources }
   claim @sources.fit_in(0, @histories, @inboxes)
+  claim every neighbor in @sources.neighbors { @inboxes[neighbor].released is not none }
 
-// The inboxes are those of the block's own round, and `earlier` has the rounds just before it.
-pub fn Neighborhood.new(run: Run, inboxes: [Inbox], earlier: [PastRound]) -> Neighborhood {
-  proved require run.own.sensor < inboxes.size, run.is_for(run.own.sensor, inboxes.size)
-  proved require every other in inboxes { other.remainders.size == inboxes[0].remainders.size >= 1 }
-  proved require every past in earlier { past.inboxes.size == inboxes.size }
+// Returns a run's block, if one of its guesses passes the checksum. The inboxes are those of the
+// block's own round, and `earlier` has those of the rounds just before it.
+pub fn guess(run: Run, inboxes: [Inbox], earlier: [[Inbox]]) -> List<i16>? {
+  proved require can_guess(run, inboxes, earlier)
   claim never panics
-  claim result.is_around(run, inboxes)
-
-  own = inboxes[run.own.sensor]
-  decoded = run.neighbors.filter(neighbor => is_decoded(inboxes, neighbor.sensor))
-  var gathered: List<Inbox> = [own]
-  for neighbor in decoded { gathered.push(inboxes[neighbor.sensor]) }
-
-  sources = run.sources.renumbered(decoded.size)
-  histories = histories_of(run, decoded, lined_up: decoded, own, earlier)
-  var leading = List<Predictor>()
-  if run.latest_lesson_with(decoded) is some(lesson) and not lesson.has_all(decoded) {
-    steady = decoded.filter(neighbor => lesson.has(neighbor.sensor))
-    fresher = histories_of(run, decoded, lined_up: steady, own, earlier)
-    theirs = sources.neighbors.filter(number => lesson.has(gathered[number].sensor))
-    leading.push(predictor.fit(0, theirs, fresher).predictor)
+  claim if result is some(block) {
+    inboxes[run.sensor].passes(block) and block.size == inboxes[run.sensor].remainders.size
   }
 
-  leading.push(predictor.fit(0, sources.neighbors, histories).predictor)
-  leading.truncate(max_guesses - decoded.size)
-  Neighborhood { inboxes: gathered, histories, sources, leading }
-}
+  held = try LayerCount.of(inboxes[run.sensor].held)
+  decoded = run.sources.decoded(inboxes)
 
-// Returns the histories of a run's sensor and of these neighbors, from before the block in `own`.
-// Only those of `lined_up` can be compared with the sensor's.
-fn histories_of(
-  run: Run,
-  neighbors: [Remembered],
-  lined_up: [Remembered],
-  own: Inbox,
-  earlier: [PastRound],
-) -> List<History> {
-  proved require own.remainders.size >= 1
-  proved require every past in earlier {
-    run.own.sensor < past.inboxes.size
-      and (every neighbor in neighbors { neighbor.sensor < past.inboxes.size })
-      and every neighbor in lined_up { neighbor.sensor < past.inboxes.size }
-  }
+  // The fallback takes a guess for each neighbor, and those before it have to fit in what's left.
+  var room = max_guesses - decoded.size
 
-  claim never panics
-  claim result.size == neighbors.size + 1
-
-  // What was known before a run soon goes stale, so learn from the run's own rounds too.
-  in_run = earlier.last_items(own.round -% run.first_round)
-  complete = complete_rounds(run.own, lined_up, in_run)
-  latest = complete.last_items(history.memory.ceil_div(own.remainders.size))
-
-  // Lessons stand in for the rounds that those don't reach back to.
-  lessons = run.lessons.filter(lesson => {
-    own.round -% lesson.round > in_run.size and lesson.has_all(lined_up)
-  })
-
-  var histories: List<History> = [history_of(run.own, lessons, in_run, latest)]
-  for neighbor in neighbors {
-    histories.push(history_of(neighbor, lessons, in_run, latest))
-  }
-
-  histories
-}
-
-// Returns the positions of the rounds in which all of these sensors are decoded. Their histories
-// only line up if a round is in all of them or in none.
-fn complete_rounds(own: Remembered, neighbors: [Remembered], rounds: [PastRound]) -> List<Int> {
-  proved require every past in rounds {
-    own.sensor < past.inboxes.size
-      and every neighbor in neighbors { neighbor.sensor < past.inboxes.size }
-  }
-
-  claim never panics
-  claim every at in result { 0 <= at < rounds.size }
-
-  var positions = List<Int>()
-  for at, past in rounds {
-    if is_decoded(past.inboxes, own.sensor)
-        and neighbors.all(neighbor => is_decoded(past.inboxes, neighbor.sensor)) {
-      positions.push(at)
+  // The sensor may have drifted since it was last heard together with all of them.
+  if run.steady_among(decoded) is some(steady) {
+    room -= 1
+    if Neighborhood.new(run, steady, inboxes, earlier).guess_from_all(held) is some(passed) {
+      return passed
     }
   }
 
-  positions
+  around = Neighborhood.new(run, decoded, inboxes, earlier)
+  if room > 0 and around.guess_from_all(held) is some(passed) { return passed }
+  around.fall_back(held)
 }
 
-// Returns a sensor's history, with its blocks of these lessons added, and then those of the rounds
-// at these positions.
-fn history_of(
-  member: Remembered,
-  lessons: [Frozen<Lesson>],
-  rounds: [PastRound],
-  positions: [Int],
-) -> History {
-  proved require every at in positions {
-    0 <= at < rounds.size and member.sensor < rounds[at].inboxes.size
+fn Neighborhood.new(
+  run: Run,
+  neighbors: [SensorId],
+  inboxes: [Inbox],
+  earlier: [[Inbox]],
+) -> Neighborhood {
+  proved require can_guess(run, inboxes, earlier), neighbors.size <= run.sources.neighbors.size
+  proved require every neighbor in neighbors {
+    neighbor < inboxes.size and inboxes[neighbor].released is not none
   }
 
   claim never panics
 
-  var learned = List<i16>()
-  for lesson in lessons {
-    if lesson.block_of(member.sensor) is some(block) { learned.extend(block.readings) }
+  members = [run.sensor] + neighbors
+  Neighborhood {
+    inboxes: members.map(member => inboxes[member]),
+    histories: histories_of(members, run, inboxes[run.sensor], earlier),
+    sources: run.sources.renumbered(neighbors.size),
+  }
+}
+
+// Returns these sensors' histories from before the block in `own`. Those of the run's rounds that
+// are still at hand come last, and the run recalls what came before them.
+fn histories_of(members: [SensorId], run: Run, own: Inbox, earlier: [[Inbox]]) -> List<History> {
+  proved require own.remainders.size >= 1
+  proved require every round in earlier {
+    every member in members { member < round.size }
   }
 
-  var readings = joined(member.readings, learned)
-  for at in positions {
-    if rounds[at].inboxes[member.sensor].released is some(block) { readings.extend(block) }
+  claim never panics
+  claim result.size == members.size
+
+  at_hand = earlier.last_items(own.round -% run.first_round())
+  recalled = run.recall(members, own.round, age: at_hand.size)
+
+  // Histories only line up if a round is in all of them or in none.
+  complete = at_hand.filter(round => members.all(member => is_decoded(round, member)))
+  latest = complete.last_items(history.blocks_to_fill(own.remainders.size))
+  List.filled_by(members.size, i => history_of(members[i], recalled[i], latest))
+}
+
+fn history_of(sensor: SensorId, recalled: [i16], rounds: [[Inbox]]) -> History {
+  var readings = copy recalled.last_items(history.memory)
+  for round in rounds {
+    if round[sensor].released is some(block) { readings.extend(block) }
   }
 
   var result = History.new()
@@ -138,47 +94,46 @@ fn history_of(
   result
 }
 
-// A run may have begun long before its lessons, and all the drift in between would look like one
-// huge swing. So the older readings are moved to meet the newer ones.
-fn joined(older: [i16], newer: [i16]) -> List<i16> {
-  step = if older.last() is some(end) and newer.first() is some(start) { start -% end } else { 0 }
-  older.map(reading => reading +% step) + newer
+pub fn Neighborhood.guess_from_all(self, held: LayerCount) -> List<i16>? {
+  fitted = predictor.fit(0, @sources.neighbors, @histories).predictor
+  block = fitted.rebuild(@inboxes[0].remainders, held, @inboxes)
+  if @inboxes[0].passes(block) { block } else { none }
 }
 
-// Returns the block, if one of its guesses passes the checksum.
-pub fn Neighborhood.guess(self) -> List<i16>? {
+pub fn Neighborhood.fall_back(self, held: LayerCount) -> List<i16>? {
+  proved require held == @inboxes[0].held
   claim never panics
   claim result is not none or not @all_but_one_predict()
-  claim if result is some(guess) { @passes(guess) }
-
-  held = try LayerCount.of(@inboxes[0].held)
-  for fitted in @leading {
-    guess = fitted.rebuild(@inboxes[0].remainders, held, @inboxes)
-    if @inboxes[0].passes(guess) { return guess }
-  }
 
   @sources.fall_back(0, held, @histories, @inboxes)
 }
 
-// Whether it has just a run's sensor and its decoded neighbors, with their blocks from one round.
-pub spec fn Neighborhood.is_around(self, run: Run, round: [Inbox]) -> Bool {
-  run.own.sensor < round.size
-    and run.is_for(run.own.sensor, round.size)
-    and identical(@inboxes[0], round[run.own.sensor])
-    and (every i in 1..@inboxes.size {
-      any neighbor in run.neighbors { identical(@inboxes[i], round[neighbor.sensor]) }
-    })
-    and every neighbor in run.neighbors {
-      round[neighbor.sensor].released is none
-        or any i in @sources.neighbors { identical(@inboxes[i], round[neighbor.sensor]) }
+// Whether a run's sensor and its neighbors have an inbox in each round, with blocks of one size.
+pub spec fn can_guess(run: Run, inboxes: [Inbox], earlier: [[Inbox]]) -> Bool {
+  run.sensor < inboxes.size
+    and run.is_for(run.sensor, inboxes.size)
+    and (every other in inboxes { other.remainders.size == inboxes[0].remainders.size >= 1 })
+    and every round in earlier { round.size == inboxes.size }
+}
+
+// Whether it has just a run's sensor and some of its neighbors, with their blocks from one round.
+pub spec fn Neighborhood.is_within(self, run: Run, round: [Inbox]) -> Bool {
+  run.sensor < round.size
+    and run.is_for(run.sensor, round.size)
+    and identical(@inboxes[0], round[run.sensor])
+    and every i in 1..@inboxes.size {
+      any neighbor in run.sources.neighbors { identical(@inboxes[i], round[neighbor]) }
     }
+}
+
+// Whether those are all of the neighbors that are decoded.
+pub spec fn Neighborhood.is_around(self, run: Run, round: [Inbox]) -> Bool {
+  @is_within(run, round) and every neighbor in run.sources.neighbors {
+    round[neighbor].released is none
+      or any i in @sources.neighbors { identical(@inboxes[i], round[neighbor]) }
+  }
 }
 
 pub spec fn Neighborhood.all_but_one_predict(self) -> Bool {
   @sources.all_but_one_predict(0, @histories, @inboxes)
-}
-
-pub spec fn Neighborhood.passes(self, guess: [i16]) -> Bool {
-  own = @inboxes[0]
-  guess.size == own.remainders.size and own.checksum == wire.checksum(own.sensor, own.round, guess)
 }

@@ -1,6 +1,7 @@
 // One finished round, whose missing blocks can still be recovered.
 
-import ./runs { Run, Runs }
+import ./run { Run }
+import ./runs { Runs }
 import ./inbox { Inbox, are_for, is_decoded, keeps_what_passed }
 import ./layers { all_layers }
 import ./messages { Message, asks_for_next_layers, count_for, has_right_size }
@@ -207,7 +208,8 @@ fn PastRound.decode_block(
 
   // One wild neighbor never costs a sensor a request, if its other decoded neighbors predict it.
   claim if pass.requests.size > old pass.requests.size and @inboxes[sensor].held > 0 {
-    last Neighborhood.guess(around) returned none and (old self).is_guessed_from(sensor, around)
+    last Neighborhood.fall_back(around, _) returned none
+      and (old self).is_guessed_from(sensor, around)
   }
 
   block = @missing[sensor] else return
@@ -238,7 +240,7 @@ fn PastRound.decode_block(
 }
 
 fn PastRound.expects_a_neighbor(self, run: Run, pass: Pass) -> Bool {
-  run.neighbors.any(neighbor => pass.is_expected[neighbor.sensor] and @is_wanted(neighbor.sensor))
+  run.sources.neighbors.any(neighbor => pass.is_expected[neighbor] and @is_wanted(neighbor))
 }
 
 // Guesses a missing block. A backlog can have very many, so unless the check is forced, one is only
@@ -251,16 +253,22 @@ fn PastRound.check(edit self, sensor: SensorId, earlier: [PastRound], is_forced:
   claim never panics
   claim (old self).is_decoded_to(self)
   claim Predictor.rebuild.calls.size <= 9
-  claim before Neighborhood.guess(around) { (old self).is_guessed_from(sensor, around) }
+  claim before Neighborhood.guess_from_all(around, _) {
+    (old @missing)[sensor] is some(block) and around.is_within(block.run, old @inboxes)
+  }
+
+  claim before Neighborhood.fall_back(around, _) { (old self).is_guessed_from(sensor, around) }
   claim if is_forced and @is_missing(sensor) and not is_decoded(@inboxes, sensor) {
-    last Neighborhood.guess(around) returned none and (old self).is_guessed_from(sensor, around)
+    last Neighborhood.fall_back(around, _) returned none
+      and (old self).is_guessed_from(sensor, around)
   }
 
   edit block = @missing[sensor] else return
-  decoded = block.run.neighbors.count(neighbor => is_decoded(@inboxes, neighbor.sensor))
+  decoded = block.run.sources.neighbors.count(neighbor => is_decoded(@inboxes, neighbor))
   if block.checked_with == decoded and not is_forced { return }
   block.checked_with = decoded
-  if Neighborhood.new(block.run, @inboxes, earlier).guess() is some(passed) {
+  if neighborhood.guess(block.run, @inboxes, earlier.map(past => past.inboxes[..]))
+      is some(passed) {
     @inboxes[sensor].offer(passed)
   }
 }

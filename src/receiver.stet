@@ -9,7 +9,7 @@ import ./history { History }
 import ./inbox { Inbox, is_decoded, keeps_what_passed }
 import ./layers { LayerCount, all_layers }
 import ./messages { Message, asks_for_next_layers, count_for, has_right_size, is_for_another_round }
-import ./neighborhood { Neighborhood }
+import ./neighborhood
 import ./past_round { LateBlock, LostBlock, Report }
 import ./plan { BlockSize, Plan, Terms }
 import ./twins { TwinRefusal, Twins }
@@ -360,8 +360,8 @@ fn Receiver.decode_in_runs(edit self) {
     if is_decoded(@inboxes, sensor) or @inboxes[sensor].held == 0 { continue }
 
     // In its first round, the plan has made these guesses already.
-    if run.first_round == @round { continue }
-    if Neighborhood.new(run, @inboxes, earlier: []).guess() is some(passed) {
+    if run.first_round() == @round { continue }
+    if neighborhood.guess(run, @inboxes, earlier: []) is some(passed) {
       @inboxes[sensor].offer(passed)
     }
   }

@@ -1,50 +1,11 @@
-// A sensor's run of misses begins when a round ends without its block. It lasts until a block
-// passes without the guess at the round's end, so it also covers the blocks that this guess saves.
-// The receiver forgets such a sensor's history, so a run keeps what was known when it began, and
-// what those blocks have shown since.
+// Begins and ends the sensors' runs of misses.
 
 import ./assignment { Assignment }
-import ./guesses { Sources }
 import ./history { History }
 import ./inbox { Inbox, is_decoded }
-import ./layers { LayerCount }
 import ./plan { Plan }
+import ./run { Run }
 import ./wire { Round, SensorId }
-
-// A sensor's latest readings from before a run, or from one of its rounds.
-pub data Remembered { sensor: SensorId, readings: List<i16> }
-
-// A round in which a run's block was saved, with that block and those of its decoded neighbors.
-pub data Lesson { round: Round, blocks: List<Remembered> }
-
-pub fn Lesson.block_of(self, sensor: SensorId) -> read Remembered? {
-  @blocks.first_where(block => block.sensor == sensor)
-}
-
-pub fn Lesson.has(self, sensor: SensorId) -> Bool { @block_of(sensor) is not none }
-
-pub fn Lesson.has_all(self, members: [Remembered]) -> Bool {
-  members.all(member => @has(member.sensor))
-}
-
-pub data Run {
-  first_round: Round,
-
-  // These are from the plan for its first round.
-  layers: LayerCount,
-  sources: Frozen<Sources>,
-  own: Remembered,
-  neighbors: Frozen<List<Remembered>>,
-
-  // The latest, with the oldest first, and no more than fill a history. Each missing block keeps
-  // the run as it was in its own round, so the large parts are shared.
-  lessons: List<Frozen<Lesson>> = [],
-} where neighbors.size == sources.neighbors.size
-
-// Returns the latest lesson that has any of these neighbors.
-pub fn Run.latest_lesson_with(self, neighbors: [Remembered]) -> read Frozen<Lesson>? {
-  @lessons.last_where(lesson => neighbors.any(neighbor => lesson.has(neighbor.sensor)))
-}
 
 // The runs that aren't over.
 pub type Runs {
@@ -102,25 +63,13 @@ pub fn Runs.record(edit self, round: Round, inboxes: [Inbox], plan: Plan, histor
     if is_decoded(inboxes, sensor) {
       @by_sensor[sensor] = none
     } else if @by_sensor[sensor] is none {
-      neighbors = plan.sources[at].neighbors
-      @by_sensor[sensor] = Frozen.of(Run {
-        first_round: round,
-        layers: planned.layers,
-        sources: Frozen.of(plan.sources[at]),
-        own: remember(sensor, histories),
-        neighbors: Frozen.of(neighbors.map(neighbor => remember(neighbor, histories))),
-      })
-
+      @by_sensor[sensor] = Frozen.of(Run.new(round, planned, plan.sources[at], histories))
       @order.insert(begun, sensor)
       begun += 1
     }
   }
 
   prove every sensor, own in inboxes { (@by_sensor[sensor] is none) == (own.released is not none) }
-}
-
-fn remember(sensor: SensorId, histories: [History]) -> Remembered {
-  Remembered { sensor, readings: histories[sensor].readings }
 }
 
 // Learns from the blocks that have been saved in a round.
@@ -138,18 +87,6 @@ pub fn Runs.learn(edit self, inboxes: [Inbox]) {
   }
 }
 
-fn Run.with_lesson(self, inboxes: [Inbox]) -> Run {
-  own = inboxes[@own.sensor]
-  members = [@own.sensor] + @neighbors.map(neighbor => neighbor.sensor)
-  blocks = members.filter_map(sensor => {
-    block = try inboxes[sensor].released
-    some(Remembered { sensor, readings: block.last_items(history.memory) })
-  })
-
-  kept = @lessons.last_items(history.memory.ceil_div(own.remainders.size) - 1)
-  Run { ..self, lessons: kept + [Frozen.of(Lesson { round: own.round, blocks })] }
-}
-
 // Whether each sensor that isn't decoded has a run.
 pub spec fn Runs.cover(self, inboxes: [Inbox]) -> Bool {
   @by_sensor.size == inboxes.size
@@ -160,11 +97,6 @@ pub spec fn Runs.cover(self, inboxes: [Inbox]) -> Bool {
 pub spec fn Runs.are_those_of(self, inboxes: [Inbox]) -> Bool {
   @by_sensor.size == inboxes.size
     and every sensor, own in inboxes { (@by_sensor[sensor] is none) == (own.released is not none) }
-}
-
-// Whether a run is this sensor's, in a greenhouse that has all of its neighbors.
-pub spec fn Run.is_for(self, sensor: Int, sensors: Int) -> Bool {
-  @own.sensor == sensor and every neighbor in @neighbors { neighbor.sensor < sensors }
 }
 
 // Whether a sensor has no run if it's decoded, and otherwise the one that it had, or else a new
