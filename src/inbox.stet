@@ -99,6 +99,9 @@ pub fn Inbox.passes(self, guess: [i16]) -> Bool {
   @checksum == wire.checksum(@sensor, @round, guess)
 }
 
+// Whether it has layers to guess from, and no guess has passed.
+pub fn Inbox.awaits_a_guess(self) -> Bool { @held > 0 and @released is none }
+
 // Returns the layers to ask for next: the rest of the sensor's assignment, or else one more than
 // are held beyond it, so that the requests double. After damage, it's all of them.
 pub fn Inbox.wanted(self, assigned: LayerCount) -> Span {

@@ -3,9 +3,9 @@
 
 import ./guesses { Sources, max_guesses }
 import ./history { History }
-import ./inbox { Inbox, is_decoded }
+import ./inbox { Inbox, is_decoded, keeps_what_passed }
 import ./layers { LayerCount }
-import ./predictor
+import ./predictor { Predictor }
 import ./run { Run }
 import ./wire { SensorId }
 
@@ -14,16 +14,34 @@ pub type Neighborhood { inboxes: List<Inbox>, histories: List<History>, sources:
   claim @sources.fit_in(0, @histories, @inboxes)
   claim every neighbor in @sources.neighbors { @inboxes[neighbor].released is not none }
 
-// Returns a run's block, if one of its guesses passes the checksum. The inboxes are those of the
-// block's own round, and `earlier` has those of the rounds just before it.
-pub fn guess(run: Run, inboxes: [Inbox], earlier: [[Inbox]]) -> List<i16>? {
-  proved require can_guess(run, inboxes, earlier)
+// Guesses a run's block, and releases it if it's right. The inboxes are those of the block's own
+// round, and `earlier` has those of the rounds just before it.
+pub fn check(run: Run, edit inboxes: [Inbox], earlier: [[Inbox]]) {
+  proved require can_guess(run, inboxes, earlier), inboxes[run.sensor].awaits_a_guess()
+  claim never panics
+  claim keeps_what_passed(old inboxes, inboxes)
+  claim Predictor.rebuild.calls.size <= 9
+
+  // Its guesses use only blocks of its own round, and it gives up only after the whole fallback.
+  claim before Neighborhood.guess_from_all(around, _) { around.is_within(run, old inboxes) }
+  claim before Neighborhood.fall_back(around, _) { around.is_around(run, old inboxes) }
+  claim if not is_decoded(inboxes, run.sensor) {
+    last Neighborhood.fall_back(around, _) returned none and around.is_around(run, old inboxes)
+  }
+
+  if guess(run, inboxes[run.sensor].held, inboxes, earlier) is some(passed) {
+    inboxes[run.sensor].offer(passed)
+  }
+}
+
+// Returns the first guess that passes the checksum.
+fn guess(run: Run, held: LayerCount, inboxes: [Inbox], earlier: [[Inbox]]) -> List<i16>? {
+  proved require can_guess(run, inboxes, earlier), held == inboxes[run.sensor].held
   claim never panics
   claim if result is some(block) {
     inboxes[run.sensor].passes(block) and block.size == inboxes[run.sensor].remainders.size
   }
 
-  held = try LayerCount.of(inboxes[run.sensor].held)
   decoded = run.sources.decoded(inboxes)
 
   // The fallback takes a guess for each neighbor, and those before it have to fit in what's left.
@@ -94,7 +112,7 @@ fn history_of(sensor: SensorId, recalled: [i16], rounds: [[Inbox]]) -> History {
   result
 }
 
-pub fn Neighborhood.guess_from_all(self, held: LayerCount) -> List<i16>? {
+fn Neighborhood.guess_from_all(self, held: LayerCount) -> List<i16>? {
   fitted = predictor.fit(0, @sources.neighbors, @histories).predictor
   block = fitted.rebuild(@inboxes[0].remainders, held, @inboxes)
   if @inboxes[0].passes(block) { block } else { none }

@@ -249,15 +249,16 @@ fn PastRound.expects_a_neighbor(self, run: Run, pass: Pass) -> Bool {
 fn PastRound.check(edit self, sensor: SensorId, earlier: [PastRound], is_forced: Bool) {
   proved require sensor < @inboxes.size,
     every past in earlier { past.inboxes.size == @inboxes.size }
-  proved require not is_decoded(@inboxes, sensor)
+  proved require @inboxes[sensor].awaits_a_guess()
   claim never panics
   claim (old self).is_decoded_to(self)
   claim Predictor.rebuild.calls.size <= 9
-  claim before Neighborhood.guess_from_all(around, _) {
-    (old @missing)[sensor] is some(block) and around.is_within(block.run, old @inboxes)
+  claim before neighborhood.check(run, inboxes, _) {
+    (old @missing)[sensor] is some(block)
+      and identical(run, block.run)
+      and identical(inboxes, old @inboxes)
   }
 
-  claim before Neighborhood.fall_back(around, _) { (old self).is_guessed_from(sensor, around) }
   claim if is_forced and @is_missing(sensor) and not is_decoded(@inboxes, sensor) {
     last Neighborhood.fall_back(around, _) returned none
       and (old self).is_guessed_from(sensor, around)
@@ -267,10 +268,7 @@ fn PastRound.check(edit self, sensor: SensorId, earlier: [PastRound], is_forced:
   decoded = block.run.sources.neighbors.count(neighbor => is_decoded(@inboxes, neighbor))
   if block.checked_with == decoded and not is_forced { return }
   block.checked_with = decoded
-  if neighborhood.guess(block.run, @inboxes, earlier.map(past => past.inboxes[..]))
-      is some(passed) {
-    @inboxes[sensor].offer(passed)
-  }
+  neighborhood.check(block.run, edit @inboxes, earlier.map(past => past.inboxes[..]))
 }
 
 // Reports the missing blocks that have passed or are gone, and the rest too if their backlog is

@@ -9,7 +9,6 @@ import ./history { History }
 import ./inbox { Inbox, is_decoded, keeps_what_passed }
 import ./layers { LayerCount, all_layers }
 import ./messages { Message, asks_for_next_layers, count_for, has_right_size, is_for_another_round }
-import ./neighborhood
 import ./past_round { LateBlock, LostBlock, Report }
 import ./plan { BlockSize, Plan, Terms }
 import ./twins { TwinRefusal, Twins }
@@ -347,26 +346,6 @@ fn Receiver.decode_in_order(edit self, may_wait: Bool) -> List<Message> {
   requests
 }
 
-// A sensor in a run of misses has no neighbors in the plan, but may never hear that it's to send
-// whole readings. So its block is guessed from its run's neighbors. That learns nothing from the
-// backlog, which mustn't change what's on time.
-fn Receiver.decode_in_runs(edit self) {
-  claim never panics
-  claim keeps_what_passed(old @inboxes, @inboxes)
-  claim identical(self, Receiver { ..old self, inboxes: @inboxes })
-
-  for sensor in @runs.order {
-    run = @runs.by_sensor[sensor] else continue
-    if is_decoded(@inboxes, sensor) or @inboxes[sensor].held == 0 { continue }
-
-    // In its first round, the plan has made these guesses already.
-    if run.first_round() == @round { continue }
-    if neighborhood.guess(run, @inboxes, earlier: []) is some(passed) {
-      @inboxes[sensor].offer(passed)
-    }
-  }
-}
-
 // Returns a request for every layer of a sensor's block. The answer gives its exact readings, with
 // no guessing, even if the block has been decoded already.
 pub fn Receiver.request_whole(edit self, sensor: SensorId) -> Message {
@@ -470,8 +449,7 @@ pub fn Receiver.finish_round(edit self) -> Outcome {
   notices = notices_for(@plan, @inboxes, @sending, @is_unconfirmed)
 
   // The next round is planned by now, so a block that's saved can't change it.
-  @decode_in_runs()
-  @runs.learn(@inboxes)
+  @runs.save_blocks(edit @inboxes)
   Report { late, lost } = @backlog.finish_round(@inboxes, @runs)
   readings = @inboxes.map(finished => finished.released)
   outcome = Outcome { readings, assignments: @plan.assignments, notices, late, lost }

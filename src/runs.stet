@@ -1,8 +1,9 @@
-// Begins and ends the sensors' runs of misses.
+// Begins and ends the sensors' runs of misses, and saves what it can of their blocks.
 
 import ./assignment { Assignment }
 import ./history { History }
-import ./inbox { Inbox, is_decoded }
+import ./inbox { Inbox, is_decoded, keeps_what_passed }
+import ./neighborhood
 import ./plan { Plan }
 import ./run { Run }
 import ./wire { Round, SensorId }
@@ -72,13 +73,26 @@ pub fn Runs.record(edit self, round: Round, inboxes: [Inbox], plan: Plan, histor
   prove every sensor, own in inboxes { (@by_sensor[sensor] is none) == (own.released is not none) }
 }
 
-// Learns from the blocks that have been saved in a round.
-pub fn Runs.learn(edit self, inboxes: [Inbox]) {
+// A sensor in a run has no neighbors in the plan, but may never hear that it's to send whole
+// readings. So as a round ends, its block is guessed from its run's neighbors, and the run learns
+// from it if it passes.
+pub fn Runs.save_blocks(edit self, edit inboxes: [Inbox]) {
   proved require @by_sensor.size == inboxes.size
-  proved require every own in inboxes { own.remainders.size >= 1 }
+  proved require every own in inboxes { own.remainders.size == inboxes[0].remainders.size >= 1 }
   claim never panics
+  claim keeps_what_passed(old inboxes, inboxes)
   claim @by_sensor.size == inboxes.size
     and every sensor, open in @by_sensor { open?.layers == (old @by_sensor)[sensor]?.layers }
+
+  for sensor in @order {
+    run = @by_sensor[sensor] else continue
+
+    // In its first round, the plan has made these guesses already. The guess learns nothing from
+    // the backlog, which mustn't change what's on time.
+    if inboxes[sensor].awaits_a_guess() and inboxes[sensor].round != run.first_round() {
+      neighborhood.check(run, edit inboxes, earlier: [])
+    }
+  }
 
   for sensor, own in inboxes {
     if own.released is not none and @by_sensor[sensor] is some(run) {
