@@ -11,6 +11,7 @@ import ./layers { LayerCount, all_layers }
 import ./messages { Message, asks_for_next_layers, count_for, has_right_size, is_for_another_round }
 import ./past_round { LateBlock, LostBlock, Report }
 import ./plan { BlockSize, Plan, Terms }
+import ./sending { Sending }
 import ./twins { TwinRefusal, Twins }
 import ./wire { BacklogLength, Refusal, Round, SensorId, Span }
 
@@ -64,6 +65,7 @@ pub type Receiver {
   tries: Size,
   patience: Size,
   plan: Plan,
+  sending: Sending,
   runs: Runs,
   backlog: Backlog,
 
@@ -77,22 +79,10 @@ pub type Receiver {
   inboxes: List<Inbox>,
   histories: List<History>,
   unanswered: List<Size>,
-
-  // The layers that each sensor last opened a round with. A sensor that has missed its notice, or
-  // has restarted, shows up here.
-  sending: List<LayerCount>,
-
-  // Whether each sensor may be sending some other number. That's so from when it's sent a notice,
-  // or a frame leaves it in doubt, until it's heard to open a round.
-  is_unconfirmed: List<Bool>,
-
-  // Whether `request_whole` has been called for each sensor in this round.
-  was_asked_whole: List<Bool>,
 }
   claim @inboxes.size <= 1 << 32
   claim @histories.size == @inboxes.size and @plan.assignments.size == @inboxes.size
-  claim @unanswered.size == @inboxes.size and @sending.size == @inboxes.size
-  claim @is_unconfirmed.size == @inboxes.size and @was_asked_whole.size == @inboxes.size
+  claim @unanswered.size == @inboxes.size and @sending.layers.size == @inboxes.size
   claim @twins.by_sensor.size == @inboxes.size and @runs.by_sensor.size == @inboxes.size
   claim @backlog.sensor_count() == @inboxes.size and @backlog.round == @round
   claim @backlog.block_size == @terms.block_size and @backlog.limits.tries == @tries
@@ -122,14 +112,15 @@ pub fn Receiver.new(
   terms = Terms { block_size, whole_senders, packet_overhead }
   limits = Limits { length: options.backlog, blocks: options.catch_up_blocks, tries, patience }
   histories = List.filled(sensors, History.new())
-  sending = List.filled(sensors, LayerCount(all_layers))
+  sending = Sending.new(sensors)
   twins = Twins.new(sensors)
   Receiver {
     round: first_round,
     terms,
     tries,
     patience,
-    plan: Plan.new(histories, sending, terms, twins),
+    plan: Plan.new(histories, sending.layers, terms, twins),
+    sending,
     runs: Runs.new(sensors),
     backlog: Backlog.new(sensors, block_size, first_round, limits),
     twins,
@@ -137,9 +128,6 @@ pub fn Receiver.new(
     inboxes: empty_inboxes(sensors, first_round, block_size),
     histories,
     unanswered: List.filled(sensors, Size(0)),
-    sending,
-    is_unconfirmed: List.filled(sensors, false),
-    was_asked_whole: List.filled(sensors, false),
   }
 }
 
@@ -219,13 +207,7 @@ pub fn Receiver.receive(edit self, sensor: SensorId, message: [u8]) fails Refusa
   @inboxes[sensor].store(frame)
 
   // An answer has the layers that were asked for, so it says nothing of what's sent unasked.
-  if is_first and @unanswered[sensor] == 0 {
-    // The answer to `request_whole` looks just like a whole sender's first frame.
-    is_in_doubt = @was_asked_whole[sensor] and frame.span.is_whole()
-    @is_unconfirmed[sensor] = is_in_doubt
-    if not is_in_doubt { @sending[sensor] = frame.span.end }
-  }
-
+  if is_first and @unanswered[sensor] == 0 { @sending.hear_opening(sensor, frame.span) }
   if is_useful { @unanswered[sensor] = 0 }
 }
 
@@ -349,7 +331,7 @@ fn Receiver.decode_in_order(edit self, may_wait: Bool) -> List<Message> {
 // Returns a request for every layer of a sensor's block. The answer gives its exact readings, with
 // no guessing, even if the block has been decoded already.
 pub fn Receiver.request_whole(edit self, sensor: SensorId) -> Message {
-  if edit @was_asked_whole.get(sensor) is some(was_asked) { was_asked = true }
+  @sending.ask_whole(sensor)
   @request(sensor, Span { start: 0, end: all_layers })
 }
 
@@ -437,7 +419,7 @@ pub fn Receiver.finish_round(edit self) -> Outcome {
   _ = @decode_in_order(may_wait: false)
   @runs.record(@round, @inboxes, @plan, @histories)
   learn(@inboxes.map(own => own.released), edit @histories)
-  @plan = Plan.new(@histories, @sending, @terms, @twins)
+  @plan = Plan.new(@histories, @sending.layers, @terms, @twins)
   prove every planned in @plan.assignments {
     if planned.layers != all_layers {
       planned.neighbors.size > 0
@@ -446,18 +428,16 @@ pub fn Receiver.finish_round(edit self) -> Outcome {
     }
   }
 
-  notices = notices_for(@plan, @inboxes, @sending, @is_unconfirmed)
+  notices = @sending.finish_round(@plan.assignments, @inboxes)
 
   // The next round is planned by now, so a block that's saved can't change it.
   @runs.save_blocks(edit @inboxes)
   Report { late, lost } = @backlog.finish_round(@inboxes, @runs)
   readings = @inboxes.map(finished => finished.released)
   outcome = Outcome { readings, assignments: @plan.assignments, notices, late, lost }
-  for notice in outcome.notices { @is_unconfirmed[notice.sensor] = true }
   @round = @round +% 1
   @inboxes = empty_inboxes(@inboxes.size, @round, @terms.block_size)
   @unanswered.fill(0)
-  @was_asked_whole.fill(false)
   @passes = 0
   outcome
 }
@@ -480,25 +460,6 @@ fn learn(readings: [List<i16>?], edit histories: [History]) {
       histories[sensor] = History.new()
     }
   }
-}
-
-// A sensor that wasn't heard in this round gets no notice, since it's probably not listening.
-fn notices_for(
-  plan: Plan,
-  inboxes: [Inbox],
-  sending: [LayerCount],
-  is_unconfirmed: [Bool],
-) -> List<Message> {
-  proved require plan.assignments.size == inboxes.size == sending.size == is_unconfirmed.size
-  claim never panics
-  claim every notice in result { notice.sensor < plan.assignments.size }
-
-  plan.assignments.filter_map(planned => {
-    sensor = planned.sensor
-    is_following = sending[sensor] == planned.layers and not is_unconfirmed[sensor]
-    if inboxes[sensor].checksum is none or is_following { return none }
-    some(Message { sensor, bytes: wire.write_notice(planned.layers) })
-  })
 }
 
 pub spec fn Receiver.twin_of(self, sensor: Int) -> SensorId? { try @twins.by_sensor.get(sensor) }
