@@ -5,6 +5,7 @@ import ./runs { Runs }
 import ./inbox { Inbox, are_for }
 import ./messages { Message, count_for }
 import ./past_round { LateBlock, LostBlock, Pass, PastRound, Report }
+import ./patience { Patience }
 import ./plan { BlockSize }
 import ./quota { Quota }
 import ./wire { BacklogLength, Refusal, Round, SensorId }
@@ -22,9 +23,7 @@ pub type Backlog {
 
   // What's left of each sensor's requests in this round.
   quotas: List<Quota>,
-
-  // The passes in this round that have asked for something, up to its patience.
-  passes: Size = 0,
+  patience: Patience,
 }
   claim @quotas.size <= 1 << 32 and @past.size <= @limits.length
   claim every at, kept in @past {
@@ -38,7 +37,7 @@ pub type Backlog {
 
 pub fn Backlog.new(sensors: u32, block_size: BlockSize, round: Round, limits: Limits) -> Backlog {
   quotas = List.filled(sensors, Quota.new(limits.tries, limits.blocks))
-  Backlog { limits, block_size, round, quotas }
+  Backlog { limits, block_size, round, quotas, patience: Patience.new(limits.patience) }
 }
 
 // Whether a message is about one of a sensor's missing blocks.
@@ -92,9 +91,9 @@ pub fn Backlog.decode(
   claim if may_ask and result.is_empty() { @is_caught_up(inboxes) }
 
   // The patience for catching up is spent only on its own requests.
-  claim if result.is_empty() { @passes == old @passes }
+  claim if result.is_empty() { identical(@patience, old @patience) }
 
-  may_wait = may_ask and @passes < @limits.patience
+  may_wait = may_ask and @patience.may_wait()
   var pass = Pass {
     may_wait,
     is_last,
@@ -116,7 +115,7 @@ pub fn Backlog.decode(
     @past[at].decode(@past[..at], edit @quotas, edit pass)
   }
 
-  if may_wait and not pass.requests.is_empty() { @passes += 1 }
+  @patience.spend_on(pass.requests)
   pass.requests
 }
 
@@ -132,7 +131,7 @@ pub fn Backlog.finish_round(edit self, inboxes: [Inbox], runs: Runs) -> Report {
 
   _ = @decode(inboxes, may_ask: false, is_last: true)
   @quotas.fill(Quota.new(@limits.tries, @limits.blocks))
-  @passes = 0
+  @patience.renew()
   if @limits.length == 0 {
     @round = @round +% 1
     return Report { lost: unreleased(inboxes) }

@@ -10,6 +10,7 @@ import ./inbox { Inbox, is_decoded, keeps_what_passed }
 import ./layers { LayerCount, all_layers }
 import ./messages { Message, asks_for_next_layers, count_for, has_right_size, is_for_another_round }
 import ./past_round { LateBlock, LostBlock, Report }
+import ./patience { Patience }
 import ./plan { BlockSize, Plan, Terms }
 import ./sending { Sending }
 import ./twins { TwinRefusal, Twins }
@@ -63,7 +64,9 @@ pub type Receiver {
   pub readonly round: Round,
   terms: Terms,
   tries: Size,
-  patience: Size,
+
+  // This is for the current round's blocks. The backlog has its own.
+  patience: Patience,
   plan: Plan,
   sending: Sending,
   runs: Runs,
@@ -71,9 +74,6 @@ pub type Receiver {
 
   // These are as they've been named. The plan has those that count in this round.
   twins: Twins,
-
-  // The calls of `decode` that have asked for this round's blocks, up to its patience.
-  passes: Size,
 
   // These have an item for each sensor.
   inboxes: List<Inbox>,
@@ -118,13 +118,12 @@ pub fn Receiver.new(
     round: first_round,
     terms,
     tries,
-    patience,
+    patience: Patience.new(patience),
     plan: Plan.new(histories, sending.layers, terms, twins),
     sending,
     runs: Runs.new(sensors),
     backlog: Backlog.new(sensors, block_size, first_round, limits),
     twins,
-    passes: 0,
     inboxes: empty_inboxes(sensors, first_round, block_size),
     histories,
     unanswered: List.filled(sensors, Size(0)),
@@ -247,11 +246,10 @@ pub fn Receiver.decode(edit self) -> List<Message> {
   claim (old @backlog).misses_the_same(@backlog)
 
   // The current round's patience is spent only on its own requests.
-  claim if @for_this_round(result).is_empty() { @passes == old @passes }
+  claim if @for_this_round(result).is_empty() { identical(@patience, old @patience) }
 
-  may_wait = @passes < @patience
-  requests = @decode_in_order(may_wait)
-  if may_wait and not requests.is_empty() { @passes += 1 }
+  requests = @decode_in_order(@patience.may_wait())
+  @patience.spend_on(requests)
   for_missing = @backlog.decode(@inboxes, may_ask: requests.is_empty())
   if requests.is_empty() { for_missing } else { requests }
 }
@@ -438,7 +436,7 @@ pub fn Receiver.finish_round(edit self) -> Outcome {
   @round = @round +% 1
   @inboxes = empty_inboxes(@inboxes.size, @round, @terms.block_size)
   @unanswered.fill(0)
-  @passes = 0
+  @patience.renew()
   outcome
 }
 

@@ -222,7 +222,7 @@ test "each round starts with its tries and its patience" {
   expect rig.receiver.decode().size == 3
   expect rig.receiver.decode().is_empty()
   _ = rig.receiver.finish_round()
-  expect rig.receiver.passes == 0
+  expect rig.receiver.patience.spent == 0
   expect rig.receiver.decode().size == 3
 }
 
