@@ -415,8 +415,20 @@ pub fn Receiver.finish_round(edit self) -> Outcome {
 
   // Nothing more will arrive, so nobody waits.
   _ = @decode_in_order(may_wait: false)
+  @plan_next_round()
+  notices = @sending.finish_round(@plan.assignments, @inboxes)
+
+  // The next round is planned by now, so a block that's saved can't change it.
+  @runs.save_blocks(edit @inboxes)
+  readings = @inboxes.map(finished => finished.released)
+  Report { late, lost } = @move_to_next_round()
+  Outcome { readings, assignments: @plan.assignments, notices, late, lost }
+}
+
+// Learns from the blocks that have passed, takes the rest as missed, and plans by that.
+fn Receiver.plan_next_round(edit self) {
   @runs.record(@round, @inboxes, @plan, @histories)
-  learn(@inboxes.map(own => own.released), edit @histories)
+  learn(@inboxes, edit @histories)
   @plan = Plan.new(@histories, @sending.layers, @terms, @twins)
   prove every planned in @plan.assignments {
     if planned.layers != all_layers {
@@ -425,39 +437,39 @@ pub fn Receiver.finish_round(edit self) -> Outcome {
         and not @histories[planned.sensor].is_empty()
     }
   }
-
-  notices = @sending.finish_round(@plan.assignments, @inboxes)
-
-  // The next round is planned by now, so a block that's saved can't change it.
-  @runs.save_blocks(edit @inboxes)
-  Report { late, lost } = @backlog.finish_round(@inboxes, @runs)
-  readings = @inboxes.map(finished => finished.released)
-  outcome = Outcome { readings, assignments: @plan.assignments, notices, late, lost }
-  @round = @round +% 1
-  @inboxes = empty_inboxes(@inboxes.size, @round, @terms.block_size)
-  @unanswered.fill(0)
-  @patience.renew()
-  outcome
 }
 
-fn learn(readings: [List<i16>?], edit histories: [History]) {
-  require histories.size == readings.size
-  claim every sensor, block in readings {
-    if block is some(decoded) {
-      decoded.is_empty() or not histories[sensor].is_empty()
+fn learn(inboxes: [Inbox], edit histories: [History]) {
+  require histories.size == inboxes.size
+  claim every sensor, own in inboxes {
+    if own.released is some(block) {
+      block.is_empty() or not histories[sensor].is_empty()
     } else {
       histories[sensor].is_empty()
     }
   }
 
-  for sensor, block in readings {
+  for sensor, own in inboxes {
     // A history with a gap wouldn't line up with its neighbors'.
-    if block is some(decoded) {
-      histories[sensor].record(decoded)
+    if own.released is some(block) {
+      histories[sensor].record(block)
     } else {
       histories[sensor] = History.new()
     }
   }
+}
+
+// Hands the round's inboxes to the backlog and starts afresh. It returns the missing blocks that
+// are now accounted for.
+fn Receiver.move_to_next_round(edit self) -> Report {
+  proved require @runs.cover(@inboxes)
+
+  report = @backlog.finish_round(@inboxes, @runs)
+  @round = @round +% 1
+  @inboxes = empty_inboxes(@inboxes.size, @round, @terms.block_size)
+  @unanswered.fill(0)
+  @patience.renew()
+  report
 }
 
 pub spec fn Receiver.twin_of(self, sensor: Int) -> SensorId? { try @twins.by_sensor.get(sensor) }
