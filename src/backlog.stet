@@ -65,14 +65,17 @@ pub fn Backlog.receive(edit self, sensor: SensorId, message: [u8]) fails Refusal
   }
 }
 
-// Decodes the missing blocks that it can. If it may ask, it returns requests for the sensors whose
-// blocks in the current round's inboxes are released.
-pub fn Backlog.decode(
-  edit self,
-  inboxes: [Inbox],
-  may_ask: Bool,
-  is_last: Bool = false,
-) -> List<Message> {
+// Decodes the missing blocks that it can, and asks for nothing.
+pub fn Backlog.check_changed(edit self) {
+  claim never panics
+  claim (old self).is_checked_to(self)
+
+  for at in 0..@past.size { @past[at].check_changed(@past[..at]) }
+}
+
+// Decodes the missing blocks that it can, and returns requests for the sensors whose blocks in the
+// current round's inboxes are released.
+pub fn Backlog.catch_up(edit self, inboxes: [Inbox]) -> List<Message> {
   proved require inboxes.size == @sensor_count()
   claim never panics
   claim (old self).misses_the_same(self)
@@ -82,22 +85,19 @@ pub fn Backlog.decode(
   }
 
   claim every request in result {
-    may_ask
-      and request.sensor < inboxes.size
+    request.sensor < inboxes.size
       and inboxes[request.sensor].released is not none
       and @is_within(request)
   }
 
-  claim if may_ask and result.is_empty() { @is_caught_up(inboxes) }
+  claim if result.is_empty() { @is_caught_up(inboxes) }
 
   // The patience for catching up is spent only on its own requests.
   claim if result.is_empty() { identical(@patience, old @patience) }
 
-  may_wait = may_ask and @patience.may_wait()
   var pass = Pass {
-    may_wait,
-    is_last,
-    is_free: inboxes.map(own => may_ask and own.released is not none),
+    may_wait: @patience.may_wait(),
+    is_free: inboxes.map(own => own.released is not none),
     is_expected: List.filled(inboxes.size, false),
   }
 
@@ -112,7 +112,7 @@ pub fn Backlog.decode(
       }
     }
 
-    @past[at].decode(@past[..at], edit @quotas, edit pass)
+    @past[at].catch_up(@past[..at], edit @quotas, edit pass)
   }
 
   @patience.spend_on(pass.requests)
@@ -129,7 +129,7 @@ pub fn Backlog.finish_round(edit self, inboxes: [Inbox], runs: Runs) -> Report {
   claim @limits == old @limits and @block_size == old @block_size
   claim (old self).accounts_for(inboxes, result, self)
 
-  _ = @decode(inboxes, may_ask: false, is_last: true)
+  @check_before_settling()
   @quotas.fill(Quota.new(@limits.tries, @limits.blocks))
   @patience.renew()
   if @limits.length == 0 {
@@ -172,6 +172,13 @@ pub fn Backlog.finish_round(edit self, inboxes: [Inbox], runs: Runs) -> Report {
   @past.push(PastRound.new(@round, @block_size, inboxes, runs))
   @round = @round +% 1
   report
+}
+
+fn Backlog.check_before_settling(edit self) {
+  claim never panics
+  claim (old self).is_checked_to(self)
+
+  for at in 0..@past.size { @past[at].check_before_settling(@past[..at]) }
 }
 
 fn unreleased(inboxes: [Inbox]) -> List<LostBlock> {
@@ -229,6 +236,15 @@ pub spec fn Backlog.misses_the_same(self, after: Backlog) -> Bool {
     and every sensor: SensorId, round: Round {
       after.is_missing(sensor, round) == @is_missing(sensor, round)
     }
+}
+
+// Checking may release missing blocks, and uses up no requests and no patience.
+pub spec fn Backlog.is_checked_to(self, after: Backlog) -> Bool {
+  @misses_the_same(after)
+    and after.past.size == @past.size
+    and (every at, kept in @past { kept.is_decoded_to(after.past[at]) })
+    and (every sensor in 0..@quotas.size { after.requests_left(sensor) == @requests_left(sensor) })
+    and identical(after.patience, @patience)
 }
 
 // Whether each sensor whose current block is released has either used up its own quota, or has no

@@ -55,6 +55,10 @@ pub fn Sources.decoded(self, inboxes: [Inbox], except: SensorId? = none) -> List
   @neighbors.filter(neighbor => except != neighbor and inboxes[neighbor].released is not none)
 }
 
+pub fn Sources.decoded_count(self, inboxes: [Inbox]) -> Int {
+  @neighbors.count(neighbor => is_decoded(inboxes, neighbor))
+}
+
 // Guesses a sensor's block, and releases it if it's right. The planned predictor saves fitting one
 // when all of its neighbors are decoded.
 pub fn check(

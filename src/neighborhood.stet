@@ -112,7 +112,7 @@ fn history_of(sensor: SensorId, recalled: [i16], rounds: [[Inbox]]) -> History {
   result
 }
 
-fn Neighborhood.guess_from_all(self, held: LayerCount) -> List<i16>? {
+pub fn Neighborhood.guess_from_all(self, held: LayerCount) -> List<i16>? {
   fitted = predictor.fit(0, @sources.neighbors, @histories).predictor
   block = fitted.rebuild(@inboxes[0].remainders, held, @inboxes)
   if @inboxes[0].passes(block) { block } else { none }

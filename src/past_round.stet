@@ -1,4 +1,8 @@
 // One finished round, whose missing blocks can still be recovered.
+//
+// A block that has layers is checked whenever it has a new frame or a newly decoded neighbor. It's
+// also checked before it's asked for, and before it may be reported lost. `turn_of` says when it's
+// asked for.
 
 import ./run { Run }
 import ./runs { Runs }
@@ -20,12 +24,9 @@ pub data LostBlock { sensor: SensorId, round: Round }
 // The missing blocks that a round has accounted for.
 pub data Report { late: List<LateBlock> = [], lost: List<LostBlock> = [] }
 
-// One pass over the past rounds, from the oldest on.
+// One pass that asks for missing blocks, over the past rounds from the oldest on.
 pub data Pass {
   may_wait: Bool,
-
-  // Whether the current round is ending, so that blocks are about to be reported lost.
-  is_last: Bool,
 
   // Whether each sensor may be asked, and has no older block that's still wanted.
   is_free: List<Bool>,
@@ -34,6 +35,15 @@ pub data Pass {
   is_expected: List<Bool>,
   requests: List<Message> = [],
 }
+
+// What a pass does about a missing block, unless a check finds it first.
+type Turn =
+  // It's gone, or its sensor can't be asked for it in this pass.
+  | skip
+
+  // It has layers, and a neighbor that's catching up on this round may make them enough.
+  | wait
+  | ask
 
 data Missing {
   run: Frozen<Run>,
@@ -143,8 +153,33 @@ pub fn PastRound.is_wanted(self, sensor: SensorId) -> Bool {
   @is_missing(sensor) and not @is_gone(sensor) and not is_decoded(@inboxes, sensor)
 }
 
+// Checks the missing blocks that have something new to go by.
+pub fn PastRound.check_changed(edit self, earlier: [PastRound]) {
+  proved require @can_learn_from(earlier)
+  claim never panics
+  claim (old self).is_decoded_to(self)
+
+  for sensor in copy @order { @check_if_changed(sensor, earlier) }
+}
+
+// Does that too, but checks in any case those that `settle` may report lost.
+pub fn PastRound.check_before_settling(edit self, earlier: [PastRound]) {
+  proved require @can_learn_from(earlier)
+  claim never panics
+  claim (old self).is_decoded_to(self)
+
+  for sensor in copy @order {
+    // Only the oldest round's backlog can be ending.
+    if @is_gone(sensor) or earlier.is_empty() {
+      @check(sensor, earlier)
+    } else {
+      @check_if_changed(sensor, earlier)
+    }
+  }
+}
+
 // Decodes the missing blocks that it can, and asks for those whose turn it is.
-pub fn PastRound.decode(edit self, earlier: [PastRound], edit quotas: [Quota], edit pass: Pass) {
+pub fn PastRound.catch_up(edit self, earlier: [PastRound], edit quotas: [Quota], edit pass: Pass) {
   proved require quotas.size == @inboxes.size, @can_use(earlier, pass)
   claim never panics
   claim (old self).is_decoded_to(self)
@@ -171,11 +206,11 @@ pub fn PastRound.decode(edit self, earlier: [PastRound], edit quotas: [Quota], e
       }
     }
 
-    @decode_block(sensor, earlier, edit quotas[sensor], edit pass)
+    @take_turn(sensor, earlier, edit quotas[sensor], edit pass)
   }
 }
 
-fn PastRound.decode_block(
+fn PastRound.take_turn(
   edit self,
   sensor: SensorId,
   earlier: [PastRound],
@@ -214,60 +249,73 @@ fn PastRound.decode_block(
 
   block = @missing[sensor] else return
   if is_decoded(@inboxes, sensor) { return }
-  is_next = not block.is_gone and pass.is_free[sensor] and allowed.allows(@round)
-  has_layers = @inboxes[sensor].held > 0
-  waits = has_layers and pass.may_wait and @expects_a_neighbor(block.run, pass)
-
-  // Only the oldest round's backlog can be ending.
-  may_be_lost = pass.is_last and (block.is_gone or earlier.is_empty())
+  (turn, assigned) = (@turn_of(block.run, allowed, pass), block.run.layers)
 
   // Waiting only holds back a request. A guess from fewer neighbors often passes, and then those
   // that depend on this sensor needn't wait either.
-  if has_layers {
-    @check(sensor, earlier, is_forced: may_be_lost or (is_next and not waits))
-  }
-
+  if turn is :ask { @check(sensor, earlier) } else { @check_if_changed(sensor, earlier) }
   if not @is_wanted(sensor) { return }
 
   pass.is_free[sensor] = false
-  if not is_next { return }
+  if turn is :skip { return }
   pass.is_expected[sensor] = allowed.is_answered()
-  if waits { return }
+  if turn is :wait { return }
 
   allowed.ask(@round, @progress(sensor))
-  span = @inboxes[sensor].wanted(block.run.layers)
+  span = @inboxes[sensor].wanted(assigned)
   pass.requests.push(Message { sensor, bytes: wire.write_request(@round, span) })
+}
+
+// Decides what a pass does about this round's block of a run.
+fn PastRound.turn_of(self, run: Run, allowed: Quota, pass: Pass) -> Turn {
+  if @is_gone(run.sensor) or not pass.is_free[run.sensor] or not allowed.allows(@round) {
+    :skip
+  } else if @inboxes[run.sensor].held > 0 and pass.may_wait and @expects_a_neighbor(run, pass) {
+    :wait
+  } else {
+    :ask
+  }
 }
 
 fn PastRound.expects_a_neighbor(self, run: Run, pass: Pass) -> Bool {
   run.sources.neighbors.any(neighbor => pass.is_expected[neighbor] and @is_wanted(neighbor))
 }
 
-// Guesses a missing block. A backlog can have very many, so unless the check is forced, one is only
-// checked again when it has a new frame or a newly decoded neighbor. That can skip a guess that
-// would pass, since the earlier rounds that it learns from change too.
-fn PastRound.check(edit self, sensor: SensorId, earlier: [PastRound], is_forced: Bool) {
-  proved require sensor < @inboxes.size,
-    every past in earlier { past.inboxes.size == @inboxes.size }
-  proved require @inboxes[sensor].awaits_a_guess()
+// A backlog can have very many missing blocks, so this passes over one with no new frame and no
+// newly decoded neighbor. That can skip a guess that would pass, since the earlier rounds that it
+// learns from change too.
+fn PastRound.check_if_changed(edit self, sensor: SensorId, earlier: [PastRound]) {
+  proved require sensor < @inboxes.size, @can_learn_from(earlier)
   claim never panics
   claim (old self).is_decoded_to(self)
   claim Predictor.rebuild.calls.size <= 9
-  claim before neighborhood.check(run, inboxes, _) {
-    (old @missing)[sensor] is some(block)
-      and identical(run, block.run)
-      and identical(inboxes, old @inboxes)
+
+  if @inboxes[sensor].awaits_a_guess()
+      and @missing[sensor] is some(block)
+      and block.checked_with != block.run.sources.decoded_count(@inboxes) {
+    @check(sensor, earlier)
+  }
+}
+
+// Guesses a missing block, if it has layers and hasn't passed.
+fn PastRound.check(edit self, sensor: SensorId, earlier: [PastRound]) {
+  proved require sensor < @inboxes.size, @can_learn_from(earlier)
+  claim never panics
+  claim (old self).is_decoded_to(self)
+  claim Predictor.rebuild.calls.size <= 9
+  claim before Neighborhood.guess_from_all(around, _) {
+    (old @missing)[sensor] is some(block) and around.is_within(block.run, old @inboxes)
   }
 
-  claim if is_forced and @is_missing(sensor) and not is_decoded(@inboxes, sensor) {
+  claim before Neighborhood.fall_back(around, _) { (old self).is_guessed_from(sensor, around) }
+  claim if @is_missing(sensor) and @inboxes[sensor].awaits_a_guess() {
     last Neighborhood.fall_back(around, _) returned none
       and (old self).is_guessed_from(sensor, around)
   }
 
+  if not @inboxes[sensor].awaits_a_guess() { return }
   edit block = @missing[sensor] else return
-  decoded = block.run.sources.neighbors.count(neighbor => is_decoded(@inboxes, neighbor))
-  if block.checked_with == decoded and not is_forced { return }
-  block.checked_with = decoded
+  block.checked_with = block.run.sources.decoded_count(@inboxes)
   neighborhood.check(block.run, edit @inboxes, earlier.map(past => past.inboxes[..]))
 }
 
@@ -364,7 +412,11 @@ pub spec fn PastRound.is_decoded_to(self, after: PastRound) -> Bool {
 pub spec fn PastRound.can_use(self, earlier: [PastRound], pass: Pass) -> Bool {
   pass.is_free.size == @inboxes.size
     and pass.is_expected.size == @inboxes.size
-    and every past in earlier { past.inboxes.size == @inboxes.size }
+    and @can_learn_from(earlier)
+}
+
+pub spec fn PastRound.can_learn_from(self, earlier: [PastRound]) -> Bool {
+  every past in earlier { past.inboxes.size == @inboxes.size }
 }
 
 // Whether a request is for a block that's missing and not gone, by the current round's rules.

@@ -250,8 +250,9 @@ pub fn Receiver.decode(edit self) -> List<Message> {
 
   requests = @decode_in_order(@patience.may_wait())
   @patience.spend_on(requests)
-  for_missing = @backlog.decode(@inboxes, may_ask: requests.is_empty())
-  if requests.is_empty() { for_missing } else { requests }
+  if requests.is_empty() { return @backlog.catch_up(@inboxes) }
+  @backlog.check_changed()
+  requests
 }
 
 fn Receiver.decode_in_order(edit self, may_wait: Bool) -> List<Message> {
