@@ -1,6 +1,8 @@
 // A law about several calls is a function that makes them. Users can't import this file.
 
-import ./src/messages { Message, asks_for_next_layers, count_for, is_for_another_round }
+import ./src/messages {
+  Message, asks_for_next_layers, count_for, is_for_another_round, sets_of_tries,
+}
 import ./src/receiver { Outcome, Receiver, backlog_of, inbox_of }
 import ./src/sender { Sender }
 import ./src/wire { Round, SensorId, Span }
@@ -57,18 +59,18 @@ pub fn request_every_layer_late(
 // A round's requests for its own blocks, and those for missing ones.
 pub data Requests { current: List<Message> = [], late: List<Message> = [] }
 
-// Whatever comes over the radio, a round's requests come to an end. No sensor gets more than 17 for
-// each try, for its current block, for each missing one that it may be asked for, and for each that
-// it calls gone.
+// Whatever comes over the radio, a round's requests come to an end. No sensor gets more than a
+// block's sets of tries for its current block, for each missing one that it may be asked for, and
+// for each that it calls gone.
 pub fn requests_come_to_an_end(edit hub: Receiver) -> Requests {
   spec limits = backlog_of(old hub).limits
 
   claim terminates
   claim never panics
   claim every sensor in 0..hub.sensor_count() {
-    count_for(sensor, result.current) <= 17 * (old hub).allowed_tries()
+    count_for(sensor, result.current) <= sets_of_tries * (old hub).allowed_tries()
       and count_for(sensor, result.late)
-        <= 17 * (old hub).allowed_tries()
+        <= sets_of_tries * (old hub).allowed_tries()
           * (limits.blocks + backlog_of(hub).gone_count(u32(sensor)))
   }
 
@@ -81,12 +83,12 @@ pub fn requests_come_to_an_end(edit hub: Receiver) -> Requests {
     invariant backlog_of(old hub).misses_the_same(backlog_of(hub))
     invariant every sensor in 0..hub.sensor_count() {
       count_for(sensor, sent.current) + hub.current_requests_left(sensor)
-        <= 17 * (old hub).allowed_tries()
+        <= sets_of_tries * (old hub).allowed_tries()
     }
 
     invariant every sensor in 0..hub.sensor_count() {
       count_for(sensor, sent.late) + backlog_of(hub).requests_left(sensor)
-        <= 17 * limits.tries * (limits.blocks + limits.length)
+        <= sets_of_tries * limits.tries * (limits.blocks + limits.length)
     }
 
     spec before = hub

@@ -3,7 +3,7 @@
 
 import ./runs { Runs }
 import ./inbox { Inbox, are_for }
-import ./messages { Message, count_for }
+import ./messages { Message, count_for, sets_of_tries }
 import ./past_round { LateBlock, LostBlock, Pass, PastRound, Report }
 import ./patience { Patience }
 import ./plan { BlockSize }
@@ -205,10 +205,11 @@ pub spec fn Backlog.sensor_count(self) -> Int { @quotas.size }
 // The most requests that a sensor can still get in this round. Its quota can grow by a block for
 // each that it has yet to call gone.
 pub spec fn Backlog.requests_left(self, sensor: Int) -> Int {
-  claim 0 <= result <= 17 * @limits.tries * (@limits.blocks + @limits.length)
+  claim 0 <= result <= sets_of_tries * @limits.tries * (@limits.blocks + @limits.length)
 
   if not (0 <= sensor < @quotas.size) { return 0 }
-  @quotas[sensor].requests_left() + 17 * @limits.tries * (@limits.length - @gone_count(u32(sensor)))
+  @quotas[sensor].requests_left()
+    + sets_of_tries * @limits.tries * (@limits.length - @gone_count(u32(sensor)))
 }
 
 // How many of its missing blocks a sensor has called gone.

@@ -1,10 +1,16 @@
 // What the receiver transmits, and what its requests have to be like.
 
 import ./inbox { Inbox }
+import ./layers { all_layers }
 import ./wire { Round, SensorId }
 
 // Bytes to transmit to one sensor.
 pub data Message { sensor: SensorId, bytes: List<u8> }
+
+// The most sets of tries that the requests for one block can take: one for each layer, and one for
+// the whole block if those turn out damaged. Only claims use it, so the code can't move its own
+// limit.
+pub const sets_of_tries = all_layers + 1
 
 pub spec fn count_for(sensor: Int, messages: [Message]) -> Int {
   messages.count(message => message.sensor == sensor)

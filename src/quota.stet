@@ -1,6 +1,7 @@
 // Limits how much one sensor is asked for missing blocks in a round.
 
 import ./layers { all_layers }
+import ./messages { sets_of_tries }
 import ./wire { Round }
 
 // How far a block's answers have got. They bring layers, which may turn out to be damaged, and then
@@ -26,7 +27,7 @@ pub type Quota {
   claim @progress == settled or @counted.has(@round)
 
 pub fn Quota.new(tries: Size, blocks: Size) -> Quota {
-  claim result.requests_left() == 17 * tries * blocks
+  claim result.requests_left() == sets_of_tries * tries * blocks
 
   Quota { tries, blocks, tries_left: tries }
 }
@@ -62,7 +63,7 @@ pub fn Quota.hear(edit self, round: Round, progress: Progress) {
 
 // Makes room for another block, if this one was asked for.
 pub fn Quota.hear_gone(edit self, round: Round) {
-  claim @requests_left() <= (old self).requests_left() + 17 * @tries
+  claim @requests_left() <= (old self).requests_left() + sets_of_tries * @tries
 
   @hear(round, settled)
   if @counted.find(round) is some(at) { _ = @counted.remove(at) }
@@ -71,7 +72,7 @@ pub fn Quota.hear_gone(edit self, round: Round) {
 // The most requests that it can still allow, unless a block is called gone: the rest of its tries,
 // and a new set for each step that a block may yet take.
 pub spec fn Quota.requests_left(self) -> Int {
-  claim 0 <= result <= 17 * @tries * @blocks
+  claim 0 <= result <= sets_of_tries * @tries * @blocks
 
   for_this_block = if @progress == settled {
     0
@@ -79,7 +80,7 @@ pub spec fn Quota.requests_left(self) -> Int {
     @tries_left + (damaged - @progress) * @tries
   }
 
-  for_this_block + 17 * @tries * (@blocks - @counted.size)
+  for_this_block + sets_of_tries * @tries * (@blocks - @counted.size)
 }
 
 // Whether it allows a request for any block.
