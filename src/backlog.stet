@@ -1,13 +1,13 @@
 // Catches up on the blocks that weren't released in their own rounds. It only ever reads the
 // receiver's current round, so it can't change what that returns.
 
-import ./runs { Runs }
 import ./inbox { Inbox, are_for }
 import ./messages { Message, count_for, sets_of_tries }
 import ./past_round { LateBlock, LostBlock, Pass, PastRound, Report }
 import ./patience { Patience }
 import ./plan { BlockSize }
 import ./quota { Quota }
+import ./runs { Runs }
 import ./wire { BacklogLength, Refusal, Round, SensorId }
 
 // The receiver's Options describes these.

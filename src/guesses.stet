@@ -56,6 +56,9 @@ pub fn Sources.decoded(self, inboxes: [Inbox], except: SensorId? = none) -> List
 }
 
 pub fn Sources.decoded_count(self, inboxes: [Inbox]) -> Int {
+  proved require every neighbor in @neighbors { neighbor < inboxes.size }
+  claim never panics
+
   @neighbors.count(neighbor => is_decoded(inboxes, neighbor))
 }
 

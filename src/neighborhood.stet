@@ -72,11 +72,18 @@ fn Neighborhood.new(
   }
 
   claim never panics
+  claim result.inboxes.size == neighbors.size + 1
+    and result.sources.neighbors.size == neighbors.size
+  claim identical(result.inboxes[0], inboxes[run.sensor])
+  claim every i, neighbor in neighbors {
+    result.sources.neighbors[i] == i + 1 and identical(result.inboxes[i + 1], inboxes[neighbor])
+  }
 
-  members = [run.sensor] + neighbors
+  var gathered: List<Inbox> = [inboxes[run.sensor]]
+  for neighbor in neighbors { gathered.push(inboxes[neighbor]) }
   Neighborhood {
-    inboxes: members.map(member => inboxes[member]),
-    histories: histories_of(members, run, inboxes[run.sensor], earlier),
+    inboxes: gathered,
+    histories: histories_of([run.sensor] + neighbors, run, inboxes[run.sensor], earlier),
     sources: run.sources.renumbered(neighbors.size),
   }
 }
@@ -94,14 +101,35 @@ fn histories_of(members: [SensorId], run: Run, own: Inbox, earlier: [[Inbox]]) -
 
   at_hand = earlier.last_items(own.round -% run.first_round())
   recalled = run.recall(members, own.round, age: at_hand.size)
-
-  // Histories only line up if a round is in all of them or in none.
-  complete = at_hand.filter(round => members.all(member => is_decoded(round, member)))
+  complete = complete_rounds(at_hand, members)
   latest = complete.last_items(history.blocks_to_fill(own.remainders.size))
   List.filled_by(members.size, i => history_of(members[i], recalled[i], latest))
 }
 
+// Returns the rounds in which all of these sensors are decoded. Their histories only line up if a
+// round is in all of them or in none.
+fn complete_rounds(rounds: [[Inbox]], members: [SensorId]) -> List<[Inbox]> {
+  proved require every round in rounds {
+    every member in members { member < round.size }
+  }
+
+  claim never panics
+  claim every round in result {
+    every member in members { member < round.size }
+  }
+
+  var complete = List<[Inbox]>()
+  for round in rounds {
+    if members.all(member => is_decoded(round, member)) { complete.push(round) }
+  }
+
+  complete
+}
+
 fn history_of(sensor: SensorId, recalled: [i16], rounds: [[Inbox]]) -> History {
+  proved require every round in rounds { sensor < round.size }
+  claim never panics
+
   var readings = copy recalled.last_items(history.memory)
   for round in rounds {
     if round[sensor].released is some(block) { readings.extend(block) }

@@ -4,8 +4,6 @@
 // also checked before it's asked for, and before it may be reported lost. `turn_of` says when it's
 // asked for.
 
-import ./run { Run }
-import ./runs { Runs }
 import ./inbox { Inbox, are_for, is_decoded, keeps_what_passed }
 import ./layers { all_layers }
 import ./messages { Message, asks_for_next_layers, count_for, has_right_size }
@@ -13,6 +11,8 @@ import ./neighborhood { Neighborhood }
 import ./plan { BlockSize }
 import ./predictor { Predictor }
 import ./quota { Progress, Quota }
+import ./run { Run }
+import ./runs { Runs }
 import ./wire { Refusal, Round, SensorId }
 
 // A block that passed its checksum after its own round.
@@ -138,6 +138,9 @@ pub fn PastRound.is_gone(self, sensor: SensorId) -> Bool {
 }
 
 pub fn PastRound.progress(self, sensor: SensorId) -> Progress {
+  proved require sensor < @inboxes.size
+  claim never panics
+
   own = @inboxes[sensor]
   if own.held == all_layers or @is_gone(sensor) {
     quota.settled
@@ -268,6 +271,10 @@ fn PastRound.take_turn(
 
 // Decides what a pass does about this round's block of a run.
 fn PastRound.turn_of(self, run: Run, allowed: Quota, pass: Pass) -> Turn {
+  proved require run.sensor < @inboxes.size, run.is_for(run.sensor, @inboxes.size)
+  proved require pass.is_free.size == @inboxes.size, pass.is_expected.size == @inboxes.size
+  claim never panics
+
   if @is_gone(run.sensor) or not pass.is_free[run.sensor] or not allowed.allows(@round) {
     :skip
   } else if @inboxes[run.sensor].held > 0 and pass.may_wait and @expects_a_neighbor(run, pass) {

@@ -85,6 +85,8 @@ pub fn Plan.new(histories: [History], sending: [LayerCount], terms: Terms, twins
 }
 
 fn sources_for(chosen: Assignment, histories: [History], twins: Twins) -> Sources {
+  proved require chosen.sensor < histories.size == twins.by_sensor.size
+
   twin = twins.in_use(chosen.sensor, histories) else return Sources.learned(chosen.neighbors)
   Sources.twin(twin)
 }

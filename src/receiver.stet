@@ -3,7 +3,6 @@
 
 import ./assignment { Assignment, is_in_dependency_order }
 import ./backlog { Backlog, Limits }
-import ./runs { Runs }
 import ./guesses
 import ./history { History }
 import ./inbox { Inbox, is_decoded, keeps_what_passed }
@@ -12,6 +11,7 @@ import ./messages { Message, asks_for_next_layers, count_for, has_right_size, is
 import ./past_round { LateBlock, LostBlock, Report }
 import ./patience { Patience }
 import ./plan { BlockSize, Plan, Terms }
+import ./runs { Runs }
 import ./sending { Sending }
 import ./twins { TwinRefusal, Twins }
 import ./wire { BacklogLength, Refusal, Round, SensorId, Span }

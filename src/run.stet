@@ -52,6 +52,11 @@ pub fn Run.first_round(self) -> Round { @start.round }
 
 // Returns the run once it has learned from a round in which its block was saved.
 pub fn Run.with_lesson(self, inboxes: [Inbox]) -> Run {
+  proved require @sensor < inboxes.size,
+    @is_for(@sensor, inboxes.size),
+    inboxes[@sensor].remainders.size >= 1
+  claim never panics
+
   own = inboxes[@sensor]
   members = ([@sensor] + @sources.neighbors).filter_map(sensor => {
     block = try inboxes[sensor].released
@@ -64,6 +69,10 @@ pub fn Run.with_lesson(self, inboxes: [Inbox]) -> Run {
 
 // If some of these neighbors are back from an absence, this returns the rest.
 pub fn Run.steady_among(self, neighbors: [SensorId]) -> List<SensorId>? {
+  claim if result is some(steady) {
+    steady.size <= neighbors.size and every neighbor in steady { neighbors.has(neighbor) }
+  }
+
   latest = try @lessons.last_where(lesson => neighbors.any(neighbor => lesson.has(neighbor)))
   if latest.has_all(neighbors) { none } else { neighbors.filter(neighbor => latest.has(neighbor)) }
 }
